@@ -1,0 +1,40 @@
+// These tests break each rule in `State.rules` on purpose. The routes never do, so nothing else
+// would notice if a rule were weakened or removed.
+import ./samples { lunar_mission }
+
+// Returns whether the rules let `user_id` make this edit, starting from a State in which Ann has
+// one exercise.
+fn is_allowed(user_id: Str, make_edit: fn(edit State)) -> Bool {
+  var before = State {}
+  put_exercise(edit before, "ann", "e0")
+  var after = copy before, tx = saved_state.fake_tx(user_id, Moment.epoch())
+  make_edit(edit after)
+  saved_state.run_rules(before, after, edit tx)
+  tx.broken_rule is none
+}
+
+fn put_exercise(edit state: State, owner: Str, id: Str, take title: Title = "Drill") {
+  state.exercises.put(id, Private(owner, Exercise { title, mission: lunar_mission(), faults: [] }))
+}
+
+test "only its instructor adds or removes an exercise, and nobody edits it" {
+  expect is_allowed("ann", state => state.exercises.remove("e0"))
+  expect not is_allowed("bo", state => state.exercises.remove("e0"))
+  expect not is_allowed("bo", state => put_exercise(edit state, "ann", "e1"))
+  expect not is_allowed("ann", state => put_exercise(edit state, "ann", "e0", "Edited"))
+}
+
+test "a member has at most 1,000 exercises" {
+  expect is_allowed("ann", state => for i in 1..1_000 { put_exercise(edit state, "ann", "e{i}") })
+  expect not is_allowed(
+    "ann",
+    state => for i in 1..=1_000 { put_exercise(edit state, "ann", "e{i}") },
+  )
+}
+
+test "a removed member's rows are deleted, and nobody else's are" {
+  var state = State {}, tx = saved_state.fake_tx("ann", Moment.epoch())
+  for owner in ["ann", "bo"] { put_exercise(edit state, owner, "{owner}'s") }
+  state.remove_member(edit tx, "ann")
+  expect state.exercises.all().keys() == ["bo's"]
+}
