@@ -1,0 +1,48 @@
+fn ellipse_of(perigee_km: Int, apogee_km: Int) -> Ellipse {
+  ellipse(perigee_km, perigee_speed(perigee_km, apogee_km)) else panic("it's bound")
+}
+
+test "a geostationary orbit takes a sidereal day" {
+  expect F64(perigee_speed(35_786, 35_786)).is_near(3074.66, 0.01)
+  expect ellipse_of(35_786, 35_786).period.float_seconds().is_near(86_164, 0.1)
+}
+
+test "a probe that's too fast has no orbit" {
+  expect ellipse(250, 10_900) is not none
+  expect ellipse(250, each(10_950, 10_967.01, 20_000)) is none  // It escapes from 10,967 m/s.
+}
+
+test "burning half of the mass gains ln 2 times the exhaust speed" {
+  expect F64(delta_v(300, 2_000, 1_000, 100)).is_near(2039.2357, 0.001)
+  expect F64(delta_v(300, 2_000, 1_000, 50)).is_near(1019.6178, 0.001)
+  expect delta_v(300, 2_000, 0, 100) == 0
+}
+
+// Follows Newton's law in small steps from perigee to apogee, using none of Kepler's results.
+// Returns the altitude there in km, and the seconds that it took.
+fn integrate_to_apogee(perigee_km: Int, speed: F64) -> (F64, F64) {
+  (gm, earth) = (398_600.4418, 6_378.137)
+  var x = earth + F64(perigee_km), y = 0.0, vx = 0.0, vy = speed / 1000, seconds = 0.0
+  loop {
+    step = x.hypot(y).pow(1.5) / gm.sqrt() / 20_000
+    x += vx * step / 2
+    y += vy * step / 2
+    pull = gm / x.hypot(y).powi(3)
+    vx -= pull * x * step
+    vy -= pull * y * step
+    x += vx * step / 2
+    y += vy * step / 2
+    seconds += step
+    if y < 0 { return (x.hypot(y) - earth, seconds - y / vy) }
+  }
+}
+
+test "the apogee and the period agree with Newton's law" {
+  (perigee_km, apogee_km) = each((100, 100), (250, 23_000), (170, 384_000), (36_000, 900_000))
+  speed = perigee_speed(perigee_km, apogee_km)
+  (reached_km, seconds) = integrate_to_apogee(perigee_km, F64(speed))
+  found = ellipse_of(perigee_km, apogee_km)
+  expect F64(found.apogee_km).is_near(F64(apogee_km), 0.02)
+  expect F64(found.apogee_km).is_near(reached_km, 1)
+  expect found.period.float_seconds().is_near(2 * seconds, 1)
+}

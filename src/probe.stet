@@ -1,0 +1,82 @@
+// A probe's state, and what a burn or a wait does to it. The real probe, the trainee's estimate of
+// it and every plan's forecast all move by these functions.
+import ./mission { BurnGrams, Fault, Grams, Mission }
+import ./orbit { Ellipse, Km, Speed }
+
+// A probe departs at the first passage in the window that it leaves with its apogee on target. The
+// engine can't brake, so an apogee above the target is final, as is a next passage that's too late.
+pub type Phase = orbiting | departed | overshot | missed_window
+
+// `passage` counts closest approaches from 1. It's the one to come, unless the probe departed or
+// overshot, and then it's the one where that happened. `burns` counts those that were ordered.
+pub data Probe {
+  phase: Phase,
+  passage: Int,
+  passage_at: Moment,
+  speed: Speed,
+  fuel_g: Grams,
+  burns: Int,
+}
+
+// No mission is long enough for more orbits than this.
+pub type Orbits = Int where 1 <= it <= 10_000
+
+pub fn Probe.parked(mission: Mission) -> Probe {
+  Probe {
+    phase: :orbiting,
+    passage: 1,
+    passage_at: mission.start.passage_at,
+    speed: orbit.perigee_speed(mission.start.perigee_km, mission.start.apogee_km),
+    fuel_g: mission.craft.fuel_g,
+    burns: 0,
+  }
+}
+
+pub fn Probe.ellipse(self, mission: Mission) -> Ellipse? {
+  orbit.ellipse(mission.start.perigee_km, @speed)
+}
+
+// Fires at the coming passage, and flies on to the next. `faults` is empty for an estimate.
+pub fn Probe.after_burn(self, mission: Mission, ordered_g: BurnGrams, faults: [Fault]) -> Probe {
+  require ordered_g <= @fuel_g
+
+  if @phase is not :orbiting { return self }
+  burns = @burns + 1
+  fault = faults.first_where(fault => fault.burn == burns)
+  burned_g = ordered_g * (fault?.duration_percent else 100) / 100
+  speed = @speed + @speed_gained(mission, burned_g, fault?.thrust_percent else 100)
+  Probe { ..self, speed, fuel_g: @fuel_g - burned_g, burns }.after_wait(mission, 1)
+}
+
+pub fn Probe.speed_gained(
+  self,
+  mission: Mission,
+  burned_g: Int,
+  thrust_percent: Int = 100,
+) -> Speed {
+  craft = mission.craft
+  orbit.delta_v(craft.specific_impulse_s, craft.dry_mass_g + @fuel_g, burned_g, thrust_percent)
+}
+
+// Lets this many passages go by, or fewer if the flight ends at one of them.
+pub fn Probe.after_wait(self, mission: Mission, orbits: Orbits) -> Probe {
+  if @phase is not :orbiting { return self }
+  path = @ellipse(mission) else return Probe { ..self, phase: :overshot }
+  if path.apogee_km > Km(mission.target.max_apogee_km) { return Probe { ..self, phase: :overshot } }
+
+  is_on_target = path.apogee_km >= Km(mission.target.min_apogee_km)
+  var passage = @passage, passage_at = @passage_at
+  for _ in 0..orbits {
+    if is_on_target and mission.window.opens_at <= passage_at <= mission.window.closes_at {
+      return Probe { ..self, phase: :departed, passage, passage_at }
+    }
+
+    passage += 1
+    passage_at += path.period
+    if passage_at > mission.window.closes_at {
+      return Probe { ..self, phase: :missed_window, passage, passage_at }
+    }
+  }
+
+  Probe { ..self, passage, passage_at }
+}
