@@ -1,0 +1,206 @@
+// Finds plans that take a probe from where it is to a departure in the window.
+//
+// The fuel that reaches an apogee is the same however it's split into burns, so the split is free
+// to set the time of departure. Big burns first make the orbits on the way long, and big burns
+// last make them short. Waiting adds whole orbits. The search only proposes, and `Plan.is_sound`
+// decides.
+import ./mission { BurnGrams, Mission }
+import ./orbit { Ellipse, Km }
+import ./plan { Plan, Step, Style, spare_fuel_g }
+import ./probe { Orbits, Probe }
+
+// A plan has to be short enough for a person to fly.
+pub const most_burns = 50
+
+// One gram can move a departure by minutes, and so step over a very short window. The search then
+// tries another number of waits, up to this many times.
+const most_tries = 64
+
+// Sound plans, with the one that we recommend first. No two have the same steps.
+pub fn plans(mission: Mission, from: Probe) -> List<Plan> {
+  if from.phase is not :orbiting { return [] }
+  search = Search { mission, from }
+  (least, most) = search.fuel_range() else return []
+  target = mission.target
+  middle_km = Km(target.min_apogee_km + target.max_apogee_km).div(2, :down)
+  middle = min(search.fuel_to_reach(middle_km), most)
+
+  var found = List<Plan>()
+  for plan in [
+    search.spread(:direct, middle, extra: 0),
+    search.spread(:phased, middle, extra: 1),
+    search.spread(:lean, least, extra: 0) else search.spread(:lean, least, extra: 1),
+  ] {
+    if plan is some(new) and not found.any(known => known.steps == new.steps) { found.push(new) }
+  }
+
+  if found.is_empty() and search.coasting(least, most) is some(plan) { found.push(plan) }
+  found
+}
+
+// Why `plans` found nothing for a probe that's still orbiting.
+pub table Obstacle | explanation: Literal {
+  not_enough_fuel  | "The target can't be reached without the reserve."
+  too_many_burns   | "Reaching the target would take more than 50 burns."
+  too_late         | "Even the quickest burns would reach the target after the window closes."
+  no_fit           | "No way was found to be on target at a passage in the window."
+}
+
+pub fn obstacle(mission: Mission, from: Probe) -> Obstacle {
+  search = Search { mission, from }
+  least = search.fuel_to_reach(Km(mission.target.min_apogee_km))
+  if least > spare_fuel_g(mission, from) { return :not_enough_fuel }
+  burns = search.fewest_burns(least)
+  if burns > most_burns { return :too_many_burns }
+  if search.fuel_range() is none { return :no_fit }
+  soonest = search.departure(search.split(least, least, burns).soonest, Waits {})
+  if soonest > mission.window.closes_at { :too_late } else { :no_fit }
+}
+
+type Search { mission: Mission, from: Probe }
+
+// The two extremes of a family of plans. Each lists, for each passage that may have a burn, the
+// total fuel that's been burned by the end of it. The last of those passages is the departure.
+type Split { soonest: List<Int>, latest: List<Int> }
+
+// Whole orbits that are added before the first of those passages, and before the last.
+type Waits { first: Int = 0, last: Int = 0 }
+
+// The first number from 0 to `last` that passes the test, or else `last + 1`. Once a number
+// passes, all larger ones have to.
+fn first_that(last: Int, passes: fn(Int) -> Bool) -> Int {
+  var low = 0, high = last + 1
+  while low < high {
+    middle = (low + high) / 2
+    if passes(middle) { high = middle } else { low = middle + 1 }
+  }
+
+  low
+}
+
+fn Search.ellipse_after(self, grams: Int) -> Ellipse? {
+  orbit.ellipse(@mission.start.perigee_km, @from.speed + @from.speed_gained(@mission, grams))
+}
+
+fn Search.period_after(self, grams: Int) -> Duration {
+  @ellipse_after(grams)?.period else panic("the search stays at or below the target")
+}
+
+// The least fuel that lifts the apogee this high, or a gram more than is spare if none does.
+fn Search.fuel_to_reach(self, apogee_km: Km) -> Int {
+  first_that(spare_fuel_g(@mission, @from), grams => {
+    path = @ellipse_after(grams) else return true
+    path.apogee_km >= apogee_km
+  })
+}
+
+// The least and the most spare fuel that put the apogee on target.
+fn Search.fuel_range(self) -> (Int, Int)? {
+  least = @fuel_to_reach(Km(@mission.target.min_apogee_km))
+  most = @fuel_to_reach(Km(@mission.target.max_apogee_km) + 0.001) - 1
+  if least <= most { (least, most) } else { none }
+}
+
+fn Search.fewest_burns(self, grams: Int) -> Int {
+  max(grams.ceil_div(@mission.craft.max_burn_g), 1)
+}
+
+// The soonest burns `least` as late as the engine allows, and the latest burns `most` as early.
+fn Search.split(self, least: Int, most: Int, passages: Int) -> Split {
+  full = @mission.craft.max_burn_g
+  Split {
+    soonest: List.filled_by(passages, i => max(least - (passages - 1 - i) * full, 0)),
+    latest: List.filled_by(passages, i => min((i + 1) * full, most)),
+  }
+}
+
+fn Search.spread(self, style: Style, grams: Int, extra: Int) -> Plan? {
+  passages = @fewest_burns(grams) + extra
+  if passages > most_burns { return none }
+  @fit(style, @split(grams, grams, passages))
+}
+
+// Here it's the apogee, anywhere on target, that sets the time of departure.
+fn Search.coasting(self, least: Int, most: Int) -> Plan? {
+  burns = min(@fewest_burns(most), most_burns)
+  if @fewest_burns(least) > burns { return none }
+  Split { soonest, latest } = @split(least, most, burns)
+  @fit(:coasting, Split { soonest: soonest + [least], latest: latest + [latest[burns - 1]] })
+}
+
+// The period of the orbit that leads up to the departure.
+fn Search.last_period(self, totals: [Int]) -> Duration {
+  @period_after(if totals.size == 1 { 0 } else { totals[totals.size - 2] })
+}
+
+fn Search.departure(self, totals: [Int], waits: Waits) -> Moment {
+  var at = @from.passage_at + @period_after(0) * waits.first + @last_period(totals) * waits.last
+  for total in totals[..totals.size - 1] { at += @period_after(total) }
+  at
+}
+
+// Waits as little as it can before the first burn, so that a fault shows while there's still time.
+fn Search.fit(self, style: Style, split: Split) -> Plan? {
+  window = @mission.window
+  (soonest_period, latest_period) = (@last_period(split.soonest), @last_period(split.latest))
+  var soonest = @departure(split.soonest, Waits {}), latest = @departure(split.latest, Waits {})
+  var first = 0, tries = 0
+  while soonest <= window.closes_at and tries < most_tries {
+    last = max((window.opens_at - latest).micros().ceil_div(latest_period.micros()), 0)
+    if soonest + soonest_period * last <= window.closes_at {
+      if @tune(style, split, Waits { first, last }) is some(plan) { return plan }
+      tries += 1
+    }
+
+    first += 1
+    soonest += @period_after(0)
+    latest += @period_after(0)
+  }
+
+  none
+}
+
+// Slides between the two extremes, to depart as near to the middle of the window as it can.
+fn Search.tune(self, style: Style, split: Split, waits: Waits) -> Plan? {
+  window = @mission.window
+  aim = window.opens_at + (window.closes_at - window.opens_at) / 2
+  notches = split.notches()
+  crossing = first_that(notches, notch => @departure(split.blend(notch), waits) >= aim)
+  for notch in [min(crossing, notches), max(crossing - 1, 0)] {
+    plan = Plan { style, steps: steps_for(split.blend(notch), waits) }
+    if plan.is_sound(@mission, @from) { return plan }
+  }
+
+  none
+}
+
+// Enough positions between the extremes that no total moves by over a gram from one to the next.
+fn Split.notches(self) -> Int {
+  var widest = 1
+  for i, total in @soonest { widest = max(widest, @latest[i] - total) }
+  widest
+}
+
+fn Split.blend(self, notch: Int) -> List<Int> {
+  notches = @notches()
+  List.filled_by(@soonest.size, i => @soonest[i] + (@latest[i] - @soonest[i]) * notch / notches)
+}
+
+fn steps_for(totals: [Int], waits: Waits) -> List<Step> {
+  var steps = List<Step>(), burned = 0, orbits = waits.first
+  for i, total in totals {
+    if i == totals.size - 1 { orbits += waits.last }
+    if total == burned {
+      orbits += 1
+      continue
+    }
+
+    if orbits > 0 { steps.push(:wait(Orbits(orbits))) }
+    steps.push(:burn(BurnGrams(total - burned)))
+    burned = total
+    orbits = 0
+  }
+
+  if orbits > 0 { steps.push(:wait(Orbits(orbits))) }
+  steps
+}

@@ -1,0 +1,105 @@
+import random
+import ./mission { Craft, Start, Target, Window }
+import ./samples { lunar_mission }
+
+fn first_plans(mission: Mission) -> List<Plan> { plans(mission, Probe.parked(mission)) }
+
+fn flown(mission: Mission, plan: Plan) -> Probe {
+  var probe = Probe.parked(mission)
+  for step in plan.steps { probe = step.forecast(mission, probe) }
+  probe
+}
+
+fn with_window(mission: Mission, opens: Duration, closes: Duration) -> Mission {
+  first = mission.start.passage_at
+  Mission { ..mission, window: Window { opens_at: first + opens, closes_at: first + closes } }
+}
+
+fn with_craft(max_burn_g: BurnGrams = 20_000, reserve_g: Int = 8_000) -> Mission {
+  Mission { ..lunar_mission(), craft: Craft { ..lunar_mission().craft, max_burn_g, reserve_g } }
+}
+
+test "each style does what its name says" {
+  mission = lunar_mission()
+  [direct, phased, lean] = first_plans(mission) else panic("there are three plans")
+  expect [direct.style, phased.style, lean.style] == [:direct, :phased, :lean]
+  expect flown(mission, direct).burns == 4 and flown(mission, lean).burns == 4
+  expect phased.steps == [:burn(20_000), :burn(20_000), :burn(20_000), :burn(13_695), :wait(1)]
+
+  for (plan, apogee_km) in [(direct, 385_000.0), (phased, 385_000.0), (lean, 370_000.0)] {
+    expect F64(flown(mission, plan).ellipse(mission)?.apogee_km else 0).is_near(apogee_km, 80)
+  }
+
+  // The phased plan is already as late as its burns can make it.
+  for plan in [direct, lean] {
+    expect (flown(mission, plan).passage_at - (mission.window.opens_at + 6h)).abs() < 5m
+  }
+}
+
+test "a plan aims lower when the middle of the target would take the reserve" {
+  mission = with_craft(reserve_g: 16_450)
+  expect first_plans(mission)[0].fuel_g() == 73_550
+}
+
+test "a probe that's on target but out of step is given a small burn, and then coasts" {
+  mission = with_window(with_craft(max_burn_g: 80_000), 500h, 501h)
+  from = Probe.parked(mission).after_burn(mission, 73_750, [])
+  expect from.phase == :orbiting and from.after_wait(mission, 5).phase == :missed_window
+  [plan] = plans(mission, from) else panic("there's one plan")
+  expect plan.style == :coasting and plan.steps is [:burn(_), :wait(1)]
+}
+
+fn obstacle_to(mission: Mission) -> Obstacle? {
+  if first_plans(mission).is_empty() { obstacle(mission, Probe.parked(mission)) } else { none }
+}
+
+test "when there's no plan, the obstacle is named" {
+  expect obstacle_to(with_craft(reserve_g: each(17_000, 90_000))) == :not_enough_fuel
+  expect obstacle_to(with_craft(max_burn_g: each(1, 1_400))) == :too_many_burns
+  expect obstacle_to(with_window(lunar_mission(), 0s, 48h)) == :too_late
+  expect obstacle_to(with_window(with_craft(max_burn_g: 80_000), 1h, 2h)) == :no_fit
+}
+
+test "a target that falls between two grams has no plan" {
+  target = Target { min_apogee_km: 384_000, max_apogee_km: 384_001 }
+  expect obstacle_to(Mission { ..lunar_mission(), target }) == :no_fit
+}
+
+// Flies at random, and then sets a mission whose target, window and reserve that flight just meets.
+fn mission_with_a_solution(seed: u32) -> Mission {
+  var rng = random.new(seed)
+  base = lunar_mission()
+  start = Start { ..base.start, apogee_km: rng.between(250, 80_000) }
+  full = rng.between(8_000, 90_000)
+  craft = Craft { ..base.craft, fuel_g: 400_000, max_burn_g: full }
+  goal_km = rng.between(90_000, 450_000)
+  open_ended = Target { min_apogee_km: 899_999, max_apogee_km: 900_000 }
+  free = with_window(Mission { ..base, start, craft, target: open_ended }, 0s, 366 * 24h)
+
+  var probe = Probe.parked(free), last_at = probe.passage_at
+  var left = Search { mission: free, from: probe }.fuel_to_reach(Km(goal_km))
+  while left > 0 {
+    if rng.chance(0.3) { probe = probe.after_wait(free, rng.between(1, 4)) }
+    grams = min(left, if rng.chance(0.5) { full } else { rng.between(full / 2, full) })
+    left -= grams
+    last_at = probe.passage_at
+    probe = probe.after_burn(free, grams, [])
+  }
+
+  if rng.chance(0.3) { last_at = probe.passage_at }  // It coasts through one more passage.
+  Mission {
+    ..free,
+    craft: Craft { ..craft, reserve_g: probe.fuel_g - rng.below(2) * 5_000 },
+    target: Target {
+      min_apogee_km: goal_km - rng.below(9_000) - 1,
+      max_apogee_km: goal_km + 9_000,
+    },
+    window: Window { opens_at: last_at - 10m, closes_at: last_at + 10m },
+  }
+}
+
+test "if some flight can meet a mission, the planner finds a plan" {
+  for seed in 0..3_000 {
+    expect not first_plans(mission_with_a_solution(u32(seed))).is_empty()
+  }
+}
