@@ -1,8 +1,12 @@
 // Who may see what. Handlers look inside rows only through these functions, and don't test the
 // caller themselves.
+import error
+import json { Json }
 import server/http
 import server/private_rows { Private, Reader }
-import ./state { Exercise }
+import server/saved_state { Tx }
+import ./mission { Mission }
+import ./state { Exercise, State }
 
 // Who is asking. The field is private, so that handlers can't read a row themselves.
 pub check Viewer { reader: Reader }
@@ -13,9 +17,32 @@ pub fn viewer_for(caller: http.SignedIn<Text>) -> Viewer {
   Viewer { reader: private_rows.read_as(caller.id) }
 }
 
+// Who a change is for, which a handler can't set.
+pub fn writer_for(tx: Tx) -> Viewer {
+  claim result.reader.owner == tx.user_id
+
+  Viewer { reader: private_rows.read_as(tx.user_id) }
+}
+
 // The whole exercise, with its faults, which only its instructor gets.
 pub fn read_exercise(viewer: Viewer, stored: Private<Exercise>) -> Exercise? {
   claim if result is not none { stored.owner == viewer.reader.owner }
 
   stored.read(viewer.reader)
+}
+
+// Someone else's exercise gets 404, as if it didn't exist.
+pub fn exercise(state: State, viewer: Viewer, id: Str) -> Exercise {
+  error.found(read_exercise(viewer, error.found(state.exercises.get(id))))
+}
+
+pub data Briefing { title: Text, mission: Mission }
+pub Briefing is Json
+
+// An exercise's id can't be guessed, and its instructor hands it to trainees. Any member who has
+// it may see this much.
+pub fn briefing(stored: Private<Exercise>) -> Briefing {
+  Exercise { title, mission, .. } =
+    stored.read(private_rows.read_as(stored.owner)) else panic("a row opens for its owner")
+  Briefing { title, mission }
 }

@@ -15,8 +15,8 @@ import ./accounts
 import ./exercises
 import ./state { database }
 
-// A saved row can only be opened by these functions, each of which has a claim about whom it's for.
-claim never uses private_rows.read_as except [access.viewer_for]
+// A saved row can only be opened by these functions, each of which says whom it's for.
+claim never uses private_rows.read_as except [access.viewer_for, access.writer_for, access.briefing]
 
 fn add_routes(edit router: http.Router<Text>) {
   accounts.add_routes(edit router)

@@ -57,6 +57,45 @@ test "an exercise that makes no sense is refused" with scenarios {
   })
 }
 
+test "an exercise comes with a reference plan, or is refused with the reason" with scenarios {
+  with_server(() => {
+    ann = sign_up("ann")
+    created = ann.post("/exercises", exercise_body())
+    expect created.int_at("reference_plan.fuel_g") == 73_695
+    expect created.text_at("reference_plan.departs_at").starts_with("2027-03-14T06:0")
+
+    refused = ann.post("/exercises", exercise_body().replace("2027-03-14T", "2027-03-02T"))
+    expect refused.status() == 422 and refused.text_at("error") == "too_late"
+    expect ann.get("/exercises").int_at("items.size") == 1
+  })
+}
+
+test "a trainee is briefed on the mission, and only the instructor sees the faults" with scenarios {
+  with_server(() => {
+    (ann, bo) = (sign_up("ann"), sign_up("bo"))
+    id = ann.post("/exercises", exercise_body()).text_at("id")
+    briefing = json.object().put("title", "Drill").put("mission", lunar_mission()).finish()
+    expect bo.get("/briefings/{id}").body == briefing
+    expect anonymous().get("/briefings/{id}").status() == 401
+    expect bo.get("/exercises/{id}").status() == 404
+    expect ann.get("/exercises/{id}").int_at("faults.0.burn") == 2
+
+    expect bo.delete("/exercises/{id}").status() == 404
+    expect ann.delete("/exercises/{id}").status() == 204
+    expect bo.get("/briefings/{id}").status() == 404
+  })
+}
+
+test "exercises are listed a page at a time" with scenarios {
+  with_server(() => {
+    ann = sign_up("ann")
+    for title in ["a", "b", "c"] { _ = ann.post("/exercises", exercise_body(title: title)) }
+    next = ann.get("/exercises?limit=2").text_at("next")
+    rest = ann.get("/exercises?from={next}")
+    expect rest.text_at("items.0.title") == "c" and rest.json_at("next") == "null"
+  })
+}
+
 // Creates one customer, which here is a single member. The next tests find each route by
 // themselves. If one of them can't make a request work, send that route one here.
 fn set_up_customer(name: Str) -> Customer {
@@ -67,7 +106,7 @@ fn set_up_customer(name: Str) -> Customer {
 
 test "each route keeps customers apart" with scenarios {
   set_time_limit(5m)
-  access_test.run(with_server, set_up_customer)
+  access_test.run(with_server, set_up_customer, [:shared_input("GET /briefings/:id", "id")])
 }
 
 // This fails if a generated request breaks a rule in state.stet, causes a panic or gets a 500.

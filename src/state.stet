@@ -4,11 +4,12 @@ import server/private_rows { Private }
 import server/saved_state { Tx }
 import server/store
 import ./mission { Faults, Mission }
+import ./plan { Plan }
 
 pub type Title = Text where 1 <= it.char_count() <= 200
 
 // This has no line for Json, so that a handler can't send the faults by accident.
-pub data Exercise { title: Title, mission: Mission, faults: Faults }
+pub data Exercise { title: Title, mission: Mission, faults: Faults, reference: Plan }
 
 pub data ExerciseIndexes { instructor: store.Index<Text> }
 

@@ -14,7 +14,9 @@ fn is_allowed(user_id: Str, make_edit: fn(edit State)) -> Bool {
 }
 
 fn put_exercise(edit state: State, owner: Str, id: Str, take title: Title = "Drill") {
-  state.exercises.put(id, Private(owner, Exercise { title, mission: lunar_mission(), faults: [] }))
+  reference = Plan { style: :direct, steps: [] }
+  exercise = Exercise { title, mission: lunar_mission(), faults: [], reference }
+  state.exercises.put(id, Private(owner, exercise))
 }
 
 test "only its instructor adds or removes an exercise, and nobody edits it" {

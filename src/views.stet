@@ -1,0 +1,40 @@
+// The JSON that both instructors and trainees are sent.
+import json { Json }
+import ./mission { Mission }
+import ./orbit { Km, Speed }
+import ./plan { Plan, Style }
+import ./probe { Probe }
+
+// A step begins at `passage`, and `apogee_km` is what it leaves.
+pub data StepView {
+  action: Text,
+  fuel_g: Int? = none,
+  orbits: Int? = none,
+  delta_v_m_s: Speed? = none,
+  passage: Int,
+  passage_at: Moment,
+  apogee_km: Km?,
+}
+
+pub data PlanView { style: Style, fuel_g: Int, departs_at: Moment, steps: List<StepView> }
+pub PlanView is Json
+
+pub fn plan_view(mission: Mission, from: Probe, plan: Plan) -> PlanView {
+  var probe = from, steps = List<StepView>()
+  for step in plan.steps {
+    next = step.forecast(mission, probe)
+    (passage, passage_at) = (probe.passage, probe.passage_at)
+    apogee_km = next.ellipse(mission)?.apogee_km
+    steps.push(match step {
+      :burn(fuel_g) => {
+        delta_v_m_s = next.speed - probe.speed
+        StepView { action: "burn", fuel_g, delta_v_m_s, passage, passage_at, apogee_km }
+      }
+      :wait(orbits) => StepView { action: "wait", orbits, passage, passage_at, apogee_km }
+    })
+
+    probe = next
+  }
+
+  PlanView { style: plan.style, fuel_g: plan.fuel_g(), departs_at: probe.passage_at, steps }
+}
