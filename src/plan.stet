@@ -1,5 +1,5 @@
 // A plan, and the check that it has to pass before anyone is offered it.
-import ./mission { BurnGrams, Mission }
+import ./mission { BurnGrams, Fault, Mission }
 import ./probe { Orbits, Probe }
 
 pub type Step = burn(BurnGrams) | wait(Orbits)
@@ -26,13 +26,15 @@ pub fn spare_fuel_g(mission: Mission, probe: Probe) -> Int {
   max(probe.fuel_g - mission.craft.reserve_g, 0)
 }
 
-// Where a step leads if the engine is sound.
-pub fn Step.forecast(self, mission: Mission, from: Probe) -> Probe {
+pub fn Step.flown(self, mission: Mission, from: Probe, faults: [Fault]) -> Probe {
   match self {
-    :burn(grams) => from.after_burn(mission, grams, [])
+    :burn(grams) => from.after_burn(mission, grams, faults)
     :wait(orbits) => from.after_wait(mission, orbits)
   }
 }
+
+// Where a step leads if the engine is sound.
+pub fn Step.forecast(self, mission: Mission, from: Probe) -> Probe { @flown(mission, from, []) }
 
 // Whether a sound engine can fly every step without the reserve, and departs at the last.
 pub fn Plan.is_sound(self, mission: Mission, from: Probe) -> Bool {

@@ -1,0 +1,83 @@
+// All that a trainee knows about a run. This module can't see the faults or the real probe, and
+// learns of them only through the measurement that `after_fix` is handed.
+import server/store
+import ./mission { Mission }
+import ./plan { Step }
+import ./probe { Probe }
+
+// `finish` ends the run with one last tracking pass, which is free.
+pub type Decision = fly(Step) | track | finish
+
+// A decision, and what the trainee knew once it was carried out.
+pub data Entry { decision: Decision, estimate: Probe, is_confirmed: Bool }
+
+// This bounds the size of a stored run. The trainee can always finish.
+pub const most_turns = 500
+
+// The estimate is the last measurement, carried forward as if the engine were sound. It's
+// confirmed if there's been no burn since.
+pub type Navigator {
+  pub readonly mission: Mission,
+  pub readonly estimate: Probe,
+  pub readonly is_confirmed: Bool = true,
+  pub readonly tracking_left: Int,
+  pub readonly log: List<Entry> = [],
+}
+
+pub Navigator is store.Row
+
+pub fn Navigator.new(mission: Mission) -> Navigator {
+  Navigator { mission, estimate: Probe.parked(mission), tracking_left: mission.tracking_passes }
+}
+
+// The number of the decision to come, counting from 1.
+pub fn Navigator.turn(self) -> Int { @log.size + 1 }
+
+// A flight that has ended unseen doesn't end the run, since that would give it away.
+pub fn Navigator.is_over(self) -> Bool {
+  @log.last()?.decision == :finish or (@is_confirmed and @estimate.phase is not :orbiting)
+}
+
+pub table Refusal  | explanation: Literal {
+  run_over         | "This run is over."
+  out_of_turns     | "This run has had 500 decisions, so all that's left is to finish."
+  nothing_to_track | "There's been no burn since the orbit was last known."
+  no_tracking_left | "All of the tracking passes have been used."
+  no_passage_ahead | "By the estimate, the flight has ended. Request tracking, or finish."
+  burn_too_long    | "That's more fuel than the engine can use in one burn."
+  not_enough_fuel  | "That's more fuel than the probe is known to have."
+}
+
+// The trainee may spend the reserve, though we never advise it.
+pub fn Navigator.refusal(self, decision: Decision) -> Refusal? {
+  if @is_over() { return :run_over }
+  match decision {
+    :finish => none
+    _ if @turn() > most_turns => :out_of_turns
+    :track if @is_confirmed => :nothing_to_track
+    :track if @tracking_left <= 0 => :no_tracking_left
+    :track => none
+    :fly(_) if @estimate.phase is not :orbiting => :no_passage_ahead
+    :fly(step) if step.fuel_g() > @mission.craft.max_burn_g => :burn_too_long
+    :fly(step) if step.fuel_g() > @estimate.fuel_g => :not_enough_fuel
+    :fly(_) => none
+  }
+}
+
+pub fn Navigator.after_step(self, step: Step) -> Navigator {
+  estimate = step.forecast(@mission, @estimate)
+  is_confirmed = @is_confirmed and step is :wait(_)
+  entry = Entry { decision: :fly(step), estimate, is_confirmed }
+  Navigator { ..self, estimate, is_confirmed, log: @log + [entry] }
+}
+
+// Takes in what tracking measured, for a decision to track or to finish.
+pub fn Navigator.after_fix(self, decision: Decision, measured: Probe) -> Navigator {
+  Navigator {
+    ..self,
+    estimate: measured,
+    is_confirmed: true,
+    tracking_left: @tracking_left - if decision is :track { 1 } else { 0 },
+    log: @log + [Entry { decision, estimate: measured, is_confirmed: true }],
+  }
+}

@@ -1,0 +1,72 @@
+import ./mission { BurnGrams, Craft, Window }
+import ./navigator { Refusal }
+import ./samples { lunar_mission }
+
+fn burn(grams: BurnGrams) -> Decision { :fly(:burn(grams)) }
+
+fn flown(faults: [Fault], decisions: [Decision], mission: Mission = lunar_mission()) -> Run {
+  var run = Run(mission, faults)
+  for decision in decisions { run = run.after(decision) }
+  run
+}
+
+const weak_start: List<Fault> = [Fault { burn: 1, thrust_percent: 80, duration_percent: 50 }]
+
+test "a fault is unseen until it's tracked, and later passages follow from the real orbit" {
+  decisions = [burn(20_000), :fly(:wait(3)), burn(5_000)]
+  (faulty, sound) = (flown(weak_start, decisions), flown([], decisions))
+  expect faulty.navigator == sound.navigator
+
+  seen = faulty.after(:track).navigator
+  mission = lunar_mission()
+  expect seen.estimate
+    == Probe.parked(mission)
+      .after_burn(mission, 20_000, weak_start)
+      .after_wait(mission, 3)
+      .after_burn(mission, 5_000, [])
+  expect seen.estimate.fuel_g == 75_000 and seen.estimate.passage_at < sound.actual.passage_at
+  expect seen.is_confirmed and seen.tracking_left == 4
+}
+
+test "a probe that's lost unseen seems to fly on, and burns no more fuel" {
+  hot = [1, 2].map(number => Fault { burn: number, thrust_percent: 200 })
+  blind = flown(hot, [burn(20_000), burn(20_000), burn(20_000)])
+  expect not blind.navigator.is_over() and blind.navigator.estimate.phase == :orbiting
+
+  seen = blind.after(:track).navigator
+  expect seen.is_over() and seen.estimate.phase == :overshot and seen.estimate.fuel_g == 50_000
+}
+
+test "waiting past the window ends a run whose orbit is known" {
+  expect flown([], [:fly(:wait(10_000))]).navigator.is_over()
+  expect flown([], [burn(1), :fly(:wait(10_000)), burn(1)]) fails Refusal.no_passage_ahead
+}
+
+test "tracking needs a burn to measure, and a pass to spend" {
+  one_pass = Mission { ..lunar_mission(), tracking_passes: 1 }
+  expect flown([], [:fly(:wait(1)), :track]) fails Refusal.nothing_to_track
+  expect flown([], [burn(1), :track, burn(1), :track], one_pass) fails Refusal.no_tracking_left
+  expect flown([], [burn(1), :track, burn(1), :finish], one_pass).navigator.is_confirmed
+  expect flown([], [:finish, each(burn(1), :track, :finish)]) fails Refusal.run_over
+}
+
+test "a trainee may spend the reserve, but not fuel that the probe isn't known to have" {
+  craft = Craft { ..lunar_mission().craft, fuel_g: 30_000 }
+  small = Mission { ..lunar_mission(), craft }
+  expect flown([], [burn(20_001)], small) fails Refusal.burn_too_long
+  expect flown([], [burn(20_000), burn(10_000)], small).actual.fuel_g == 0
+  expect flown(weak_start, [burn(20_000), burn(10_001)], small) fails Refusal.not_enough_fuel
+  expect flown(weak_start, [burn(20_000), :track, burn(20_000)], small).actual.fuel_g == 0
+}
+
+test "after 500 decisions a run can only finish" {
+  base = lunar_mission()
+  long = Mission {
+    ..base,
+    window: Window { ..base.window, closes_at: base.window.closes_at + 4000h },
+  }
+
+  run = flown([], List.filled(500, burn(1)), long)
+  expect run.after(each(burn(1), :track)) fails Refusal.out_of_turns
+  expect run.after(:finish).navigator.is_over()
+}
