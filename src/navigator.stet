@@ -2,7 +2,8 @@
 // learns of them only through the measurement that `after_fix` is handed.
 import server/store
 import ./mission { Mission }
-import ./plan { Step }
+import ./plan { Plan, Step }
+import ./planner
 import ./probe { Probe }
 
 // `finish` ends the run with one last tracking pass, which is free.
@@ -15,19 +16,22 @@ pub data Entry { decision: Decision, estimate: Probe, is_confirmed: Bool }
 pub const most_turns = 500
 
 // The estimate is the last measurement, carried forward as if the engine were sound. It's
-// confirmed if there's been no burn since.
+// confirmed if there's been no burn since. The plans start from it, and the first is recommended.
 pub type Navigator {
   pub readonly mission: Mission,
   pub readonly estimate: Probe,
   pub readonly is_confirmed: Bool = true,
   pub readonly tracking_left: Int,
+  pub readonly plans: List<Plan>,
   pub readonly log: List<Entry> = [],
 }
 
 pub Navigator is store.Row
 
 pub fn Navigator.new(mission: Mission) -> Navigator {
-  Navigator { mission, estimate: Probe.parked(mission), tracking_left: mission.tracking_passes }
+  estimate = Probe.parked(mission)
+  plans = planner.plans(mission, estimate)
+  Navigator { mission, estimate, tracking_left: mission.tracking_passes, plans }
 }
 
 // The number of the decision to come, counting from 1.
@@ -68,16 +72,37 @@ pub fn Navigator.after_step(self, step: Step) -> Navigator {
   estimate = step.forecast(@mission, @estimate)
   is_confirmed = @is_confirmed and step is :wait(_)
   entry = Entry { decision: :fly(step), estimate, is_confirmed }
-  Navigator { ..self, estimate, is_confirmed, log: @log + [entry] }
+  plans = @plans_after(step, estimate)
+  Navigator { ..self, estimate, is_confirmed, plans, log: @log + [entry] }
 }
 
-// Takes in what tracking measured, for a decision to track or to finish.
+// The plan that the trainee is following stays first, so that the advice doesn't drift.
+fn Navigator.plans_after(self, step: Step, estimate: Probe) -> List<Plan> {
+  fresh = planner.plans(@mission, estimate)
+  for plan in @plans {
+    if plan.after(step) is some(rest) and rest.is_sound(@mission, estimate) {
+      return [rest] + fresh.filter(other => other.style != rest.style and other.steps != rest.steps)
+    }
+  }
+
+  fresh
+}
+
+// Takes in what tracking measured, for a decision to track or to finish. Any surprise means that
+// the plans are rebuilt.
 pub fn Navigator.after_fix(self, decision: Decision, measured: Probe) -> Navigator {
+  plans: List<Plan> = match decision {
+    :finish => []
+    _ if measured == @estimate => @plans
+    _ => planner.plans(@mission, measured)
+  }
+
   Navigator {
     ..self,
     estimate: measured,
     is_confirmed: true,
     tracking_left: @tracking_left - if decision is :track { 1 } else { 0 },
+    plans,
     log: @log + [Entry { decision, estimate: measured, is_confirmed: true }],
   }
 }

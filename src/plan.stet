@@ -36,6 +36,15 @@ pub fn Step.flown(self, mission: Mission, from: Probe, faults: [Fault]) -> Probe
 // Where a step leads if the engine is sound.
 pub fn Step.forecast(self, mission: Mission, from: Probe) -> Probe { @flown(mission, from, []) }
 
+// What's left of the plan after this step, or none if the step isn't the plan's.
+pub fn Plan.after(self, step: Step) -> Plan? {
+  next = try @steps.first()
+  rest: List<Step> = @steps[1..]
+  if next == step { return Plan { ..self, steps: rest } }
+  (:wait(planned), :wait(waited)) = (next, step) else return none
+  Plan { ..self, steps: [Step.wait(try Orbits.of(planned - waited))] + rest }
+}
+
 // Whether a sound engine can fly every step without the reserve, and departs at the last.
 pub fn Plan.is_sound(self, mission: Mission, from: Probe) -> Bool {
   if @fuel_g() > spare_fuel_g(mission, from) { return false }

@@ -1,0 +1,45 @@
+// Chooses the decision to put to the trainee next, from what they know.
+import ./navigator { Decision, Navigator, most_turns }
+import ./planner
+
+pub data Advice { decision: Decision, reason: Text }
+
+// There's advice until the run is over, and it's never a decision that would be refused.
+pub fn advice(navigator: Navigator) -> Advice? {
+  if navigator.is_over() { return none }
+  if navigator.turn() > most_turns {
+    return Advice { decision: :finish, reason: "This run has no decisions left." }
+  }
+
+  if should_track(navigator) {
+    return Advice {
+      decision: :track,
+      reason: "The orbit hasn't been measured since the last burn.",
+    }
+  }
+
+  if navigator.plans.first() is some(plan) {
+    return Advice {
+      decision: :fly(plan.steps[0]),
+      reason: "It's the next step of the {plan.style} plan.",
+    }
+  }
+
+  Advice { decision: :finish, reason: why_finish(navigator) }
+}
+
+// Tracks after every burn, but saves the last pass for aiming the last burn.
+fn should_track(navigator: Navigator) -> Bool {
+  if navigator.is_confirmed or navigator.tracking_left <= 0 { return false }
+  plan = navigator.plans.first() else return true
+  navigator.tracking_left > 1 or plan.steps.count(step => step is :burn(_)) <= 1
+}
+
+fn why_finish(navigator: Navigator) -> Text {
+  match navigator.estimate.phase {
+    :orbiting => "{planner.obstacle(navigator.mission, navigator.estimate).explanation}"
+    :departed => "By the estimate, the probe has departed."
+    :overshot => "By the estimate, the apogee is above the target."
+    :missed_window => "By the estimate, the next passage is after the window closes."
+  }
+}

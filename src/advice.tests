@@ -1,0 +1,110 @@
+import random
+import ./mission { Craft, Fault, Mission, Window }
+import ./run { Run }
+import ./samples { lunar_mission }
+
+fn advised(run: Run) -> Decision { advice(run.navigator)?.decision else panic("it's over") }
+
+fn follow_advice(mission: Mission, faults: [Fault]) -> Navigator {
+  var run = Run(mission, faults)
+  while not run.navigator.is_over() { run = run.after(advised(run)) }
+  run.navigator
+}
+
+fn decisions(navigator: Navigator) -> List<Decision> { navigator.log.map(entry => entry.decision) }
+
+test "with a sound engine, the advice is the first plan with tracking between its burns" {
+  mission = Mission { ..lunar_mission(), tracking_passes: each(0..=5) }
+  end = follow_advice(mission, [])
+  expect end.estimate.phase == :departed
+  expect decisions(end).filter(decision => decision is :fly(_))
+    == Navigator(mission).plans[0].steps.map(step => Decision.fly(step))
+  expect decisions(end).count(decision => decision is :track) == min(mission.tracking_passes, 4)
+}
+
+test "the last tracking pass is saved for the last burn" {
+  end = follow_advice(Mission { ..lunar_mission(), tracking_passes: 1 }, [])
+  expect decisions(end) is [
+    :fly(:burn(_)),
+    :fly(:burn(_)),
+    :fly(:burn(_)),
+    :track,
+    :fly(:wait(_)),
+    :fly(:burn(_)),
+    :finish,
+  ]
+}
+
+test "an early fault is recovered from, but only if it's tracked" {
+  fault = each(
+    Fault { burn: 1, thrust_percent: 80 },
+    Fault { burn: 2, thrust_percent: 115 },
+    Fault { burn: 2, duration_percent: 0 },
+    Fault { burn: 3, duration_percent: 60 },
+  )
+  expect follow_advice(lunar_mission(), [fault]).estimate.phase == :departed
+  blind = Mission { ..lunar_mission(), tracking_passes: 0 }
+  expect follow_advice(blind, [fault]).estimate.phase != :departed
+}
+
+test "the advice is to stop when recovery would take the reserve" {
+  run = Run(lunar_mission(), [Fault { burn: 1, thrust_percent: 0 }]).after(:fly(:burn(20_000)))
+  seen = run.after(:track).navigator
+  expect seen.plans.is_empty()
+  expect advice(seen)
+    == Advice { decision: :finish, reason: "The target can't be reached without the reserve." }
+}
+
+test "a trainee who takes up another plan is kept on it" {
+  var run = Run(lunar_mission(), [])
+  chosen = run.navigator.plans[1]
+  run = run.after(:fly(chosen.steps[0])).after(:track)
+  expect run.navigator.plans[0].style == :phased
+  expect run.navigator.plans[0].steps == chosen.steps[1..]
+}
+
+test "waiting one orbit of several leaves the rest of the plan as it was" {
+  var run = Run(lunar_mission(), [])
+  steps = run.navigator.plans[0].steps
+  for step in steps[..3] { run = run.after(:fly(step)) }
+  expect steps[3] == :wait(6)
+  expect run.after(:fly(:wait(1))).navigator.plans[0].steps == [:wait(5), steps[4]]
+}
+
+// A trainee who mostly takes the advice, with a bad engine, tight fuel and little tracking.
+test "advice is never refused, and its burns leave the real reserve alone" (seed: u32) {
+  var rng = random.new(seed)
+  base = lunar_mission()
+  opens_at = base.start.passage_at + 1h * rng.between(0, 900)
+  mission = Mission {
+    ..base,
+    craft: Craft { ..base.craft, reserve_g: rng.between(0, 16_500) },
+    window: Window { opens_at, closes_at: opens_at + 1h * rng.between(0, 300) },
+    tracking_passes: rng.between(0, 8),
+  }
+
+  faults = List.filled_by(rng.between(0, 5), i => Fault {
+    burn: i + 1,
+    thrust_percent: rng.between(70, 120),
+    duration_percent: rng.between(0, 100),
+  })
+
+  var run = Run(mission, faults)
+  while advice(run.navigator) is some(next) {
+    if rng.chance(0.2) {
+      whim: Decision = if rng.chance(0.5) {
+        :fly(:wait(1))
+      } else {
+        :fly(:burn(rng.between(1, 20_000)))
+      }
+
+      run = run.after(whim) catch _ { continue }
+      continue
+    }
+
+    run = run.after(next.decision)
+    if next.decision is :fly(:burn(_)) {
+      expect run.after(:finish).navigator.estimate.fuel_g >= mission.craft.reserve_g
+    }
+  }
+}
