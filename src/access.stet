@@ -6,7 +6,8 @@ import server/http
 import server/private_rows { Private, Reader }
 import server/saved_state { Tx }
 import ./mission { Mission }
-import ./state { Exercise, State }
+import ./run { Run }
+import ./state { Attempt, Exercise, State }
 
 // Who is asking. The field is private, so that handlers can't read a row themselves.
 pub check Viewer { reader: Reader }
@@ -45,4 +46,23 @@ pub fn briefing(stored: Private<Exercise>) -> Briefing {
   Exercise { title, mission, .. } =
     stored.read(private_rows.read_as(stored.owner)) else panic("a row opens for its owner")
   Briefing { title, mission }
+}
+
+// Any member who has the exercise's id may also fly it. The faults go into the Run, which doesn't
+// give them out.
+pub fn new_attempt(state: State, exercise_id: Str) -> Attempt {
+  stored = error.found(state.exercises.get(exercise_id))
+  Exercise { title, mission, faults, reference } =
+    stored.read(private_rows.read_as(stored.owner)) else panic("a row opens for its owner")
+  Attempt { exercise_id, title, reference, run: Run(mission, faults) }
+}
+
+pub fn read_attempt(viewer: Viewer, stored: Private<Attempt>) -> Attempt? {
+  claim if result is not none { stored.owner == viewer.reader.owner }
+
+  stored.read(viewer.reader)
+}
+
+pub fn attempt(state: State, viewer: Viewer, id: Str) -> Attempt {
+  error.found(read_attempt(viewer, error.found(state.runs.get(id))))
 }

@@ -13,14 +13,22 @@ import server/saved_state
 import ./access
 import ./accounts
 import ./exercises
+import ./runs
 import ./state { database }
 
 // A saved row can only be opened by these functions, each of which says whom it's for.
-claim never uses private_rows.read_as except [access.viewer_for, access.writer_for, access.briefing]
+claim never uses private_rows.read_as except [
+  access.viewer_for,
+  access.writer_for,
+  access.briefing,
+  access.new_attempt,
+  state.State.rules,
+]
 
 fn add_routes(edit router: http.Router<Text>) {
   accounts.add_routes(edit router)
   exercises.add_routes(edit router)
+  runs.add_routes(edit router)
   router.health("/healthz", () => true)
 }
 

@@ -1,5 +1,6 @@
 // These tests run the real server on a simulated network, disk and clock.
 import json
+import tasks
 import server/access_test { Customer }
 import server/request_search
 import server/scenarios { Reply, TestClient, anonymous, as_user, day, kill, start, wait }
@@ -96,17 +97,129 @@ test "exercises are listed a page at a time" with scenarios {
   })
 }
 
+const full_burn = `{"action":"burn","fuel_g":20000}`
+const track = `{"action":"track"}`
+
+fn start_run(trainee: TestClient, exercise_id: Str) -> Text {
+  trainee.post("/runs", json.object().put("exercise_id", exercise_id).finish()).text_at("id")
+}
+
+fn decide(trainee: TestClient, run: Str, turn: Int, decision: Str) -> Reply {
+  trainee.post("/runs/{run}/decisions", "\{\"turn\":{turn},\"decision\":{decision}}")
+}
+
+fn follow_advice(trainee: TestClient, run: Str) -> Reply {
+  var reply = trainee.get("/runs/{run}")
+  while reply.json_at("is_over") == "false" {
+    reply = decide(trainee, run, reply.int_at("turn"), reply.json_at("advice.decision"))
+  }
+
+  reply
+}
+
+// Ann sets an exercise, and Bo starts a run of it.
+fn in_class(scene: fn(TestClient, TestClient, Text, Text)) {
+  with_server(() => {
+    (ann, bo) = (sign_up("ann"), sign_up("bo"))
+    exercise = ann.post("/exercises", exercise_body()).text_at("id")
+    scene(ann, bo, exercise, start_run(bo, exercise))
+  })
+}
+
+test "the same decisions give the same run, on another day and after a restart" with scenarios {
+  in_class((_, bo, exercise, run) => {
+    end = follow_advice(bo, run)
+    expect end.text_at("estimate.phase") == "departed"
+
+    wait(day)
+    again = start_run(bo, exercise)
+    for i in 0..end.int_at("log.size") {
+      kill()
+      start([])
+      expect decide(bo, again, i + 1, end.json_at("log.{i}.decision")).status() == 200
+    }
+
+    expect bo.get("/runs/{again}").body.replace(again, run) == end.body
+  })
+}
+
+test "until tracking, a faulty run reads just as a sound one does" with scenarios {
+  in_class((ann, bo, _, faulty) => {
+    sound = start_run(bo, ann.post("/exercises", exercise_body([])).text_at("id"))
+    for i, decision in [full_burn, track, full_burn, `{"action":"wait"}`, full_burn] {
+      expect decide(bo, faulty, i + 1, decision).body.replace(faulty, sound)
+        == decide(bo, sound, i + 1, decision).body
+    }
+
+    expect decide(bo, faulty, 6, track).int_at("estimate.period_ms")
+      < decide(bo, sound, 6, track).int_at("estimate.period_ms")
+  })
+}
+
+test "a refused decision says why, and changes nothing" with scenarios {
+  in_class((ann, bo, _, run) => {
+    before = bo.get("/runs/{run}").body
+    expect decide(bo, run, 2, full_burn).text_at("error") == "wrong_turn"
+    expect decide(bo, run, 1, track).text_at("error") == "nothing_to_track"
+    expect decide(bo, run, 1, `{"action":"burn","fuel_g":20001}`).text_at("error")
+      == "burn_too_long"
+    for grams in ["0", "-1", "1.5"] {
+      expect decide(bo, run, 1, full_burn.replace("20000", grams)).status() == 400
+    }
+
+    expect decide(ann, run, 1, full_burn).status() == 404
+    expect bo.get("/runs/{run}").body == before
+  })
+}
+
+test "of several burns that are sent for one turn, only one fires" with scenarios {
+  in_class((_, bo, _, run) => {
+    statuses =
+      simulate(only: [], () => tasks.map_index(3, _ => decide(bo, run, 1, full_burn).status()))
+    expect statuses.sorted() == [200, 409, 409]
+    expect bo.get("/runs/{run}").int_at("estimate.fuel_g") == 70_000
+  })
+}
+
+test "whatever fails, an acknowledged burn is kept and a retry doesn't fire twice" with scenarios {
+  in_class((_, bo, _, run) => {
+    reply = simulate(() => decide(bo, run, 1, full_burn))
+    if reply.end is :status(200) { expect bo.get("/runs/{run}").body == reply.body }
+    _ = decide(bo, run, 1, full_burn)
+    expect decide(bo, run, 2, track).int_at("estimate.fuel_g") == 70_000
+  })
+}
+
+test "a run outlives its exercise, until its trainee deletes it" with scenarios {
+  in_class((ann, bo, exercise, run) => {
+    expect ann.delete("/exercises/{exercise}").status() == 204
+    expect follow_advice(bo, run).text_at("estimate.phase") == "departed"
+    expect bo.get("/runs").text_at("items.0.id") == run
+    expect bo.delete("/runs/{run}").status() == 204
+    expect bo.get("/runs").int_at("items.size") == 0
+  })
+}
+
 // Creates one customer, which here is a single member. The next tests find each route by
 // themselves. If one of them can't make a request work, send that route one here.
 fn set_up_customer(name: Str) -> Customer {
   (owner, spare) = (sign_up(name), log_in(name))
-  expect owner.post("/exercises", exercise_body(title: "{name}'s drill")).status() == 201
+  exercise_id = owner.post("/exercises", exercise_body(title: "{name}'s drill")).text_at("id")
+  (finished, open) = (start_run(owner, exercise_id), start_run(owner, exercise_id))
+  for i, decision in [full_burn, `{"action":"wait","orbits":2}`, track, `{"action":"finish"}`] {
+    expect decide(owner, finished, i + 1, decision).status() == 200
+  }
+
+  expect decide(owner, open, 1, full_burn).status() == 200
   Customer { people: [owner], leavers: [(spare, spare.new_request("POST", "/logout", ""))] }
 }
 
 test "each route keeps customers apart" with scenarios {
   set_time_limit(5m)
-  access_test.run(with_server, set_up_customer, [:shared_input("GET /briefings/:id", "id")])
+  access_test.run(with_server, set_up_customer, [
+    :shared_input("GET /briefings/:id", "id"),
+    :shared_input("POST /runs", "exercise_id"),
+  ])
 }
 
 // This fails if a generated request breaks a rule in state.stet, causes a panic or gets a 500.

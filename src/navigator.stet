@@ -42,6 +42,11 @@ pub fn Navigator.is_over(self) -> Bool {
   @log.last()?.decision == :finish or (@is_confirmed and @estimate.phase is not :orbiting)
 }
 
+// Whether this has all of the earlier log, unchanged.
+pub fn Navigator.follows(self, earlier: Navigator) -> Bool {
+  @mission == earlier.mission and @log.first_items(earlier.log.size) == earlier.log
+}
+
 pub table Refusal  | explanation: Literal {
   run_over         | "This run is over."
   out_of_turns     | "This run has had 500 decisions, so all that's left is to finish."

@@ -5,6 +5,7 @@ import server/saved_state { Tx }
 import server/store
 import ./mission { Faults, Mission }
 import ./plan { Plan }
+import ./run { Run }
 
 pub type Title = Text where 1 <= it.char_count() <= 200
 
@@ -17,10 +18,20 @@ pub ExerciseIndexes is store.Indexes<Text, Private<Exercise>> {
   fn add_keys(edit self, _id: Text, stored: Private<Exercise>) { @instructor.add(stored.owner) }
 }
 
-// Rows are keyed by their ids. An exercise's owner is its instructor.
+// A run has its own copy of what it needs from the exercise, so it outlives that.
+pub data Attempt { exercise_id: Text, title: Title, reference: Plan, run: Run }
+
+pub data RunIndexes { trainee: store.Index<Text> }
+
+pub RunIndexes is store.Indexes<Text, Private<Attempt>> {
+  fn add_keys(edit self, _id: Text, stored: Private<Attempt>) { @trainee.add(stored.owner) }
+}
+
+// Rows are keyed by their ids. An exercise's owner is its instructor, and a run's is its trainee.
 pub type State {
   pub exercises: store.Table<Text, Private<Exercise>, store.InMemory, ExerciseIndexes> =
     store.Table(),
+  pub runs: store.Table<Text, Private<Attempt>, store.InMemory, RunIndexes> = store.Table(),
 }
 
 pub State is store.Tables
@@ -29,10 +40,12 @@ pub const database = saved_state.Database<State>.new()
 
 // Deletes a removed member's rows. The library calls it as that member.
 pub fn State.remove_member(edit self, edit tx: Tx, _member_id: Str) {
-  State { exercises: _ } = self  // A new table won't compile until it's listed here.
+  State { exercises: _, runs: _ } = self  // A new table won't compile until it's listed here.
   for id in @exercises.all_with_key(it => it.instructor, tx.user_id).keys() {
     @exercises.remove(id)
   }
+
+  for id in @runs.all_with_key(it => it.trainee, tx.user_id).keys() { @runs.remove(id) }
 }
 
 pub State is saved_state.Stored {
@@ -40,7 +53,7 @@ pub State is saved_state.Stored {
 
   // This runs after every change, whichever route made it. If a rule is broken, nothing is saved.
   fn rules(before: State, after: State, edit tx: Tx) {
-    State { exercises } = after  // A new table won't compile until it's listed here.
+    State { exercises, runs } = after  // A new table won't compile until it's listed here.
 
     only_instructor = exercises.all_changes(before.exercises, (_, was, now) => match (was, now) {
       (none, some(row)) | (some(row), none) => row.owner == tx.user_id
@@ -56,6 +69,27 @@ pub State is saved_state.Stored {
       "a member has at most 1,000 exercises",
       exercises.count_by(it => it.instructor, tx.user_id) <= 1_000,
       message: "You have 1,000 exercises. Delete one first.",
+    )
+
+    only_trainee = runs.all_changes(before.runs, (_, was, now) => {
+      (was?.owner else tx.user_id) == tx.user_id and (now?.owner else tx.user_id) == tx.user_id
+    })
+
+    tx.guard_rule("only its trainee changes a run", only_trainee)
+
+    only_grows = runs.all_changes(before.runs, (_, was, now) => {
+      (some(old_row), some(new_row)) = (was, now) else return true
+      reader = private_rows.read_as(old_row.owner)
+      (some(earlier), some(later)) = (old_row.read(reader), new_row.read(reader)) else return false
+      later.run.navigator.follows(earlier.run.navigator)
+    })
+
+    tx.guard_rule("a run's decisions are never rewritten", only_grows)
+
+    tx.guard_rule(
+      "a member has at most 200 runs",
+      runs.count_by(it => it.trainee, tx.user_id) <= 200,
+      message: "You have 200 runs. Delete one first.",
     )
   }
 }

@@ -1,12 +1,14 @@
 // These tests break each rule in `State.rules` on purpose. The routes never do, so nothing else
 // would notice if a rule were weakened or removed.
+import ./navigator { Decision }
 import ./samples { lunar_mission }
 
 // Returns whether the rules let `user_id` make this edit, starting from a State in which Ann has
-// one exercise.
+// one exercise, and a run with one decision.
 fn is_allowed(user_id: Str, make_edit: fn(edit State)) -> Bool {
   var before = State {}
   put_exercise(edit before, "ann", "e0")
+  put_run(edit before, "ann", "r0", [:fly(:wait(1))])
   var after = copy before, tx = saved_state.fake_tx(user_id, Moment.epoch())
   make_edit(edit after)
   saved_state.run_rules(before, after, edit tx)
@@ -17,6 +19,16 @@ fn put_exercise(edit state: State, owner: Str, id: Str, take title: Title = "Dri
   reference = Plan { style: :direct, steps: [] }
   exercise = Exercise { title, mission: lunar_mission(), faults: [], reference }
   state.exercises.put(id, Private(owner, exercise))
+}
+
+fn put_run(edit state: State, owner: Str, id: Str, decisions: [Decision] = []) {
+  var run = Run(lunar_mission(), [])
+  for decision in decisions {
+    run = run.after(decision) catch _ { panic("it's allowed") }
+  }
+
+  reference = Plan { style: :direct, steps: [] }
+  state.runs.put(id, Private(owner, Attempt { exercise_id: "e0", title: "Drill", reference, run }))
 }
 
 test "only its instructor adds or removes an exercise, and nobody edits it" {
@@ -34,9 +46,31 @@ test "a member has at most 1,000 exercises" {
   )
 }
 
+test "only its trainee changes a run" {
+  longer: List<Decision> = [:fly(:wait(1)), :finish]
+  expect is_allowed("ann", state => put_run(edit state, "ann", "r0", longer))
+  expect not is_allowed("bo", state => put_run(edit state, each("ann", "bo"), "r0", longer))
+  expect not is_allowed("bo", state => put_run(edit state, "ann", "r1"))
+  expect not is_allowed("bo", state => state.runs.remove("r0"))
+}
+
+test "a run's decisions are never rewritten" {
+  expect not is_allowed("ann", state => put_run(edit state, "ann", "r0", []))
+  expect not is_allowed("ann", state => put_run(edit state, "ann", "r0", [:fly(:wait(2)), :finish]))
+}
+
+test "a member has at most 200 runs" {
+  expect is_allowed("ann", state => for i in 1..200 { put_run(edit state, "ann", "r{i}") })
+  expect not is_allowed("ann", state => for i in 1..=200 { put_run(edit state, "ann", "r{i}") })
+}
+
 test "a removed member's rows are deleted, and nobody else's are" {
   var state = State {}, tx = saved_state.fake_tx("ann", Moment.epoch())
-  for owner in ["ann", "bo"] { put_exercise(edit state, owner, "{owner}'s") }
+  for owner in ["ann", "bo"] {
+    put_exercise(edit state, owner, "{owner}'s")
+    put_run(edit state, owner, "{owner}'s")
+  }
+
   state.remove_member(edit tx, "ann")
-  expect state.exercises.all().keys() == ["bo's"]
+  expect state.exercises.all().keys() == ["bo's"] and state.runs.all().keys() == ["bo's"]
 }

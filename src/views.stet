@@ -3,7 +3,33 @@ import json { Json }
 import ./mission { Mission }
 import ./orbit { Km, Speed }
 import ./plan { Plan, Style }
-import ./probe { Probe }
+import ./probe { Phase, Probe }
+
+// There's no apogee or period once the probe has left Earth's influence.
+pub data ProbeView {
+  phase: Phase,
+  passage: Int,
+  passage_at: Moment,
+  perigee_speed_m_s: Speed,
+  apogee_km: Km?,
+  period_ms: Int?,
+  fuel_g: Int,
+}
+
+pub ProbeView is Json
+
+pub fn probe_view(mission: Mission, probe: Probe) -> ProbeView {
+  path = probe.ellipse(mission)
+  ProbeView {
+    phase: probe.phase,
+    passage: probe.passage,
+    passage_at: probe.passage_at,
+    perigee_speed_m_s: probe.speed,
+    apogee_km: path?.apogee_km,
+    period_ms: path?.period.ms(),
+    fuel_g: probe.fuel_g,
+  }
+}
 
 // A step begins at `passage`, and `apogee_km` is what it leaves.
 pub data StepView {

@@ -1,0 +1,79 @@
+// A run as its trainee is sent it. It's made from the Navigator alone.
+import json { Json }
+import ./advice
+import ./mission { BurnGrams, Mission }
+import ./navigator { Decision, Navigator }
+import ./probe { Orbits }
+import ./views { PlanView, ProbeView }
+
+pub data Burn { fuel_g: BurnGrams }
+pub data Wait { orbits: Orbits = 1 }
+
+// A decision in JSON, as in {"action":"burn","fuel_g":20000}.
+pub type Order = burn(Burn) | wait(Wait) | track | finish
+pub Order is Json { tag = :member("action") }
+
+pub fn Order.decision(self) -> Decision {
+  match self {
+    :burn(burn) => :fly(:burn(burn.fuel_g))
+    :wait(wait) => :fly(:wait(wait.orbits))
+    :track => :track
+    :finish => :finish
+  }
+}
+
+pub fn order_for(decision: Decision) -> Order {
+  match decision {
+    :fly(:burn(fuel_g)) => :burn(Burn { fuel_g })
+    :fly(:wait(orbits)) => :wait(Wait { orbits })
+    :track => :track
+    :finish => :finish
+  }
+}
+
+pub data AdviceView { decision: Order, reason: Text }
+pub data EntryView { turn: Int, decision: Order, is_confirmed: Bool, estimate: ProbeView }
+
+pub data RunView {
+  id: Text,
+  title: Text,
+  mission: Mission,
+  turn: Int,
+  is_over: Bool,
+  tracking_left: Int,
+  is_confirmed: Bool,
+  estimate: ProbeView,
+  advice: AdviceView?,
+  plans: List<PlanView>,
+  log: List<EntryView>,
+}
+
+pub RunView is Json
+
+pub fn run_view(id: Str, title: Str, navigator: Navigator) -> RunView {
+  mission = navigator.mission
+  RunView {
+    id,
+    title,
+    mission,
+    turn: navigator.turn(),
+    is_over: navigator.is_over(),
+    tracking_left: navigator.tracking_left,
+    is_confirmed: navigator.is_confirmed,
+    estimate: views.probe_view(mission, navigator.estimate),
+    advice: advice.advice(navigator)
+      .map(next => AdviceView { decision: order_for(next.decision), reason: next.reason }),
+    plans: navigator.plans.map(plan => views.plan_view(mission, navigator.estimate, plan)),
+    log: List.filled_by(navigator.log.size, i => entry_view(navigator, i)),
+  }
+}
+
+fn entry_view(navigator: Navigator, index: Int) -> EntryView {
+  entry = navigator.log[index]
+  EntryView {
+    turn: index + 1,
+    decision: order_for(entry.decision),
+    is_confirmed: entry.is_confirmed,
+    estimate: views.probe_view(navigator.mission, entry.estimate),
+  }
+}
