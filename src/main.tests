@@ -126,6 +126,20 @@ fn in_class(scene: fn(TestClient, TestClient, Text, Text)) {
   })
 }
 
+test "a trainee recovers from a weak burn, and is compared with the reference plan" with scenarios {
+  in_class((ann, bo, exercise, run) => {
+    expect not bo.get("/runs/{run}").contains("debrief")
+    end = follow_advice(bo, run)
+    expect end.text_at("debrief.flown.outcome") == "departed"
+    expect end.json_at("debrief.reference_plan")
+      == ann.get("/exercises/{exercise}").json_at("reference_plan")
+    expect end.int_at("debrief.difference.fuel_g")
+      == 90_000 - end.int_at("estimate.fuel_g") - 73_695
+    expect end.int_at("debrief.difference.fuel_g") > 2_000
+    expect not end.contains("percent") and not end.contains("advice")
+  })
+}
+
 test "the same decisions give the same run, on another day and after a restart" with scenarios {
   in_class((_, bo, exercise, run) => {
     end = follow_advice(bo, run)

@@ -1,8 +1,10 @@
-// A run as its trainee is sent it. It's made from the Navigator alone.
+// A run as its trainee is sent it. It's made from the Navigator, and never from the Run.
 import json { Json }
 import ./advice
+import ./debrief { Debrief }
 import ./mission { BurnGrams, Mission }
 import ./navigator { Decision, Navigator }
+import ./plan { Plan }
 import ./probe { Orbits }
 import ./views { PlanView, ProbeView }
 
@@ -45,12 +47,13 @@ pub data RunView {
   estimate: ProbeView,
   advice: AdviceView?,
   plans: List<PlanView>,
+  debrief: Debrief?,
   log: List<EntryView>,
 }
 
 pub RunView is Json
 
-pub fn run_view(id: Str, title: Str, navigator: Navigator) -> RunView {
+pub fn run_view(id: Str, title: Str, reference: Plan, navigator: Navigator) -> RunView {
   mission = navigator.mission
   RunView {
     id,
@@ -64,6 +67,7 @@ pub fn run_view(id: Str, title: Str, navigator: Navigator) -> RunView {
     advice: advice.advice(navigator)
       .map(next => AdviceView { decision: order_for(next.decision), reason: next.reason }),
     plans: navigator.plans.map(plan => views.plan_view(mission, navigator.estimate, plan)),
+    debrief: debrief.debrief(navigator, reference),
     log: List.filled_by(navigator.log.size, i => entry_view(navigator, i)),
   }
 }

@@ -19,7 +19,7 @@ pub fn add_routes(edit router: http.Router<Text>) {
 }
 
 fn view(id: Str, attempt: Attempt) -> RunView {
-  run_view.run_view(id, attempt.title, attempt.run.navigator)
+  run_view.run_view(id, attempt.title, attempt.reference, attempt.run.navigator)
 }
 
 data NewRun is Json { exercise_id: Text }
