@@ -170,6 +170,33 @@ test "until tracking, a faulty run reads just as a sound one does" with scenario
   })
 }
 
+test "a preview shows what a burn would, and fires nothing" with scenarios {
+  in_class((_, bo, _, run) => {
+    preview = bo.get("/runs/{run}/preview?fuel_g=20000")
+    expect preview.json_at("touches_reserve") == "false"
+    expect bo.get("/runs/{run}/preview?fuel_g=20001").text_at("error") == "burn_too_long"
+
+    fired = decide(bo, run, 1, full_burn)
+    for part in ["estimate", "plans"] { expect fired.json_at(part) == preview.json_at(part) }
+
+    for turn in 2..=4 {
+      _ = decide(bo, run, turn, full_burn.replace("20000", "19000"))
+    }
+
+    expect bo.get("/runs/{run}/preview?fuel_g=5000").status() == 409
+  })
+}
+
+test "a preview warns of the first gram of the reserve" with scenarios {
+  in_class((ann, bo, _, _) => {
+    body = exercise_body().replace(`"reserve_g":8000`, `"reserve_g":16000`)
+    run = start_run(bo, ann.post("/exercises", body).text_at("id"))
+    for turn in 1..=3 { _ = decide(bo, run, turn, full_burn) }
+    expect bo.get("/runs/{run}/preview?fuel_g=14000").json_at("touches_reserve") == "false"
+    expect bo.get("/runs/{run}/preview?fuel_g=14001").json_at("touches_reserve") == "true"
+  })
+}
+
 test "a refused decision says why, and changes nothing" with scenarios {
   in_class((ann, bo, _, run) => {
     before = bo.get("/runs/{run}").body
@@ -225,6 +252,7 @@ fn set_up_customer(name: Str) -> Customer {
   }
 
   expect decide(owner, open, 1, full_burn).status() == 200
+  expect owner.get("/runs/{open}/preview?fuel_g=100").status() == 200
   Customer { people: [owner], leavers: [(spare, spare.new_request("POST", "/logout", ""))] }
 }
 

@@ -4,7 +4,8 @@ import ./advice
 import ./debrief { Debrief }
 import ./mission { BurnGrams, Mission }
 import ./navigator { Decision, Navigator }
-import ./plan { Plan }
+import ./orbit { Speed }
+import ./plan { Plan, Step }
 import ./probe { Orbits }
 import ./views { PlanView, ProbeView }
 
@@ -66,10 +67,14 @@ pub fn run_view(id: Str, title: Str, reference: Plan, navigator: Navigator) -> R
     estimate: views.probe_view(mission, navigator.estimate),
     advice: advice.advice(navigator)
       .map(next => AdviceView { decision: order_for(next.decision), reason: next.reason }),
-    plans: navigator.plans.map(plan => views.plan_view(mission, navigator.estimate, plan)),
+    plans: plan_views(navigator),
     debrief: debrief.debrief(navigator, reference),
     log: List.filled_by(navigator.log.size, i => entry_view(navigator, i)),
   }
+}
+
+fn plan_views(navigator: Navigator) -> List<PlanView> {
+  navigator.plans.map(plan => views.plan_view(navigator.mission, navigator.estimate, plan))
 }
 
 fn entry_view(navigator: Navigator, index: Int) -> EntryView {
@@ -79,5 +84,25 @@ fn entry_view(navigator: Navigator, index: Int) -> EntryView {
     decision: order_for(entry.decision),
     is_confirmed: entry.is_confirmed,
     estimate: views.probe_view(navigator.mission, entry.estimate),
+  }
+}
+
+pub data Preview {
+  delta_v_m_s: Speed,
+  touches_reserve: Bool,
+  estimate: ProbeView,
+  plans: List<PlanView>,
+}
+
+pub Preview is Json
+
+// What the trainee would be shown after this step.
+pub fn preview(navigator: Navigator, step: Step) -> Preview {
+  next = navigator.after_step(step)
+  Preview {
+    delta_v_m_s: next.estimate.speed - navigator.estimate.speed,
+    touches_reserve: step.fuel_g() > plan.spare_fuel_g(navigator.mission, navigator.estimate),
+    estimate: views.probe_view(next.mission, next.estimate),
+    plans: plan_views(next),
   }
 }

@@ -5,15 +5,18 @@ import server/http { Created, Reply, Request, Response, SignedIn }
 import server/private_rows { Private }
 import server/verbs { Verbs }
 import ./access
+import ./mission { BurnGrams }
 import ./navigator { Refusal }
 import ./paging { Page, Wanted }
-import ./run_view { Order, RunView }
+import ./plan { Step }
+import ./run_view { Order, Preview, RunView }
 import ./state { Attempt, database }
 
 pub fn add_routes(edit router: http.Router<Text>) {
   router.write("POST /runs", create)
   router.read("GET /runs", list)
   router.read("GET /runs/:id", show)
+  router.read("GET /runs/:id/preview", preview)
   router.write("POST /runs/:id/decisions", decide)
   router.write("DELETE /runs/:id", delete)
 }
@@ -56,6 +59,17 @@ fn list(caller: SignedIn<Text>, request: Request, wanted: Wanted) -> Page<RunSum
 
 fn show(caller: SignedIn<Text>, request: Request, id: Str) -> RunView {
   database.read(request, state => view(id, access.attempt(state, access.viewer_for(caller), id)))
+}
+
+data TrialBurn is http.Query { fuel_g: BurnGrams }
+
+fn preview(caller: SignedIn<Text>, request: Request, id: Str, trial: TrialBurn) -> Preview {
+  database.read(request, state => {
+    navigator = access.attempt(state, access.viewer_for(caller), id).run.navigator
+    step = Step.burn(trial.fuel_g)
+    if navigator.refusal(:fly(step)) is some(refusal) { fail refused(refusal) }
+    run_view.preview(navigator, step)
+  })
 }
 
 // A decision names its turn, so one that's sent twice, or from a stale screen, can't fire twice.
