@@ -66,3 +66,14 @@ pub fn read_attempt(viewer: Viewer, stored: Private<Attempt>) -> Attempt? {
 pub fn attempt(state: State, viewer: Viewer, id: Str) -> Attempt {
   error.found(read_attempt(viewer, error.found(state.runs.get(id))))
 }
+
+// A run can also be read by the instructor of its exercise, for as long as that exists.
+pub fn read_as_instructor(state: State, viewer: Viewer, stored: Private<Attempt>) -> Attempt? {
+  claim if result is some(seen) {
+    state.exercises.row(seen.exercise_id)?.owner == viewer.reader.owner
+  }
+
+  found = try stored.read(private_rows.read_as(stored.owner))
+  set_by = try state.exercises.get(found.exercise_id)
+  if set_by.owner == viewer.reader.owner { found } else { none }
+}

@@ -1,6 +1,8 @@
 // Chooses the decision to put to the trainee next, from what they know.
+import ./mission { Fault, Mission }
 import ./navigator { Decision, Navigator, most_turns }
 import ./planner
+import ./run { Run }
 
 pub data Advice { decision: Decision, reason: Text }
 
@@ -42,4 +44,14 @@ fn why_finish(navigator: Navigator) -> Text {
     :overshot => "By the estimate, the apogee is above the target."
     :missed_window => "By the estimate, the next passage is after the window closes."
   }
+}
+
+// Flies a whole run as a trainee who takes all of the advice would.
+pub fn follow(mission: Mission, faults: [Fault]) -> Navigator {
+  var run = Run(mission, faults)
+  while advice(run.navigator) is some(next) {
+    run = run.after(next.decision) catch _ { panic("advice is never refused") }
+  }
+
+  run.navigator
 }

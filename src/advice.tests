@@ -1,21 +1,12 @@
 import random
-import ./mission { Craft, Fault, Mission, Window }
-import ./run { Run }
+import ./mission { Craft, Window }
 import ./samples { lunar_mission }
-
-fn advised(run: Run) -> Decision { advice(run.navigator)?.decision else panic("it's over") }
-
-fn follow_advice(mission: Mission, faults: [Fault]) -> Navigator {
-  var run = Run(mission, faults)
-  while not run.navigator.is_over() { run = run.after(advised(run)) }
-  run.navigator
-}
 
 fn decisions(navigator: Navigator) -> List<Decision> { navigator.log.map(entry => entry.decision) }
 
 test "with a sound engine, the advice is the first plan with tracking between its burns" {
   mission = Mission { ..lunar_mission(), tracking_passes: each(0..=5) }
-  end = follow_advice(mission, [])
+  end = follow(mission, [])
   expect end.estimate.phase == :departed
   expect decisions(end).filter(decision => decision is :fly(_))
     == Navigator(mission).plans[0].steps.map(step => Decision.fly(step))
@@ -23,7 +14,7 @@ test "with a sound engine, the advice is the first plan with tracking between it
 }
 
 test "the last tracking pass is saved for the last burn" {
-  end = follow_advice(Mission { ..lunar_mission(), tracking_passes: 1 }, [])
+  end = follow(Mission { ..lunar_mission(), tracking_passes: 1 }, [])
   expect decisions(end) is [
     :fly(:burn(_)),
     :fly(:burn(_)),
@@ -42,9 +33,9 @@ test "an early fault is recovered from, but only if it's tracked" {
     Fault { burn: 2, duration_percent: 0 },
     Fault { burn: 3, duration_percent: 60 },
   )
-  expect follow_advice(lunar_mission(), [fault]).estimate.phase == :departed
+  expect follow(lunar_mission(), [fault]).estimate.phase == :departed
   blind = Mission { ..lunar_mission(), tracking_passes: 0 }
-  expect follow_advice(blind, [fault]).estimate.phase != :departed
+  expect follow(blind, [fault]).estimate.phase != :departed
 }
 
 test "the advice is to stop when recovery would take the reserve" {

@@ -9,7 +9,7 @@ import ./views { PlanView }
 
 pub type Outcome = departed | overshot | missed_window | abandoned
 
-table outcome_of(phase: Phase) -> Outcome {
+pub table outcome_of(phase: Phase) -> Outcome {
   :departed      => :departed
   :overshot      => :overshot
   :missed_window => :missed_window

@@ -15,6 +15,7 @@ import ./accounts
 import ./exercises
 import ./runs
 import ./state { database }
+import ./supervision
 
 // A saved row can only be opened by these functions, each of which says whom it's for.
 claim never uses private_rows.read_as except [
@@ -22,6 +23,7 @@ claim never uses private_rows.read_as except [
   access.writer_for,
   access.briefing,
   access.new_attempt,
+  access.read_as_instructor,
   state.State.rules,
 ]
 
@@ -29,6 +31,7 @@ fn add_routes(edit router: http.Router<Text>) {
   accounts.add_routes(edit router)
   exercises.add_routes(edit router)
   runs.add_routes(edit router)
+  supervision.add_routes(edit router)
   router.health("/healthz", () => true)
 }
 

@@ -231,6 +231,39 @@ test "whatever fails, an acknowledged burn is kept and a retry doesn't fire twic
   })
 }
 
+test "the instructor sees the real probe, before the trainee has tracked it" with scenarios {
+  in_class((ann, bo, exercise, run) => {
+    for turn in 1..=2 { _ = decide(bo, run, turn, full_burn) }
+    review = ann.get("/exercises/{exercise}/runs/{run}")
+    expect review.json_at("run") == bo.get("/runs/{run}").body
+    expect review.json_at("actual.1") != review.json_at("run.estimate")
+    expect review.json_at("actual.1") == decide(bo, run, 3, track).json_at("estimate")
+
+    _ = follow_advice(bo, run)
+    listed = ann.get("/exercises/{exercise}/runs")
+    expect listed.text_at("items.0.trainee") == "bo"
+      and listed.text_at("items.0.outcome") == "departed"
+  })
+}
+
+test "a trainee can't use the instructor's routes, even for their own run" with scenarios {
+  in_class((_, bo, exercise, run) => {
+    for route in ["runs", "runs/{run}", "demonstration"] {
+      expect bo.get("/exercises/{exercise}/{route}").status() == 404
+    }
+
+    own = bo.post("/exercises", exercise_body()).text_at("id")
+    expect bo.get("/exercises/{own}/runs/{run}").status() == 404
+  })
+}
+
+test "a demonstration is the run that taking all of the advice gives" with scenarios {
+  in_class((ann, bo, exercise, run) => {
+    shown = ann.get("/exercises/{exercise}/demonstration").json_at("run")
+    expect shown == follow_advice(bo, run).body.replace(run, "demonstration")
+  })
+}
+
 test "a run outlives its exercise, until its trainee deletes it" with scenarios {
   in_class((ann, bo, exercise, run) => {
     expect ann.delete("/exercises/{exercise}").status() == 204

@@ -21,10 +21,13 @@ pub ExerciseIndexes is store.Indexes<Text, Private<Exercise>> {
 // A run has its own copy of what it needs from the exercise, so it outlives that.
 pub data Attempt { exercise_id: Text, title: Title, reference: Plan, run: Run }
 
-pub data RunIndexes { trainee: store.Index<Text> }
+pub data RunIndexes { trainee: store.Index<Text>, exercise: store.Index<Text> }
 
 pub RunIndexes is store.Indexes<Text, Private<Attempt>> {
-  fn add_keys(edit self, _id: Text, stored: Private<Attempt>) { @trainee.add(stored.owner) }
+  fn add_keys(edit self, _id: Text, stored: Private<Attempt>) {
+    @trainee.add(stored.owner)
+    @exercise.add(stored.read_for_index(@exercise).exercise_id)
+  }
 }
 
 // Rows are keyed by their ids. An exercise's owner is its instructor, and a run's is its trainee.

@@ -1,0 +1,90 @@
+// The routes by which an instructor sees what really happened. Each needs the whole exercise,
+// which only its instructor can open.
+import error
+import json { Json }
+import server/http { Request, SignedIn }
+import server/verbs { Verbs }
+import ./access
+import ./advice
+import ./debrief { Outcome }
+import ./mission { Fault }
+import ./navigator { Navigator }
+import ./paging { Page, Wanted }
+import ./probe { Probe }
+import ./run_view { RunView }
+import ./state { database, Exercise }
+import ./views { ProbeView }
+
+pub fn add_routes(edit router: http.Router<Text>) {
+  router.read("GET /exercises/:id/runs", list)
+  router.read("GET /exercises/:id/runs/:run_id", show)
+  router.read("GET /exercises/:id/demonstration", demonstrate)
+}
+
+// There's no outcome until the run is over.
+data TraineeRun is Json { id: Text, trainee: Text?, turn: Int, outcome: Outcome? }
+
+fn list(caller: SignedIn<Text>, request: Request, id: Str, wanted: Wanted) -> Page<TraineeRun> {
+  members = database.members()
+  database.read(request, state => {
+    viewer = access.viewer_for(caller)
+    _ = access.exercise(state, viewer, id)  // This fails unless it's theirs.
+    rows = state.runs.all_with_key(it => it.exercise, id)
+    page = rows.page(wanted.from, wanted.limit, (run_id, stored) => {
+      attempt = try access.read_as_instructor(state, viewer, stored)
+      navigator = attempt.run.navigator
+      TraineeRun {
+        id: run_id,
+        trainee: members.get(stored.owner)?.name,
+        turn: navigator.turn(),
+        outcome: if navigator.is_over() {
+          debrief.outcome_of(navigator.estimate.phase)
+        } else {
+          none
+        },
+      }
+    })
+
+    Page { items: page.items, next: page.next }
+  })
+}
+
+// `actual` has the real probe after each entry of the run's log.
+data Review is Json { run: RunView, actual: List<ProbeView> }
+
+fn review(id: Str, exercise: Exercise, navigator: Navigator) -> Review {
+  Review {
+    run: run_view.run_view(id, exercise.title, exercise.reference, navigator),
+    actual: replay(navigator, exercise.faults)
+      .map(probe => views.probe_view(exercise.mission, probe)),
+  }
+}
+
+// A Run never gives out its real probe, but whoever has the faults can fly the log again.
+fn replay(navigator: Navigator, faults: [Fault]) -> List<Probe> {
+  var probe = Probe.parked(navigator.mission), history = List<Probe>()
+  for entry in navigator.log {
+    if entry.decision is :fly(step) { probe = step.flown(navigator.mission, probe, faults) }
+    history.push(probe)
+  }
+
+  history
+}
+
+fn show(caller: SignedIn<Text>, request: Request, id: Str, run_id: Str) -> Review {
+  database.read(request, state => {
+    viewer = access.viewer_for(caller)
+    exercise = access.exercise(state, viewer, id)
+    stored = error.found(state.runs.get(run_id))
+    attempt = error.found(access.read_as_instructor(state, viewer, stored))
+    if attempt.exercise_id != id { fail error.not_found() }
+    review(run_id, exercise, attempt.run.navigator)
+  })
+}
+
+// Shows the instructor whether the faults can be survived by taking all of the advice.
+fn demonstrate(caller: SignedIn<Text>, request: Request, id: Str) -> Review {
+  exercise = database.read(request, state => access.exercise(state, access.viewer_for(caller), id))
+  navigator = request.compute(() => advice.follow(exercise.mission, exercise.faults))
+  review("demonstration", exercise, navigator)
+}
