@@ -73,7 +73,7 @@ pub fn Navigator.refusal(self, decision: Decision) -> Refusal? {
   }
 }
 
-pub fn Navigator.after_step(self, step: Step) -> Navigator {
+pub fn Navigator.after_step(take self, step: Step) -> Navigator {
   estimate = step.forecast(@mission, @estimate)
   is_confirmed = @is_confirmed and step is :wait(_)
   entry = Entry { decision: :fly(step), estimate, is_confirmed }
@@ -95,7 +95,7 @@ fn Navigator.plans_after(self, step: Step, estimate: Probe) -> List<Plan> {
 
 // Takes in what tracking measured, for a decision to track or to finish. Any surprise means that
 // the plans are rebuilt.
-pub fn Navigator.after_fix(self, decision: Decision, measured: Probe) -> Navigator {
+pub fn Navigator.after_fix(take self, decision: Decision, measured: Probe) -> Navigator {
   plans: List<Plan> = match decision {
     :finish => []
     _ if measured == @estimate => @plans

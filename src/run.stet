@@ -15,7 +15,7 @@ pub fn Run.new(mission: Mission, faults: [Fault]) -> Run uses nothing {
 }
 
 // Fails with a Refusal. It can't read a clock or draw a random number, so it replays exactly.
-pub fn Run.after(self, decision: Decision) -> Run uses nothing {
+pub fn Run.after(take self, decision: Decision) -> Run uses nothing {
   if @navigator.refusal(decision) is some(refusal) { fail refusal }
   match decision {
     :fly(step) => Run {
