@@ -1,5 +1,5 @@
 import random
-import ./mission { Craft, Window }
+import ./mission { Craft, Start, Target, Window }
 import ./samples { lunar_mission }
 
 fn decisions(navigator: Navigator) -> List<Decision> { navigator.log.map(entry => entry.decision) }
@@ -98,4 +98,56 @@ test "advice is never refused, and its burns leave the real reserve alone" (seed
       expect run.after(:finish).navigator.estimate.fuel_g >= mission.craft.reserve_g
     }
   }
+}
+
+// As likely to be either end of the range as any order of magnitude within it.
+fn any_size(edit rng: random.Rng, low: Int, high: Int) -> Int {
+  match rng.below(8) {
+    0 => low
+    1 => high
+    else => low + F64(high - low + 1).pow(rng.float()).to_int_clamped(1, high - low + 1) - 1
+  }
+}
+
+fn any_mission(edit rng: random.Rng) -> Mission {
+  fuel_g = any_size(edit rng, 0, 10_000_000)
+  perigee_km = any_size(edit rng, 100, 899_998)
+  apogee_km = any_size(edit rng, perigee_km, 899_998)
+  min_apogee_km = any_size(edit rng, apogee_km + 1, 899_999)
+  passage_at = lunar_mission().start.passage_at
+  closes_at = passage_at + 1h * any_size(edit rng, 0, 366 * 24)
+  Mission {
+    craft: Craft {
+      dry_mass_g: any_size(edit rng, 1_000, 10_000_000),
+      fuel_g,
+      reserve_g: any_size(edit rng, 0, fuel_g),
+      specific_impulse_s: any_size(edit rng, 1, 10_000),
+      max_burn_g: any_size(edit rng, 1, 10_000_000),
+    },
+    start: Start { perigee_km, apogee_km, passage_at },
+    target: Target { min_apogee_km, max_apogee_km: any_size(edit rng, min_apogee_km + 1, 900_000) },
+    window: Window { opens_at: closes_at - 1s * any_size(edit rng, 0, 40_000_000), closes_at },
+    tracking_passes: any_size(edit rng, 0, 500),
+  }
+}
+
+test "any mission that's allowed can be flown to an end, and departs if it has a plan and no faults" {
+  set_time_limit(120s)
+  var rng = random.new(1), planned = 0
+  for _ in 0..5_000 {
+    mission = any_mission(edit rng)
+    has_plan = not Navigator(mission).plans.is_empty()
+    expect (follow(mission, []).estimate.phase == :departed) == has_plan
+    if has_plan { planned += 1 }
+
+    faults = List.filled_by(4, i => Fault {
+      burn: i + 1,
+      thrust_percent: rng.between(0, 200),
+      duration_percent: rng.between(0, 100),
+    })
+
+    expect follow(mission, faults).is_over()
+  }
+
+  expect planned > 500
 }
