@@ -8,6 +8,12 @@ pub data Advice { decision: Decision, reason: Text }
 
 // There's advice until the run is over, and it's never a decision that would be refused.
 pub fn advice(navigator: Navigator) -> Advice? {
+  claim (result is none) == navigator.is_over()
+  claim if result is some(next) { navigator.refusal(next.decision) is none }
+  claim if result?.decision is some(:fly(:burn(grams))) {
+    navigator.estimate.fuel_g - grams >= navigator.mission.craft.reserve_g
+  }
+
   if navigator.is_over() { return none }
   if navigator.turn() > most_turns {
     return Advice { decision: :finish, reason: "This run has no decisions left." }

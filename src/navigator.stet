@@ -25,6 +25,9 @@ pub type Navigator {
   pub readonly plans: List<Plan>,
   pub readonly log: List<Entry> = [],
 }
+  claim every plan in @plans {
+    @estimate.phase is :orbiting and plan.is_within_limits(@mission, @estimate)
+  }
 
 pub Navigator is store.Row
 

@@ -26,7 +26,8 @@ pub fn perigee_speed(perigee_km: Int, apogee_km: Int) -> Speed {
   to_speed((2 * earth_gm * far / (near * (near + far))).sqrt())
 }
 
-pub data Ellipse { apogee_km: Km, period: Duration }
+// The periods run from an orbit that skims the ground to one at the edge of Earth's influence.
+pub data Ellipse { apogee_km: Km, period: Duration } where 1h <= period <= 2500h
 
 // The orbit that this speed at perigee gives, or none if it leaves Earth's influence.
 pub fn ellipse(perigee_km: Int, speed: Speed) -> Ellipse? {

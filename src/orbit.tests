@@ -7,6 +7,10 @@ test "a geostationary orbit takes a sidereal day" {
   expect ellipse_of(35_786, 35_786).period.float_seconds().is_near(86_164, 0.1)
 }
 
+test "the slowest orbit that a mission can have is an ellipse" {
+  expect ellipse_of(900_000, 918_000).period > 2_400h
+}
+
 test "a probe that's too fast has no orbit" {
   expect ellipse(250, 10_900) is not none
   expect ellipse(250, each(10_950, 10_967.01, 20_000)) is none  // It escapes from 10,967 m/s.

@@ -10,7 +10,11 @@ pub type Step = burn(BurnGrams) | wait(Orbits)
 // - coasting: reaches the target early, and departs with no last burn. It's the last resort.
 pub type Style = direct | phased | lean | coasting
 
-pub data Plan { style: Style, steps: List<Step> }
+// A plan has to be short enough for a person to fly.
+pub const most_burns = 50
+
+// There may be a wait before each burn, and one after the last.
+pub data Plan { style: Style, steps: List<Step> } where steps.size <= 2 * most_burns + 1
 
 pub fn Step.fuel_g(self) -> Int {
   match self {
@@ -45,16 +49,23 @@ pub fn Plan.after(self, step: Step) -> Plan? {
   Plan { ..self, steps: [Step.wait(try Orbits.of(planned - waited))] + rest }
 }
 
+// It has a step, none of its burns is too long, and if it burns at all it leaves the reserve whole.
+pub fn Plan.is_within_limits(self, mission: Mission, from: Probe) -> Bool {
+  not @steps.is_empty()
+    and @steps.all(step => step.fuel_g() <= mission.craft.max_burn_g)
+    and @fuel_g() <= spare_fuel_g(mission, from)
+}
+
 // Whether a sound engine can fly every step without the reserve, and departs at the last.
 pub fn Plan.is_sound(self, mission: Mission, from: Probe) -> Bool {
-  if @fuel_g() > spare_fuel_g(mission, from) { return false }
-  if @steps.any(step => step.fuel_g() > mission.craft.max_burn_g) { return false }
+  claim if result { from.phase is :orbiting and @is_within_limits(mission, from) }
 
+  if from.phase is not :orbiting or not @is_within_limits(mission, from) { return false }
   var probe = from
   for step in @steps {
     if probe.phase is not :orbiting { return false }
     probe = step.forecast(mission, probe)
   }
 
-  not @steps.is_empty() and probe.phase is :departed
+  probe.phase is :departed
 }

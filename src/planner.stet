@@ -6,11 +6,8 @@
 // decides.
 import ./mission { BurnGrams, Mission }
 import ./orbit { Ellipse, Km }
-import ./plan { Plan, Step, Style, spare_fuel_g }
+import ./plan { Plan, Step, Style, most_burns, spare_fuel_g }
 import ./probe { Orbits, Probe }
-
-// A plan has to be short enough for a person to fly.
-pub const most_burns = 50
 
 // One gram can move a departure by minutes, and so step over a very short window. The search then
 // tries another number of waits, up to this many times.
@@ -18,6 +15,10 @@ const most_tries = 64
 
 // Sound plans, with the one that we recommend first. No two have the same steps.
 pub fn plans(mission: Mission, from: Probe) -> List<Plan> {
+  claim every plan in result {
+    from.phase is :orbiting and plan.is_within_limits(mission, from)
+  }
+
   if from.phase is not :orbiting { return [] }
   search = Search { mission, from }
   (least, most) = search.fuel_range() else return []
@@ -31,6 +32,8 @@ pub fn plans(mission: Mission, from: Probe) -> List<Plan> {
     search.spread(:phased, middle, extra: 1),
     search.spread(:lean, least, extra: 0) else search.spread(:lean, least, extra: 1),
   ] {
+    invariant every known in found { known.is_within_limits(mission, from) }
+
     if plan is some(new) and not found.any(known => known.steps == new.steps) { found.push(new) }
   }
 
@@ -115,6 +118,8 @@ fn Search.split(self, least: Int, most: Int, passages: Int) -> Split {
 }
 
 fn Search.spread(self, style: Style, grams: Int, extra: Int) -> Plan? {
+  claim if result is some(plan) { plan.is_within_limits(@mission, @from) }
+
   passages = @fewest_burns(grams) + extra
   if passages > most_burns { return none }
   @fit(style, @split(grams, grams, passages))
@@ -122,6 +127,8 @@ fn Search.spread(self, style: Style, grams: Int, extra: Int) -> Plan? {
 
 // Here it's the apogee, anywhere on target, that sets the time of departure.
 fn Search.coasting(self, least: Int, most: Int) -> Plan? {
+  claim if result is some(plan) { plan.is_within_limits(@mission, @from) }
+
   burns = min(@fewest_burns(most), most_burns)
   if @fewest_burns(least) > burns { return none }
   Split { soonest, latest } = @split(least, most, burns)
@@ -141,6 +148,8 @@ fn Search.departure(self, totals: [Int], waits: Waits) -> Moment {
 
 // Waits as little as it can before the first burn, so that a fault shows while there's still time.
 fn Search.fit(self, style: Style, split: Split) -> Plan? {
+  claim if result is some(plan) { plan.is_within_limits(@mission, @from) }
+
   window = @mission.window
   (soonest_period, latest_period) = (@last_period(split.soonest), @last_period(split.latest))
   var soonest = @departure(split.soonest, Waits {}), latest = @departure(split.latest, Waits {})
@@ -162,6 +171,8 @@ fn Search.fit(self, style: Style, split: Split) -> Plan? {
 
 // Slides between the two extremes, to depart as near to the middle of the window as it can.
 fn Search.tune(self, style: Style, split: Split, waits: Waits) -> Plan? {
+  claim if result is some(plan) { plan.is_within_limits(@mission, @from) }
+
   window = @mission.window
   aim = window.opens_at + (window.closes_at - window.opens_at) / 2
   notches = split.notches()

@@ -36,9 +36,38 @@ pub fn Probe.ellipse(self, mission: Mission) -> Ellipse? {
   orbit.ellipse(mission.start.perigee_km, @speed)
 }
 
+// The time of this probe's passage is a whole number of its own orbits after the earlier one's.
+// A probe is only ever orbiting with a passage that's in time, which Run's claims show.
+pub spec fn Probe.is_timed_from(self, earlier: Probe, mission: Mission) -> Bool {
+  if earlier.phase is :orbiting and earlier.passage_at > mission.window.closes_at { return true }
+  orbits = @passage - earlier.passage
+  elapsed = @passage_at.micros() - earlier.passage_at.micros()
+  is_whole_orbits = match @ellipse(mission) {
+    some(path) => orbits >= 0 and elapsed == orbits * path.period.micros()
+    none => orbits == 0 and elapsed == 0
+  }
+
+  is_whole_orbits
+    and if @phase is :orbiting { @passage_at <= mission.window.closes_at } else { true }
+}
+
+// It's at a passage in the window, with its apogee on target.
+pub spec fn Probe.has_met(self, mission: Mission) -> Bool {
+  mission.window.opens_at <= @passage_at <= mission.window.closes_at
+    and @ellipse(mission) is some(path)
+    and mission.target.min_apogee_km * 1000
+      <= path.apogee_km.units
+      <= mission.target.max_apogee_km * 1000
+}
+
 // Fires at the coming passage, and flies on to the next. `faults` is empty for an estimate.
 pub fn Probe.after_burn(self, mission: Mission, ordered_g: BurnGrams, faults: [Fault]) -> Probe {
   require ordered_g <= @fuel_g
+  claim @fuel_g - ordered_g <= result.fuel_g <= @fuel_g
+  claim if @phase is :orbiting and faults.is_empty() { result.fuel_g == @fuel_g - ordered_g }
+  claim result.is_timed_from(self, mission)
+  claim if result.phase is :orbiting { result.passage == @passage + 1 }
+  claim if @phase is :orbiting and result.phase is :departed { result.has_met(mission) }
 
   if @phase is not :orbiting { return self }
   burns = @burns + 1
@@ -60,13 +89,24 @@ pub fn Probe.speed_gained(
 
 // Lets this many passages go by, or fewer if the flight ends at one of them.
 pub fn Probe.after_wait(self, mission: Mission, orbits: Orbits) -> Probe {
+  claim result.speed == @speed and result.fuel_g == @fuel_g
+  claim result.is_timed_from(self, mission)
+  claim if result.phase is :orbiting { result.passage == @passage + orbits }
+  claim if @phase is :orbiting and result.phase is :departed { result.has_met(mission) }
+
   if @phase is not :orbiting { return self }
   path = @ellipse(mission) else return Probe { ..self, phase: :overshot }
   if path.apogee_km > Km(mission.target.max_apogee_km) { return Probe { ..self, phase: :overshot } }
 
   is_on_target = path.apogee_km >= Km(mission.target.min_apogee_km)
   var passage = @passage, passage_at = @passage_at
-  for _ in 0..orbits {
+  for done in 0..orbits {
+    invariant passage == @passage + done
+    invariant if @passage_at <= mission.window.closes_at {
+      passage_at <= mission.window.closes_at
+        and passage_at.micros() == @passage_at.micros() + done * path.period.micros()
+    }
+
     if is_on_target and mission.window.opens_at <= passage_at <= mission.window.closes_at {
       return Probe { ..self, phase: :departed, passage, passage_at }
     }

@@ -3,11 +3,18 @@
 // The real probe and the faults are private, and nothing here returns them. Keep it that way, and
 // keep this module small.
 import server/store
+import ./advice
 import ./mission { Fault, Mission }
 import ./navigator { Decision, Navigator }
+import ./plan { Step }
 import ./probe { Probe }
 
 pub type Run { pub readonly navigator: Navigator, actual: Probe, faults: List<Fault> }
+  // The trainee never counts on fuel that isn't there.
+  claim @navigator.estimate.fuel_g <= @actual.fuel_g <= @navigator.mission.craft.fuel_g
+  claim if @navigator.is_confirmed { @navigator.estimate == @actual }
+  claim if @actual.phase is :orbiting { @actual.passage_at <= @navigator.mission.window.closes_at }
+
 pub Run is store.Row
 
 pub fn Run.new(mission: Mission, faults: [Fault]) -> Run uses nothing {
@@ -16,6 +23,20 @@ pub fn Run.new(mission: Mission, faults: [Fault]) -> Run uses nothing {
 
 // Fails with a Refusal. It can't read a clock or draw a random number, so it replays exactly.
 pub fn Run.after(take self, decision: Decision) -> Run uses nothing {
+  claim fails == (@navigator.refusal(decision) is not none)
+  claim if succeeds { result.actual.is_timed_from(@actual, @navigator.mission) }
+  claim if succeeds and @actual.phase is :orbiting and result.actual.phase is :departed {
+    result.actual.has_met(@navigator.mission)
+  }
+
+  claim if succeeds and decision is not :fly(_) { result.navigator.estimate == @actual }
+  claim if succeeds {
+    match decision {
+      :fly(:burn(grams)) => 0 <= @actual.fuel_g - result.actual.fuel_g <= grams
+      else => result.actual.fuel_g == @actual.fuel_g and result.actual.speed == @actual.speed
+    }
+  }
+
   if @navigator.refusal(decision) is some(refusal) { fail refusal }
   match decision {
     :fly(step) => Run {
@@ -24,5 +45,40 @@ pub fn Run.after(take self, decision: Decision) -> Run uses nothing {
       actual: step.flown(@navigator.mission, @actual, @faults),
     }
     :track | :finish => Run { ..self, navigator: @navigator.after_fix(decision, @actual) }
+  }
+}
+
+// Whatever the faults and the real probes are, trainees who knew the same still know the same after
+// a burn or a wait.
+pub proof fn flying_reveals_nothing(a: Run, b: Run, step: Step) {
+  require a.navigator == b.navigator
+
+  claim if a.after(:fly(step)) returns next_a and b.after(:fly(step)) returns next_b {
+    next_a.navigator == next_b.navigator
+  }
+}
+
+// Tracking reveals the probe as it is now, and nothing of the faults that are still to come.
+pub proof fn tracking_reveals_only_the_probe(a: Run, b: Run, decision: Decision) {
+  require a.navigator == b.navigator and a.actual == b.actual
+
+  claim if a.after(decision) returns next_a and b.after(decision) returns next_b {
+    next_a.navigator == next_b.navigator
+  }
+}
+
+// A burn that's advised leaves the reserve in the real tank.
+pub proof fn advice_spares_the_reserve(run: Run) {
+  claim if advice.advice(run.navigator)?.decision is some(:fly(:burn(grams))) {
+    if run.after(:fly(:burn(grams))) returns next {
+      next.actual.fuel_g >= run.navigator.mission.craft.reserve_g
+    }
+  }
+}
+
+// So does all of any plan that's offered, since no burn uses more than was ordered.
+pub proof fn plans_spare_the_reserve(run: Run) {
+  claim every plan in run.navigator.plans {
+    plan.fuel_g() == 0 or run.actual.fuel_g - plan.fuel_g() >= run.navigator.mission.craft.reserve_g
   }
 }

@@ -18,7 +18,11 @@ import ./views { ProbeView }
 pub fn add_routes(edit router: http.Router<Text>) {
   router.read("GET /exercises/:id/runs", list)
   router.read("GET /exercises/:id/runs/:run_id", show)
-  router.read("GET /exercises/:id/demonstration", demonstrate)
+
+  // This plans at every turn, and there can be 500.
+  router.with(http.Options { slow: :cut }, group => {
+    group.read("GET /exercises/:id/demonstration", demonstrate)
+  })
 }
 
 // There's no outcome until the run is over.
