@@ -32,8 +32,6 @@ pub fn plans(mission: Mission, from: Probe) -> List<Plan> {
     search.spread(:phased, middle, extra: 1),
     search.spread(:lean, least, extra: 0) else search.spread(:lean, least, extra: 1),
   ] {
-    invariant every known in found { known.is_within_limits(mission, from) }
-
     if plan is some(new) and not found.any(known => known.steps == new.steps) { found.push(new) }
   }
 

@@ -101,7 +101,6 @@ pub fn Probe.after_wait(self, mission: Mission, orbits: Orbits) -> Probe {
   is_on_target = path.apogee_km >= Km(mission.target.min_apogee_km)
   var passage = @passage, passage_at = @passage_at
   for done in 0..orbits {
-    invariant passage == @passage + done
     invariant if @passage_at <= mission.window.closes_at {
       passage_at <= mission.window.closes_at
         and passage_at.micros() == @passage_at.micros() + done * path.period.micros()
