@@ -38,13 +38,13 @@ pub fn Run.after(take self, decision: Decision) -> Run uses nothing {
   }
 
   if @navigator.refusal(decision) is some(refusal) { fail refusal }
+  Run { navigator, actual, faults } = take self
   match decision {
-    :fly(step) => Run {
-      ..self,
-      navigator: @navigator.after_step(step),
-      actual: step.flown(@navigator.mission, @actual, @faults),
+    :fly(step) => {
+      moved = step.flown(navigator.mission, actual, faults)
+      Run { navigator: navigator.after_step(step), actual: moved, faults }
     }
-    :track | :finish => Run { ..self, navigator: @navigator.after_fix(decision, @actual) }
+    :track | :finish => Run { navigator: navigator.after_fix(decision, actual), actual, faults }
   }
 }
 
