@@ -1,0 +1,79 @@
+// Takes the built server through the largest exercise that it allows: a year from the lowest orbit,
+// a plan of 50 burns, 500 faults and 500 decisions. Then it checks that a kill loses nothing.
+import exec
+import json { Json, RawJson }
+import settings
+import unix
+import web
+
+data Login is Json { name: Text, password: Text }
+data Joined is Json { token: Text }
+data Created is Json { id: Text }
+data Advice is Json { decision: RawJson }
+data NewDecision is Json { turn: Int, decision: RawJson }
+data Run is Json { id: Text, turn: Int, advice: Advice?, log: RawJson, debrief: RawJson? }
+data Review is Json { run: Run }
+
+const mission = `
+  {
+    "craft": {
+      "dry_mass_g": 4000000, "fuel_g": 6000000, "reserve_g": 0,
+      "specific_impulse_s": 720, "max_burn_g": 73000
+    },
+    "start": {"perigee_km": 100, "apogee_km": 100, "passage_at": "2027-03-01T00:00:00Z"},
+    "target": {"min_apogee_km": 370000, "max_apogee_km": 400000},
+    "window": {"opens_at": "2028-02-29T23:50:00Z", "closes_at": "2028-03-01T00:00:00Z"},
+    "tracking_passes": 500
+  }
+  `
+
+// The engine never lights, so each burn is followed by tracking and by new plans.
+fn exercise() -> Text {
+  faults = List.filled_by(500, i => "\{\"burn\":{i + 1},\"duration_percent\":0}").join(",")
+  "\{\"title\":\"{"x".repeat(200)}\",\"mission\":{mission},\"faults\":[{faults}]}"
+}
+
+// Starts the server, and waits until it says that it's ready.
+fn start() -> exec.Child {
+  program = settings.program("PROGRAM") else panic("PROGRAM isn't set")
+  options = exec.Start { output: :pipe, error: :inherit, overrides: exec.any_environment() }
+  :started(server) = exec.start(program, options) else panic("the server didn't start")
+  if Exec.stream(server, :output)?.next() is none { panic("the server didn't start") }
+  server
+}
+
+fn main() {
+  url = settings.url("URL") else panic("URL isn't set")
+  var api = web.Client { site: web.site(url) }, server = start()
+  login = Login { name: "ann", password: "a long password" }
+  token = api.post_json<Joined>("/join", json.encode(login)).token
+  api.auth = web.bearer_from_secret(copy token, url)
+
+  exercise_id = api.post_json<Created>("/exercises", exercise()).id
+  var run = api.post_json<Run>("/runs", json.object().put("exercise_id", exercise_id).finish())
+  while run.advice is some(advice) {
+    decision = NewDecision { turn: run.turn, decision: advice.decision }
+    run = api.post_json<Run>("/runs/{run.id}/decisions", json.encode(decision))
+  }
+
+  if run.turn != 502 or run.debrief is none {
+    panic("the run didn't last 500 decisions and a finish")
+  }
+
+  _ = exec.stop(server, :kill, 0s)
+  server = start()
+  if api.get_json<Run>("/runs/{run.id}") != run { panic("the run changed") }
+  if api.get_json<Review>("/exercises/{exercise_id}/runs/{run.id}").run != run {
+    panic("the instructor sees another run")
+  }
+
+  if api.get_json<Review>("/exercises/{exercise_id}/demonstration").run.log != run.log {
+    panic("the same decisions didn't replay identically")
+  }
+
+  // On Windows, :term is a kill.
+  stopped = exec.stop(server, :term, 10s)
+  if stopped is not :exited(0) and Process.system() is not :windows {
+    panic("the server didn't stop cleanly")
+  }
+}
