@@ -18,3 +18,25 @@
 5. Identical decisions replay identically.
 6. A decision that was acknowledged is kept, is carried out once, and is never rewritten.
 7. Only its trainee can fly a run, and only they and its instructor can see it.
+
+## Other rules that a user would notice
+- There are no roles. Any member may set exercises, and may fly one as often as they like if they
+  have its id.
+- An exercise can't be edited. Deleting it, or its instructor's account, stops new runs, but
+  trainees keep theirs. A trainee who deletes a run deletes it for the instructor too.
+- Mission time has nothing to do with the clock. Only burns and waits move it, and tracking takes none.
+- Tracking is exact. It's refused, and no pass is spent, if there's been no burn since the last.
+- A burn always fires at the real passage, even if the estimate has its time wrong.
+- A flight that ends unseen doesn't end the run. The probe ignores further orders and burns no fuel,
+  until the trainee tracks or finishes. A run that's finished while still orbiting is `abandoned`.
+- A burn is refused if it's over the engine's limit or the estimated fuel. Burns and waits are
+  refused once the estimate says that the flight has ended.
+- A burn that's cut short uses its share of the fuel, rounded down to a gram. One that never lights
+  still counts as a burn.
+- Plans aim at the middle of the window, burn as early as they can, and assume a sound engine. So a
+  fault in the departure burn can seldom be mended, and it's for the trainee to keep that one small.
+- The advice is to track after every burn, but to save the last pass for aiming the last burn. If
+  there's no plan, and nothing to track, it's to finish.
+- Limits: a mission lasts 366 days, a plan has 50 burns, and a run has 500 decisions and then a
+  finish, even if a plan has steps left. A member has 1,000 exercises and 200 runs.
+  src/mission.stet has the range of each number.
