@@ -9,7 +9,7 @@ type SpecificImpulse = Int where 1 <= it <= 10_000
 type TrackingPasses = Int where 0 <= it <= 500
 
 // A height above the equator, from the edge of space to nearly the edge of Earth's influence.
-type AltitudeKm = Int where 100 <= it <= 900_000
+pub type AltitudeKm = Int where 100 <= it <= 900_000
 
 const year_1900 = Moment.from_seconds(-2_208_988_800)
 const year_3000 = Moment.from_seconds(32_503_680_000)

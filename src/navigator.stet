@@ -25,6 +25,7 @@ pub type Navigator {
   pub readonly plans: List<Plan>,
   pub readonly log: List<Entry> = [],
 }
+  claim @estimate.is_possible(@mission)
   claim every plan in @plans {
     @estimate.phase is :orbiting and plan.is_within_limits(@mission, @estimate)
   }
@@ -99,6 +100,8 @@ fn Navigator.plans_after(self, step: Step, estimate: Probe) -> List<Plan> {
 // Takes in what tracking measured, for a decision to track or to finish. Any surprise means that
 // the plans are rebuilt.
 pub fn Navigator.after_fix(take self, decision: Decision, measured: Probe) -> Navigator {
+  require measured.is_possible(@mission)
+
   plans: List<Plan> = match decision {
     :finish => []
     _ if measured == @estimate => @plans

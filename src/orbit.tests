@@ -1,4 +1,4 @@
-fn ellipse_of(perigee_km: Int, apogee_km: Int) -> Ellipse {
+fn ellipse_of(perigee_km: AltitudeKm, apogee_km: Int) -> Ellipse {
   ellipse(perigee_km, perigee_speed(perigee_km, apogee_km)) else panic("it's bound")
 }
 
@@ -9,6 +9,18 @@ test "a geostationary orbit takes a sidereal day" {
 
 test "the slowest orbit that a mission can have is an ellipse" {
   expect ellipse_of(900_000, 918_000).period > 2_400h
+}
+
+test "a circular orbit at any height is orbital, and one a little slower isn't" {
+  for km in 100..=900_000 {
+    speed = perigee_speed(km, km)
+    expect is_orbital(km, speed) and not is_orbital(km, speed - 0.01)
+  }
+}
+
+test "every parking orbit has a speed" (low_km: AltitudeKm, high_km: AltitudeKm) {
+  found = ellipse_of(min(low_km, high_km), max(low_km, high_km))
+  expect F64(found.apogee_km).is_near(F64(max(low_km, high_km)), 0.1)
 }
 
 test "a probe that's too fast has no orbit" {

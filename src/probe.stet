@@ -1,7 +1,7 @@
 // A probe's state, and what a burn or a wait does to it. The real probe, the trainee's estimate of
 // it and every plan's forecast all move by these functions.
 import ./mission { BurnGrams, Fault, Grams, Mission }
-import ./orbit { Ellipse, Km, Speed }
+import ./orbit { Ellipse, Gain, Km, Speed }
 
 // A probe departs at the first passage in the window that it leaves with its apogee on target. The
 // engine can't brake, so an apogee above the target is final, as is a next passage that's too late.
@@ -32,14 +32,20 @@ pub fn Probe.parked(mission: Mission) -> Probe {
   }
 }
 
+// It's fast enough to orbit, and if it's still orbiting, it has an orbit and a passage that's in
+// time.
+pub fn Probe.is_possible(self, mission: Mission) -> Bool {
+  orbit.is_orbital(mission.start.perigee_km, @speed)
+    and (@phase is not :orbiting
+      or (@ellipse(mission) is not none and @passage_at <= mission.window.closes_at))
+}
+
 pub fn Probe.ellipse(self, mission: Mission) -> Ellipse? {
   orbit.ellipse(mission.start.perigee_km, @speed)
 }
 
 // The time of this probe's passage is a whole number of its own orbits after the earlier one's.
-// A probe is only ever orbiting with a passage that's in time, which Run's claims show.
 pub spec fn Probe.is_timed_from(self, earlier: Probe, mission: Mission) -> Bool {
-  if earlier.phase is :orbiting and earlier.passage_at > mission.window.closes_at { return true }
   orbits = @passage - earlier.passage
   elapsed = @passage_at.micros() - earlier.passage_at.micros()
   is_whole_orbits = match @ellipse(mission) {
@@ -62,7 +68,8 @@ pub spec fn Probe.has_met(self, mission: Mission) -> Bool {
 
 // Fires at the coming passage, and flies on to the next. `faults` is empty for an estimate.
 pub fn Probe.after_burn(self, mission: Mission, ordered_g: BurnGrams, faults: [Fault]) -> Probe {
-  require ordered_g <= @fuel_g
+  require ordered_g <= @fuel_g, @is_possible(mission)
+  claim result.is_possible(mission) and result.speed >= @speed
   claim @fuel_g - ordered_g <= result.fuel_g <= @fuel_g
   claim if @phase is :orbiting and faults.is_empty() { result.fuel_g == @fuel_g - ordered_g }
   claim result.is_timed_from(self, mission)
@@ -74,6 +81,7 @@ pub fn Probe.after_burn(self, mission: Mission, ordered_g: BurnGrams, faults: [F
   fault = faults.first_where(fault => fault.burn == burns)
   burned_g = ordered_g * (fault?.duration_percent else 100) / 100
   speed = @speed + @speed_gained(mission, burned_g, fault?.thrust_percent else 100)
+  proof orbit.faster_is_orbital(mission.start.perigee_km, @speed, speed)
   Probe { ..self, speed, fuel_g: @fuel_g - burned_g, burns }.after_wait(mission, 1)
 }
 
@@ -82,13 +90,16 @@ pub fn Probe.speed_gained(
   mission: Mission,
   burned_g: Int,
   thrust_percent: Int = 100,
-) -> Speed {
+) -> Gain {
   craft = mission.craft
   orbit.delta_v(craft.specific_impulse_s, craft.dry_mass_g + @fuel_g, burned_g, thrust_percent)
 }
 
 // Lets this many passages go by, or fewer if the flight ends at one of them.
 pub fn Probe.after_wait(self, mission: Mission, orbits: Orbits) -> Probe {
+  require orbit.is_orbital(mission.start.perigee_km, @speed)
+  require @phase is not :orbiting or @passage_at <= mission.window.closes_at
+  claim result.is_possible(mission)
   claim result.speed == @speed and result.fuel_g == @fuel_g
   claim result.is_timed_from(self, mission)
   claim if result.phase is :orbiting { result.passage == @passage + orbits }

@@ -13,7 +13,7 @@ pub type Run { pub readonly navigator: Navigator, actual: Probe, faults: List<Fa
   // The trainee never counts on fuel that isn't there.
   claim @navigator.estimate.fuel_g <= @actual.fuel_g <= @navigator.mission.craft.fuel_g
   claim if @navigator.is_confirmed { @navigator.estimate == @actual }
-  claim if @actual.phase is :orbiting { @actual.passage_at <= @navigator.mission.window.closes_at }
+  claim @actual.is_possible(@navigator.mission)
 
 pub Run is store.Row
 
