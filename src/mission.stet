@@ -50,7 +50,7 @@ pub data Mission {
 pub Mission is Json
 
 type BurnNumber = Int where 1 <= it <= 500
-type ThrustPercent = Int where 0 <= it <= 200
+pub type ThrustPercent = Int where 0 <= it <= 200
 type DurationPercent = Int where 0 <= it <= 100
 
 // What goes wrong in one burn, counting from 1. `thrust_percent` scales the push that each gram

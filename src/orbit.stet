@@ -82,7 +82,9 @@ pub fn ellipse(perigee_km: AltitudeKm, speed: Speed) -> Ellipse? {
 // The speed that a craft of `mass_g` gains by burning `burned_g` of it.
 pub fn delta_v(specific_impulse_s: Int, mass_g: Int, burned_g: Int, thrust_percent: Int) -> Gain {
   require 0 <= burned_g < mass_g
+  claim if burned_g == 0 or thrust_percent == 0 { result == 0 }
 
+  if burned_g == 0 or thrust_percent == 0 { return 0 }
   exhaust = standard_gravity * F64(specific_impulse_s) * F64(thrust_percent) / 100
   to_speed(exhaust * (F64(burned_g) / F64(mass_g - burned_g)).log1p())
 }

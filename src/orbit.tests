@@ -34,6 +34,17 @@ test "burning half of the mass gains ln 2 times the exhaust speed" {
   expect delta_v(300, 2_000, 0, 100) == 0
 }
 
+// The claims about a burn take `delta_v` as it is, so this checks it without a logarithm.
+test "the speed gained is the sum of each gram's push" {
+  (mass_g, burned_g) = each((2_000, 1), (270_000, 20_000), (20_000_000, 1), (101_000, 100_000))
+  (specific_impulse_s, thrust_percent) = each((1, 1), (310, 87), (310, 100), (10_000, 200))
+  exhaust = 9.80665 * F64(specific_impulse_s * thrust_percent) / 100
+  var pushed = 0.0
+  for gram in 0..burned_g { pushed += exhaust / (F64(mass_g - gram) - 0.5) }
+  gained = delta_v(specific_impulse_s, mass_g, burned_g, thrust_percent)
+  expect F64(gained).is_near(pushed, 1e-6 + pushed * 1e-7)
+}
+
 // Follows Newton's law in small steps from perigee to apogee, using none of Kepler's results.
 // Returns the altitude there in km, and the seconds that it took.
 fn integrate_to_apogee(perigee_km: Int, speed: F64) -> (F64, F64) {

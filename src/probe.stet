@@ -1,6 +1,6 @@
 // A probe's state, and what a burn or a wait does to it. The real probe, the trainee's estimate of
 // it and every plan's forecast all move by these functions.
-import ./mission { BurnGrams, Fault, Grams, Mission }
+import ./mission { BurnGrams, Craft, Fault, Grams, Mission, ThrustPercent }
 import ./orbit { Ellipse, Gain, Km, Speed }
 
 // A probe departs at the first passage in the window that it leaves with its apogee on target. The
@@ -66,12 +66,50 @@ pub spec fn Probe.has_met(self, mission: Mission) -> Bool {
       <= mission.target.max_apogee_km * 1000
 }
 
+// It has used that share of the order, rounded down to a gram, and has gained what the rocket
+// equation gives for those grams at that thrust.
+spec fn Probe.has_fired(
+  self,
+  earlier: Probe,
+  craft: Craft,
+  ordered_g: Int,
+  thrust_percent: ThrustPercent,
+  duration_percent: Int,
+) -> Bool {
+  used_g = earlier.fuel_g - @fuel_g
+  mass_g = craft.dry_mass_g + earlier.fuel_g
+  0 <= 100 * used_g <= ordered_g * duration_percent < 100 * (used_g + 1)
+    and @speed.units - earlier.speed.units
+      == orbit.delta_v(craft.specific_impulse_s, mass_g, used_g, thrust_percent).units
+}
+
+// It has had one more burn, which was spoiled by the fault with that number, or else was sound.
+pub spec fn Probe.has_burned(
+  self,
+  earlier: Probe,
+  craft: Craft,
+  ordered_g: Int,
+  faults: [Fault],
+) -> Bool {
+  @burns == earlier.burns + 1
+    and if every fault in faults { fault.burn != @burns } {
+      @has_fired(earlier, craft, ordered_g, 100, 100)
+    } else {
+      any fault in faults {
+        fault.burn == @burns
+          and @has_fired(earlier, craft, ordered_g, fault.thrust_percent, fault.duration_percent)
+      }
+    }
+}
+
 // Fires at the coming passage, and flies on to the next. `faults` is empty for an estimate.
 pub fn Probe.after_burn(self, mission: Mission, ordered_g: BurnGrams, faults: [Fault]) -> Probe {
   require ordered_g <= @fuel_g, @is_possible(mission)
   claim result.is_possible(mission) and result.speed >= @speed
   claim @fuel_g - ordered_g <= result.fuel_g <= @fuel_g
   claim if @phase is :orbiting and faults.is_empty() { result.fuel_g == @fuel_g - ordered_g }
+  claim if @phase is :orbiting { result.has_burned(self, mission.craft, ordered_g, faults) }
+  claim if result.fuel_g == @fuel_g { result.speed == @speed }
   claim result.is_timed_from(self, mission)
   claim if result.phase is :orbiting { result.passage == @passage + 1 }
   claim if @phase is :orbiting and result.phase is :departed { result.has_met(mission) }
@@ -100,7 +138,7 @@ pub fn Probe.after_wait(self, mission: Mission, orbits: Orbits) -> Probe {
   require orbit.is_orbital(mission.start.perigee_km, @speed)
   require @phase is not :orbiting or @passage_at <= mission.window.closes_at
   claim result.is_possible(mission)
-  claim result.speed == @speed and result.fuel_g == @fuel_g
+  claim result.speed == @speed and result.fuel_g == @fuel_g and result.burns == @burns
   claim result.is_timed_from(self, mission)
   claim if result.phase is :orbiting { result.passage == @passage + orbits }
   claim if @phase is :orbiting and result.phase is :departed { result.has_met(mission) }

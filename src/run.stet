@@ -32,9 +32,20 @@ pub fn Run.after(take self, decision: Decision) -> Run uses nothing {
   claim if succeeds and decision is not :fly(_) { result.navigator.estimate == @actual }
   claim if succeeds {
     match decision {
-      :fly(:burn(grams)) => 0 <= @actual.fuel_g - result.actual.fuel_g <= grams
-      else => result.actual.fuel_g == @actual.fuel_g and result.actual.speed == @actual.speed
+      :fly(:burn(grams)) if @actual.phase is :orbiting =>
+        result.actual.has_burned(@actual, @navigator.mission.craft, grams, @faults)
+      else => result.actual.fuel_g == @actual.fuel_g
+        and result.actual.speed == @actual.speed
+        and result.actual.burns == @actual.burns
     }
+  }
+
+  // Whatever the fault, fuel never appears, no more goes than was ordered, and speed is never free.
+  claim if succeeds {
+    ordered_g = if decision is :fly(:burn(grams)) { Int(grams) } else { 0 }
+    0 <= @actual.fuel_g - result.actual.fuel_g <= ordered_g
+      and result.actual.speed >= @actual.speed
+      and if result.actual.speed > @actual.speed { result.actual.fuel_g < @actual.fuel_g }
   }
 
   if @navigator.refusal(decision) is some(refusal) { fail refusal }
