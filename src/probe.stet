@@ -44,17 +44,31 @@ pub fn Probe.ellipse(self, mission: Mission) -> Ellipse? {
   orbit.ellipse(mission.start.perigee_km, @speed)
 }
 
-// The time of this probe's passage is a whole number of its own orbits after the earlier one's.
-pub spec fn Probe.is_timed_from(self, earlier: Probe, mission: Mission) -> Bool {
-  orbits = @passage - earlier.passage
+// It was told to let `orbits` passages go by, each one period of its own orbit after the last. It
+// has done just that, unless its flight ended on the way, and then it stopped at the first passage
+// that ended it.
+pub spec fn Probe.has_coasted(self, earlier: Probe, mission: Mission, orbits: Int) -> Bool {
+  passed = @passage - earlier.passage
   elapsed = @passage_at.micros() - earlier.passage_at.micros()
-  is_whole_orbits = match @ellipse(mission) {
-    some(path) => orbits >= 0 and elapsed == orbits * path.period.micros()
-    none => orbits == 0 and elapsed == 0
-  }
+  path = @ellipse(mission) else return @phase is :overshot and passed == 0 and elapsed == 0
+  is_too_high = path.apogee_km.units > mission.target.max_apogee_km * 1000
+  is_too_low = path.apogee_km.units < mission.target.min_apogee_km * 1000
+  is_in_time = @passage_at <= mission.window.closes_at
 
-  is_whole_orbits
-    and if @phase is :orbiting { @passage_at <= mission.window.closes_at } else { true }
+  // At the passage before this one, it couldn't depart and it wasn't yet too late.
+  previous_at = @passage_at.micros() - path.period.micros()
+  was_right_to_go_on = previous_at <= mission.window.closes_at.micros()
+    and (is_too_low or previous_at < mission.window.opens_at.micros())
+
+  elapsed == passed * path.period.micros()
+    and (passed == 0 or was_right_to_go_on)
+    and (@phase is :overshot) == is_too_high
+    and match @phase {
+      :orbiting => passed == orbits and is_in_time
+      :departed => 0 <= passed < orbits and @has_met(mission)
+      :missed_window => 1 <= passed <= orbits and not is_in_time
+      :overshot => passed == 0
+    }
 }
 
 // It's at a passage in the window, with its apogee on target.
@@ -110,9 +124,7 @@ pub fn Probe.after_burn(self, mission: Mission, ordered_g: BurnGrams, faults: [F
   claim if @phase is :orbiting and faults.is_empty() { result.fuel_g == @fuel_g - ordered_g }
   claim if @phase is :orbiting { result.has_burned(self, mission.craft, ordered_g, faults) }
   claim if result.fuel_g == @fuel_g { result.speed == @speed }
-  claim result.is_timed_from(self, mission)
-  claim if result.phase is :orbiting { result.passage == @passage + 1 }
-  claim if @phase is :orbiting and result.phase is :departed { result.has_met(mission) }
+  claim if @phase is :orbiting { result.has_coasted(self, mission, 1) } else { result == self }
 
   if @phase is not :orbiting { return self }
   burns = @burns + 1
@@ -139,9 +151,7 @@ pub fn Probe.after_wait(self, mission: Mission, orbits: Orbits) -> Probe {
   require @phase is not :orbiting or @passage_at <= mission.window.closes_at
   claim result.is_possible(mission)
   claim result.speed == @speed and result.fuel_g == @fuel_g and result.burns == @burns
-  claim result.is_timed_from(self, mission)
-  claim if result.phase is :orbiting { result.passage == @passage + orbits }
-  claim if @phase is :orbiting and result.phase is :departed { result.has_met(mission) }
+  claim if @phase is :orbiting { result.has_coasted(self, mission, orbits) } else { result == self }
 
   if @phase is not :orbiting { return self }
   path = @ellipse(mission) else return Probe { ..self, phase: :overshot }
@@ -150,9 +160,10 @@ pub fn Probe.after_wait(self, mission: Mission, orbits: Orbits) -> Probe {
   is_on_target = path.apogee_km >= Km(mission.target.min_apogee_km)
   var passage = @passage, passage_at = @passage_at
   for done in 0..orbits {
-    invariant if @passage_at <= mission.window.closes_at {
-      passage_at <= mission.window.closes_at
-        and passage_at.micros() == @passage_at.micros() + done * path.period.micros()
+    invariant passage_at <= mission.window.closes_at
+    invariant passage_at.micros() == @passage_at.micros() + done * path.period.micros()
+    invariant if done > 0 and is_on_target {
+      passage_at.micros() - path.period.micros() < mission.window.opens_at.micros()
     }
 
     if is_on_target and mission.window.opens_at <= passage_at <= mission.window.closes_at {

@@ -24,7 +24,18 @@ pub fn Run.new(mission: Mission, faults: [Fault]) -> Run uses nothing {
 // Fails with a Refusal. It can't read a clock or draw a random number, so it replays exactly.
 pub fn Run.after(take self, decision: Decision) -> Run uses nothing {
   claim fails == (@navigator.refusal(decision) is not none)
-  claim if succeeds { result.actual.is_timed_from(@actual, @navigator.mission) }
+
+  // A burn moves the real probe on by one passage, a wait by the number asked, and nothing else
+  // does.
+  claim if succeeds {
+    match (@actual.phase, decision) {
+      (:orbiting, :fly(:burn(_))) => result.actual.has_coasted(@actual, @navigator.mission, 1)
+      (:orbiting, :fly(:wait(orbits))) =>
+        result.actual.has_coasted(@actual, @navigator.mission, orbits)
+      else => result.actual == @actual
+    }
+  }
+
   claim if succeeds and @actual.phase is :orbiting and result.actual.phase is :departed {
     result.actual.has_met(@navigator.mission)
   }
