@@ -40,6 +40,11 @@ fn view(id: Str, exercise: Exercise) -> ExerciseView {
 
 // A mission that can't be planned even for a sound engine is refused.
 fn reference_plan(mission: Mission) -> Plan {
+  claim if succeeds {
+    result.departs(mission, Probe.parked(mission))
+      and result.is_within_limits(mission, Probe.parked(mission))
+  }
+
   parked = Probe.parked(mission)
   planner.plans(mission, parked).first() else {
     obstacle = planner.obstacle(mission, parked)

@@ -32,7 +32,14 @@ pub type Navigator {
 
 pub Navigator is store.Row
 
+// This can't be one of the type's claims, which are tested whenever a saved run is read.
+pub spec fn Navigator.has_plans_that_depart(self) -> Bool {
+  every plan in @plans { plan.departs(@mission, @estimate) }
+}
+
 pub fn Navigator.new(mission: Mission) -> Navigator {
+  claim result.has_plans_that_depart()
+
   estimate = Probe.parked(mission)
   plans = planner.plans(mission, estimate)
   Navigator { mission, estimate, tracking_left: mission.tracking_passes, plans }
@@ -78,6 +85,8 @@ pub fn Navigator.refusal(self, decision: Decision) -> Refusal? {
 }
 
 pub fn Navigator.after_step(take self, step: Step) -> Navigator {
+  claim result.has_plans_that_depart()
+
   estimate = step.forecast(@mission, @estimate)
   is_confirmed = @is_confirmed and step is :wait(_)
   entry = Entry { decision: :fly(step), estimate, is_confirmed }
@@ -87,6 +96,12 @@ pub fn Navigator.after_step(take self, step: Step) -> Navigator {
 
 // The plan that the trainee is following stays first, so that the advice doesn't drift.
 fn Navigator.plans_after(self, step: Step, estimate: Probe) -> List<Plan> {
+  claim every plan in result {
+    estimate.phase is :orbiting
+      and plan.is_within_limits(@mission, estimate)
+      and plan.departs(@mission, estimate)
+  }
+
   fresh = planner.plans(@mission, estimate)
   for plan in @plans {
     if plan.after(step) is some(rest) and rest.is_sound(@mission, estimate) {
@@ -101,6 +116,7 @@ fn Navigator.plans_after(self, step: Step, estimate: Probe) -> List<Plan> {
 // the plans are rebuilt.
 pub fn Navigator.after_fix(take self, decision: Decision, measured: Probe) -> Navigator {
   require measured.is_possible(@mission)
+  claim if @has_plans_that_depart() { result.has_plans_that_depart() }
 
   plans: List<Plan> = match decision {
     :finish => []

@@ -56,14 +56,46 @@ pub fn Plan.is_within_limits(self, mission: Mission, from: Probe) -> Bool {
     and @fuel_g() <= spare_fuel_g(mission, from)
 }
 
+// Where these steps lead on a sound engine, or none if the flight ends before the last of them.
+pub spec fn end_of(steps: [Step], mission: Mission, from: Probe) -> Probe? {
+  last = steps.last() else return from
+  before = try end_of(steps[..steps.size - 1], mission, from)
+  if before.phase is :orbiting { last.known_forecast(mission, before) } else { none }
+}
+
+// To a proof this is none if the step panics, which lets `end_of` call it.
+fn Step.known_forecast(self, mission: Mission, from: Probe) -> Probe? { @forecast(mission, from) }
+
+// On a sound engine, its last step leaves the probe departed, in the window and on target.
+pub spec fn Plan.departs(self, mission: Mission, from: Probe) -> Bool {
+  end_of(@steps, mission, from) is some(end) and end.phase is :departed and end.has_met(mission)
+}
+
+proof fn no_step_follows_the_end(steps: [Step], count: Int, mission: Mission, from: Probe) {
+  require 0 <= count <= steps.size, end_of(steps[..count], mission, from) is none
+  claim end_of(steps, mission, from) is none
+
+  if count < steps.size {
+    no_step_follows_the_end(steps[..steps.size - 1], count, mission, from)
+  }
+}
+
 // Whether a sound engine can fly every step without the reserve, and departs at the last.
 pub fn Plan.is_sound(self, mission: Mission, from: Probe) -> Bool {
-  claim if result { from.phase is :orbiting and @is_within_limits(mission, from) }
+  claim result
+    == (from.phase is :orbiting and @is_within_limits(mission, from) and @departs(mission, from))
 
   if from.phase is not :orbiting or not @is_within_limits(mission, from) { return false }
   var probe = from
-  for step in @steps {
-    if probe.phase is not :orbiting { return false }
+  for done, step in @steps {
+    invariant end_of(@steps[..done], mission, from) == probe
+    invariant if probe.phase is :departed { probe.has_met(mission) }
+
+    if probe.phase is not :orbiting {
+      proof no_step_follows_the_end(@steps, done + 1, mission, from)
+      return false
+    }
+
     probe = step.forecast(mission, probe)
   }
 

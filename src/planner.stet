@@ -16,7 +16,7 @@ const most_tries = 64
 // Sound plans, with the one that we recommend first. No two have the same steps.
 pub fn plans(mission: Mission, from: Probe) -> List<Plan> {
   claim every plan in result {
-    from.phase is :orbiting and plan.is_within_limits(mission, from)
+    from.phase is :orbiting and plan.is_within_limits(mission, from) and plan.departs(mission, from)
   }
 
   if from.phase is not :orbiting { return [] }
@@ -116,7 +116,9 @@ fn Search.split(self, least: Int, most: Int, passages: Int) -> Split {
 }
 
 fn Search.spread(self, style: Style, grams: Int, extra: Int) -> Plan? {
-  claim if result is some(plan) { plan.is_within_limits(@mission, @from) }
+  claim if result is some(plan) {
+    plan.is_within_limits(@mission, @from) and plan.departs(@mission, @from)
+  }
 
   passages = @fewest_burns(grams) + extra
   if passages > most_burns { return none }
@@ -125,7 +127,9 @@ fn Search.spread(self, style: Style, grams: Int, extra: Int) -> Plan? {
 
 // Here it's the apogee, anywhere on target, that sets the time of departure.
 fn Search.coasting(self, least: Int, most: Int) -> Plan? {
-  claim if result is some(plan) { plan.is_within_limits(@mission, @from) }
+  claim if result is some(plan) {
+    plan.is_within_limits(@mission, @from) and plan.departs(@mission, @from)
+  }
 
   burns = min(@fewest_burns(most), most_burns)
   if @fewest_burns(least) > burns { return none }
@@ -146,7 +150,9 @@ fn Search.departure(self, totals: [Int], waits: Waits) -> Moment {
 
 // Waits as little as it can before the first burn, so that a fault shows while there's still time.
 fn Search.fit(self, style: Style, split: Split) -> Plan? {
-  claim if result is some(plan) { plan.is_within_limits(@mission, @from) }
+  claim if result is some(plan) {
+    plan.is_within_limits(@mission, @from) and plan.departs(@mission, @from)
+  }
 
   window = @mission.window
   (soonest_period, latest_period) = (@last_period(split.soonest), @last_period(split.latest))
@@ -169,7 +175,9 @@ fn Search.fit(self, style: Style, split: Split) -> Plan? {
 
 // Slides between the two extremes, to depart as near to the middle of the window as it can.
 fn Search.tune(self, style: Style, split: Split, waits: Waits) -> Plan? {
-  claim if result is some(plan) { plan.is_within_limits(@mission, @from) }
+  claim if result is some(plan) {
+    plan.is_within_limits(@mission, @from) and plan.departs(@mission, @from)
+  }
 
   window = @mission.window
   aim = window.opens_at + (window.closes_at - window.opens_at) / 2

@@ -18,12 +18,17 @@ pub type Run { pub readonly navigator: Navigator, actual: Probe, faults: List<Fa
 pub Run is store.Row
 
 pub fn Run.new(mission: Mission, faults: [Fault]) -> Run uses nothing {
+  claim result.navigator.has_plans_that_depart()
+
   Run { navigator: Navigator(mission), actual: Probe.parked(mission), faults }
 }
 
 // Fails with a Refusal. It can't read a clock or draw a random number, so it replays exactly.
 pub fn Run.after(take self, decision: Decision) -> Run uses nothing {
   claim fails == (@navigator.refusal(decision) is not none)
+  claim if succeeds and @navigator.has_plans_that_depart() {
+    result.navigator.has_plans_that_depart()
+  }
 
   // A burn moves the real probe on by one passage, a wait by the number asked, and nothing else
   // does.

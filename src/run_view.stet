@@ -74,6 +74,12 @@ pub fn run_view(id: Str, title: Str, reference: Plan, navigator: Navigator) -> R
 }
 
 fn plan_views(navigator: Navigator) -> List<PlanView> {
+  claim result.size == navigator.plans.size
+  claim if navigator.has_plans_that_depart() {
+    window = navigator.mission.window
+    every shown in result { window.opens_at <= shown.departs_at <= window.closes_at }
+  }
+
   navigator.plans.map(plan => views.plan_view(navigator.mission, navigator.estimate, plan))
 }
 

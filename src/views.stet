@@ -2,7 +2,7 @@
 import json { Json }
 import ./mission { Mission }
 import ./orbit { Km, Speed }
-import ./plan { Plan, Style }
+import ./plan { Plan, Style, end_of }
 import ./probe { Phase, Probe }
 
 // There's no apogee or period once the probe has left Earth's influence.
@@ -46,8 +46,15 @@ pub data PlanView { style: Style, fuel_g: Int, departs_at: Moment, steps: List<S
 pub PlanView is Json
 
 pub fn plan_view(mission: Mission, from: Probe, plan: Plan) -> PlanView {
+  require from.is_possible(mission)
+  claim if plan.departs(mission, from) {
+    mission.window.opens_at <= result.departs_at <= mission.window.closes_at
+  }
+
   var probe = from, steps = List<StepView>()
-  for step in plan.steps {
+  for done, step in plan.steps {
+    invariant if end_of(plan.steps[..done], mission, from) is some(end) { end == probe }
+
     next = step.forecast(mission, probe)
     (passage, passage_at) = (probe.passage, probe.passage_at)
     apogee_km = next.ellipse(mission)?.apogee_km
