@@ -29,6 +29,10 @@ pub data Totals {
 pub Totals is Json
 
 pub fn totals(mission: Mission, end: Probe) -> Totals {
+  claim result.fuel_used_g + end.fuel_g == mission.craft.fuel_g and result.burns == end.burns
+  claim (result.outcome is :departed) == (end.phase is :departed)
+  claim (result.reserve_used_g > 0) == (end.fuel_g < mission.craft.reserve_g)
+
   Totals {
     outcome: outcome_of(end.phase),
     departed_at: if end.phase is :departed { end.passage_at } else { none },
@@ -55,6 +59,13 @@ pub Debrief is Json
 
 // There's none until the run is over, and by then the estimate has been confirmed.
 pub fn debrief(navigator: Navigator, reference_plan: Plan) -> Debrief? {
+  claim (result is not none) == navigator.is_over()
+  claim if result is some(report) {
+    navigator.is_confirmed
+      and report.flown == totals(navigator.mission, navigator.estimate)
+      and report.tracking_used == navigator.log.count(entry => entry.decision is :track)
+  }
+
   if not navigator.is_over() { return none }
   mission = navigator.mission
   var planned = Probe.parked(mission)

@@ -26,6 +26,8 @@ pub type Navigator {
   pub readonly log: List<Entry> = [],
 }
   claim @estimate.is_possible(@mission)
+  claim if @log.last()?.decision == :finish { @is_confirmed }
+  claim @tracking_left == @mission.tracking_passes - @log.count(entry => entry.decision is :track)
   claim every plan in @plans {
     @estimate.phase is :orbiting and plan.is_within_limits(@mission, @estimate)
   }

@@ -2,8 +2,9 @@
 //
 // The real probe and the faults are private, and nothing here returns them. Keep it that way, and
 // keep this module small.
+part run_proofs
+
 import server/store
-import ./advice
 import ./mission { Fault, Mission }
 import ./navigator { Decision, Navigator }
 import ./plan { Step }
@@ -14,6 +15,7 @@ pub type Run { pub readonly navigator: Navigator, actual: Probe, faults: List<Fa
   claim @navigator.estimate.fuel_g <= @actual.fuel_g <= @navigator.mission.craft.fuel_g
   claim if @navigator.is_confirmed { @navigator.estimate == @actual }
   claim @actual.is_possible(@navigator.mission)
+  claim @navigator.tracking_left >= 0
 
 pub Run is store.Row
 
@@ -72,40 +74,5 @@ pub fn Run.after(take self, decision: Decision) -> Run uses nothing {
       Run { navigator: navigator.after_step(step), actual: moved, faults }
     }
     :track | :finish => Run { navigator: navigator.after_fix(decision, actual), actual, faults }
-  }
-}
-
-// Whatever the faults and the real probes are, trainees who knew the same still know the same after
-// a burn or a wait.
-pub proof fn flying_reveals_nothing(a: Run, b: Run, step: Step) {
-  require a.navigator == b.navigator
-
-  claim if a.after(:fly(step)) returns next_a and b.after(:fly(step)) returns next_b {
-    next_a.navigator == next_b.navigator
-  }
-}
-
-// Tracking reveals the probe as it is now, and nothing of the faults that are still to come.
-pub proof fn tracking_reveals_only_the_probe(a: Run, b: Run, decision: Decision) {
-  require a.navigator == b.navigator and a.actual == b.actual
-
-  claim if a.after(decision) returns next_a and b.after(decision) returns next_b {
-    next_a.navigator == next_b.navigator
-  }
-}
-
-// A burn that's advised leaves the reserve in the real tank.
-pub proof fn advice_spares_the_reserve(run: Run) {
-  claim if advice.advice(run.navigator)?.decision is some(:fly(:burn(grams))) {
-    if run.after(:fly(:burn(grams))) returns next {
-      next.actual.fuel_g >= run.navigator.mission.craft.reserve_g
-    }
-  }
-}
-
-// So does all of any plan that's offered, since no burn uses more than was ordered.
-pub proof fn plans_spare_the_reserve(run: Run) {
-  claim every plan in run.navigator.plans {
-    plan.fuel_g() == 0 or run.actual.fuel_g - plan.fuel_g() >= run.navigator.mission.craft.reserve_g
   }
 }

@@ -1,0 +1,50 @@
+// What's proved of a run, beyond its own claims. This is a part so that it can name the real probe
+// and the faults. None of it runs.
+part of run
+
+import ./advice
+import ./debrief
+import ./plan { Plan }
+
+// Whatever the faults and the real probes are, trainees who knew the same still know the same after
+// a burn or a wait.
+pub proof fn flying_reveals_nothing(a: Run, b: Run, step: Step) {
+  require a.navigator == b.navigator
+
+  claim if a.after(:fly(step)) returns next_a and b.after(:fly(step)) returns next_b {
+    next_a.navigator == next_b.navigator
+  }
+}
+
+// Tracking reveals the probe as it is now, and nothing of the faults that are still to come.
+pub proof fn tracking_reveals_only_the_probe(a: Run, b: Run, decision: Decision) {
+  require a.navigator == b.navigator and a.actual == b.actual
+
+  claim if a.after(decision) returns next_a and b.after(decision) returns next_b {
+    next_a.navigator == next_b.navigator
+  }
+}
+
+// A burn that's advised leaves the reserve in the real tank.
+pub proof fn advice_spares_the_reserve(run: Run) {
+  claim if advice.advice(run.navigator)?.decision is some(:fly(:burn(grams))) {
+    if run.after(:fly(:burn(grams))) returns next {
+      next.actual.fuel_g >= run.navigator.mission.craft.reserve_g
+    }
+  }
+}
+
+// So does all of any plan that's offered, since no burn uses more than was ordered.
+pub proof fn plans_spare_the_reserve(run: Run) {
+  claim every plan in run.navigator.plans {
+    plan.fuel_g() == 0 or run.actual.fuel_g - plan.fuel_g() >= run.navigator.mission.craft.reserve_g
+  }
+}
+
+// There's a debrief once the run is over, and what it says was flown is true of the real probe.
+pub proof fn debrief_is_of_the_real_probe(run: Run, reference: Plan) {
+  claim if debrief.debrief(run.navigator, reference) returns report {
+    (report is not none) == run.navigator.is_over()
+      and (report is none or report?.flown == debrief.totals(run.navigator.mission, run.actual))
+  }
+}
