@@ -53,11 +53,15 @@ fn why_finish(navigator: Navigator) -> Text {
 }
 
 // Flies a whole run as a trainee who takes all of the advice would.
-pub fn follow(mission: Mission, faults: [Fault]) -> Navigator {
+pub fn follow(mission: Mission, faults: [Fault]) -> Run {
+  claim result.is_valid() and result.has_faults(faults) and result.navigator.is_over()
+
   var run = Run(mission, faults)
   while advice(run.navigator) is some(next) {
+    invariant run.is_valid() and run.has_faults(faults)
+
     run = run.after(next.decision) catch _ { panic("advice is never refused") }
   }
 
-  run.navigator
+  run
 }

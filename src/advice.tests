@@ -6,7 +6,7 @@ fn decisions(navigator: Navigator) -> List<Decision> { navigator.log.map(entry =
 
 test "with a sound engine, the advice is the first plan with tracking between its burns" {
   mission = Mission { ..lunar_mission(), tracking_passes: each(0..=5) }
-  end = follow(mission, [])
+  end = follow(mission, []).navigator
   expect end.estimate.phase == :departed
   expect decisions(end).filter(decision => decision is :fly(_))
     == Navigator(mission).plans[0].steps.map(step => Decision.fly(step))
@@ -14,7 +14,7 @@ test "with a sound engine, the advice is the first plan with tracking between it
 }
 
 test "the last tracking pass is saved for the last burn" {
-  end = follow(Mission { ..lunar_mission(), tracking_passes: 1 }, [])
+  end = follow(Mission { ..lunar_mission(), tracking_passes: 1 }, []).navigator
   expect decisions(end) is [
     :fly(:burn(_)),
     :fly(:burn(_)),
@@ -33,9 +33,9 @@ test "an early fault is recovered from, but only if it's tracked" {
     Fault { burn: 2, duration_percent: 0 },
     Fault { burn: 3, duration_percent: 60 },
   )
-  expect follow(lunar_mission(), [fault]).estimate.phase == :departed
+  expect follow(lunar_mission(), [fault]).navigator.estimate.phase == :departed
   blind = Mission { ..lunar_mission(), tracking_passes: 0 }
-  expect follow(blind, [fault]).estimate.phase != :departed
+  expect follow(blind, [fault]).navigator.estimate.phase != :departed
 }
 
 test "the advice is to stop when recovery would take the reserve" {
@@ -137,7 +137,7 @@ test "any mission that's allowed can be flown to an end, and departs if it has a
   for _ in 0..5_000 {
     mission = any_mission(edit rng)
     has_plan = not Navigator(mission).plans.is_empty()
-    expect (follow(mission, []).estimate.phase == :departed) == has_plan
+    expect (follow(mission, []).navigator.estimate.phase == :departed) == has_plan
     if has_plan { planned += 1 }
 
     faults = List.filled_by(4, i => Fault {
@@ -146,7 +146,7 @@ test "any mission that's allowed can be flown to an end, and departs if it has a
       duration_percent: rng.between(0, 100),
     })
 
-    expect follow(mission, faults).is_over()
+    expect follow(mission, faults).navigator.is_over()
   }
 
   expect planned > 500

@@ -37,6 +37,11 @@ pub fn Step.flown(self, mission: Mission, from: Probe, faults: [Fault]) -> Probe
   }
 }
 
+// To a proof this is none if the step panics, which lets a recursive spec function call it.
+pub fn Step.known_flown(self, mission: Mission, from: Probe, faults: [Fault]) -> Probe? {
+  @flown(mission, from, faults)
+}
+
 // Where a step leads if the engine is sound.
 pub fn Step.forecast(self, mission: Mission, from: Probe) -> Probe { @flown(mission, from, []) }
 
@@ -60,11 +65,8 @@ pub fn Plan.is_within_limits(self, mission: Mission, from: Probe) -> Bool {
 pub spec fn end_of(steps: [Step], mission: Mission, from: Probe) -> Probe? {
   last = steps.last() else return from
   before = try end_of(steps[..steps.size - 1], mission, from)
-  if before.phase is :orbiting { last.known_forecast(mission, before) } else { none }
+  if before.phase is :orbiting { last.known_flown(mission, before, []) } else { none }
 }
-
-// To a proof this is none if the step panics, which lets `end_of` call it.
-fn Step.known_forecast(self, mission: Mission, from: Probe) -> Probe? { @forecast(mission, from) }
 
 // On a sound engine, its last step leaves the probe departed, in the window and on target.
 pub spec fn Plan.departs(self, mission: Mission, from: Probe) -> Bool {

@@ -6,9 +6,10 @@ part run_proofs
 
 import server/store
 import ./mission { Fault, Mission }
-import ./navigator { Decision, Navigator }
+import ./navigator { Decision, Entry, Navigator }
 import ./plan { Step }
 import ./probe { Probe }
+import ./replay
 
 pub type Run { pub readonly navigator: Navigator, actual: Probe, faults: List<Fault> }
   // The trainee never counts on fuel that isn't there.
@@ -19,8 +20,20 @@ pub type Run { pub readonly navigator: Navigator, actual: Probe, faults: List<Fa
 
 pub Run is store.Row
 
+// The real probe is just where the log's decisions took it, and every plan on offer departs. These
+// can't be the type's claims, which are tested whenever a saved run is read.
+pub spec fn Run.is_valid(self) -> Bool {
+  replay.probe_after(@navigator.log, @navigator.mission, @faults) == @actual
+    and @navigator.has_plans_that_depart()
+}
+
+// For claims. Code can't call a spec function.
+pub spec fn Run.real_probe(self) -> Probe { @actual }
+
+pub fn Run.has_faults(self, faults: [Fault]) -> Bool { @faults == faults }
+
 pub fn Run.new(mission: Mission, faults: [Fault]) -> Run uses nothing {
-  claim result.navigator.has_plans_that_depart()
+  claim result.is_valid() and result.has_faults(faults)
 
   Run { navigator: Navigator(mission), actual: Probe.parked(mission), faults }
 }
@@ -28,8 +41,18 @@ pub fn Run.new(mission: Mission, faults: [Fault]) -> Run uses nothing {
 // Fails with a Refusal. It can't read a clock or draw a random number, so it replays exactly.
 pub fn Run.after(take self, decision: Decision) -> Run uses nothing {
   claim fails == (@navigator.refusal(decision) is not none)
-  claim if succeeds and @navigator.has_plans_that_depart() {
-    result.navigator.has_plans_that_depart()
+  claim if succeeds and @is_valid() { result.is_valid() }
+  claim if succeeds {
+    result.faults == @faults
+      and result.navigator.mission == @navigator.mission
+      and result.navigator.log
+        == @navigator.log + [
+          Entry {
+            decision,
+            estimate: result.navigator.estimate,
+            is_confirmed: result.navigator.is_confirmed,
+          },
+        ]
   }
 
   // A burn moves the real probe on by one passage, a wait by the number asked, and nothing else

@@ -48,3 +48,12 @@ pub proof fn debrief_is_of_the_real_probe(run: Run, reference: Plan) {
       and (report is none or report?.flown == debrief.totals(run.navigator.mission, run.actual))
   }
 }
+
+// However much longer a run goes on, its history has the real probe as it was at this turn.
+pub proof fn history_is_of_the_real_probe(run: Run, later: Navigator) {
+  require run.is_valid(), not run.navigator.log.is_empty(), later.follows(run.navigator)
+
+  claim if replay.history(later, run.faults) returns probes {
+    probes[run.navigator.log.size - 1] == run.actual
+  }
+}

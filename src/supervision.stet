@@ -7,10 +7,9 @@ import server/verbs { Verbs }
 import ./access
 import ./advice
 import ./debrief { Outcome }
-import ./mission { Fault }
-import ./navigator { Navigator }
 import ./paging { Page, Wanted }
-import ./probe { Probe }
+import ./replay
+import ./run { Run }
 import ./run_view { RunView }
 import ./state { database, Exercise }
 import ./views { ProbeView }
@@ -56,23 +55,25 @@ fn list(caller: SignedIn<Text>, request: Request, id: Str, wanted: Wanted) -> Pa
 // `actual` has the real probe after each entry of the run's log.
 data Review is Json { run: RunView, actual: List<ProbeView> }
 
-fn review(id: Str, exercise: Exercise, navigator: Navigator) -> Review {
+fn review(id: Str, exercise: Exercise, run: Run) -> Review {
+  require run.has_faults(exercise.faults)
+  claim result.actual.size == run.navigator.log.size
+  claim if run.is_valid() and result.actual.last() is some(shown) {
+    shown == views.probe_view(run.navigator.mission, run.real_probe())
+  }
+
+  claim every i, shown in result.actual {
+    replay.probe_after(run.navigator.log[..i + 1], run.navigator.mission, exercise.faults)
+        is some(probe)
+      and shown == views.probe_view(run.navigator.mission, probe)
+  }
+
+  navigator = run.navigator
   Review {
     run: run_view.run_view(id, exercise.title, exercise.reference, navigator),
-    actual: replay(navigator, exercise.faults)
-      .map(probe => views.probe_view(exercise.mission, probe)),
+    actual: replay.history(navigator, exercise.faults)
+      .map(probe => views.probe_view(navigator.mission, probe)),
   }
-}
-
-// A Run never gives out its real probe, but whoever has the faults can fly the log again.
-fn replay(navigator: Navigator, faults: [Fault]) -> List<Probe> {
-  var probe = Probe.parked(navigator.mission), history = List<Probe>()
-  for entry in navigator.log {
-    if entry.decision is :fly(step) { probe = step.flown(navigator.mission, probe, faults) }
-    history.push(probe)
-  }
-
-  history
 }
 
 fn show(caller: SignedIn<Text>, request: Request, id: Str, run_id: Str) -> Review {
@@ -82,13 +83,13 @@ fn show(caller: SignedIn<Text>, request: Request, id: Str, run_id: Str) -> Revie
     stored = error.found(state.runs.get(run_id))
     attempt = error.found(access.read_as_instructor(state, viewer, stored))
     if attempt.exercise_id != id { fail error.not_found() }
-    review(run_id, exercise, attempt.run.navigator)
+    review(run_id, exercise, attempt.run)
   })
 }
 
 // Shows the instructor whether the faults can be survived by taking all of the advice.
 fn demonstrate(caller: SignedIn<Text>, request: Request, id: Str) -> Review {
   exercise = database.read(request, state => access.exercise(state, access.viewer_for(caller), id))
-  navigator = request.compute(() => advice.follow(exercise.mission, exercise.faults))
-  review("demonstration", exercise, navigator)
+  run = request.compute(() => advice.follow(exercise.mission, exercise.faults))
+  review("demonstration", exercise, run)
 }
