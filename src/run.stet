@@ -99,3 +99,26 @@ pub fn Run.after(take self, decision: Decision) -> Run uses nothing {
     :track | :finish => Run { navigator: navigator.after_fix(decision, actual), actual, faults }
   }
 }
+
+// Whether this is the earlier run, flown on: it has the same mission and faults, all of that log,
+// and the real probe that the decisions since then lead to.
+pub fn Run.follows(self, earlier: Run) -> Bool {
+  claim if result {
+    @faults == earlier.faults and @navigator.follows(earlier.navigator)
+  }
+
+  claim if @is_valid() and earlier.is_valid() {
+    result == (@faults == earlier.faults and @navigator.follows(earlier.navigator))
+  }
+
+  if @faults != earlier.faults or not @navigator.follows(earlier.navigator) { return false }
+  Navigator { mission, log, .. } = @navigator
+  var probe = earlier.actual
+  for done in earlier.navigator.log.size..log.size {
+    invariant if earlier.is_valid() { replay.probe_after(log[..done], mission, @faults) == probe }
+
+    if log[done].decision is :fly(step) { probe = step.flown(mission, probe, @faults) }
+  }
+
+  probe == @actual
+}

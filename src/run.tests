@@ -70,3 +70,10 @@ test "after 500 decisions a run can only finish" {
   expect run.after(each(burn(1), :track)) fails Refusal.out_of_turns
   expect run.after(:finish).navigator.is_over()
 }
+
+test "a run doesn't follow an earlier one if its real probe was swapped" {
+  earlier = flown(weak_start, [burn(20_000)])
+  later = each(earlier, earlier.after(burn(100)), earlier.after(:fly(:wait(2))).after(burn(100)))
+  expect later.follows(earlier)
+  expect not Run { ..later, actual: later.navigator.estimate }.follows(earlier)
+}

@@ -21,6 +21,22 @@ pub ExerciseIndexes is store.Indexes<Text, Private<Exercise>> {
 // A run has its own copy of what it needs from the exercise, so it outlives that.
 pub data Attempt { exercise_id: Text, title: Title, reference: Plan, run: Run }
 
+fn Attempt.is_start_of(self, exercise: Exercise) -> Bool {
+  Exercise { title, mission, faults, reference } = exercise
+  @title == title
+    and @reference == reference
+    and @run.navigator.mission == mission
+    and @run.has_faults(faults)
+    and @run.navigator.log.is_empty()
+}
+
+// All that may change is that the run is flown on.
+fn Attempt.follows(self, earlier: Attempt) -> Bool {
+  // A new field won't compile until it's listed here.
+  Attempt { exercise_id, title, reference, run } = earlier
+  @exercise_id == exercise_id and @title == title and @reference == reference and @run.follows(run)
+}
+
 pub data RunIndexes { trainee: store.Index<Text>, exercise: store.Index<Text> }
 
 pub RunIndexes is store.Indexes<Text, Private<Attempt>> {
@@ -84,10 +100,20 @@ pub State is saved_state.Stored {
       (some(old_row), some(new_row)) = (was, now) else return true
       reader = private_rows.read_as(old_row.owner)
       (some(earlier), some(later)) = (old_row.read(reader), new_row.read(reader)) else return false
-      later.run.navigator.follows(earlier.run.navigator)
+      later.follows(earlier)
     })
 
-    tx.guard_rule("a run's decisions are never rewritten", only_grows)
+    tx.guard_rule("a run is never rewritten", only_grows)
+
+    starts_as_set = runs.all_changes(before.runs, (_, was, now) => {
+      (none, some(row)) = (was, now) else return true
+      attempt = row.read(private_rows.read_as(row.owner)) else return false
+      stored = exercises.get(attempt.exercise_id) else return false
+      exercise = stored.read(private_rows.read_as(stored.owner)) else return false
+      attempt.is_start_of(exercise)
+    })
+
+    tx.guard_rule("a run starts as its exercise was set", starts_as_set)
 
     tx.guard_rule(
       "a member has at most 200 runs",

@@ -1,5 +1,6 @@
 // These tests break each rule in `State.rules` on purpose. The routes never do, so nothing else
 // would notice if a rule were weakened or removed.
+import ./mission { Fault }
 import ./navigator { Decision }
 import ./samples { lunar_mission }
 
@@ -21,14 +22,22 @@ fn put_exercise(edit state: State, owner: Str, id: Str, take title: Title = "Dri
   state.exercises.put(id, Private(owner, exercise))
 }
 
-fn put_run(edit state: State, owner: Str, id: Str, decisions: [Decision] = []) {
-  var run = Run(lunar_mission(), [])
+fn attempt_after(
+  decisions: [Decision],
+  faults: [Fault] = [],
+  mission: Mission = lunar_mission(),
+) -> Attempt {
+  var run = Run(mission, faults)
   for decision in decisions {
     run = run.after(decision) catch _ { panic("it's allowed") }
   }
 
   reference = Plan { style: :direct, steps: [] }
-  state.runs.put(id, Private(owner, Attempt { exercise_id: "e0", title: "Drill", reference, run }))
+  Attempt { exercise_id: "e0", title: "Drill", reference, run }
+}
+
+fn put_run(edit state: State, owner: Str, id: Str, decisions: [Decision] = []) {
+  state.runs.put(id, Private(owner, attempt_after(decisions)))
 }
 
 test "only its instructor adds or removes an exercise, and nobody edits it" {
@@ -57,6 +66,34 @@ test "only its trainee changes a run" {
 test "a run's decisions are never rewritten" {
   expect not is_allowed("ann", state => put_run(edit state, "ann", "r0", []))
   expect not is_allowed("ann", state => put_run(edit state, "ann", "r0", [:fly(:wait(2)), :finish]))
+}
+
+// Each of these differs from `attempt_after(decisions)` in one thing that came from the exercise.
+fn impostors(decisions: [Decision]) -> List<Attempt> {
+  honest = attempt_after(decisions)
+  [
+    Attempt { ..honest, exercise_id: "e1" },
+    Attempt { ..honest, title: "Another" },
+    Attempt { ..honest, reference: Plan { style: :lean, steps: [] } },
+    attempt_after(decisions, faults: [Fault { burn: 9, thrust_percent: 99 }]),
+    attempt_after(decisions, mission: Mission { ..lunar_mission(), tracking_passes: 6 }),
+  ]
+}
+
+test "a run keeps its exercise, title, reference plan, faults and mission" {
+  decisions: List<Decision> = each([:fly(:wait(1))], [:fly(:wait(1)), :fly(:burn(100))])
+  expect is_allowed("ann", state => put_run(edit state, "ann", "r0", decisions))
+  for impostor in impostors(decisions) {
+    expect not is_allowed("ann", state => state.runs.put("r0", Private("ann", impostor)))
+  }
+}
+
+test "a run starts as its exercise was set" {
+  expect is_allowed("bo", state => put_run(edit state, "bo", "r1"))
+  expect not is_allowed("bo", state => put_run(edit state, "bo", "r1", [:finish]))
+  for impostor in impostors([]) {
+    expect not is_allowed("bo", state => state.runs.put("r1", Private("bo", impostor)))
+  }
 }
 
 test "a member has at most 200 runs" {
