@@ -107,18 +107,25 @@ pub fn Run.follows(self, earlier: Run) -> Bool {
     @faults == earlier.faults and @navigator.follows(earlier.navigator)
   }
 
-  claim if @is_valid() and earlier.is_valid() {
-    result == (@faults == earlier.faults and @navigator.follows(earlier.navigator))
+  claim if @faults == earlier.faults
+      and @navigator.follows(earlier.navigator)
+      and @navigator.turn() == earlier.navigator.turn() + 1 {
+    result == (@actual == @moved(earlier.actual, @navigator.log[earlier.navigator.log.size]))
   }
 
   if @faults != earlier.faults or not @navigator.follows(earlier.navigator) { return false }
-  Navigator { mission, log, .. } = @navigator
+  since = @navigator.log[earlier.navigator.log.size..]
   var probe = earlier.actual
-  for done in earlier.navigator.log.size..log.size {
-    invariant if earlier.is_valid() { replay.probe_after(log[..done], mission, @faults) == probe }
+  for done, entry in since {
+    invariant if done == 0 { probe == earlier.actual }
+    invariant if done == 1 { probe == @moved(earlier.actual, since[0]) }
 
-    if log[done].decision is :fly(step) { probe = step.flown(mission, probe, @faults) }
+    probe = @moved(probe, entry)
   }
 
   probe == @actual
+}
+
+fn Run.moved(self, probe: Probe, entry: Entry) -> Probe {
+  if entry.decision is :fly(step) { step.flown(@navigator.mission, probe, @faults) } else { probe }
 }

@@ -79,10 +79,12 @@ pub State is saved_state.Stored {
       else => was == now
     })
 
-    tx.guard_rule(
+    kept_only_instructor = tx.keeps_rule(
       "only its instructor adds or removes an exercise, and nobody edits it",
       only_instructor,
     )
+
+    proved require kept_only_instructor
 
     tx.guard_rule(
       "a member has at most 1,000 exercises",
@@ -94,7 +96,8 @@ pub State is saved_state.Stored {
       (was?.owner else tx.user_id) == tx.user_id and (now?.owner else tx.user_id) == tx.user_id
     })
 
-    tx.guard_rule("only its trainee changes a run", only_trainee)
+    kept_only_trainee = tx.keeps_rule("only its trainee changes a run", only_trainee)
+    proved require kept_only_trainee
 
     only_grows = runs.all_changes(before.runs, (_, was, now) => {
       (some(old_row), some(new_row)) = (was, now) else return true
@@ -103,7 +106,8 @@ pub State is saved_state.Stored {
       later.follows(earlier)
     })
 
-    tx.guard_rule("a run is never rewritten", only_grows)
+    kept_only_grows = tx.keeps_rule("a run is never rewritten", only_grows)
+    proved require kept_only_grows
 
     starts_as_set = runs.all_changes(before.runs, (_, was, now) => {
       (none, some(row)) = (was, now) else return true
@@ -113,7 +117,8 @@ pub State is saved_state.Stored {
       attempt.is_start_of(exercise)
     })
 
-    tx.guard_rule("a run starts as its exercise was set", starts_as_set)
+    kept_starts_as_set = tx.keeps_rule("a run starts as its exercise was set", starts_as_set)
+    proved require kept_starts_as_set
 
     tx.guard_rule(
       "a member has at most 200 runs",
