@@ -11,6 +11,7 @@ import ./plan { Plan }
 import ./planner
 import ./probe { Probe }
 import ./state { database, Exercise, Title }
+import ./trainee
 import ./views { PlanView }
 
 pub fn add_routes(edit router: http.Router<Text>) {
@@ -88,5 +89,5 @@ fn delete(caller: SignedIn<Text>, request: Request, id: Str) -> Response {
 }
 
 fn brief(_: SignedIn<Text>, request: Request, id: Str) -> Briefing {
-  database.read(request, state => access.briefing(error.found(state.exercises.get(id))))
+  database.read(request, state => trainee.briefing(state, id))
 }

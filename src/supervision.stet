@@ -11,7 +11,7 @@ import ./paging { Page, Wanted }
 import ./replay
 import ./run { Run }
 import ./run_view { RunView }
-import ./state { database, Exercise }
+import ./state { database, Exercise, State }
 import ./views { ProbeView }
 
 pub fn add_routes(edit router: http.Router<Text>) {
@@ -53,7 +53,8 @@ fn list(caller: SignedIn<Text>, request: Request, id: Str, wanted: Wanted) -> Pa
 }
 
 // `actual` has the real probe after each entry of the run's log.
-data Review is Json { run: RunView, actual: List<ProbeView> }
+pub data Review { run: RunView, actual: List<ProbeView> }
+Review is Json
 
 fn review(id: Str, exercise: Exercise, run: Run) -> Review {
   require run.has_faults(exercise.faults)
@@ -76,15 +77,17 @@ fn review(id: Str, exercise: Exercise, run: Run) -> Review {
   }
 }
 
+pub fn review_of(state: State, caller: SignedIn<Text>, id: Str, run_id: Str) -> Review {
+  viewer = access.viewer_for(caller)
+  exercise = access.exercise(state, viewer, id)
+  stored = error.found(state.runs.get(run_id))
+  attempt = error.found(access.read_as_instructor(state, viewer, stored))
+  if attempt.exercise_id != id { fail error.not_found() }
+  review(run_id, exercise, attempt.run)
+}
+
 fn show(caller: SignedIn<Text>, request: Request, id: Str, run_id: Str) -> Review {
-  database.read(request, state => {
-    viewer = access.viewer_for(caller)
-    exercise = access.exercise(state, viewer, id)
-    stored = error.found(state.runs.get(run_id))
-    attempt = error.found(access.read_as_instructor(state, viewer, stored))
-    if attempt.exercise_id != id { fail error.not_found() }
-    review(run_id, exercise, attempt.run)
-  })
+  database.read(request, state => review_of(state, caller, id, run_id))
 }
 
 // Shows the instructor whether the faults can be survived by taking all of the advice.

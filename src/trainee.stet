@@ -1,0 +1,75 @@
+// The reply to each of a trainee's requests, as a function of the stored data and who is asking.
+import error
+import json { Json }
+import server/http { SignedIn }
+import server/private_rows { Private }
+import server/saved_state { Tx }
+import ./access { Briefing, Viewer }
+import ./mission { BurnGrams }
+import ./navigator { Decision, Refusal }
+import ./plan { Step }
+import ./run_view { Preview, RunView }
+import ./state { Attempt, State }
+
+pub fn briefing(state: State, exercise_id: Str) -> Briefing {
+  access.briefing(error.found(state.exercises.get(exercise_id)))
+}
+
+fn view(id: Str, attempt: Attempt) -> RunView {
+  run_view.run_view(id, attempt.title, attempt.reference, attempt.run.navigator)
+}
+
+pub fn start(edit state: State, tx: Tx, exercise_id: Str, new_id: Str) -> RunView {
+  attempt = access.new_attempt(state, exercise_id)
+  state.runs.insert(new_id, Private(tx.user_id, attempt))
+  view(new_id, attempt)
+}
+
+pub data RunSummary { id: Text, exercise_id: Text, title: Text, turn: Int, is_over: Bool }
+pub RunSummary is Json
+
+// One item in the list of runs.
+pub fn summary(viewer: Viewer, id: Str, stored: Private<Attempt>) -> RunSummary? {
+  Attempt { exercise_id, title, run, .. } = try access.read_attempt(viewer, stored)
+  RunSummary {
+    id,
+    exercise_id,
+    title,
+    turn: run.navigator.turn(),
+    is_over: run.navigator.is_over(),
+  }
+}
+
+pub fn show(state: State, caller: SignedIn<Text>, id: Str) -> RunView {
+  view(id, access.attempt(state, access.viewer_for(caller), id))
+}
+
+pub fn preview(state: State, caller: SignedIn<Text>, id: Str, fuel_g: BurnGrams) -> Preview {
+  navigator = access.attempt(state, access.viewer_for(caller), id).run.navigator
+  step = Step.burn(fuel_g)
+  if navigator.refusal(:fly(step)) is some(refusal) { fail refused(refusal) }
+  run_view.preview(navigator, step)
+}
+
+// A decision names its turn, so one that's sent twice, or from a stale screen, can't fire twice.
+pub fn decide(edit state: State, tx: Tx, id: Str, turn: Int, decision: Decision) -> RunView {
+  attempt = access.attempt(state, access.writer_for(tx), id)
+  due = attempt.run.navigator.turn()
+  if turn != due {
+    fail error.conflict("This run is at turn {due}.", code: "wrong_turn")
+  }
+
+  run = attempt.run.after(decision) catch refusal { fail refused(refusal) }
+  updated = Attempt { ..attempt, run }
+  state.runs.put(id, Private(tx.user_id, updated))
+  view(id, updated)
+}
+
+fn refused(refusal: Refusal) -> error.Error {
+  error.conflict("{refusal.explanation}", code: "{refusal}")
+}
+
+pub fn delete(edit state: State, tx: Tx, id: Str) {
+  _ = access.attempt(state, access.writer_for(tx), id)  // This fails unless it's theirs.
+  state.runs.remove(id)
+}
