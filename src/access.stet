@@ -27,7 +27,7 @@ pub fn writer_for(tx: Tx) -> Viewer {
 
 // The whole exercise, with its faults, which only its instructor gets.
 pub fn read_exercise(viewer: Viewer, stored: Private<Exercise>) -> Exercise? {
-  claim if result is not none { stored.owner == viewer.reader.owner }
+  claim (result is not none) == (stored.owner == viewer.reader.owner)
 
   stored.read(viewer.reader)
 }
@@ -58,7 +58,7 @@ pub fn new_attempt(state: State, exercise_id: Str) -> Attempt {
 }
 
 pub fn read_attempt(viewer: Viewer, stored: Private<Attempt>) -> Attempt? {
-  claim if result is not none { stored.owner == viewer.reader.owner }
+  claim (result is not none) == (stored.owner == viewer.reader.owner)
 
   stored.read(viewer.reader)
 }

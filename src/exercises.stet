@@ -53,9 +53,24 @@ fn reference_plan(mission: Mission) -> Plan {
   }
 }
 
+fn NewExercise.exercise(self) -> Exercise {
+  // Trainees are shown all but the faults, so nothing else may depend on them.
+  claim if succeeds {
+    result.title == @title
+      and result.mission == @mission
+      and result.reference == reference_plan(@mission)
+  }
+
+  Exercise {
+    title: @title,
+    mission: @mission,
+    faults: @faults,
+    reference: reference_plan(@mission),
+  }
+}
+
 fn create(caller: SignedIn<Text>, request: Request, new: NewExercise) -> Response {
-  reference = reference_plan(new.mission)
-  exercise = Exercise { title: new.title, mission: new.mission, faults: new.faults, reference }
+  exercise = new.exercise()
   database.write(request, caller, (state, tx) => {
     id = tx.new_id()
     state.exercises.insert(id, Private(tx.user_id, exercise))

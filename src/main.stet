@@ -12,10 +12,14 @@ import server/private_rows
 import server/saved_state
 import ./access
 import ./accounts
+import ./advice
 import ./exercises
+import ./privacy
+import ./run
 import ./runs
 import ./state { database }
 import ./supervision
+import ./trainee
 
 // A saved row can only be opened by these functions, each of which says whom it's for.
 claim never uses private_rows.read_as except [
@@ -26,6 +30,9 @@ claim never uses private_rows.read_as except [
   access.read_as_instructor,
   state.State.rules,
 ]
+
+// Finishing a copy of a run would reveal its real probe, so only these may carry out a decision.
+claim never uses run.Run.after except [trainee.decide, advice.follow]
 
 fn add_routes(edit router: http.Router<Text>) {
   accounts.add_routes(edit router)

@@ -1,4 +1,5 @@
 // The reply to each of a trainee's requests, as a function of the stored data and who is asking.
+// privacy.stet proves that none of them gives away a fault, so put any new logic here.
 import error
 import json { Json }
 import server/http { SignedIn }
@@ -51,18 +52,27 @@ pub fn preview(state: State, caller: SignedIn<Text>, id: Str, fuel_g: BurnGrams)
   run_view.preview(navigator, step)
 }
 
-// A decision names its turn, so one that's sent twice, or from a stale screen, can't fire twice.
 pub fn decide(edit state: State, tx: Tx, id: Str, turn: Int, decision: Decision) -> RunView {
   attempt = access.attempt(state, access.writer_for(tx), id)
+  updated = after_decision(attempt, turn, decision)
+  state.runs.put(id, Private(tx.user_id, updated))
+  view(id, updated)
+}
+
+// A decision names its turn, so one that's sent twice, or from a stale screen, can't fire twice.
+fn after_decision(take attempt: Attempt, turn: Int, decision: Decision) -> Attempt {
+  claim succeeds
+    == (turn == attempt.run.navigator.turn() and attempt.run.navigator.refusal(decision) is none)
+  claim if succeeds { result.run.navigator.turn() == turn + 1 }
+  claim if succeeds { identical(result, Attempt { ..attempt, run: result.run }) }
+
   due = attempt.run.navigator.turn()
   if turn != due {
     fail error.conflict("This run is at turn {due}.", code: "wrong_turn")
   }
 
   run = attempt.run.after(decision) catch refusal { fail refused(refusal) }
-  updated = Attempt { ..attempt, run }
-  state.runs.put(id, Private(tx.user_id, updated))
-  view(id, updated)
+  Attempt { ..attempt, run }
 }
 
 fn refused(refusal: Refusal) -> error.Error {
