@@ -4,6 +4,7 @@ import tasks
 import server/access_test { Customer }
 import server/request_search
 import server/scenarios { Reply, TestClient, anonymous, as_user, day, kill, start, wait }
+import server/two_worlds
 import ./mission { Fault }
 import ./samples { lunar_mission }
 
@@ -167,6 +168,74 @@ test "until tracking, a faulty run reads just as a sound one does" with scenario
 
     expect decide(bo, faulty, 6, track).int_at("estimate.period_ms")
       < decide(bo, sound, 6, track).int_at("estimate.period_ms")
+  })
+}
+
+// This covers what privacy.stet can't: the handlers, pages, headers, and any route that's added.
+// Each pair of numbers in the scene's replies is tried as a path, so it has few burns and short
+// plans. It sends the decisions itself, since one to track is meant to tell.
+test "no route tells a trainee of a fault that they haven't tracked" with scenarios {
+  set_time_limit(5m)
+
+  // The burn really takes the probe out of orbit, and uses less fuel than Bo thinks.
+  fault = Fault { burn: 1, thrust_percent: 200, duration_percent: 70 }
+  body = exercise_body([fault]).replace(`"max_burn_g":20000`, `"max_burn_g":80000`)
+  sound = exercise_body([]).replace(`"max_burn_g":20000`, `"max_burn_g":80000`)
+  two_worlds.run(
+    with_server,
+    worlds => {
+      (ann, bo) = (sign_up("ann"), sign_up("bo"))
+      created = worlds.secretly_either(
+        owner: ann,
+        outsiders: [bo, anonymous()],
+        () => ann.post("/exercises", body),
+        () => ann.post("/exercises", sound),
+      )
+
+      run = start_run(bo, created.text_at("id"))
+      expect decide(bo, run, 1, `{"action":"burn","fuel_g":70000}`).status() == 200
+      expect decide(bo, run, 1, track).text_at("error") == "wrong_turn"
+      expect decide(bo, run, 2, `{"action":"burn","fuel_g":20001}`).text_at("error")
+        == "not_enough_fuel"
+      worlds.also_get(["/runs?limit=1", "/runs/{run}/preview?fuel_g=20000"])
+    },
+    except: ["POST /runs/:id/decisions"],
+  )
+}
+
+type Kilograms = Int where 1 <= it <= 21
+type FewOrbits = Int where 1 <= it <= 12
+type Move = full_burn | burn(Kilograms) | wait(FewOrbits)
+type Moves = List<Move> where it.size <= 10
+
+test "a trainee who never tracks can't tell any faults from none" (moves: Moves, early: [Fault; 3])
+    with scenarios {
+  set_time_limit(120s)
+  faults = List.filled_by(3, i => Fault { ..early[i], burn: i + 1 })
+  with_server(() => {
+    (ann, bo) = (sign_up("ann"), sign_up("bo"))
+    faulty = start_run(bo, ann.post("/exercises", exercise_body(faults)).text_at("id"))
+    sound = start_run(bo, ann.post("/exercises", exercise_body([])).text_at("id"))
+    for move in moves {
+      decision: Text = match move {
+        :full_burn => full_burn
+        :burn(kilograms) => full_burn.replace("20000", "{kilograms * 1000}")
+        :wait(orbits) => json.object().put("action", "wait").put("orbits", orbits).finish()
+      }
+
+      turn = bo.get("/runs/{sound}").int_at("turn")
+      expect decide(bo, faulty, turn, decision).body.replace(faulty, sound)
+        == decide(bo, sound, turn, decision).body
+      for part in ["", "/preview?fuel_g=15000"] {
+        expect bo.get("/runs/{faulty}{part}").body.replace(faulty, sound)
+          == bo.get("/runs/{sound}{part}").body
+      }
+    }
+
+    listed = bo.get("/runs")
+    for field in ["turn", "is_over"] {
+      expect listed.json_at("items.0.{field}") == listed.json_at("items.1.{field}")
+    }
   })
 }
 
