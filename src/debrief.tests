@@ -21,6 +21,19 @@ test "the reference plan, flown with a sound engine, differs in nothing" {
   expect report.tracking_used == 1 and report.flown.reserve_used_g == 0
 }
 
+// The phased plan departs at another time, and the lean one with another apogee.
+test "a difference is what was flown, less the reference" {
+  other = Navigator(lunar_mission()).plans[each(1, 2)]
+  report = debrief_after(other.steps.map(step => Decision.fly(step)) + [Decision.finish])
+    else panic("it's over")
+  Debrief { flown, reference, difference, .. } = report
+  (some(flown_at), some(planned_at)) =
+    (flown.departed_at, reference.departed_at) else panic("both depart")
+  expect flown_at != planned_at or flown.apogee_km != reference.apogee_km
+  expect difference.departure_ms == (flown_at - planned_at).ms()
+  expect difference.apogee_km == (flown.apogee_km else 0) - (reference.apogee_km else 0)
+}
+
 test "a debrief counts the fuel that was really burned" {
   report = debrief_after([:fly(:burn(20_000)), :finish], [Fault { burn: 1, duration_percent: 25 }])
     else panic("it's over")

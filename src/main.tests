@@ -6,7 +6,7 @@ import server/request_search
 import server/scenarios { Reply, TestClient, anonymous, as_user, day, kill, start, wait }
 import server/two_worlds
 import ./mission { Fault }
-import ./samples { lunar_mission }
+import ./samples { at, lunar_mission }
 
 fn with_server(scenario: fn()) { scenarios.run(main, scenario) }
 
@@ -138,6 +138,74 @@ test "a trainee recovers from a weak burn, and is compared with the reference pl
       == 90_000 - end.int_at("estimate.fuel_g") - 73_695
     expect end.int_at("debrief.difference.fuel_g") > 2_000
     expect not end.contains("percent") and not end.contains("advice")
+  })
+}
+
+// The figures were worked out apart from this code.
+test "tracking shows the probe that a fault left" with scenarios {
+  in_class((ann, bo, _, _) => {
+    cut_short = exercise_body([Fault { burn: 1, duration_percent: 50 }])
+    run = start_run(bo, ann.post("/exercises", cut_short).text_at("id"))
+    expect decide(bo, run, 1, full_burn).json_at("is_confirmed") == "false"
+    seen = decide(bo, run, 2, track)
+    expect seen.json_at("is_confirmed") == "true" and seen.int_at("tracking_left") == 4
+    expect seen.json_at("estimate")
+      == `{"phase":"orbiting","passage":2,"passage_at":"2027-03-01T07:51:49.753Z",`
+        + `"perigee_speed_m_s":10021.026221,"apogee_km":27146.300,"period_ms":28309753,"fuel_g":80000}`
+  })
+}
+
+test "the times and the fuel that a trainee is sent add up, and the log keeps them" with scenarios {
+  in_class((_, bo, _, run) => {
+    var before = bo.get("/runs/{run}"), replies = List<Reply>()
+    for (decision, orbits, fuel_g) in [
+      (full_burn, 1, 20_000),
+      (`{"action":"wait","orbits":7}`, 7, 0),
+      (track, 0, 0),
+      (`{"action":"burn","fuel_g":1}`, 1, 1),
+      (`{"action":"wait","orbits":1}`, 1, 0),
+    ] {
+      after = decide(bo, run, before.int_at("turn"), decision)
+      elapsed = at(after.text_at("estimate.passage_at")) - at(before.text_at("estimate.passage_at"))
+      expect elapsed.ms() == orbits * after.int_at("estimate.period_ms")
+      expect after.int_at("estimate.passage") == before.int_at("estimate.passage") + orbits
+      expect after.int_at("estimate.fuel_g") == before.int_at("estimate.fuel_g") - fuel_g
+      expect after.json_at("log.{replies.size}.decision") == decision
+      replies.push(after)
+      before = after
+    }
+
+    for i, reply in replies {
+      expect before.int_at("log.{i}.turn") == i + 1
+      for part in ["estimate", "is_confirmed"] {
+        expect before.json_at("log.{i}.{part}") == reply.json_at(part)
+      }
+    }
+  })
+}
+
+test "a plan that's flown as it's shown does what it says" with scenarios {
+  plan = "plans.{each(0, 1, 2)}"
+  in_class((ann, bo, _, _) => {
+    run = start_run(bo, ann.post("/exercises", exercise_body([])).text_at("id"))
+    offer = bo.get("/runs/{run}")
+    var now = copy offer
+    for i in 0..offer.int_at("{plan}.steps.size") {
+      step = "{plan}.steps.{i}"
+      for part in ["passage", "passage_at"] {
+        expect offer.json_at("{step}.{part}") == now.json_at("estimate.{part}")
+      }
+
+      action = offer.text_at("{step}.action")
+      amount = if action == "burn" { "fuel_g" } else { "orbits" }
+      order = json.object().put("action", action).put(amount, offer.int_at("{step}.{amount}"))
+      now = decide(bo, run, i + 1, order.finish())
+      expect offer.json_at("{step}.apogee_km") == now.json_at("estimate.apogee_km")
+    }
+
+    end = decide(bo, run, now.int_at("turn"), track)
+    expect end.json_at("debrief.flown.departed_at") == offer.json_at("{plan}.departs_at")
+    expect end.int_at("debrief.flown.fuel_used_g") == offer.int_at("{plan}.fuel_g")
   })
 }
 
@@ -307,6 +375,8 @@ test "the instructor sees the real probe, before the trainee has tracked it" wit
     expect review.json_at("run") == bo.get("/runs/{run}").body
     expect review.json_at("actual.1") != review.json_at("run.estimate")
     expect review.json_at("actual.1") == decide(bo, run, 3, track).json_at("estimate")
+
+    expect not ann.get("/exercises/{exercise}/runs").contains("outcome")
 
     _ = follow_advice(bo, run)
     listed = ann.get("/exercises/{exercise}/runs")
