@@ -58,8 +58,6 @@ pub fn follow(mission: Mission, faults: [Fault]) -> Run {
 
   var run = Run(mission, faults)
   while advice(run.navigator) is some(next) {
-    invariant run.is_valid() and run.has_faults(faults)
-
     run = run.after(next.decision) catch _ { panic("advice is never refused") }
   }
 

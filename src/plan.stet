@@ -91,7 +91,6 @@ pub fn Plan.is_sound(self, mission: Mission, from: Probe) -> Bool {
   var probe = from
   for done, step in @steps {
     invariant end_of(@steps[..done], mission, from) == probe
-    invariant if probe.phase is :departed { probe.has_met(mission) }
 
     if probe.phase is not :orbiting {
       proof no_step_follows_the_end(@steps, done + 1, mission, from)

@@ -131,7 +131,12 @@ pub fn Probe.after_burn(self, mission: Mission, ordered_g: BurnGrams, faults: [F
   fault = faults.first_where(fault => fault.burn == burns)
   burned_g = ordered_g * (fault?.duration_percent else 100) / 100
   speed = @speed + @speed_gained(mission, burned_g, fault?.thrust_percent else 100)
-  proof orbit.faster_is_orbital(mission.start.perigee_km, @speed, speed)
+
+  // A burn never slows the probe, so it stays fast enough for what `after_wait` requires.
+  prove orbit.is_orbital(mission.start.perigee_km, speed) by {
+    orbit.faster_is_orbital(mission.start.perigee_km, @speed, speed)
+  }
+
   Probe { ..self, speed, fuel_g: @fuel_g - burned_g, burns }.after_wait(mission, 1)
 }
 

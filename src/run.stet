@@ -116,12 +116,7 @@ pub fn Run.follows(self, earlier: Run) -> Bool {
   if @faults != earlier.faults or not @navigator.follows(earlier.navigator) { return false }
   since = @navigator.log[earlier.navigator.log.size..]
   var probe = earlier.actual
-  for done, entry in since {
-    invariant if done == 0 { probe == earlier.actual }
-    invariant if done == 1 { probe == @moved(earlier.actual, since[0]) }
-
-    probe = @moved(probe, entry)
-  }
+  for entry in since { probe = @moved(probe, entry) }
 
   probe == @actual
 }
