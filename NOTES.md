@@ -16,8 +16,11 @@
 3. No recommended burn touches the reserve, whatever the hidden faults have done.
 4. A trainee sees only what tracking has revealed.
 5. Identical decisions replay identically.
-6. A decision that was acknowledged is kept, is carried out once, and is never rewritten.
+6. A decision that was acknowledged is kept, is carried out once, and is never rewritten. A run keeps
+   the exercise, mission, faults and reference plan that it started with.
 7. Only its trainee can fly a run, and only they and its instructor can see it.
+8. Every plan on offer departs in the window, if the estimate is right and the engine is sound.
+9. A debrief, and the instructor's `actual`, are of the real probe.
 
 ## Other rules that a user would notice
 - There are no roles. Any member may set exercises, and may fly one as often as they like if they

@@ -89,29 +89,63 @@ Lists take `limit`, and `from`, which is the last page's `next`. An error is
 
 ## What's proved, and what isn't
 
-Proved, for every call that doesn't panic:
-- After any decision, the real probe's passage is a whole number of its own new orbits after the
-  one before. It only departs in the window and on target.
-- The real fuel, in whole grams, never rises, falls only in a burn, and by no more than was ordered.
+Each proof is about the calls that don't panic, and takes the server library's word for the store.
+
+**Proved of the real probe** (src/run.stet):
+- A burn moves it on by one passage, and a wait by the number asked, each one period of the orbit
+  that it achieved. It stops short only at the passage that ends its flight, and only departs in the
+  window and on target. Nothing else moves it, and nothing does once its flight has ended.
+- A burn uses its fault's share of the order, rounded down to a gram, or all of it if there's no
+  fault. It gains the speed that the rocket formula gives for those grams at the fault's thrust.
+  No other fuel goes, none appears, and no speed is gained without fuel.
+- It's never too slow to orbit, and the formula for its orbit can't panic. That rests on two checks
+  as it runs: that the parking speed is orbital, and that a burn's gain isn't negative.
+
+These take the formulas for period, apogee and speed gained as they are. Those are only tested.
+
+**Proved of plans and advice:**
+- On a sound engine, every plan on offer, new or kept, departs from the estimate at its last step,
+  in the window and on target. So does the reference plan, from the parking orbit. The `departs_at`
+  that's shown for a plan on offer is in the window.
 - An advised burn, and the total of any plan on offer, leave the reserve in the real tank, whatever
-  the faults. That holds because each plan is checked against the known fuel before it's offered,
-  and the known fuel is proved never to exceed the real. Advice is never refused.
-- What a trainee knows after a burn or a wait, and whether it's refused, doesn't depend on the
-  faults or the real probe. Tracking reveals the probe as it is, and nothing of later faults.
+  the faults, since the known fuel never exceeds the real. Advice is never refused.
+
+Both hold because each plan is flown and checked as it's made, or as a step is taken off it, and
+that check is proved right. That the search finds a plan is only tested.
+
+**Proved of what's shown:**
+- No reply or refusal depends on a fault that its caller didn't set, or on anything untracked about
+  a real probe, unless the caller is that run's instructor. Tracking or finishing reveals the probe
+  as it is, and no more. src/privacy.stet proves this of a briefing, of starting, showing,
+  previewing, deciding and deleting a run, of each item in a trainee's list, and of asking for an
+  exercise or a review. It stops at the functions that the handlers call. The handlers themselves,
+  which runs are on a page, and the instructor's lists and demonstration are only tested. Nothing
+  checks how long a reply takes.
+- A debrief's `flown` totals are worked out from the real probe. The instructor's `actual` is the
+  real probe at each turn, and it's checked on every call that the replay has the run's own faults.
 - The access checks give a whole exercise only to its instructor, and a run only to its trainee or
   to the instructor of its exercise.
 
+What's said of kept plans and of `actual` is proved of a new run, and to stay true after each
+decision. Those are the only two ways to make a run, but a saved one isn't checked for it again.
+
+**Proved for every route, and also checked at each change** (src/state.stet):
+- Only its instructor adds or removes an exercise, and nobody edits one. Only its trainee changes
+  a run.
+- A run starts with its exercise's title, mission, faults and reference plan. It keeps those, its
+  exercise and its log, and its real probe moves only by the decisions that are added.
+
 The compiler checks that a decision uses no clock, random number or other input, so the same
-decisions replay identically. It also keeps a run's faults and real probe inside src/run.stet.
+decisions replay identically. It also keeps a run's faults and real probe private to src/run.stet,
+and lets only the decision route and the demonstration carry out a decision.
 
-Checked as it runs: each plan is flown on a sound engine before it's offered, and each change to
-the data is refused if it's by the wrong member, edits an exercise or rewrites a run's log.
+**Only checked as it runs:** the limits of 1,000 exercises and 200 runs.
 
-Only tested:
-- The formulas for period, apogee and speed gained, against known values and a numerical
-  integration, and just what each fault does.
+**Only tested:**
+- The formulas, against known values and numerical integrations.
 - That a plan is found when there is one, on 3,000 missions that are built around a known flight.
   A window that's shorter than one gram's effect on the timing can be missed.
-- The JSON of runs and debriefs, that briefings leave out the faults, and that each route uses the
-  right access check.
+- That the JSON has the right figures, the rest of a debrief, that valid requests are accepted, and
+  that each route uses the right access check.
+- That every route sends a trainee the same bytes with an untracked fault as without it.
 - That decisions survive crashes and disk faults, and that racing decisions fire once.
