@@ -137,7 +137,7 @@ decision. Those are the only two ways to make a run, but a saved one isn't check
 
 The compiler checks that a decision uses no clock, random number or other input, so the same
 decisions replay identically. It also keeps a run's faults and real probe private to src/run.stet,
-and lets only the decision route and the demonstration carry out a decision.
+and lets only `trainee.decide` and the demonstration's `advice.follow` carry out a decision.
 
 **Only checked as it runs:** the limits of 1,000 exercises and 200 runs.
 
