@@ -1,6 +1,6 @@
 import random
 import ./mission { Craft, Start, Target, Window }
-import ./samples { lunar_mission }
+import ./samples { at, lunar_mission }
 
 fn decisions(navigator: Navigator) -> List<Decision> { navigator.log.map(entry => entry.decision) }
 
@@ -44,6 +44,20 @@ test "the advice is to stop when recovery would take the reserve" {
   expect seen.plans.is_empty()
   expect advice(seen)
     == Advice { decision: :finish, reason: "The target can't be reached without the reserve." }
+}
+
+// After the dud, a burn of 1,700 g and one more orbit departs 16 minutes into the window.
+test "the advice isn't to give up while one burn and a coast would still depart" {
+  base = lunar_mission()
+  mission = Mission {
+    ..base,
+    craft: Craft { ..base.craft, fuel_g: 20_000, max_burn_g: 1_700 },
+    start: Start { ..base.start, apogee_km: 300_000 },
+    window: Window { opens_at: at("2027-03-18T12:00:00Z"), closes_at: at("2027-03-19T00:00:00Z") },
+  }
+
+  dud = Fault { burn: 1, duration_percent: 0 }
+  expect follow(mission, [dud]).navigator.estimate.phase == :departed
 }
 
 test "a trainee who takes up another plan is kept on it" {

@@ -103,3 +103,16 @@ test "if some flight can meet a mission, the planner finds a plan" {
     expect not first_plans(mission_with_a_solution(u32(seed))).is_empty()
   }
 }
+
+// One burn of 3,250 g is on target, and the top of the target would take a second.
+test "a probe may coast to its window on fewer burns than the top of the target takes" {
+  base = lunar_mission()
+  craft = Craft { ..base.craft, fuel_g: 20_000, max_burn_g: 3_250 }
+  start = Start { ..base.start, apogee_km: 250_000 }
+  mission = with_window(Mission { ..base, craft, start }, 254h, 256h)
+  expect Plan { style: :coasting, steps: [:burn(3_250), :wait(1)] }.is_sound(
+    mission,
+    Probe.parked(mission),
+  )
+  expect obstacle_to(mission) is none
+}
