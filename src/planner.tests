@@ -65,6 +65,12 @@ test "a target that falls between two grams has no plan" {
   expect obstacle_to(Mission { ..lunar_mission(), target }) == :no_fit
 }
 
+// The mission with a target and a window that don't end a flight.
+fn open_ended(mission: Mission) -> Mission {
+  target = Target { min_apogee_km: 899_999, max_apogee_km: 900_000 }
+  with_window(Mission { ..mission, target }, 0s, 366 * 24h)
+}
+
 // Flies at random, and then sets a mission whose target, window and reserve that flight just meets.
 fn mission_with_a_solution(seed: u32) -> Mission {
   var rng = random.new(seed)
@@ -73,8 +79,7 @@ fn mission_with_a_solution(seed: u32) -> Mission {
   full = rng.between(8_000, 90_000)
   craft = Craft { ..base.craft, fuel_g: 400_000, max_burn_g: full }
   goal_km = rng.between(90_000, 450_000)
-  open_ended = Target { min_apogee_km: 899_999, max_apogee_km: 900_000 }
-  free = with_window(Mission { ..base, start, craft, target: open_ended }, 0s, 366 * 24h)
+  free = open_ended(Mission { ..base, start, craft })
 
   var probe = Probe.parked(free), last_at = probe.passage_at
   var left = Search { mission: free, from: probe }.fuel_to_reach(Km(goal_km))
@@ -115,4 +120,46 @@ test "a probe may coast to its window on fewer burns than the top of the target 
     Probe.parked(mission),
   )
   expect obstacle_to(mission) is none
+}
+
+// Late in a flight the orbits are long, so few ways lead to any one window, and a weak engine may
+// take several burns to cross the target. This flies on at random from such a probe, which may be
+// on target already, and then sets a target and a window that the flight meets.
+fn recovery_with_a_solution(seed: u32) -> (Mission, Probe) {
+  var rng = random.new(seed)
+  base = lunar_mission()
+  start = Start { ..base.start, apogee_km: rng.between(150_000, 300_000) }
+  full = rng.between(100, 600)
+  free = open_ended(Mission { ..base, start, craft: Craft { ..base.craft, max_burn_g: full } })
+  from = Probe.parked(free).after_burn(free, full, [])
+
+  var probe = from, last_at = from.passage_at
+  for _ in 0..rng.between(1, 6) {
+    last_at = probe.passage_at
+    probe = match rng.below(4) {
+      0 => probe.after_wait(free, 1)
+      1 => probe.after_burn(free, rng.between(1, full), [])
+      else => probe.after_burn(free, full, [])
+    }
+  }
+
+  path = probe.ellipse(free) else panic("seven small burns can't escape")
+  reached_km = path.apogee_km.units / 1000
+  target = Target {
+    min_apogee_km: max(reached_km - rng.below(60_000), start.apogee_km + 1),
+    max_apogee_km: reached_km + rng.between(1, 60_000),
+  }
+
+  window = Window { opens_at: last_at - 1h, closes_at: last_at + 1h }
+  (Mission { ..free, target, window }, from)
+}
+
+test "if some flight can recover from a high orbit, the planner finds a plan" {
+  var missed = List<Int>()
+  for seed in 0..5_000 {
+    (mission, from) = recovery_with_a_solution(u32(seed))
+    if plans(mission, from).is_empty() { missed.push(seed) }
+  }
+
+  expect missed.is_empty()
 }
