@@ -131,10 +131,24 @@ fn Search.coasting(self, least: Int, most: Int) -> Plan? {
     plan.is_within_limits(@mission, @from) and plan.departs(@mission, @from)
   }
 
-  burns = min(@fewest_burns(most), most_burns)
-  if @fewest_burns(least) > burns { return none }
+  (fewest, enough) = (@fewest_burns(least), min(@fewest_burns(most), most_burns))
+  if fewest > enough { return none }
+  if @fit(:coasting, @split_then_coast(least, most, enough)) is some(plan) { return plan }
+
+  // The window may come before there's time for enough burns to reach the top of the target. Then
+  // there's no time to wait either.
+  for burns in fewest..enough {
+    split = @split_then_coast(least, most, burns)
+    if @tune(:coasting, split, Waits {}) is some(plan) { return plan }
+  }
+
+  none
+}
+
+// The burns are followed by a passage that has none.
+fn Search.split_then_coast(self, least: Int, most: Int, burns: Int) -> Split {
   Split { soonest, latest } = @split(least, most, burns)
-  @fit(:coasting, Split { soonest: soonest + [least], latest: latest + [latest[burns - 1]] })
+  Split { soonest: soonest + [least], latest: latest + [latest[burns - 1]] }
 }
 
 // The period of the orbit that leads up to the departure.
