@@ -76,6 +76,34 @@ test "waiting one orbit of several leaves the rest of the plan as it was" {
   expect run.after(:fly(:wait(1))).navigator.plans[0].steps == [:wait(5), steps[4]]
 }
 
+// A run from a low orbit, whose trainee has let this many passages go by, one at a time. The
+// direct plan from there has five steps.
+fn after_single_waits(count: Int) -> Run {
+  base = lunar_mission()
+  mission = Mission {
+    ..base,
+    craft: Craft { ..base.craft, fuel_g: 400_000, max_burn_g: 100_000 },
+    start: Start { ..base.start, apogee_km: 250 },
+    window: Window { opens_at: at("2027-04-20T00:00:00Z"), closes_at: at("2027-04-20T12:00:00Z") },
+  }
+
+  var run = Run(mission, [])
+  for _ in 0..count { run = run.after(:fly(:wait(1))) }
+  run
+}
+
+test "tracking isn't advised with a turn that the plan needs" {
+  var run = after_single_waits(each(494, 495))
+  while advice(run.navigator) is some(next) { run = run.after(next.decision) }
+  expect run.navigator.estimate.phase == :departed
+}
+
+test "a plan isn't offered if there aren't the turns left to fly it" {
+  navigator = after_single_waits(each(496, 500)).navigator
+  expect navigator.plans.is_empty()
+  expect advice(navigator)?.decision == :finish
+}
+
 // A trainee who mostly takes the advice, with a bad engine, tight fuel and little tracking.
 test "advice is never refused, and its burns leave the real reserve alone" (seed: u32) {
   var rng = random.new(seed)
