@@ -14,6 +14,14 @@ pub fn advice(navigator: Navigator) -> Advice? {
     navigator.estimate.fuel_g - grams >= navigator.mission.craft.reserve_g
   }
 
+  // It never throws away the recommended plan, by giving up or by using a turn that the plan needs.
+  claim if navigator.has_plans_that_depart()
+      and navigator.plans.first() is some(plan)
+      and result is some(next) {
+    next.decision == :fly(plan.steps[0])
+      or (next.decision is :track and plan.steps.size < navigator.turns_left())
+  }
+
   if navigator.is_over() { return none }
   if navigator.turn() > most_turns {
     return Advice { decision: :finish, reason: "This run has no decisions left." }

@@ -34,9 +34,12 @@ pub type Navigator {
 
 pub Navigator is store.Row
 
-// This can't be one of the type's claims, which are tested whenever a saved run is read.
+// Each plan departs, and there are the turns left to fly it. This can't be one of the type's
+// claims, which are tested whenever a saved run is read.
 pub spec fn Navigator.has_plans_that_depart(self) -> Bool {
-  every plan in @plans { plan.departs(@mission, @estimate) }
+  every plan in @plans {
+    plan.departs(@mission, @estimate) and plan.steps.size <= @turns_left()
+  }
 }
 
 pub fn Navigator.new(mission: Mission) -> Navigator {
@@ -49,6 +52,9 @@ pub fn Navigator.new(mission: Mission) -> Navigator {
 
 // The number of the decision to come, counting from 1.
 pub fn Navigator.turn(self) -> Int { @log.size + 1 }
+
+// How many more decisions there can be, apart from a finish.
+pub fn Navigator.turns_left(self) -> Int { max(most_turns - @log.size, 0) }
 
 // A flight that has ended unseen doesn't end the run, since that would give it away.
 pub fn Navigator.is_over(self) -> Bool {
