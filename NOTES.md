@@ -19,7 +19,8 @@
 6. A decision that was acknowledged is kept, is carried out once, and is never rewritten. A run keeps
    the exercise, mission, faults and reference plan that it started with.
 7. Only its trainee can fly a run, and only they and its instructor can see it.
-8. Every plan on offer departs in the window, if the estimate is right and the engine is sound.
+8. Every plan on offer can be flown in the turns that are left, and departs in the window, if the
+   estimate is right and the engine is sound.
 9. A debrief, and the instructor's `actual`, are of the real probe.
 
 ## Other rules that a user would notice
@@ -38,8 +39,9 @@
   still counts as a burn.
 - Plans aim at the middle of the window, burn as early as they can, and assume a sound engine. So a
   fault in the departure burn can seldom be mended, and it's for the trainee to keep that one small.
-- The advice is to track after every burn, but to save the last pass for aiming the last burn. If
-  there's no plan, and nothing to track, it's to finish.
+- The advice is to track after every burn, but to save the last pass for aiming the last burn, and
+  never to track with a turn that the plan needs. If there's no plan, and nothing to track, it's to
+  finish.
 - Limits: a mission lasts 366 days, a plan has 50 burns, and a run has 500 decisions and then a
-  finish, even if a plan has steps left. A member has 1,000 exercises and 200 runs.
+  finish. A member has 1,000 exercises and 200 runs.
   src/mission.stet has the range of each number.

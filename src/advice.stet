@@ -1,6 +1,6 @@
 // Chooses the decision to put to the trainee next, from what they know.
 import ./mission { Fault, Mission }
-import ./navigator { Decision, Navigator, most_turns }
+import ./navigator { Decision, Navigator }
 import ./planner
 import ./run { Run }
 
@@ -23,7 +23,7 @@ pub fn advice(navigator: Navigator) -> Advice? {
   }
 
   if navigator.is_over() { return none }
-  if navigator.turn() > most_turns {
+  if navigator.turns_left() == 0 {
     return Advice { decision: :finish, reason: "This run has no decisions left." }
   }
 
@@ -44,20 +44,29 @@ pub fn advice(navigator: Navigator) -> Advice? {
   Advice { decision: :finish, reason: why_finish(navigator) }
 }
 
-// Tracks after every burn, but saves the last pass for aiming the last burn.
+// Tracks after every burn, but saves the last pass for aiming the last burn. A pass also takes a
+// turn, so only the turns that the plan leaves over count.
 fn should_track(navigator: Navigator) -> Bool {
   if navigator.is_confirmed or navigator.tracking_left <= 0 { return false }
   plan = navigator.plans.first() else return true
-  navigator.tracking_left > 1 or plan.steps.count(step => step is :burn(_)) <= 1
+  passes = min(navigator.tracking_left, navigator.turns_left() - plan.steps.size)
+  passes > 1 or (passes == 1 and plan.steps.count(step => step is :burn(_)) <= 1)
 }
 
 fn why_finish(navigator: Navigator) -> Text {
   match navigator.estimate.phase {
+    :orbiting if has_run_short_of_turns(navigator) =>
+      "There are too few decisions left to fly a plan."
     :orbiting => "{planner.obstacle(navigator.mission, navigator.estimate).explanation}"
     :departed => "By the estimate, the probe has departed."
     :overshot => "By the estimate, the apogee is above the target."
     :missed_window => "By the estimate, the next passage is after the window closes."
   }
+}
+
+fn has_run_short_of_turns(navigator: Navigator) -> Bool {
+  planner.plans(navigator.mission, navigator.estimate)
+    .any(plan => plan.steps.size > navigator.turns_left())
 }
 
 // Flies a whole run as a trainee who takes all of the advice would.

@@ -104,6 +104,19 @@ test "a plan isn't offered if there aren't the turns left to fly it" {
   expect advice(navigator)?.decision == :finish
 }
 
+test "the advice to finish says when it's turns that are short" {
+  expect advice(after_single_waits(496).navigator)?.reason
+    == "There are too few decisions left to fly a plan."
+}
+
+test "a plan is withdrawn once tracking or a part of its wait has used a turn that it needed" {
+  var run = after_single_waits(495)
+  steps = run.navigator.plans[0].steps
+  for step in steps[..3] { run = run.after(:fly(step)) }
+  expect run.navigator.plans[0].steps is [:wait(_), :burn(_)]
+  expect run.after(each(:track, :fly(:wait(1)))).navigator.plans.is_empty()
+}
+
 // A trainee who mostly takes the advice, with a bad engine, tight fuel and little tracking.
 test "advice is never refused, and its burns leave the real reserve alone" (seed: u32) {
   var rng = random.new(seed)

@@ -13,7 +13,7 @@ pub type Decision = fly(Step) | track | finish
 pub data Entry { decision: Decision, estimate: Probe, is_confirmed: Bool }
 
 // This bounds the size of a stored run. The trainee can always finish.
-pub const most_turns = 500
+const most_turns = 500
 
 // The estimate is the last measurement, carried forward as if the engine were sound. It's
 // confirmed if there's been no burn since. The plans start from it, and the first is recommended.
@@ -56,6 +56,9 @@ pub fn Navigator.turn(self) -> Int { @log.size + 1 }
 // How many more decisions there can be, apart from a finish.
 pub fn Navigator.turns_left(self) -> Int { max(most_turns - @log.size, 0) }
 
+// Whether all of the plan could still be flown after one more decision.
+fn Navigator.has_turn_to_spare(self, plan: Plan) -> Bool { plan.steps.size < @turns_left() }
+
 // A flight that has ended unseen doesn't end the run, since that would give it away.
 pub fn Navigator.is_over(self) -> Bool {
   @log.last()?.decision == :finish or (@is_confirmed and @estimate.phase is not :orbiting)
@@ -81,7 +84,7 @@ pub fn Navigator.refusal(self, decision: Decision) -> Refusal? {
   if @is_over() { return :run_over }
   match decision {
     :finish => none
-    _ if @turn() > most_turns => :out_of_turns
+    _ if @turns_left() == 0 => :out_of_turns
     :track if @is_confirmed => :nothing_to_track
     :track if @tracking_left <= 0 => :no_tracking_left
     :track => none
@@ -108,16 +111,24 @@ fn Navigator.plans_after(self, step: Step, estimate: Probe) -> List<Plan> {
     estimate.phase is :orbiting
       and plan.is_within_limits(@mission, estimate)
       and plan.departs(@mission, estimate)
+      and @has_turn_to_spare(plan)
   }
 
-  fresh = planner.plans(@mission, estimate)
+  fresh = @fresh_plans(estimate)
   for plan in @plans {
-    if plan.after(step) is some(rest) and rest.is_sound(@mission, estimate) {
+    if plan.after(step) is some(rest)
+        and @has_turn_to_spare(rest)
+        and rest.is_sound(@mission, estimate) {
       return [rest] + fresh.filter(other => other.style != rest.style and other.steps != rest.steps)
     }
   }
 
   fresh
+}
+
+// New plans, for when the decision that's being made has led to `from`.
+fn Navigator.fresh_plans(self, from: Probe) -> List<Plan> {
+  planner.plans(@mission, from).filter(plan => @has_turn_to_spare(plan))
 }
 
 // Takes in what tracking measured, for a decision to track or to finish. Any surprise means that
@@ -128,8 +139,8 @@ pub fn Navigator.after_fix(take self, decision: Decision, measured: Probe) -> Na
 
   plans: List<Plan> = match decision {
     :finish => []
-    _ if measured == @estimate => @plans
-    _ => planner.plans(@mission, measured)
+    _ if measured == @estimate => @plans.filter(plan => @has_turn_to_spare(plan))
+    _ => @fresh_plans(measured)
   }
 
   Navigator {

@@ -9,8 +9,9 @@ import web
 data Login is Json { name: Text, password: Text }
 data Joined is Json { token: Text }
 data Created is Json { id: Text }
-data Advice is Json { decision: RawJson }
-data NewDecision is Json { turn: Int, decision: RawJson }
+data Order is Json { action: Text, fuel_g: Int? = none, orbits: Int? = none }
+data Advice is Json { decision: Order }
+data NewDecision is Json { turn: Int, decision: Order }
 data Run is Json { id: Text, turn: Int, advice: Advice?, log: RawJson, debrief: RawJson? }
 data Review is Json { run: Run }
 
@@ -42,6 +43,19 @@ fn start() -> exec.Child {
   server
 }
 
+// Flies a new run by the advice, but burns a gram in place of a finish that would come too soon.
+fn fly(api: web.Client, exercise_id: Str, least_decisions: Int) -> Run {
+  var run = api.post_json<Run>("/runs", json.object().put("exercise_id", exercise_id).finish())
+  while run.advice is some(advice) {
+    is_too_soon = advice.decision.action == "finish" and run.turn <= least_decisions
+    decision = if is_too_soon { Order { action: "burn", fuel_g: 1 } } else { advice.decision }
+    body = json.encode(NewDecision { turn: run.turn, decision })
+    run = api.post_json<Run>("/runs/{run.id}/decisions", body)
+  }
+
+  run
+}
+
 fn main() {
   url = settings.url("URL") else panic("URL isn't set")
   var api = web.Client { site: web.site(url) }, server = start()
@@ -50,12 +64,7 @@ fn main() {
   api.auth = web.bearer_from_secret(copy token, url)
 
   exercise_id = api.post_json<Created>("/exercises", exercise()).id
-  var run = api.post_json<Run>("/runs", json.object().put("exercise_id", exercise_id).finish())
-  while run.advice is some(advice) {
-    decision = NewDecision { turn: run.turn, decision: advice.decision }
-    run = api.post_json<Run>("/runs/{run.id}/decisions", json.encode(decision))
-  }
-
+  run = fly(api, exercise_id, least_decisions: 500)
   if run.turn != 502 or run.debrief is none {
     panic("the run didn't last 500 decisions and a finish")
   }
@@ -67,7 +76,12 @@ fn main() {
     panic("the instructor sees another run")
   }
 
-  if api.get_json<Review>("/exercises/{exercise_id}/demonstration").run.log != run.log {
+  advised = fly(api, exercise_id, least_decisions: 0)
+  if advised.turn != 500 {
+    panic("the advice didn't last until there were too few turns for a plan")
+  }
+
+  if api.get_json<Review>("/exercises/{exercise_id}/demonstration").run.log != advised.log {
     panic("the same decisions didn't replay identically")
   }
 
