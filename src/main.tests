@@ -3,7 +3,9 @@ import json
 import tasks
 import server/access_test { Customer }
 import server/request_search
-import server/scenarios { Reply, TestClient, anonymous, as_user, day, kill, start, wait }
+import server/scenarios {
+  Reply, TestClient, anonymous, as_user, checkpoint, day, kill, start, wait,
+}
 import server/two_worlds
 import ./mission { Fault }
 import ./samples { at, lunar_mission }
@@ -410,6 +412,15 @@ test "a run outlives its exercise, until its trainee deletes it" with scenarios 
     expect bo.get("/runs").text_at("items.0.id") == run
     expect bo.delete("/runs/{run}").status() == 204
     expect bo.get("/runs").int_at("items.size") == 0
+  })
+}
+
+test "a trainee who tries to delete an exercise doesn't put its id in the log" with scenarios {
+  in_class((_, bo, exercise, _) => {
+    since = checkpoint()
+    expect bo.delete("/exercises/{exercise}").status() == 404
+    wait(1m)
+    expect not since.was_logged(exercise)
   })
 }
 
