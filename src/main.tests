@@ -4,7 +4,8 @@ import tasks
 import server/access_test { Customer }
 import server/request_search
 import server/scenarios {
-  Reply, TestClient, anonymous, as_user, checkpoint, day, kill, start, wait,
+  Reply, TestClient, anonymous, as_user, checkpoint, day, fill_in_path, kill, served_routes, start,
+  wait,
 }
 import server/two_worlds
 import ./mission { Fault }
@@ -421,6 +422,25 @@ test "a trainee who tries to delete an exercise doesn't put its id in the log" w
     expect bo.delete("/exercises/{exercise}").status() == 404
     wait(1m)
     expect not since.was_logged(exercise)
+  })
+}
+
+// It's a private link. A run's id isn't, so this leaves out the routes whose paths take that.
+test "no route puts an exercise's id in the log, whoever calls it" with scenarios {
+  in_class((ann, bo, exercise, _) => {
+    since = checkpoint()
+    run = start_run(bo, exercise)
+    for caller in [anonymous(), bo, ann] {
+      for (method, pattern) in served_routes() {
+        if not pattern.contains(":") or pattern.starts_with("/runs/") { continue }
+        for path in fill_in_path(pattern, [exercise]) { _ = caller.call(method, path, "") }
+      }
+    }
+
+    expect decide(bo, run, 1, full_burn).status() == 200
+    wait(1m)
+    expect since.places_reached(run) == [:log]
+    expect since.places_reached(exercise) == []
   })
 }
 
