@@ -22,6 +22,7 @@
 8. Every plan on offer can be flown in the turns that are left, and departs in the window, if the
    estimate is right and the engine is sound.
 9. A debrief, and the instructor's `actual`, are of the real probe.
+10. An exercise's id is a private link, and never reaches the log.
 
 ## Other rules that a user would notice
 - There are no roles. Any member may set exercises, and may fly one as often as they like if they

@@ -149,3 +149,4 @@ and lets only `trainee.decide` and the demonstration's `advice.follow` carry out
   that each route uses the right access check.
 - That every route sends a trainee the same bytes with an untracked fault as without it.
 - That decisions survive crashes and disk faults, and that racing decisions fire once.
+- That no route puts an exercise's id in the log.

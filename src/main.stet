@@ -37,9 +37,11 @@ claim never uses run.Run.after except [trainee.decide, advice.follow]
 fn add_routes(edit router: http.Router<Text>) {
   accounts.add_routes(edit router)
   exercises.add_routes(edit router)
-  runs.add_routes(edit router)
   supervision.add_routes(edit router)
   router.health("/healthz", () => true)
+
+  // The log shows a run's id. It mustn't show an exercise's, which lets any member fly it.
+  router.with(http.Options { logged_params: ["id"] }, group => runs.add_routes(edit group))
 }
 
 fn sign_in(request: http.SignInRequest) -> auth.SignIn<Text> {
@@ -52,10 +54,7 @@ fn main() {
   host = settings.host("HOST") else "127.0.0.1"
   port = settings.port("PORT") else 8080
 
-  http_config = http.Config {
-    max_body: 65_536,
-    logged_params: ["id"],  // The log shows each write's :id, so it mustn't be a secret.
-  }
+  http_config = http.Config { max_body: 65_536 }
 
   // Check the settings first, since opening the data may upgrade it, and that can't be undone.
   http_config.validate(host)
