@@ -9,6 +9,16 @@
 - **Does the debrief disclose the faults?** We say no, since the trainee may fly the exercise again.
   So the reference plan is the one for a faultless engine, and only the instructor sees how the
   service itself fares against the faults.
+- **Should a trainee be able to scout an exercise?** They can start a run, burn, finish for a free
+  measurement, and delete the run. So they can learn each fault without a tracking pass, and the
+  instructor sees none of it. We allow that, as this is a rehearsal. If runs are graded, a deleted
+  run should stay visible to the instructor, or attempts should be limited.
+- **Should plans guard against a fault in the departure burn?** They don't. In README.md's mission,
+  a last burn that's 2% weak misses the window for a trainee who takes all of the advice. Plans
+  could instead end with a small trimming burn where there's time for one.
+- **Is it `abandoned` if the trainee had no choice?** With no tracking left and an estimate that
+  says the probe has departed, they can only finish. If it's really still orbiting, that's the
+  outcome that they get. The probe could instead coast on to its real end.
 
 ## Rules that must always hold
 1. Every later passage time follows from the orbit that the probe actually achieved.

@@ -63,7 +63,7 @@ Each decision names its `turn`, so none can fire twice. The reply is the run, wh
 - `plans`: ways to depart from here without the reserve, with the recommended one first. `direct`
   has the fewest burns to the middle of the band, `phased` spreads that fuel over one more passage,
   and `lean` uses the least fuel. `coasting`, the last resort, departs with no last burn. To take
-  up a plan, fly its first step.
+  up a plan, fly its first step. If two begin alike, the one that's listed first is taken.
 - `debrief`, once `is_over`: the outcome, fuel, burns, apogee and departure beside the reference's.
 - `log`: each decision, and what was known after it.
 
@@ -107,11 +107,14 @@ These take the formulas for period, apogee and speed gained as they are. Those a
 - On a sound engine, every plan on offer, new or kept, departs from the estimate at its last step,
   in the window and on target. So does the reference plan, from the parking orbit. The `departs_at`
   that's shown for a plan on offer is in the window.
+- Every plan on offer fits in the turns that the run has left. While there's a plan, the advice is
+  its next step, or to track with a turn that it can spare.
 - An advised burn, and the total of any plan on offer, leave the reserve in the real tank, whatever
   the faults, since the known fuel never exceeds the real. Advice is never refused.
 
-Both hold because each plan is flown and checked as it's made, or as a step is taken off it, and
-that check is proved right. That the search finds a plan is only tested.
+These hold because each plan is flown and checked as it's made, or as a step is taken off it, and
+that check is proved right. That the search finds a plan is only tested, so "no way was found"
+doesn't prove that there's none.
 
 **Proved of what's shown:**
 - No reply or refusal depends on a fault that its caller didn't set, or on anything untracked about
@@ -143,8 +146,9 @@ and lets only `trainee.decide` and the demonstration's `advice.follow` carry out
 
 **Only tested:**
 - The formulas, against known values and numerical integrations.
-- That a plan is found when there is one, on 3,000 missions that are built around a known flight.
-  A window that's shorter than one gram's effect on the timing can be missed.
+- That a plan is found when there is one, on 3,000 missions and 5,000 recoveries that are built
+  around a known flight. It can miss a window that's shorter than one gram's effect on the timing,
+  which is tens of minutes for a 10 kg probe, and a few flights that need all 50 burns.
 - That the JSON has the right figures, the rest of a debrief, that valid requests are accepted, and
   that each route uses the right access check.
 - That every route sends a trainee the same bytes with an untracked fault as without it.
