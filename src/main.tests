@@ -8,7 +8,7 @@ import server/scenarios {
   wait,
 }
 import server/two_worlds
-import ./mission { Fault }
+import ./mission { Fault, Mission, Window }
 import ./samples { at, lunar_mission }
 
 fn with_server(scenario: fn()) { scenarios.run(main, scenario) }
@@ -406,6 +406,126 @@ test "a demonstration is the run that taking all of the advice gives" with scena
   })
 }
 
+const finish = `{"action":"finish"}`
+
+// README.md's faults, and the steps that are advised for its mission if nothing is tracked.
+const two_faults: List<Fault> = [
+  Fault { burn: 1, thrust_percent: 87 },
+  Fault { burn: 3, duration_percent: 60 },
+]
+
+const five_steps: List<Text> = [
+  `{"action":"burn","fuel_g":19674}`,
+  full_burn,
+  full_burn,
+  `{"action":"wait","orbits":6}`,
+  `{"action":"burn","fuel_g":14021}`,
+]
+
+fn untracked_mission() -> Mission { Mission { ..lunar_mission(), tracking_passes: 0 } }
+
+// Ann sets this exercise, and Bo makes these decisions and finishes. Returns Ann's review of the
+// run, once it has checked that all who are told how it ended are told the same.
+fn review_of_finish(mission: Mission, faults: List<Fault>, decisions: List<Text>) -> Reply {
+  (ann, bo) = (sign_up("ann"), sign_up("bo"))
+  body = json.object().put("title", "Drill").put("mission", mission).put("faults", faults).finish()
+  exercise = ann.post("/exercises", body).text_at("id")
+  run = start_run(bo, exercise)
+  for i, decision in decisions { expect decide(bo, run, i + 1, decision).status() == 200 }
+  end = decide(bo, run, decisions.size + 1, finish)
+  expect end.int_at("turn") == decisions.size + 2
+
+  kill()
+  start([])
+  expect decide(bo, run, end.int_at("turn"), finish).text_at("error") == "run_over"
+  review = ann.get("/exercises/{exercise}/runs/{run}")
+  expect review.json_at("run") == end.body and bo.get("/runs/{run}").body == end.body
+  expect review.int_at("actual.size") == decisions.size + 1
+  expect review.json_at("actual.{decisions.size}") == end.json_at("estimate")
+  expect end.json_at("log.{decisions.size}.estimate") == end.json_at("estimate")
+  expect ann.get("/exercises/{exercise}/runs").text_at("items.0.outcome")
+    == end.text_at("debrief.flown.outcome")
+  review
+}
+
+fn whereabouts(reply: Reply, probe: Str) -> (Text, Int, Text) {
+  (
+    reply.text_at("{probe}.phase"),
+    reply.int_at("{probe}.passage"),
+    reply.text_at("{probe}.passage_at"),
+  )
+}
+
+test "a probe that seems to have departed coasts on, and misses the window" with scenarios {
+  passes = each(0, 5)
+  with_server(() => {
+    mission = Mission { ..lunar_mission(), tracking_passes: passes }
+    review = review_of_finish(mission, two_faults, five_steps)
+    expect review.text_at("run.debrief.flown.outcome") == "missed_window"
+    expect review.int_at("run.debrief.flown.burns") == 4
+    expect review.int_at("run.debrief.flown.fuel_used_g") == 65_695
+    expect review.json_at("run.debrief.flown.apogee_km") == "138225.663"
+    expect whereabouts(review, "run.estimate") == ("missed_window", 13, "2027-03-16T01:09:34.042Z")
+    expect review.int_at("run.estimate.fuel_g") == 24_305
+    expect whereabouts(review, "actual.4") == ("orbiting", 11, "2027-03-11T06:11:46.606Z")
+    expect review.int_at("run.debrief.tracking_used") == 0
+    expect review.int_at("run.tracking_left") == passes
+  })
+}
+
+test "a demonstration's probe coasts on too" with scenarios {
+  with_server(() => {
+    ann = sign_up("ann")
+    body = exercise_body(two_faults).replace(`"tracking_passes":5`, `"tracking_passes":0`)
+    shown = ann.get("/exercises/{ann.post("/exercises", body).text_at("id")}/demonstration")
+    expect shown.text_at("run.debrief.flown.outcome") == "missed_window"
+    expect whereabouts(shown, "actual.5") == ("missed_window", 13, "2027-03-16T01:09:34.042Z")
+  })
+}
+
+test "a probe that seems to have overshot coasts on, and departs" with scenarios {
+  with_server(() => {
+    window = Window { opens_at: at("2027-03-23T00:00:00Z"), closes_at: at("2027-03-26T00:00:00Z") }
+    faults: List<Fault> = [Fault { burn: 4, duration_percent: 68 }]
+    review =
+      review_of_finish(Mission { ..untracked_mission(), window }, faults, List.filled(4, full_burn))
+    expect review.text_at("run.log.3.estimate.phase") == "overshot"
+    expect review.text_at("run.debrief.flown.outcome") == "departed"
+    expect whereabouts(review, "run.estimate") == ("departed", 6, "2027-03-23T19:57:30.155Z")
+    expect review.json_at("run.debrief.flown.apogee_km") == "378804.363"
+    expect review.int_at("run.debrief.flown.fuel_used_g") == 73_600
+    expect review.int_at("run.debrief.difference.departure_ms") == 32_234_100
+  })
+}
+
+test "a probe that really overshot stays where it did" with scenarios {
+  with_server(() => {
+    faults: List<Fault> = [Fault { burn: 4, duration_percent: 70 }]
+    review = review_of_finish(untracked_mission(), faults, List.filled(4, full_burn))
+    expect review.text_at("run.debrief.flown.outcome") == "overshot"
+    expect whereabouts(review, "run.estimate") == ("overshot", 4, "2027-03-03T20:32:51.267Z")
+  })
+}
+
+test "a trainee who has seen that the probe is still orbiting, and finishes, abandons it"
+    with scenarios {
+  with_server(() => {
+    review = review_of_finish(lunar_mission(), two_faults, five_steps + [track])
+    expect review.text_at("run.debrief.flown.outcome") == "abandoned"
+    for probe in ["run.log.5.estimate", "run.estimate"] {
+      expect whereabouts(review, probe) == ("orbiting", 11, "2027-03-11T06:11:46.606Z")
+    }
+  })
+}
+
+test "a trainee who finishes after one burn abandons the probe where it is" with scenarios {
+  with_server(() => {
+    review = review_of_finish(lunar_mission(), two_faults, [full_burn])
+    expect review.text_at("run.debrief.flown.outcome") == "abandoned"
+    expect whereabouts(review, "run.estimate") == ("orbiting", 2, "2027-03-01T09:03:34.700Z")
+  })
+}
+
 test "a run outlives its exercise, until its trainee deletes it" with scenarios {
   in_class((ann, bo, exercise, run) => {
     expect ann.delete("/exercises/{exercise}").status() == 204
@@ -450,7 +570,7 @@ fn set_up_customer(name: Str) -> Customer {
   (owner, spare) = (sign_up(name), log_in(name))
   exercise_id = owner.post("/exercises", exercise_body(title: "{name}'s drill")).text_at("id")
   (finished, open) = (start_run(owner, exercise_id), start_run(owner, exercise_id))
-  for i, decision in [full_burn, `{"action":"wait","orbits":2}`, track, `{"action":"finish"}`] {
+  for i, decision in [full_burn, `{"action":"wait","orbits":2}`, track, finish] {
     expect decide(owner, finished, i + 1, decision).status() == 200
   }
 
