@@ -1,3 +1,4 @@
+import random
 import ./mission { BurnGrams, Craft, Window }
 import ./navigator { Refusal }
 import ./samples { lunar_mission }
@@ -76,4 +77,52 @@ test "a run doesn't follow an earlier one if its real probe was swapped" {
   later = each(earlier, earlier.after(burn(100)), earlier.after(:fly(:wait(2))).after(burn(100)))
   expect later.follows(earlier)
   expect not Run { ..later, actual: later.navigator.estimate }.follows(earlier)
+}
+
+// A trainee who mostly takes the advice, with a doubtful engine and little tracking, until it's
+// time to finish. Half of the windows are long enough for a probe to coast into.
+fn ready_to_finish(edit rng: random.Rng) -> Run? {
+  base = lunar_mission()
+  opens_at = base.start.passage_at + 1h * rng.between(100, 900)
+  closes_at = opens_at + 1h * rng.between(0, if rng.chance(0.5) { 12 } else { 400 })
+  mission = Mission {
+    ..base,
+    window: Window { opens_at, closes_at },
+    tracking_passes: rng.below(3),
+  }
+
+  faults = List.filled_by(4, i => Fault {
+    burn: i + 1,
+    thrust_percent: rng.between(94, 104),
+    duration_percent: if rng.chance(0.3) { rng.between(60, 100) } else { 100 },
+  })
+
+  var run = Run(mission, faults)
+  loop {
+    next = try advice.advice(run.navigator)
+    if next.decision is :finish or rng.chance(0.02) { return run }
+    whim: Decision = if rng.chance(0.7) { burn(20_000) } else { :fly(:wait(rng.between(1, 40))) }
+    run = run.after(if rng.chance(0.3) { whim } else { next.decision }) catch _ { continue }
+  }
+}
+
+test "a finish leaves the probe where it is if it seems to be orbiting, or else at its real end" {
+  var rng = random.new(1), coasted_to = Set<Text>()
+  for _ in 0..2_000 {
+    run = ready_to_finish(edit rng) else continue
+    mission = run.navigator.mission
+    var expected = run.actual
+    if run.navigator.estimate.phase is not :orbiting {
+      while expected.phase is :orbiting { expected = expected.after_wait(mission, 1) }
+    }
+
+    end = run.after(:finish)
+    expect end.navigator.estimate == expected and end.follows(run)
+    expect replay.history(end.navigator, run.faults)
+      == replay.history(run.navigator, run.faults) + [expected]
+    expect end.navigator.tracking_left == run.navigator.tracking_left
+    if expected != run.actual { coasted_to.add(expected.phase.name) }
+  }
+
+  expect coasted_to.keys().sorted() == ["departed", "missed_window"]
 }

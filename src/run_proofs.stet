@@ -49,6 +49,16 @@ pub proof fn debrief_is_of_the_real_probe(run: Run, reference: Plan) {
   }
 }
 
+// A trainee is only said to have given up if they finished while they thought it was still
+// orbiting.
+pub proof fn only_giving_up_is_abandoning(run: Run, decision: Decision, reference: Plan) {
+  claim if run.after(decision) returns next
+      and debrief.debrief(next.navigator, reference) returns report
+      and report?.flown.outcome == :abandoned {
+    decision is :finish and run.navigator.estimate.phase is :orbiting
+  }
+}
+
 // However much longer a run goes on, its history has the real probe as it was at this turn.
 pub proof fn history_is_of_the_real_probe(run: Run, later: Navigator) {
   require run.is_valid(), not run.navigator.log.is_empty(), later.follows(run.navigator)
