@@ -16,9 +16,6 @@
 - **Should plans guard against a fault in the departure burn?** They don't. In README.md's mission,
   a last burn that's 2% weak misses the window for a trainee who takes all of the advice. Plans
   could instead end with a small trimming burn where there's time for one.
-- **Is it `abandoned` if the trainee had no choice?** With no tracking left and an estimate that
-  says the probe has departed, they can only finish. If it's really still orbiting, that's the
-  outcome that they get. The probe could instead coast on to its real end.
 
 ## Rules that must always hold
 1. Every later passage time follows from the orbit that the probe actually achieved.
@@ -33,17 +30,22 @@
    estimate is right and the engine is sound.
 9. A debrief, and the instructor's `actual`, are of the real probe.
 10. An exercise's id is a private link, and never reaches the log.
+11. A run is `abandoned` only if its trainee finished while their estimate said that the probe was
+    still orbiting, or finished it under a release in which no finish coasted.
+12. Every passage time in a finish's coast follows from the orbit that was actually achieved, and
+    none of it shows before the finish.
 
 ## Other rules that a user would notice
 - There are no roles. Any member may set exercises, and may fly one as often as they like if they
   have its id.
 - An exercise can't be edited. Deleting it, or its instructor's account, stops new runs, but
   trainees keep theirs. A trainee who deletes a run deletes it for the instructor too.
-- Mission time has nothing to do with the clock. Only burns and waits move it, and tracking takes none.
+- Mission time has nothing to do with the clock. Only burns, waits and a finish's coast move it,
+  and tracking takes none.
 - Tracking is exact. It's refused, and no pass is spent, if there's been no burn since the last.
 - A burn always fires at the real passage, even if the estimate has its time wrong.
 - A flight that ends unseen doesn't end the run. The probe ignores further orders and burns no fuel,
-  until the trainee tracks or finishes. A run that's finished while still orbiting is `abandoned`.
+  until the trainee tracks or finishes.
 - A burn is refused if it's over the engine's limit or the estimated fuel. Burns and waits are
   refused once the estimate says that the flight has ended.
 - A burn that's cut short uses its share of the fuel, rounded down to a gram. One that never lights

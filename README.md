@@ -56,6 +56,11 @@ gram gives. `duration_percent` (0 to 100) cuts the burn short, and the unburned 
 | `{"action": "track"}` | Spends a tracking pass to learn the real orbit, passage time and fuel |
 | `{"action": "finish"}` | Ends the run, with one last tracking pass that's free |
 
+If the trainee finishes while the estimate says that the flight has ended, a probe that's really
+still orbiting coasts on to its own end, and the finish reveals that. The coast takes no fuel,
+tracking pass or further turn. If the estimate says `orbiting`, the probe stays where it is, and if
+it's really orbiting the run is **abandoned**.
+
 Each decision names its `turn`, so none can fire twice. The reply is the run, which has:
 - `estimate`: the last measurement, carried forward as if the engine were sound. `is_confirmed` says
   that there's been no burn since.
@@ -94,7 +99,10 @@ Each proof is about the calls that don't panic, and takes the server library's w
 **Proved of the real probe** (src/run.stet):
 - A burn moves it on by one passage, and a wait by the number asked, each one period of the orbit
   that it achieved. It stops short only at the passage that ends its flight, and only departs in the
-  window and on target. Nothing else moves it, and nothing does once its flight has ended.
+  window and on target.
+- A finish, while the estimate says that the flight has ended, moves it in the same way to the first
+  passage that ends its flight, and spends no tracking pass. Nothing else moves it, and nothing does
+  once its flight has ended.
 - A burn uses its fault's share of the order, rounded down to a gram, or all of it if there's no
   fault. It gains the speed that the rocket formula gives for those grams at the fault's thrust.
   No other fuel goes, none appears, and no speed is gained without fuel.
@@ -118,14 +126,16 @@ doesn't prove that there's none.
 
 **Proved of what's shown:**
 - No reply or refusal depends on a fault that its caller didn't set, or on anything untracked about
-  a real probe, unless the caller is that run's instructor. Tracking or finishing reveals the probe
-  as it is, and no more. src/privacy.stet proves this of a briefing, of starting, showing,
-  previewing, deciding and deleting a run, of each item in a trainee's list, and of asking for an
-  exercise or a review. It stops at the functions that the handlers call. The handlers themselves,
-  which runs are on a page, and the instructor's lists and demonstration are only tested. Nothing
-  checks how long a reply takes.
+  a real probe, unless the caller is that run's instructor. Tracking or finishing reveals nothing
+  but what follows from the probe as it is. src/privacy.stet proves this of a briefing, of starting,
+  showing, previewing, deciding and deleting a run, of each item in a trainee's list, and of asking
+  for an exercise or a review. It stops at the functions that the handlers call. The handlers
+  themselves, which runs are on a page, and the instructor's lists and demonstration are only
+  tested. Nothing checks how long a reply takes.
 - A debrief's `flown` totals are worked out from the real probe. The instructor's `actual` is the
   real probe at each turn, and it's checked on every call that the replay has the run's own faults.
+- A decision only leads to a debrief that says `abandoned` if it's a finish while the estimate says
+  `orbiting`. That the instructor's list has the same outcome is only tested.
 - The access checks give a whole exercise only to its instructor, and a run only to its trainee or
   to the instructor of its exercise.
 

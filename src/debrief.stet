@@ -63,6 +63,7 @@ pub fn debrief(navigator: Navigator, reference_plan: Plan) -> Debrief? {
   claim if result is some(report) {
     navigator.is_confirmed
       and report.flown == totals(navigator.mission, navigator.estimate)
+      and (report.flown.outcome is :abandoned) == (navigator.estimate.phase is :orbiting)
       and report.tracking_used == navigator.log.count(entry => entry.decision is :track)
   }
 

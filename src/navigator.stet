@@ -6,7 +6,8 @@ import ./plan { Plan, Step }
 import ./planner
 import ./probe { Probe }
 
-// `finish` ends the run with one last tracking pass, which is free.
+// `finish` ends the run with one last tracking pass, which is free. If the estimate says that the
+// flight has ended, the real probe first coasts on until it has.
 pub type Decision = fly(Step) | track | finish
 
 // A decision, and what the trainee knew once it was carried out.

@@ -179,8 +179,8 @@ pub fn refusing_keeps_secrets(
   proof_only(identical(from_a, from_b) and look_alike(a, b, tx.user_id))
 }
 
-// This covers the decisions that aren't refused. Tracking or finishing a run reveals its probe as
-// it is now, and no more.
+// This covers the decisions that aren't refused. Tracking or finishing a run reveals nothing but
+// what follows from its probe as it is now.
 pub fn deciding_keeps_secrets(
   edit a: State,
   edit b: State,

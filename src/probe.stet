@@ -20,6 +20,7 @@ pub data Probe {
 
 // No mission is long enough for more orbits than this.
 pub type Orbits = Int where 1 <= it <= 10_000
+pub const most_orbits: Orbits = 10_000
 
 pub fn Probe.parked(mission: Mission) -> Probe {
   Probe {
@@ -183,4 +184,18 @@ pub fn Probe.after_wait(self, mission: Mission, orbits: Orbits) -> Probe {
   }
 
   Probe { ..self, passage, passage_at }
+}
+
+// Lets passages go by until the flight ends.
+pub fn Probe.after_coast(self, mission: Mission) -> Probe {
+  require @is_possible(mission), @passage_at >= mission.start.passage_at
+  claim result.is_possible(mission) and result.phase is not :orbiting
+  claim result.speed == @speed and result.fuel_g == @fuel_g and result.burns == @burns
+  claim if @phase is :orbiting {
+    result.has_coasted(self, mission, most_orbits)
+  } else {
+    result == self
+  }
+
+  @after_wait(mission, most_orbits)
 }

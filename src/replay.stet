@@ -1,4 +1,7 @@
 // Flies a run's log again, which tells whoever has the faults where the real probe has been.
+//
+// A finish counts as a coast only if it revealed a probe that had moved. The estimate before it
+// can't say, since a saved run may be from a release in which no finish coasted.
 import ./mission { Fault, Mission }
 import ./navigator { Entry, Navigator }
 import ./probe { Probe }
@@ -7,11 +10,16 @@ import ./probe { Probe }
 pub spec fn probe_after(log: [Entry], mission: Mission, faults: [Fault]) -> Probe? {
   last = log.last() else return known_start(mission)
   before = try probe_after(log[..log.size - 1], mission, faults)
-  if last.decision is :fly(step) { step.known_flown(mission, before, faults) } else { before }
+  match last.decision {
+    :fly(step) => step.known_flown(mission, before, faults)
+    :finish if last.estimate != before => known_coast(mission, before)
+    :track | :finish => before
+  }
 }
 
-// To a proof this is none if it panics, which lets `probe_after` call it.
+// To a proof these are none if they panic, which lets `probe_after` call them.
 fn known_start(mission: Mission) -> Probe? { Probe.parked(mission) }
+fn known_coast(mission: Mission, from: Probe) -> Probe? { from.after_coast(mission) }
 
 // The probe after each entry of the log.
 pub fn history(navigator: Navigator, faults: [Fault]) -> List<Probe> {
@@ -28,7 +36,12 @@ pub fn history(navigator: Navigator, faults: [Fault]) -> List<Probe> {
       probe_after(navigator.log[..i + 1], navigator.mission, faults) == seen
     }
 
-    if entry.decision is :fly(step) { probe = step.flown(navigator.mission, probe, faults) }
+    probe = match entry.decision {
+      :fly(step) => step.flown(navigator.mission, probe, faults)
+      :finish if entry.estimate != probe => probe.after_coast(navigator.mission)
+      :track | :finish => probe
+    }
+
     probes.push(probe)
   }
 

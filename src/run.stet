@@ -8,7 +8,7 @@ import server/store
 import ./mission { Fault, Mission }
 import ./navigator { Decision, Entry, Navigator }
 import ./plan { Step }
-import ./probe { Probe }
+import ./probe { Probe, most_orbits }
 import ./replay
 
 pub type Run { pub readonly navigator: Navigator, actual: Probe, faults: List<Fault> }
@@ -55,22 +55,32 @@ pub fn Run.after(take self, decision: Decision) -> Run uses nothing {
         ]
   }
 
-  // A burn moves the real probe on by one passage, a wait by the number asked, and nothing else
-  // does.
+  // A burn moves the real probe on by one passage, and a wait by the number asked. A finish moves
+  // it to the end of its flight if the trainee thought that had come. Nothing else moves it.
   claim if succeeds {
     match (@actual.phase, decision) {
       (:orbiting, :fly(:burn(_))) => result.actual.has_coasted(@actual, @navigator.mission, 1)
       (:orbiting, :fly(:wait(orbits))) =>
         result.actual.has_coasted(@actual, @navigator.mission, orbits)
+      (:orbiting, :finish) if @navigator.estimate.phase is not :orbiting =>
+        result.actual.has_coasted(@actual, @navigator.mission, most_orbits)
       else => result.actual == @actual
     }
+  }
+
+  claim if succeeds and decision is :finish and @navigator.estimate.phase is not :orbiting {
+    result.actual.phase is not :orbiting
   }
 
   claim if succeeds and @actual.phase is :orbiting and result.actual.phase is :departed {
     result.actual.has_met(@navigator.mission)
   }
 
-  claim if succeeds and decision is not :fly(_) { result.navigator.estimate == @actual }
+  claim if succeeds and decision is not :fly(_) { result.navigator.estimate == result.actual }
+  claim if succeeds and decision is not :track {
+    result.navigator.tracking_left == @navigator.tracking_left
+  }
+
   claim if succeeds {
     match decision {
       :fly(:burn(grams)) if @actual.phase is :orbiting =>
@@ -90,12 +100,10 @@ pub fn Run.after(take self, decision: Decision) -> Run uses nothing {
   }
 
   if @navigator.refusal(decision) is some(refusal) { fail refusal }
-  Run { navigator, actual, faults } = take self
+  actual = @moved(@actual, @navigator.estimate, decision)
+  Run { navigator, faults, .. } = take self
   match decision {
-    :fly(step) => {
-      moved = step.flown(navigator.mission, actual, faults)
-      Run { navigator: navigator.after_step(step), actual: moved, faults }
-    }
+    :fly(step) => Run { navigator: navigator.after_step(step), actual, faults }
     :track | :finish => Run { navigator: navigator.after_fix(decision, actual), actual, faults }
   }
 }
@@ -110,17 +118,26 @@ pub fn Run.follows(self, earlier: Run) -> Bool {
   claim if @faults == earlier.faults
       and @navigator.follows(earlier.navigator)
       and @navigator.turn() == earlier.navigator.turn() + 1 {
-    result == (@actual == @moved(earlier.actual, @navigator.log[earlier.navigator.log.size]))
+    decision = @navigator.log[earlier.navigator.log.size].decision
+    result == (@actual == @moved(earlier.actual, earlier.navigator.estimate, decision))
   }
 
   if @faults != earlier.faults or not @navigator.follows(earlier.navigator) { return false }
   since = @navigator.log[earlier.navigator.log.size..]
-  var probe = earlier.actual
-  for entry in since { probe = @moved(probe, entry) }
+  var probe = earlier.actual, estimate = earlier.navigator.estimate
+  for entry in since {
+    probe = @moved(probe, estimate, entry.decision)
+    estimate = entry.estimate
+  }
 
   probe == @actual
 }
 
-fn Run.moved(self, probe: Probe, entry: Entry) -> Probe {
-  if entry.decision is :fly(step) { step.flown(@navigator.mission, probe, @faults) } else { probe }
+// Where a decision leaves the real probe. `estimate` is what the trainee believed as they made it.
+fn Run.moved(self, probe: Probe, estimate: Probe, decision: Decision) -> Probe {
+  match decision {
+    :fly(step) => step.flown(@navigator.mission, probe, @faults)
+    :finish if estimate.phase is not :orbiting => probe.after_coast(@navigator.mission)
+    :track | :finish => probe
+  }
 }

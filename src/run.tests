@@ -1,5 +1,5 @@
 import random
-import ./mission { BurnGrams, Craft, Window }
+import ./mission { BurnGrams, Craft, Start, Window }
 import ./navigator { Refusal }
 import ./samples { lunar_mission }
 
@@ -125,4 +125,64 @@ test "a finish leaves the probe where it is if it seems to be orbiting, or else 
   }
 
   expect coasted_to.keys().sorted() == ["departed", "missed_window"]
+}
+
+// README.md's exercise with no tracking, after the five steps that are advised. The probe seems to
+// have departed, and is really orbiting.
+fn seemingly_departed() -> Run {
+  flown(
+    [Fault { burn: 1, thrust_percent: 87 }, Fault { burn: 3, duration_percent: 60 }],
+    [burn(19_674), burn(20_000), burn(20_000), :fly(:wait(6)), burn(14_021)],
+    Mission { ..lunar_mission(), tracking_passes: 0 },
+  )
+}
+
+// The run that was saved by a release in which no finish coasted.
+fn finished_in_place(run: Run) -> Run {
+  Run { ..run, navigator: run.navigator.after_fix(:finish, run.actual) }
+}
+
+test "a run that an earlier release finished stays abandoned, and one that it left open coasts" {
+  open = seemingly_departed()
+  saved = finished_in_place(open)
+  reference = Navigator(lunar_mission()).plans[0]
+  expect debrief.debrief(saved.navigator, reference)?.flown.outcome == :abandoned
+  expect saved.navigator.estimate is Probe { phase: :orbiting, passage: 11, .. }
+  expect replay.history(saved.navigator, saved.faults)[4..] == [open.actual, open.actual]
+  expect saved.after(:finish) fails Refusal.run_over
+  expect open.after(:finish).actual is Probe { phase: :missed_window, passage: 13, .. }
+}
+
+test "a run doesn't follow an earlier one if its finish skipped a coast, or added one" {
+  open = seemingly_departed()
+  expect not finished_in_place(open).follows(open)
+
+  early = flown(weak_start, [burn(20_000)])
+  actual = early.actual.after_coast(lunar_mission())
+  expect not Run { ..early, actual, navigator: early.navigator.after_fix(:finish, actual) }.follows(
+    early
+  )
+}
+
+// The engine never lights, so the probe stays in the lowest orbit of the longest mission.
+test "a finish after 500 decisions coasts for up to a year, but only if the flight seems over" {
+  base = lunar_mission()
+  closes_at = base.start.passage_at + 366 * 24h
+  mission = Mission {
+    ..base,
+    craft: Craft { ..base.craft, fuel_g: 400_000, max_burn_g: 400_000 },
+    start: Start { ..base.start, perigee_km: 100, apogee_km: 100 },
+    window: Window { opens_at: closes_at, closes_at },
+  }
+
+  run = flown(
+    [Fault { burn: 1, duration_percent: 0 }],
+    List.filled(499, Decision.fly(:wait(1))),
+    mission,
+  )
+  expect run.after(burn(1)).after(:finish).actual is Probe { phase: :orbiting, passage: 501, .. }
+
+  // An orbit takes 5,189.03 s, and 6,094 of them fit in the mission.
+  end = run.after(burn(400_000)).after(:finish).actual
+  expect end is Probe { phase: :missed_window, passage: 6_096, fuel_g: 400_000, .. }
 }
