@@ -34,6 +34,7 @@
     still orbiting, or finished it under a release in which no finish coasted.
 12. Every passage time in a finish's coast follows from the orbit that was actually achieved, and
     none of it shows before the finish.
+13. What a finished run shows never changes afterwards, even if an earlier release finished it.
 
 ## Other rules that a user would notice
 - There are no roles. Any member may set exercises, and may fly one as often as they like if they

@@ -134,6 +134,7 @@ doesn't prove that there's none.
   tested. Nothing checks how long a reply takes.
 - A debrief's `flown` totals are worked out from the real probe. The instructor's `actual` is the
   real probe at each turn, and it's checked on every call that the replay has the run's own faults.
+  A finish that didn't coast, as none did in earlier releases, doesn't coast in `actual` either.
 - A decision only leads to a debrief that says `abandoned` if it's a finish while the estimate says
   `orbiting`. That the instructor's list has the same outcome is only tested.
 - The access checks give a whole exercise only to its instructor, and a run only to its trainee or
@@ -146,7 +147,8 @@ decision. Those are the only two ways to make a run, but a saved one isn't check
 - Only its instructor adds or removes an exercise, and nobody edits one. Only its trainee changes
   a run.
 - A run starts with its exercise's title, mission, faults and reference plan. It keeps those, its
-  exercise and its log, and its real probe moves only by the decisions that are added.
+  exercise and its log, and its real probe moves only by the decisions that are added. Once it's
+  over, it can be deleted but never changed.
 
 The compiler checks that a decision uses no clock, random number or other input, so the same
 decisions replay identically. It also keeps a run's faults and real probe private to src/run.stet,

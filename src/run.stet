@@ -109,19 +109,23 @@ pub fn Run.after(take self, decision: Decision) -> Run uses nothing {
 }
 
 // Whether this is the earlier run, flown on: it has the same mission and faults, all of that log,
-// and the real probe that the decisions since then lead to.
+// and the real probe that the decisions since then lead to. A run that's over is only followed by
+// itself.
 pub fn Run.follows(self, earlier: Run) -> Bool {
+  claim if earlier.navigator.is_over() { result == (self == earlier) }
   claim if result {
     @faults == earlier.faults and @navigator.follows(earlier.navigator)
   }
 
-  claim if @faults == earlier.faults
+  claim if not earlier.navigator.is_over()
+      and @faults == earlier.faults
       and @navigator.follows(earlier.navigator)
       and @navigator.turn() == earlier.navigator.turn() + 1 {
     decision = @navigator.log[earlier.navigator.log.size].decision
     result == (@actual == @moved(earlier.actual, earlier.navigator.estimate, decision))
   }
 
+  if earlier.navigator.is_over() { return self == earlier }
   if @faults != earlier.faults or not @navigator.follows(earlier.navigator) { return false }
   since = @navigator.log[earlier.navigator.log.size..]
   var probe = earlier.actual, estimate = earlier.navigator.estimate

@@ -164,6 +164,11 @@ test "a run doesn't follow an earlier one if its finish skipped a coast, or adde
   )
 }
 
+test "a run that's over is followed only by itself" {
+  over = each(finished_in_place(seemingly_departed()), seemingly_departed().after(:finish))
+  expect over.follows(over) and not finished_in_place(over).follows(over)
+}
+
 // The engine never lights, so the probe stays in the lowest orbit of the longest mission.
 test "a finish after 500 decisions coasts for up to a year, but only if the flight seems over" {
   base = lunar_mission()

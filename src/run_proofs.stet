@@ -59,6 +59,16 @@ pub proof fn only_giving_up_is_abandoning(run: Run, decision: Decision, referenc
   }
 }
 
+// In earlier releases, every finish revealed the probe where it was. Such a run's history leaves it
+// there, whatever its trainee had believed.
+pub proof fn finish_in_place_stays_in_place(run: Run, finished: Navigator) {
+  require run.is_valid(), finished.mission == run.navigator.mission
+  require finished.log
+    == run.navigator.log + [Entry { decision: :finish, estimate: run.actual, is_confirmed: true }]
+
+  claim if replay.history(finished, run.faults) returns probes { probes.last() == run.actual }
+}
+
 // However much longer a run goes on, its history has the real probe as it was at this turn.
 pub proof fn history_is_of_the_real_probe(run: Run, later: Navigator) {
   require run.is_valid(), not run.navigator.log.is_empty(), later.follows(run.navigator)
