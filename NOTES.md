@@ -1,21 +1,7 @@
 # Notes
 
 ## Open questions about the spec
-- **What does the departure window bound?** We take it to bound the closest approach at which the
-  probe leaves for the Moon, with its apogee in the instructor's target band. The Moon itself isn't
-  modelled.
-- **May a trainee spend the reserve?** The spec only forbids recommending it. So they may, and the
-  debrief says how much of it they spent.
-- **Does the debrief disclose the faults?** We say no, since the trainee may fly the exercise again.
-  So the reference plan is the one for a faultless engine, and only the instructor sees how the
-  service itself fares against the faults.
-- **Should a trainee be able to scout an exercise?** They can start a run, burn, finish for a free
-  measurement, and delete the run. So they can learn each fault without a tracking pass, and the
-  instructor sees none of it. We allow that, as this is a rehearsal. If runs are graded, a deleted
-  run should stay visible to the instructor, or attempts should be limited.
-- **Should plans guard against a fault in the departure burn?** They don't. In README.md's mission,
-  a last burn that's 2% weak misses the window for a trainee who takes all of the advice. Plans
-  could instead end with a small trimming burn where there's time for one.
+None.
 
 ## Rules that must always hold
 1. Every later passage time follows from the orbit that the probe actually achieved.
@@ -39,8 +25,14 @@
 ## Other rules that a user would notice
 - There are no roles. Any member may set exercises, and may fly one as often as they like if they
   have its id.
-- An exercise can't be edited. Deleting it, or its instructor's account, stops new runs, but
-  trainees keep theirs. A trainee who deletes a run deletes it for the instructor too.
+- An exercise can't be edited, and its id can only be withdrawn by deleting it. Deleting it, or its
+  instructor's account, stops new runs, but trainees keep theirs.
+- This is a rehearsal, and isn't graded. A trainee may fly an exercise again and delete their runs,
+  even to scout its faults. A run that they delete is gone for the instructor too.
+- The window bounds the passage at which the probe departs. The Moon itself isn't modelled.
+- A trainee may spend the reserve, and the debrief says how much of it they spent.
+- The debrief doesn't list the instructor's faults. Its reference plan is for a sound engine, and
+  only the instructor sees how the service itself fares against the faults.
 - Mission time has nothing to do with the clock. Only burns, waits and a finish's coast move it,
   and tracking takes none.
 - Tracking is exact. It's refused, and no pass is spent, if there's been no burn since the last.
@@ -53,6 +45,7 @@
   still counts as a burn.
 - Plans aim at the middle of the window, burn as early as they can, and assume a sound engine. So a
   fault in the departure burn can seldom be mended, and it's for the trainee to keep that one small.
+- The search for a plan may miss the few flights that README.md describes.
 - The advice is to track after every burn, but to save the last pass for aiming the last burn, and
   never to track with a turn that the plan needs. If there's no plan, and nothing to track, it's to
   finish.
