@@ -101,8 +101,9 @@ Each proof is about the calls that don't panic, and takes the server library's w
   that it achieved. It stops short only at the passage that ends its flight, and only departs in the
   window and on target.
 - A finish, while the estimate says that the flight has ended, moves it in the same way to the first
-  passage that ends its flight, and spends no tracking pass. Nothing else moves it, and nothing does
-  once its flight has ended.
+  passage that ends its flight, and spends no tracking pass. That the coast reaches an end rests on
+  a check as it runs, that the probe's passage isn't before the mission's first.
+- Nothing else moves it, and nothing does once its flight has ended.
 - A burn uses its fault's share of the order, rounded down to a gram, or all of it if there's no
   fault. It gains the speed that the rocket formula gives for those grams at the fault's thrust.
   No other fuel goes, none appears, and no speed is gained without fuel.
