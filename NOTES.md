@@ -21,6 +21,12 @@ None.
 12. Every passage time in a finish's coast follows from the orbit that was actually achieved, and
     none of it shows before the finish.
 13. What a finished run shows never changes afterwards, even if an earlier release finished it.
+14. A margin is never overstated. From a confirmed estimate, if one burn's thrust is off by no more
+    than the recommended plan's margin and the other burns are sound, a trainee who takes all of the
+    advice departs.
+15. Margins, previews and the choice of plan follow only from what the trainee knows.
+16. A mission with no thrust tolerance has no margins, guarded plans or fields for them, and its
+    plans are in the order of their styles.
 
 ## Other rules that a user would notice
 - There are no roles. Any member may set exercises, and may fly one as often as they like if they
@@ -43,8 +49,18 @@ None.
   refused once the estimate says that the flight has ended.
 - A burn that's cut short uses its share of the fuel, rounded down to a gram. One that never lights
   still counts as a burn.
-- Plans aim at the middle of the window, burn as early as they can, and assume a sound engine. So a
-  fault in the departure burn can seldom be mended, and it's for the trainee to keep that one small.
+- Plans other than `guarded` aim at the middle of the window, burn as early as they can, and assume
+  a sound engine. So a fault in their departure burn can seldom be mended.
+- A `thrust_tolerance_percent` of `null` gets 400. A tolerance doesn't limit the faults, and an
+  exercise is only accepted if it has a plan of a style other than `guarded`.
+- A plan's margins suppose that it's the recommended one, so its own steps decide when the advice
+  would track. They're worked out again after each decision.
+- A trainee is following a plan if their last burn or wait was its next step, and tracking has
+  brought no surprise since. If they aren't following one, all of the plans are listed by margin.
+- There's one plan of each style at most, so no other guarded plan is looked for while the trainee
+  is following one. In a run that has no other plan, a guarded one is offered whatever its margin.
+- A decision or a preview answers within a second when plans have up to ten burns, and within ten
+  seconds at the limits.
 - The search for a plan may miss the few flights that README.md describes.
 - The advice is to track after every burn, but to save the last pass for aiming the last burn, and
   never to track with a turn that the plan needs. If there's no plan, and nothing to track, it's to
