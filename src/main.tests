@@ -9,7 +9,7 @@ import server/scenarios {
 }
 import server/two_worlds
 import ./mission { Fault, Mission, Window }
-import ./samples { at, lunar_mission }
+import ./samples { at, lunar_mission, with_tolerance }
 
 fn with_server(scenario: fn()) { scenarios.run(main, scenario) }
 
@@ -428,8 +428,7 @@ fn untracked_mission() -> Mission { Mission { ..lunar_mission(), tracking_passes
 // run, once it has checked that all who are told how it ended are told the same.
 fn review_of_finish(mission: Mission, faults: List<Fault>, decisions: List<Text>) -> Reply {
   (ann, bo) = (sign_up("ann"), sign_up("bo"))
-  body = json.object().put("title", "Drill").put("mission", mission).put("faults", faults).finish()
-  exercise = ann.post("/exercises", body).text_at("id")
+  exercise = ann.post("/exercises", body_for(mission, faults)).text_at("id")
   run = start_run(bo, exercise)
   for i, decision in decisions { expect decide(bo, run, i + 1, decision).status() == 200 }
   end = decide(bo, run, decisions.size + 1, finish)
@@ -523,6 +522,28 @@ test "a trainee who finishes after one burn abandons the probe where it is" with
     review = review_of_finish(lunar_mission(), two_faults, [full_burn])
     expect review.text_at("run.debrief.flown.outcome") == "abandoned"
     expect whereabouts(review, "run.estimate") == ("orbiting", 2, "2027-03-01T09:03:34.700Z")
+  })
+}
+
+fn body_for(mission: Mission, faults: List<Fault> = []) -> Text {
+  json.object().put("title", "Drill").put("mission", mission).put("faults", faults).finish()
+}
+
+test "a tolerance is a whole number from 1 to 10, which trainees see" with scenarios {
+  with_server(() => {
+    (ann, bo) = (sign_up("ann"), sign_up("bo"))
+    for percent in [1, 10] {
+      id = ann.post("/exercises", body_for(with_tolerance(percent), two_faults)).text_at("id")
+      for path in ["/briefings/{id}", "/runs/{start_run(bo, id)}"] {
+        expect bo.get(path).int_at("mission.craft.thrust_tolerance_percent") == percent
+      }
+    }
+
+    for bad in ["0", "11", "2.5", "-3", "null", `"3"`, "true"] {
+      body = body_for(with_tolerance(3)).replace(`_percent":3`, `_percent":` + bad)
+      reply = ann.post("/exercises", body)
+      expect reply.status() == 400 and reply.contains("thrust_tolerance_percent")
+    }
   })
 }
 

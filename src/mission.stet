@@ -7,6 +7,7 @@ pub type BurnGrams = Int where 1 <= it <= 10_000_000
 type DryMass = Int where 1_000 <= it <= 10_000_000
 type SpecificImpulse = Int where 1 <= it <= 10_000
 type TrackingPasses = Int where 0 <= it <= 500
+pub type Tolerance = Int where 1 <= it <= 10
 
 // A height above the equator, from the edge of space to nearly the edge of Earth's influence.
 pub type AltitudeKm = Int where 100 <= it <= 900_000
@@ -16,13 +17,17 @@ const year_3000 = Moment.from_seconds(32_503_680_000)
 const longest_mission = 366 * 24h
 
 // `fuel_g` includes the reserve, and `max_burn_g` is the most that the engine can use in one burn.
+// The tolerance is how far off a burn's thrust may be, as far as trainees are told.
 pub data Craft {
   dry_mass_g: DryMass,
   fuel_g: Grams,
   reserve_g: Grams,
   specific_impulse_s: SpecificImpulse,
   max_burn_g: BurnGrams,
+  thrust_tolerance_percent: Tolerance? = none,
 } where reserve_g <= fuel_g, "has a reserve that's more than its fuel"
+
+pub Craft is Json { null_is_none = false }
 
 // The parking orbit, and the time of the first closest approach at which the engine can be fired.
 pub data Start { perigee_km: AltitudeKm, apogee_km: AltitudeKm, passage_at: Moment }
@@ -48,6 +53,8 @@ pub data Mission {
     window.closes_at - start.passage_at <= longest_mission, "can last at most 366 days"
 
 pub Mission is Json
+
+pub fn Mission.tolerance(self) -> Tolerance? { @craft.thrust_tolerance_percent }
 
 type BurnNumber = Int where 1 <= it <= 500
 pub type ThrustPercent = Int where 0 <= it <= 200

@@ -1,6 +1,6 @@
 // A mission that the tests share. It takes four burns, and about 74 kg of the 82 kg that's usable.
 import time
-import ./mission { Craft, Mission, Start, Target, Window }
+import ./mission { Craft, Mission, Start, Target, Tolerance, Window }
 
 pub fn at(text: Str) -> Moment { time.parse(text) else panic("that's not a time") }
 
@@ -18,4 +18,8 @@ pub fn lunar_mission() -> Mission {
     window: Window { opens_at: at("2027-03-14T00:00:00Z"), closes_at: at("2027-03-14T12:00:00Z") },
     tracking_passes: 5,
   }
+}
+
+pub fn with_tolerance(percent: Tolerance, mission: Mission = lunar_mission()) -> Mission {
+  Mission { ..mission, craft: Craft { ..mission.craft, thrust_tolerance_percent: percent } }
 }
