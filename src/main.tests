@@ -547,6 +547,43 @@ test "a tolerance is a whole number from 1 to 10, which trainees see" with scena
   })
 }
 
+// Ann sets this exercise, and Bo starts a run of it.
+fn run_of(ann: TestClient, bo: TestClient, mission: Mission, faults: List<Fault> = []) -> Text {
+  start_run(bo, ann.post("/exercises", body_for(mission, faults)).text_at("id"))
+}
+
+test "a preview shows the two ends of the tolerance, and nothing of the faults" with scenarios {
+  with_server(() => {
+    (ann, bo) = (sign_up("ann"), sign_up("bo"))
+    sound = run_of(ann, bo, with_tolerance(3))
+    preview = bo.get("/runs/{sound}/preview?fuel_g=20000")
+    expect preview.json_at("estimate.apogee_km") == "32677.563"
+    expect preview.json_at("if_weak.apogee_km") == "32308.046"
+    expect whereabouts(preview, "if_weak") == ("orbiting", 2, "2027-03-01T09:25:40.575Z")
+    expect preview.json_at("if_strong.apogee_km") == "33053.417"
+    expect whereabouts(preview, "if_strong") == ("orbiting", 2, "2027-03-01T09:39:41.437Z")
+    for probe in ["estimate", "if_weak", "if_strong"] {
+      expect preview.int_at("{probe}.fuel_g") == 70_000
+    }
+
+    faulty = run_of(ann, bo, with_tolerance(3), two_faults)
+    expect bo.get("/runs/{faulty}/preview?fuel_g=20000").body == preview.body
+    expect decide(bo, faulty, 1, full_burn).body.replace(faulty, sound)
+      == decide(bo, sound, 1, full_burn).body
+  })
+}
+
+test "a weak burn that's previewed is the one that tracking would show" with scenarios {
+  with_server(() => {
+    (ann, bo) = (sign_up("ann"), sign_up("bo"))
+    run = run_of(ann, bo, with_tolerance(7), [Fault { burn: 2, thrust_percent: 93 }])
+    _ = decide(bo, run, 1, full_burn)
+    preview = bo.get("/runs/{run}/preview?fuel_g=20000")
+    _ = decide(bo, run, 2, full_burn)
+    expect decide(bo, run, 3, track).json_at("estimate") == preview.json_at("if_weak")
+  })
+}
+
 test "a run outlives its exercise, until its trainee deletes it" with scenarios {
   in_class((ann, bo, exercise, run) => {
     expect ann.delete("/exercises/{exercise}").status() == 204

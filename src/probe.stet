@@ -141,6 +141,11 @@ pub fn Probe.after_burn(self, mission: Mission, ordered_g: BurnGrams, faults: [F
   Probe { ..self, speed, fuel_g: @fuel_g - burned_g, burns }.after_wait(mission, 1)
 }
 
+// Where a burn would lead if its thrust were off by this many percent.
+pub fn Probe.after_error(self, mission: Mission, ordered_g: BurnGrams, error: Int) -> Probe {
+  @after_burn(mission, ordered_g, [Fault { burn: @burns + 1, thrust_percent: 100 + error }])
+}
+
 pub fn Probe.speed_gained(
   self,
   mission: Mission,

@@ -5,7 +5,7 @@ import ./debrief { Debrief }
 import ./mission { BurnGrams, Mission }
 import ./navigator { Decision, Navigator }
 import ./orbit { Speed }
-import ./plan { Plan, Step }
+import ./plan { Plan }
 import ./probe { Orbits }
 import ./views { PlanView, ProbeView }
 
@@ -93,22 +93,30 @@ fn entry_view(navigator: Navigator, index: Int) -> EntryView {
   }
 }
 
+// `if_weak` and `if_strong` are for the two ends of the tolerance, if there is one.
 pub data Preview {
   delta_v_m_s: Speed,
   touches_reserve: Bool,
   estimate: ProbeView,
+  if_weak: ProbeView?,
+  if_strong: ProbeView?,
   plans: List<PlanView>,
 }
 
 pub Preview is Json
 
-// What the trainee would be shown after this step.
-pub fn preview(navigator: Navigator, step: Step) -> Preview {
-  next = navigator.after_step(step)
+// What the trainee would be shown after this burn.
+pub fn preview(navigator: Navigator, fuel_g: BurnGrams) -> Preview {
+  (mission, from) = (navigator.mission, navigator.estimate)
+  next = navigator.after_step(:burn(fuel_g))
   Preview {
-    delta_v_m_s: next.estimate.speed - navigator.estimate.speed,
-    touches_reserve: step.fuel_g() > plan.spare_fuel_g(navigator.mission, navigator.estimate),
-    estimate: views.probe_view(next.mission, next.estimate),
+    delta_v_m_s: next.estimate.speed - from.speed,
+    touches_reserve: fuel_g > plan.spare_fuel_g(mission, from),
+    estimate: views.probe_view(mission, next.estimate),
+    if_weak: mission.tolerance()
+      .map(most => views.probe_view(mission, from.after_error(mission, fuel_g, -most))),
+    if_strong: mission.tolerance()
+      .map(most => views.probe_view(mission, from.after_error(mission, fuel_g, most))),
     plans: plan_views(next),
   }
 }

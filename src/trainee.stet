@@ -8,7 +8,6 @@ import server/saved_state { Tx }
 import ./access { Briefing, Viewer }
 import ./mission { BurnGrams }
 import ./navigator { Decision, Refusal }
-import ./plan { Step }
 import ./run_view { Preview, RunView }
 import ./state { Attempt, State }
 
@@ -47,9 +46,8 @@ pub fn show(state: State, caller: SignedIn<Text>, id: Str) -> RunView {
 
 pub fn preview(state: State, caller: SignedIn<Text>, id: Str, fuel_g: BurnGrams) -> Preview {
   navigator = access.attempt(state, access.viewer_for(caller), id).run.navigator
-  step = Step.burn(fuel_g)
-  if navigator.refusal(:fly(step)) is some(refusal) { fail refused(refusal) }
-  run_view.preview(navigator, step)
+  if navigator.refusal(:fly(:burn(fuel_g))) is some(refusal) { fail refused(refusal) }
+  run_view.preview(navigator, fuel_g)
 }
 
 pub fn decide(edit state: State, tx: Tx, id: Str, turn: Int, decision: Decision) -> RunView {
