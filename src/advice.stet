@@ -44,13 +44,9 @@ pub fn advice(navigator: Navigator) -> Advice? {
   Advice { decision: :finish, reason: why_finish(navigator) }
 }
 
-// Tracks after every burn, but saves the last pass for aiming the last burn. A pass also takes a
-// turn, so only the turns that the plan leaves over count.
 fn should_track(navigator: Navigator) -> Bool {
-  if navigator.is_confirmed or navigator.tracking_left <= 0 { return false }
-  plan = navigator.plans.first() else return true
-  passes = min(navigator.tracking_left, navigator.turns_left() - plan.steps.size)
-  passes > 1 or (passes == 1 and plan.steps.count(step => step is :burn(_)) <= 1)
+  plan = navigator.plans.first() else return navigator.budget().should_track([])
+  navigator.budget().should_track(plan.steps)
 }
 
 fn why_finish(navigator: Navigator) -> Text {

@@ -6,6 +6,7 @@ import server/private_rows { Private }
 import server/verbs { Verbs }
 import ./access { Briefing }
 import ./mission { Faults, Mission }
+import ./navigator { Navigator }
 import ./paging { Page, Wanted }
 import ./plan { Plan }
 import ./planner
@@ -46,9 +47,8 @@ fn reference_plan(mission: Mission) -> Plan {
       and result.is_within_limits(mission, Probe.parked(mission))
   }
 
-  parked = Probe.parked(mission)
-  planner.plans(mission, parked).first() else {
-    obstacle = planner.obstacle(mission, parked)
+  Navigator(mission).plans.first() else {
+    obstacle = planner.obstacle(mission, Probe.parked(mission))
     fail error.new(422, "{obstacle.explanation}", code: "{obstacle}")
   }
 }

@@ -584,6 +584,38 @@ test "a weak burn that's previewed is the one that tracking would show" with sce
   })
 }
 
+// The margin of a plan in a reply, and those of its burns.
+fn margins_at(reply: Reply, plan: Str) -> (Int, List<Int>) {
+  var burns = List<Int>()
+  for i in 0..reply.int_at("{plan}.steps.size") {
+    step = "{plan}.steps.{i}"
+    if reply.text_at("{step}.action") == "burn" {
+      burns.push(reply.int_at("{step}.margin_percent"))
+    } else {
+      expect not reply.json_at(step).contains("margin")
+    }
+  }
+
+  (reply.int_at("{plan}.margin_percent"), burns)
+}
+
+test "margins are shown in runs, previews and reference plans" with scenarios {
+  with_server(() => {
+    (ann, bo) = (sign_up("ann"), sign_up("bo"))
+    exercise = ann.post("/exercises", body_for(with_tolerance(1)))
+    run = start_run(bo, exercise.text_at("id"))
+    offer = bo.get("/runs/{run}")
+    expect margins_at(offer, "plans.0") == (1, [1, 1, 1, 1])
+    expect margins_at(offer, "plans.1") == (0, [1, 1, 1, 0])
+    expect exercise.json_at("reference_plan") == offer.json_at("plans.0")
+
+    preview = bo.get("/runs/{run}/preview?fuel_g=19674")
+    expect margins_at(preview, "plans.0") == (1, [1, 1, 1])
+    expect decide(bo, run, 1, five_steps[0]).json_at("plans") == preview.json_at("plans")
+    expect follow_advice(bo, run).json_at("debrief.reference_plan") == offer.json_at("plans.0")
+  })
+}
+
 test "a run outlives its exercise, until its trainee deletes it" with scenarios {
   in_class((ann, bo, exercise, run) => {
     expect ann.delete("/exercises/{exercise}").status() == 204

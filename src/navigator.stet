@@ -1,6 +1,8 @@
 // All that a trainee knows about a run. This module can't see the faults or the real probe, and
 // learns of them only through the measurement that `after_fix` is handed.
 import server/store
+import ./budget { Budget }
+import ./margin { Outlook }
 import ./mission { Mission }
 import ./plan { Plan, Step }
 import ./planner
@@ -48,7 +50,7 @@ pub fn Navigator.new(mission: Mission) -> Navigator {
 
   estimate = Probe.parked(mission)
   plans = planner.plans(mission, estimate)
-  Navigator { mission, estimate, tracking_left: mission.tracking_passes, plans }
+  Navigator { mission, estimate, tracking_left: mission.tracking_passes, plans }.with_margins()
 }
 
 // The number of the decision to come, counting from 1.
@@ -56,6 +58,10 @@ pub fn Navigator.turn(self) -> Int { @log.size + 1 }
 
 // How many more decisions there can be, apart from a finish.
 pub fn Navigator.turns_left(self) -> Int { max(most_turns - @log.size, 0) }
+
+pub fn Navigator.budget(self) -> Budget {
+  Budget { is_confirmed: @is_confirmed, tracking_left: @tracking_left, turns_left: @turns_left() }
+}
 
 // Whether all of the plan could still be flown after one more decision.
 fn Navigator.has_turn_to_spare(self, plan: Plan) -> Bool { plan.steps.size < @turns_left() }
@@ -103,7 +109,7 @@ pub fn Navigator.after_step(take self, step: Step) -> Navigator {
   is_confirmed = @is_confirmed and step is :wait(_)
   entry = Entry { decision: :fly(step), estimate, is_confirmed }
   plans = @plans_after(step, estimate)
-  Navigator { ..self, estimate, is_confirmed, plans, log: @log + [entry] }
+  Navigator { ..self, estimate, is_confirmed, plans, log: @log + [entry] }.with_margins()
 }
 
 // The plan that the trainee is following stays first, so that the advice doesn't drift.
@@ -151,5 +157,12 @@ pub fn Navigator.after_fix(take self, decision: Decision, measured: Probe) -> Na
     tracking_left: @tracking_left - if decision is :track { 1 } else { 0 },
     plans,
     log: @log + [Entry { decision, estimate: measured, is_confirmed: true }],
-  }
+  }.with_margins()
+}
+
+// Margins depend on the passes and turns that are left, so every decision ends with this.
+fn Navigator.with_margins(take self) -> Navigator {
+  tolerance = @mission.tolerance() else return self
+  outlook = Outlook { mission: @mission, tolerance, estimate: @estimate, budget: @budget() }
+  Navigator { ..self, plans: @plans.map(plan => outlook.rated(plan)) }
 }

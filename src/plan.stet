@@ -1,5 +1,5 @@
 // A plan, and the check that it has to pass before anyone is offered it.
-import ./mission { BurnGrams, Fault, Mission }
+import ./mission { BurnGrams, Fault, Mission, Tolerance }
 import ./probe { Orbits, Probe }
 
 pub type Step = burn(BurnGrams) | wait(Orbits)
@@ -13,8 +13,10 @@ pub type Style = direct | phased | lean | coasting
 // A plan has to be short enough for a person to fly.
 pub const most_burns = 50
 
-// There may be a wait before each burn, and one after the last.
-pub data Plan { style: Style, steps: List<Step> } where steps.size <= 2 * most_burns + 1
+// There may be a wait before each burn, and one after the last. If the mission has a tolerance, a
+// plan on offer has a margin for each burn, in percent.
+pub data Plan { style: Style, steps: List<Step>, margins: List<Int> = [] }
+  where steps.size <= 2 * most_burns + 1
 
 pub fn Step.fuel_g(self) -> Int {
   match self {
@@ -24,6 +26,8 @@ pub fn Step.fuel_g(self) -> Int {
 }
 
 pub fn Plan.fuel_g(self) -> Int { @steps.sum(step => step.fuel_g()) }
+
+pub fn Plan.margin(self, tolerance: Tolerance) -> Int { @margins.min() else tolerance }
 
 // The fuel that a plan may use.
 pub fn spare_fuel_g(mission: Mission, probe: Probe) -> Int {

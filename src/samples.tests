@@ -1,4 +1,5 @@
 // A mission that the tests share. It takes four burns, and about 74 kg of the 82 kg that's usable.
+import random
 import time
 import ./mission { Craft, Mission, Start, Target, Tolerance, Window }
 
@@ -22,4 +23,24 @@ pub fn lunar_mission() -> Mission {
 
 pub fn with_tolerance(percent: Tolerance, mission: Mission = lunar_mission()) -> Mission {
   Mission { ..mission, craft: Craft { ..mission.craft, thrust_tolerance_percent: percent } }
+}
+
+// A mission in the style of the one above, with a tolerance. Not all of them can be planned.
+pub fn drawn_mission(edit rng: random.Rng) -> Mission {
+  base = lunar_mission()
+  opens_at = base.start.passage_at + 1h * rng.between(100, 900)
+  hours_open = rng.between(1, if rng.chance(0.8) { 48 } else { 400 })
+  half_band_km = rng.between(2_000, 25_000)
+  Mission {
+    craft: Craft {
+      ..base.craft,
+      reserve_g: rng.between(0, 15_000),
+      max_burn_g: rng.between(10_000, 40_000),
+      thrust_tolerance_percent: rng.between(1, 10),
+    },
+    start: Start { ..base.start, apogee_km: rng.between(20_000, 60_000) },
+    target: Target { min_apogee_km: 385_000 - half_band_km, max_apogee_km: 385_000 + half_band_km },
+    window: Window { opens_at, closes_at: opens_at + 1h * hours_open },
+    tracking_passes: rng.between(0, 10),
+  }
 }

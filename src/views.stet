@@ -40,9 +40,18 @@ pub data StepView {
   passage: Int,
   passage_at: Moment,
   apogee_km: Km?,
+  margin_percent: Int? = none,
 }
 
-pub data PlanView { style: Style, fuel_g: Int, departs_at: Moment, steps: List<StepView> }
+// There are only margins if the mission has a tolerance.
+pub data PlanView {
+  style: Style,
+  fuel_g: Int,
+  departs_at: Moment,
+  margin_percent: Int?,
+  steps: List<StepView>,
+}
+
 pub PlanView is Json
 
 pub fn plan_view(mission: Mission, from: Probe, plan: Plan) -> PlanView {
@@ -61,7 +70,16 @@ pub fn plan_view(mission: Mission, from: Probe, plan: Plan) -> PlanView {
     steps.push(match step {
       :burn(fuel_g) => {
         delta_v_m_s = next.speed - probe.speed
-        StepView { action: "burn", fuel_g, delta_v_m_s, passage, passage_at, apogee_km }
+        margin_percent = plan.margins.get(probe.burns - from.burns)
+        StepView {
+          action: "burn",
+          fuel_g,
+          delta_v_m_s,
+          passage,
+          passage_at,
+          apogee_km,
+          margin_percent,
+        }
       }
       :wait(orbits) => StepView { action: "wait", orbits, passage, passage_at, apogee_km }
     })
@@ -69,5 +87,11 @@ pub fn plan_view(mission: Mission, from: Probe, plan: Plan) -> PlanView {
     probe = next
   }
 
-  PlanView { style: plan.style, fuel_g: plan.fuel_g(), departs_at: probe.passage_at, steps }
+  PlanView {
+    style: plan.style,
+    fuel_g: plan.fuel_g(),
+    departs_at: probe.passage_at,
+    margin_percent: mission.tolerance().map(tolerance => plan.margin(tolerance)),
+    steps,
+  }
 }

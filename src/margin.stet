@@ -1,0 +1,82 @@
+// How far off the thrust of one burn can be before a plan loses the flight.
+import ./budget { Budget }
+import ./mission { BurnGrams, Mission, Tolerance }
+import ./plan { Plan, Step }
+import ./planner
+import ./probe { Probe }
+
+// All that margins depend on. The trainee knows all of it.
+pub data Outlook { mission: Mission, tolerance: Tolerance, estimate: Probe, budget: Budget }
+
+// A tracking pass that's taken once this many of a plan's steps have been flown.
+data Fix { steps_flown: Int, turns_left: Int }
+
+// One burn of a plan. The steps in `unseen` are flown before the fix that would show an error in
+// it. If there's no such fix they run to the plan's end, and the trainee finishes.
+data Burn { from: Probe, fuel_g: BurnGrams, unseen: List<Step>, fix: Fix? }
+
+// Where the advice would track, for as long as tracking brought no surprise.
+fn Outlook.fixes(self, steps: [Step]) -> List<Fix> {
+  var budget = @budget, fixes = List<Fix>()
+  for steps_flown in 0..=steps.size {
+    if budget.should_track(steps[steps_flown..]) {
+      budget = budget.after_tracking()
+      fixes.push(Fix { steps_flown, turns_left: budget.turns_left })
+    }
+
+    if steps.get(steps_flown) is some(step) { budget = budget.after_step(step) }
+  }
+
+  fixes
+}
+
+fn Outlook.burns(self, steps: [Step]) -> List<Burn> {
+  fixes = @fixes(steps)
+  var from = @estimate, burns = List<Burn>()
+  for i, step in steps {
+    if step is :burn(fuel_g) {
+      fix = fixes.first_where(fix => fix.steps_flown > i)
+      burns.push(Burn {
+        from,
+        fuel_g,
+        unseen: steps[i + 1..(fix?.steps_flown else steps.size)],
+        fix,
+      })
+    }
+
+    from = step.forecast(@mission, from)
+  }
+
+  burns
+}
+
+// Whether the flight can still depart if this burn's thrust is off by this many percent.
+fn Burn.survives(self, mission: Mission, error: Int) -> Bool {
+  var probe = @from.after_error(mission, @fuel_g, error)
+
+  // An error that's too small to change the speed is never seen, and the plan departs as it is.
+  if probe == @from.after_burn(mission, @fuel_g, []) { return true }
+
+  for step in @unseen { probe = step.forecast(mission, probe) }
+  fix = @fix else return probe.after_coast(mission).phase is :departed
+  probe.phase is :departed
+    or planner.plans(mission, probe).any(plan => plan.steps.size <= fix.turns_left)
+}
+
+fn Burn.survives_both_ways(self, mission: Mission, error: Int) -> Bool {
+  @survives(mission, error) and @survives(mission, -error)
+}
+
+// Surviving an error says nothing about a smaller one, so this tries them all.
+fn Burn.margin(self, mission: Mission, tolerance: Tolerance) -> Int {
+  for error in 1..=tolerance {
+    if not @survives_both_ways(mission, error) { return error - 1 }
+  }
+
+  tolerance
+}
+
+// The plan with its margins. It has to be sound, and to fit in the turns that are left.
+pub fn Outlook.rated(self, plan: Plan) -> Plan {
+  Plan { ..plan, margins: @burns(plan.steps).map(burn => burn.margin(@mission, @tolerance)) }
+}
