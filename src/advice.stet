@@ -1,6 +1,7 @@
 // Chooses the decision to put to the trainee next, from what they know.
 import ./mission { Fault, Mission }
 import ./navigator { Decision, Navigator }
+import ./plan { Plan }
 import ./planner
 import ./run { Run }
 
@@ -35,10 +36,7 @@ pub fn advice(navigator: Navigator) -> Advice? {
   }
 
   if navigator.plans.first() is some(plan) {
-    return Advice {
-      decision: :fly(plan.steps[0]),
-      reason: "It's the next step of the {plan.style} plan.",
-    }
+    return Advice { decision: :fly(plan.steps[0]), reason: why_fly(navigator.mission, plan) }
   }
 
   Advice { decision: :finish, reason: why_finish(navigator) }
@@ -47,6 +45,18 @@ pub fn advice(navigator: Navigator) -> Advice? {
 fn should_track(navigator: Navigator) -> Bool {
   plan = navigator.plans.first() else return navigator.budget().should_track([])
   navigator.budget().should_track(plan.steps)
+}
+
+// Whether the recommended plan falls short of the tolerance, or none if there's no tolerance.
+pub fn is_risky(navigator: Navigator) -> Bool? {
+  tolerance = try navigator.mission.tolerance()
+  navigator.plans.first() is some(plan) and plan.margin(tolerance) < tolerance
+}
+
+fn why_fly(mission: Mission, plan: Plan) -> Text {
+  reason = "It's the next step of the {plan.style} plan"
+  tolerance = mission.tolerance() else return "{reason}."
+  "{reason}, which has a margin of {plan.margin(tolerance)}%."
 }
 
 fn why_finish(navigator: Navigator) -> Text {

@@ -8,7 +8,7 @@ import server/scenarios {
   wait,
 }
 import server/two_worlds
-import ./mission { Fault, Mission, Window }
+import ./mission { Craft, Fault, Mission, Window }
 import ./samples { at, lunar_mission, with_tolerance }
 
 fn with_server(scenario: fn()) { scenarios.run(main, scenario) }
@@ -584,6 +584,10 @@ test "a weak burn that's previewed is the one that tracking would show" with sce
   })
 }
 
+fn styles(reply: Reply) -> List<Text> {
+  List.filled_by(reply.int_at("plans.size"), i => reply.text_at("plans.{i}.style"))
+}
+
 // The margin of a plan in a reply, and those of its burns.
 fn margins_at(reply: Reply, plan: Str) -> (Int, List<Int>) {
   var burns = List<Int>()
@@ -613,6 +617,40 @@ test "margins are shown in runs, previews and reference plans" with scenarios {
     expect margins_at(preview, "plans.0") == (1, [1, 1, 1])
     expect decide(bo, run, 1, five_steps[0]).json_at("plans") == preview.json_at("plans")
     expect follow_advice(bo, run).json_at("debrief.reference_plan") == offer.json_at("plans.0")
+  })
+}
+
+test "the advice says when its plan is risky, and gives the margin" with scenarios {
+  with_server(() => {
+    (ann, bo) = (sign_up("ann"), sign_up("bo"))
+    safe = bo.get("/runs/{run_of(ann, bo, with_tolerance(1))}")
+    expect safe.json_at("advice.is_risky") == "false"
+    expect safe.text_at("advice.reason")
+      == "It's the next step of the direct plan, which has a margin of 1%."
+
+    // There's only time for one burn.
+    base = with_tolerance(3)
+    window = Window { opens_at: at("2027-03-01T00:00:00Z"), closes_at: at("2027-03-01T01:00:00Z") }
+    run = run_of(ann, bo, Mission {
+      ..base,
+      window,
+      craft: Craft { ..base.craft, max_burn_g: 80_000 },
+    })
+
+    offer = bo.get("/runs/{run}")
+    expect styles(offer) == ["direct", "lean"]
+    for i, fuel_g in [73_695, 73_461] {
+      expect offer.int_at("plans.{i}.fuel_g") == fuel_g
+        and margins_at(offer, "plans.{i}") == (0, [0])
+    }
+
+    expect offer.json_at("advice")
+      == `{"decision":{"action":"burn","fuel_g":73695},"reason":"It's the next step of the direct `
+        + `plan, which has a margin of 0%.","is_risky":true}`
+
+    // There's no plan left to be risky.
+    expect decide(bo, run, 1, offer.json_at("advice.decision")).json_at("advice.is_risky")
+      == "false"
   })
 }
 

@@ -20,6 +20,7 @@ const most_turns = 500
 
 // The estimate is the last measurement, carried forward as if the engine were sound. It's
 // confirmed if there's been no burn since. The plans start from it, and the first is recommended.
+// `is_following` says that the first is the rest of a plan that the trainee has taken up.
 pub type Navigator {
   pub readonly mission: Mission,
   pub readonly estimate: Probe,
@@ -27,6 +28,7 @@ pub type Navigator {
   pub readonly tracking_left: Int,
   pub readonly plans: List<Plan>,
   pub readonly log: List<Entry> = [],
+  is_following: Bool = false,
 }
   claim @estimate.is_possible(@mission)
   claim if @log.last()?.decision == :finish { @is_confirmed }
@@ -50,7 +52,7 @@ pub fn Navigator.new(mission: Mission) -> Navigator {
 
   estimate = Probe.parked(mission)
   plans = planner.plans(mission, estimate)
-  Navigator { mission, estimate, tracking_left: mission.tracking_passes, plans }.with_margins()
+  Navigator { mission, estimate, tracking_left: mission.tracking_passes, plans }.ranked()
 }
 
 // The number of the decision to come, counting from 1.
@@ -108,29 +110,44 @@ pub fn Navigator.after_step(take self, step: Step) -> Navigator {
   estimate = step.forecast(@mission, @estimate)
   is_confirmed = @is_confirmed and step is :wait(_)
   entry = Entry { decision: :fly(step), estimate, is_confirmed }
-  plans = @plans_after(step, estimate)
-  Navigator { ..self, estimate, is_confirmed, plans, log: @log + [entry] }.with_margins()
+  kept = @kept_plan(step, estimate)
+  plans = @plans_after(kept, estimate)
+  Navigator {
+    ..self,
+    estimate,
+    is_confirmed,
+    plans,
+    is_following: kept is not none,
+    log: @log + [entry],
+  }.ranked()
 }
 
-// The plan that the trainee is following stays first, so that the advice doesn't drift.
-fn Navigator.plans_after(self, step: Step, estimate: Probe) -> List<Plan> {
-  claim every plan in result {
+// What's left of the plan that this step takes up, if it leads to `estimate` and can still be
+// flown.
+fn Navigator.kept_plan(self, step: Step, estimate: Probe) -> Plan? {
+  claim if result is some(plan) {
     estimate.phase is :orbiting
       and plan.is_within_limits(@mission, estimate)
       and plan.departs(@mission, estimate)
       and @has_turn_to_spare(plan)
   }
 
-  fresh = @fresh_plans(estimate)
   for plan in @plans {
     if plan.after(step) is some(rest)
         and @has_turn_to_spare(rest)
         and rest.is_sound(@mission, estimate) {
-      return [rest] + fresh.filter(other => other.style != rest.style and other.steps != rest.steps)
+      return rest
     }
   }
 
-  fresh
+  none
+}
+
+// The plan that the trainee is following stays first, so that the advice doesn't drift.
+fn Navigator.plans_after(self, kept: Plan?, estimate: Probe) -> List<Plan> {
+  fresh = @fresh_plans(estimate)
+  rest = kept else return fresh
+  [rest] + fresh.filter(other => other.style != rest.style and other.steps != rest.steps)
 }
 
 // New plans, for when the decision that's being made has led to `from`.
@@ -156,13 +173,18 @@ pub fn Navigator.after_fix(take self, decision: Decision, measured: Probe) -> Na
     is_confirmed: true,
     tracking_left: @tracking_left - if decision is :track { 1 } else { 0 },
     plans,
+    is_following: @is_following and measured == @estimate and plans.first() == @plans.first(),
     log: @log + [Entry { decision, estimate: measured, is_confirmed: true }],
-  }.with_margins()
+  }.ranked()
 }
 
-// Margins depend on the passes and turns that are left, so every decision ends with this.
-fn Navigator.with_margins(take self) -> Navigator {
+// Gives each plan its margins, and lists them by those. Margins depend on the passes and turns that
+// are left, so every decision ends with this.
+fn Navigator.ranked(take self) -> Navigator {
   tolerance = @mission.tolerance() else return self
   outlook = Outlook { mission: @mission, tolerance, estimate: @estimate, budget: @budget() }
-  Navigator { ..self, plans: @plans.map(plan => outlook.rated(plan)) }
+  var plans = @plans.map(plan => outlook.rated(plan))
+  staying = if @is_following { 1 } else { 0 }
+  plans[staying..].sort_by(plan => (-plan.margin(tolerance), Int(plan.style)))
+  Navigator { ..self, plans }
 }

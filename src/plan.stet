@@ -8,6 +8,8 @@ pub type Step = burn(BurnGrams) | wait(Orbits)
 // - phased: spreads the same fuel over one more passage, for more say in when it departs.
 // - lean: the least fuel, which only just reaches the target.
 // - coasting: reaches the target early, and departs with no last burn. It's the last resort.
+//
+// Plans that have the same margin, or none, are listed in this order.
 pub type Style = direct | phased | lean | coasting
 
 // A plan has to be short enough for a person to fly.

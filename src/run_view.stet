@@ -34,7 +34,7 @@ pub fn order_for(decision: Decision) -> Order {
   }
 }
 
-pub data AdviceView { decision: Order, reason: Text }
+pub data AdviceView { decision: Order, reason: Text, is_risky: Bool? }
 pub data EntryView { turn: Int, decision: Order, is_confirmed: Bool, estimate: ProbeView }
 
 pub data RunView {
@@ -65,8 +65,11 @@ pub fn run_view(id: Str, title: Str, reference: Plan, navigator: Navigator) -> R
     tracking_left: navigator.tracking_left,
     is_confirmed: navigator.is_confirmed,
     estimate: views.probe_view(mission, navigator.estimate),
-    advice: advice.advice(navigator)
-      .map(next => AdviceView { decision: order_for(next.decision), reason: next.reason }),
+    advice: advice.advice(navigator).map(next => AdviceView {
+      decision: order_for(next.decision),
+      reason: next.reason,
+      is_risky: advice.is_risky(navigator),
+    }),
     plans: plan_views(navigator),
     debrief: debrief.debrief(navigator, reference),
     log: List.filled_by(navigator.log.size, i => entry_view(navigator, i)),

@@ -1,0 +1,59 @@
+import random
+import ./mission { Fault }
+import ./plan { Style }
+import ./run { Run }
+import ./samples { drawn_mission, with_tolerance }
+
+fn listed(run: Run) -> List<(Style, Int)> {
+  tolerance = run.navigator.mission.tolerance() else panic("it has one")
+  run.navigator.plans.map(plan => (plan.style, plan.margin(tolerance)))
+}
+
+fn is_by_margin(plans: [(Style, Int)]) -> Bool {
+  styles: List<Style> = [:direct, :phased, :lean, :coasting]
+  plans
+    .map(((style, margin)) => (-margin, styles.find(style) else panic("it's listed")))
+    .is_sorted()
+}
+
+test "a plan that's taken up stays first, whatever its margin, until tracking brings a surprise" {
+  thrust_percent = each(100, 99)
+  start = Run(with_tolerance(1), [Fault { burn: 1, thrust_percent }])
+  expect listed(start) == [(:direct, 1), (:phased, 0), (:lean, 0)]
+
+  flown = start.after(:fly(start.navigator.plans[1].steps[0]))
+  expect listed(flown)[..2] == [(:phased, 0), (:direct, 1)]
+  expect listed(flown.after(:track))[0]
+    == if thrust_percent == 100 { (:phased, 0) } else { (:direct, 1) }
+}
+
+// A trainee who takes up any plan or none, and tracks when they like.
+test "plans are listed by margin, after the one that's being followed" {
+  set_time_limit(120s)
+  var rng = random.new(1), reordered = 0
+  for _ in 0..150 {
+    fault = Fault { burn: rng.between(1, 4), thrust_percent: rng.between(90, 110) }
+    var run = Run(drawn_mission(edit rng), [fault]), followed: Plan? = none
+    while rng.choice(run.navigator.plans) is some(chosen) {
+      before = copy run.navigator
+      if followed is some(plan) {
+        expect before.plans[0].style == plan.style and before.plans[0].steps == plan.steps
+      }
+
+      others = listed(run)[if followed is none { 0 } else { 1 }..]
+      expect is_by_margin(others)
+      if not others.map(((style, _)) => Int(style)).is_sorted() { reordered += 1 }
+
+      if before.refusal(:track) is none and rng.chance(0.5) {
+        run = run.after(:track)
+        if run.navigator.estimate != before.estimate { followed = none }
+      } else {
+        step = if rng.chance(0.7) { chosen.steps[0] } else { Step.burn(rng.between(1, 5_000)) }
+        run = run.after(:fly(step)) catch _ { break }
+        followed = before.plans.filter_map(plan => plan.after(step)).first()
+      }
+    }
+  }
+
+  expect reordered > 20
+}
