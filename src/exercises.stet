@@ -47,10 +47,14 @@ fn reference_plan(mission: Mission) -> Plan {
       and result.is_within_limits(mission, Probe.parked(mission))
   }
 
-  Navigator(mission).plans.first() else {
-    obstacle = planner.obstacle(mission, Probe.parked(mission))
+  // A guarded plan doesn't count here, since a tolerance mustn't change what's accepted.
+  parked = Probe.parked(mission)
+  if planner.plans(mission, parked).is_empty() {
+    obstacle = planner.obstacle(mission, parked)
     fail error.new(422, "{obstacle.explanation}", code: "{obstacle}")
   }
+
+  Navigator(mission).plans[0]
 }
 
 fn NewExercise.exercise(self) -> Exercise {

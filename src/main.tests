@@ -620,6 +620,69 @@ test "margins are shown in runs, previews and reference plans" with scenarios {
   })
 }
 
+test "a guarded plan is recommended when no other reaches the tolerance" with scenarios {
+  with_server(() => {
+    (ann, bo) = (sign_up("ann"), sign_up("bo"))
+    exercise = ann.post("/exercises", body_for(with_tolerance(3)))
+    offer = bo.get("/runs/{start_run(bo, exercise.text_at("id"))}")
+    expect styles(offer) == ["guarded", "direct", "phased", "lean"]
+    expect margins_at(offer, "plans.0") == (3, [3, 3, 3, 3, 3])
+    expect margins_at(offer, "plans.1") == (1, [3, 3, 3, 1])
+    for plan in ["plans.2", "plans.3"] { expect margins_at(offer, plan) == (0, [3, 3, 3, 0]) }
+    expect offer.json_at("advice.is_risky") == "false"
+    expect exercise.json_at("reference_plan") == offer.json_at("plans.0")
+
+    plain = bo.get("/runs/{run_of(ann, bo, lunar_mission())}")
+    for i in 0..3 {
+      var shown = offer.json_at("plans.{i + 1}")
+      for margin in 0..=3 { shown = shown.replace(",\"margin_percent\":{margin}", "") }
+      expect shown == plain.json_at("plans.{i}")
+    }
+  })
+}
+
+test "a demonstration survives any one error within the tolerance, without the reserve"
+    with scenarios {
+  with_server(() => {
+    ann = sign_up("ann")
+    for burn in 1..=8 {
+      for thrust_percent in 97..=103 {
+        body = body_for(with_tolerance(3), [Fault { burn, thrust_percent }])
+        shown = ann.get("/exercises/{ann.post("/exercises", body).text_at("id")}/demonstration")
+        expect shown.text_at("run.debrief.flown.outcome") == "departed"
+        expect shown.int_at("run.debrief.flown.reserve_used_g") == 0
+      }
+    }
+  })
+}
+
+test "with no tolerance, a 2% error loses the flight, and no reply speaks of margins"
+    with scenarios {
+  (thrust_percent, outcome) = each((98, "missed_window"), (102, "overshot"))
+  with_server(() => {
+    (ann, bo) = (sign_up("ann"), sign_up("bo"))
+    created = ann.post("/exercises", exercise_body([Fault { burn: 4, thrust_percent }]))
+    exercise = created.text_at("id")
+    shown = ann.get("/exercises/{exercise}/demonstration")
+    expect shown.text_at("run.debrief.flown.outcome") == outcome
+
+    run = start_run(bo, exercise)
+    offer = bo.get("/runs/{run}")
+    expect offer.text_at("advice.reason") == "It's the next step of the direct plan."
+    for reply in [
+      created,
+      shown,
+      offer,
+      bo.get("/runs/{run}/preview?fuel_g=1"),
+      bo.get("/briefings/{exercise}"),
+    ] {
+      for word in ["tolerance", "margin", "risky", "if_weak", "if_strong", "guarded"] {
+        expect not reply.contains(word)
+      }
+    }
+  })
+}
+
 test "the advice says when its plan is risky, and gives the margin" with scenarios {
   with_server(() => {
     (ann, bo) = (sign_up("ann"), sign_up("bo"))

@@ -13,7 +13,7 @@ data Fix { steps_flown: Int, turns_left: Int }
 
 // One burn of a plan. The steps in `unseen` are flown before the fix that would show an error in
 // it. If there's no such fix they run to the plan's end, and the trainee finishes.
-data Burn { from: Probe, fuel_g: BurnGrams, unseen: List<Step>, fix: Fix? }
+pub type Burn { from: Probe, fuel_g: BurnGrams, unseen: List<Step>, fix: Fix? }
 
 // Where the advice would track, for as long as tracking brought no surprise.
 fn Outlook.fixes(self, steps: [Step]) -> List<Fix> {
@@ -30,7 +30,7 @@ fn Outlook.fixes(self, steps: [Step]) -> List<Fix> {
   fixes
 }
 
-fn Outlook.burns(self, steps: [Step]) -> List<Burn> {
+pub fn Outlook.burns(self, steps: [Step]) -> List<Burn> {
   fixes = @fixes(steps)
   var from = @estimate, burns = List<Burn>()
   for i, step in steps {
@@ -59,11 +59,10 @@ fn Burn.survives(self, mission: Mission, error: Int) -> Bool {
 
   for step in @unseen { probe = step.forecast(mission, probe) }
   fix = @fix else return probe.after_coast(mission).phase is :departed
-  probe.phase is :departed
-    or planner.plans(mission, probe).any(plan => plan.steps.size <= fix.turns_left)
+  probe.phase is :departed or planner.has_plan(mission, probe, fix.turns_left)
 }
 
-fn Burn.survives_both_ways(self, mission: Mission, error: Int) -> Bool {
+pub fn Burn.survives_both_ways(self, mission: Mission, error: Int) -> Bool {
   @survives(mission, error) and @survives(mission, -error)
 }
 

@@ -1,9 +1,7 @@
 import random
-import ./advice
 import ./mission { Craft, Fault, Start, Window }
 import ./navigator { Navigator }
 import ./plan { Style }
-import ./run { Run }
 import ./samples { drawn_mission, lunar_mission, with_tolerance }
 
 fn first_margins(tracking_passes: Int, style: Style) -> List<Int>? {
@@ -104,42 +102,4 @@ test "an error that's too small to change the speed is survived, even with no tu
   budget = Budget { is_confirmed: true, tracking_left: 1, turns_left: 3 }
   outlook = Outlook { mission, tolerance: 10, estimate: Probe.parked(mission), budget }
   expect outlook.rated(plan).margins == slow_margins(outlook, plan)
-}
-
-// A run whose trainee has had whims, and now has a confirmed estimate and a plan. Its engine is
-// sound but for `faults`.
-fn after_whims(seed: Int, faults: [Fault]) -> Run? {
-  var rng = random.new(seed)
-  var run = Run(drawn_mission(edit rng), faults)
-  for _ in 0..rng.below(3) {
-    step: Step = if rng.chance(0.7) { :burn(rng.between(1, 10_000)) } else { :wait(1) }
-    run = run.after(:fly(step)) catch _ { return none }
-  }
-
-  if not run.navigator.is_confirmed {
-    run = run.after(:track) catch _ { return none }
-  }
-
-  if run.navigator.plans.is_empty() { none } else { run }
-}
-
-test "a trainee who takes all of the advice departs, despite any one error within the margin" {
-  set_time_limit(120s)
-  var flights = 0
-  for seed in 0..40 {
-    navigator = after_whims(seed, [])?.navigator else continue
-    plan = navigator.plans[0]
-    margin = plan.margin(navigator.mission.tolerance() else panic("it has one"))
-    for i in 0..plan.margins.size {
-      for error in -margin..=margin {
-        fault = Fault { burn: navigator.estimate.burns + i + 1, thrust_percent: 100 + error }
-        var run = after_whims(seed, [fault]) else panic("the fault is still to come")
-        while advice.advice(run.navigator) is some(next) { run = run.after(next.decision) }
-        expect run.navigator.estimate.phase == :departed
-        if error != 0 { flights += 1 }
-      }
-    }
-  }
-
-  expect flights > 100
 }

@@ -2,6 +2,7 @@
 // learns of them only through the measurement that `after_fix` is handed.
 import server/store
 import ./budget { Budget }
+import ./guarded
 import ./margin { Outlook }
 import ./mission { Mission }
 import ./plan { Plan, Step }
@@ -178,13 +179,22 @@ pub fn Navigator.after_fix(take self, decision: Decision, measured: Probe) -> Na
   }.ranked()
 }
 
-// Gives each plan its margins, and lists them by those. Margins depend on the passes and turns that
-// are left, so every decision ends with this.
+// Gives each plan its margins, adds a guarded plan if one beats them all, and lists them by margin.
+// Margins depend on the passes and turns that are left, so every decision ends with this.
 fn Navigator.ranked(take self) -> Navigator {
   tolerance = @mission.tolerance() else return self
+  if @is_over() { return self }
   outlook = Outlook { mission: @mission, tolerance, estimate: @estimate, budget: @budget() }
-  var plans = @plans.map(plan => outlook.rated(plan))
+
+  // A guarded plan that isn't being followed has to earn its place again.
   staying = if @is_following { 1 } else { 0 }
+  others = @plans[staying..].filter(plan => plan.style is not :guarded)
+  var plans = (@plans[..staying] + others).map(plan => outlook.rated(plan))
+  wanted = plans.map(plan => plan.margin(tolerance) + 1).max() else 0
+  if plans.first()?.style != :guarded and guarded.guarded(outlook, wanted) is some(plan) {
+    plans.push(outlook.rated(plan))
+  }
+
   plans[staying..].sort_by(plan => (-plan.margin(tolerance), Int(plan.style)))
   Navigator { ..self, plans }
 }

@@ -10,7 +10,7 @@ fn listed(run: Run) -> List<(Style, Int)> {
 }
 
 fn is_by_margin(plans: [(Style, Int)]) -> Bool {
-  styles: List<Style> = [:direct, :phased, :lean, :coasting]
+  styles: List<Style> = [:direct, :phased, :lean, :coasting, :guarded]
   plans
     .map(((style, margin)) => (-margin, styles.find(style) else panic("it's listed")))
     .is_sorted()
@@ -38,6 +38,13 @@ test "plans are listed by margin, after the one that's being followed" {
       before = copy run.navigator
       if followed is some(plan) {
         expect before.plans[0].style == plan.style and before.plans[0].steps == plan.steps
+      }
+
+      // There's one plan of a style, and a guarded one that isn't being followed beats the rest.
+      expect Set.of(before.plans.map(plan => plan.style.name)).size == before.plans.size
+      if listed(run).find_where(((style, _)) => style is :guarded) is some(at)
+          and (at > 0 or followed is none) {
+        expect listed(run).count(((_, margin)) => margin >= listed(run)[at].1) == 1
       }
 
       others = listed(run)[if followed is none { 0 } else { 1 }..]

@@ -88,3 +88,8 @@ pub fn delta_v(specific_impulse_s: Int, mass_g: Int, burned_g: Int, thrust_perce
   exhaust = standard_gravity * F64(specific_impulse_s) * F64(thrust_percent) / 100
   to_speed(exhaust * (F64(burned_g) / F64(mass_g - burned_g)).log1p())
 }
+
+// The grams that gain this speed for a craft that's left with `mass_g`. It may be infinite.
+pub fn fuel_for(specific_impulse_s: Int, mass_g: Int, gain: Speed) -> F64 {
+  F64(mass_g) * (m_per_s(gain) / (standard_gravity * F64(specific_impulse_s))).expm1()
+}

@@ -8,9 +8,11 @@ pub type Step = burn(BurnGrams) | wait(Orbits)
 // - phased: spreads the same fuel over one more passage, for more say in when it departs.
 // - lean: the least fuel, which only just reaches the target.
 // - coasting: reaches the target early, and departs with no last burn. It's the last resort.
+// - guarded: survives a larger error in a burn's thrust than the others, usually by ending in
+//   trims.
 //
 // Plans that have the same margin, or none, are listed in this order.
-pub type Style = direct | phased | lean | coasting
+pub type Style = direct | phased | lean | coasting | guarded
 
 // A plan has to be short enough for a person to fly.
 pub const most_burns = 50
@@ -28,6 +30,8 @@ pub fn Step.fuel_g(self) -> Int {
 }
 
 pub fn Plan.fuel_g(self) -> Int { @steps.sum(step => step.fuel_g()) }
+
+pub fn Plan.burns(self) -> Int { @steps.count(step => step is :burn(_)) }
 
 pub fn Plan.margin(self, tolerance: Tolerance) -> Int { @margins.min() else tolerance }
 

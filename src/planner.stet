@@ -5,7 +5,7 @@
 // last make them short. Waiting adds whole orbits. The search only proposes, and `Plan.is_sound`
 // decides.
 import ./mission { BurnGrams, Mission }
-import ./orbit { Ellipse, Km }
+import ./orbit { Ellipse, Km, Speed }
 import ./plan { Plan, Step, Style, most_burns, spare_fuel_g }
 import ./probe { Orbits, Probe }
 
@@ -22,9 +22,7 @@ pub fn plans(mission: Mission, from: Probe) -> List<Plan> {
   if from.phase is not :orbiting { return [] }
   search = Search { mission, from }
   (least, most) = search.fuel_range() else return []
-  target = mission.target
-  middle_km = Km(target.min_apogee_km + target.max_apogee_km).div(2, :down)
-  middle = min(search.fuel_to_reach(middle_km), most)
+  middle = search.middle_fuel(most)
 
   var found = List<Plan>()
   for plan in [
@@ -37,6 +35,19 @@ pub fn plans(mission: Mission, from: Probe) -> List<Plan> {
 
   if found.is_empty() and search.coasting(least, most) is some(plan) { found.push(plan) }
   found
+}
+
+// Whether `plans` has one of at most this many steps. Margins ask this thousands of times, and the
+// direct plan usually settles it.
+pub fn has_plan(mission: Mission, from: Probe, most_steps: Int) -> Bool {
+  claim result == plans(mission, from).any(plan => plan.steps.size <= most_steps)
+
+  if from.phase is not :orbiting { return false }
+  search = Search { mission, from }
+  (_, most) = search.fuel_range() else return false
+  direct = search.spread(:direct, search.middle_fuel(most), extra: 0)
+  (direct is some(plan) and plan.steps.size <= most_steps)
+    or plans(mission, from).any(plan => plan.steps.size <= most_steps)
 }
 
 // Why `plans` found nothing for a probe that's still orbiting.
@@ -58,14 +69,15 @@ pub fn obstacle(mission: Mission, from: Probe) -> Obstacle {
   if soonest > mission.window.closes_at { :too_late } else { :no_fit }
 }
 
-type Search { mission: Mission, from: Probe }
+pub data Search { mission: Mission, from: Probe }
 
 // The two extremes of a family of plans. Each lists, for each passage that may have a burn, the
 // total fuel that's been burned by the end of it. The last of those passages is the departure.
-type Split { soonest: List<Int>, latest: List<Int> }
+pub data Split { soonest: List<Int>, latest: List<Int> }
 
-// Whole orbits that are added before the first of those passages, and before the last.
-type Waits { first: Int = 0, last: Int = 0 }
+// Whole orbits that are added before the first of those passages, and before a later one. That one
+// has `after` more passages after it.
+pub data Waits { first: Int = 0, last: Int = 0, after: Int = 0 }
 
 // The first number from 0 to `last` that passes the test, or else `last + 1`. Once a number
 // passes, all larger ones have to.
@@ -79,11 +91,15 @@ fn first_that(last: Int, passes: fn(Int) -> Bool) -> Int {
   low
 }
 
-fn Search.ellipse_after(self, grams: Int) -> Ellipse? {
-  orbit.ellipse(@mission.start.perigee_km, @from.speed + @from.speed_gained(@mission, grams))
+pub fn Search.speed_after(self, grams: Int) -> Speed {
+  @from.speed + @from.speed_gained(@mission, grams)
 }
 
-fn Search.period_after(self, grams: Int) -> Duration {
+fn Search.ellipse_after(self, grams: Int) -> Ellipse? {
+  orbit.ellipse(@mission.start.perigee_km, @speed_after(grams))
+}
+
+pub fn Search.period_after(self, grams: Int) -> Duration {
   @ellipse_after(grams)?.period else panic("the search stays at or below the target")
 }
 
@@ -96,10 +112,16 @@ fn Search.fuel_to_reach(self, apogee_km: Km) -> Int {
 }
 
 // The least and the most spare fuel that put the apogee on target.
-fn Search.fuel_range(self) -> (Int, Int)? {
+pub fn Search.fuel_range(self) -> (Int, Int)? {
   least = @fuel_to_reach(Km(@mission.target.min_apogee_km))
   most = @fuel_to_reach(Km(@mission.target.max_apogee_km) + 0.001) - 1
   if least <= most { (least, most) } else { none }
+}
+
+// The fuel that reaches the middle of the target, or `most` if that's less.
+fn Search.middle_fuel(self, most: Int) -> Int {
+  target = @mission.target
+  min(@fuel_to_reach(Km(target.min_apogee_km + target.max_apogee_km).div(2, :down)), most)
 }
 
 fn Search.fewest_burns(self, grams: Int) -> Int {
@@ -139,7 +161,7 @@ fn Search.coasting(self, least: Int, most: Int) -> Plan? {
   // there's no time to wait either.
   for burns in fewest..enough {
     split = @split_then_coast(least, most, burns)
-    if @tune(:coasting, split, Waits {}) is some(plan) { return plan }
+    if @tune(:coasting, split, Waits {}, @middle_of_window()) is some(plan) { return plan }
   }
 
   none
@@ -151,13 +173,14 @@ fn Search.split_then_coast(self, least: Int, most: Int, burns: Int) -> Split {
   Split { soonest: soonest + [least], latest: latest + [latest[burns - 1]] }
 }
 
-// The period of the orbit that leads up to the departure.
-fn Search.last_period(self, totals: [Int]) -> Duration {
-  @period_after(if totals.size == 1 { 0 } else { totals[totals.size - 2] })
+// The period of the orbit in which the last of the waits is made.
+pub fn Search.waiting_period(self, totals: [Int], waits: Waits = Waits {}) -> Duration {
+  @period_after(totals[..totals.size - 1 - waits.after].last() else 0)
 }
 
-fn Search.departure(self, totals: [Int], waits: Waits) -> Moment {
-  var at = @from.passage_at + @period_after(0) * waits.first + @last_period(totals) * waits.last
+pub fn Search.departure(self, totals: [Int], waits: Waits) -> Moment {
+  var at =
+    @from.passage_at + @period_after(0) * waits.first + @waiting_period(totals, waits) * waits.last
   for total in totals[..totals.size - 1] { at += @period_after(total) }
   at
 }
@@ -169,13 +192,16 @@ fn Search.fit(self, style: Style, split: Split) -> Plan? {
   }
 
   window = @mission.window
-  (soonest_period, latest_period) = (@last_period(split.soonest), @last_period(split.latest))
+  (soonest_period, latest_period) = (@waiting_period(split.soonest), @waiting_period(split.latest))
   var soonest = @departure(split.soonest, Waits {}), latest = @departure(split.latest, Waits {})
   var first = 0, tries = 0
   while soonest <= window.closes_at and tries < most_tries {
     last = max((window.opens_at - latest).micros().ceil_div(latest_period.micros()), 0)
     if soonest + soonest_period * last <= window.closes_at {
-      if @tune(style, split, Waits { first, last }) is some(plan) { return plan }
+      if @tune(style, split, Waits { first, last }, @middle_of_window()) is some(plan) {
+        return plan
+      }
+
       tries += 1
     }
 
@@ -187,14 +213,17 @@ fn Search.fit(self, style: Style, split: Split) -> Plan? {
   none
 }
 
-// Slides between the two extremes, to depart as near to the middle of the window as it can.
-fn Search.tune(self, style: Style, split: Split, waits: Waits) -> Plan? {
+pub fn Search.middle_of_window(self) -> Moment {
+  window = @mission.window
+  window.opens_at + (window.closes_at - window.opens_at) / 2
+}
+
+// Slides between the two extremes, to depart as near to `aim` as it can.
+pub fn Search.tune(self, style: Style, split: Split, waits: Waits, aim: Moment) -> Plan? {
   claim if result is some(plan) {
     plan.is_within_limits(@mission, @from) and plan.departs(@mission, @from)
   }
 
-  window = @mission.window
-  aim = window.opens_at + (window.closes_at - window.opens_at) / 2
   notches = split.notches()
   crossing = first_that(notches, notch => @departure(split.blend(notch), waits) >= aim)
   for notch in [min(crossing, notches), max(crossing - 1, 0)] {
@@ -220,7 +249,7 @@ fn Split.blend(self, notch: Int) -> List<Int> {
 fn steps_for(totals: [Int], waits: Waits) -> List<Step> {
   var steps = List<Step>(), burned = 0, orbits = waits.first
   for i, total in totals {
-    if i == totals.size - 1 { orbits += waits.last }
+    if i == totals.size - 1 - waits.after { orbits += waits.last }
     if total == burned {
       orbits += 1
       continue

@@ -1,7 +1,7 @@
 import random
 import ./mission { BurnGrams, Craft, Start, Window }
 import ./navigator { Refusal }
-import ./samples { lunar_mission }
+import ./samples { drawn_mission, lunar_mission }
 
 fn burn(grams: BurnGrams) -> Decision { :fly(:burn(grams)) }
 
@@ -190,4 +190,41 @@ test "a finish after 500 decisions coasts for up to a year, but only if the flig
   // An orbit takes 5,189.03 s, and 6,094 of them fit in the mission.
   end = run.after(burn(400_000)).after(:finish).actual
   expect end is Probe { phase: :missed_window, passage: 6_096, fuel_g: 400_000, .. }
+}
+
+// A run with a tolerance and a sound engine, whose trainee has had whims and now knows its orbit.
+fn after_whims(seed: Int) -> Run? {
+  var rng = random.new(seed)
+  var run = Run(drawn_mission(edit rng), [])
+  for _ in 0..rng.below(3) {
+    step: Step = if rng.chance(0.7) { :burn(rng.between(1, 10_000)) } else { :wait(1) }
+    run = run.after(:fly(step)) catch _ { return none }
+  }
+
+  if not run.navigator.is_confirmed {
+    run = run.after(:track) catch _ { return none }
+  }
+
+  run
+}
+
+test "a trainee who takes all of the advice departs, despite any one error within the margin" {
+  set_time_limit(480s)
+  var flights = 0
+  for seed in 0..40 {
+    start = after_whims(seed) else continue
+    plan = start.navigator.plans.first() else continue
+    margin = plan.margin(start.navigator.mission.tolerance() else panic("it has one"))
+    for later in 1..=plan.burns() {
+      for error in -margin..=margin {
+        fault = Fault { burn: start.actual.burns + later, thrust_percent: 100 + error }
+        var run = Run { ..start, faults: [fault] }
+        while advice.advice(run.navigator) is some(next) { run = run.after(next.decision) }
+        expect run.actual.phase == :departed
+        if error != 0 { flights += 1 }
+      }
+    }
+  }
+
+  expect flights > 100
 }

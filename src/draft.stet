@@ -1,0 +1,142 @@
+// Makes a guarded plan from a recipe, which is a setting for each of the choices that it involves.
+//
+// A strong burn mustn't overshoot, and a weak one has to be made up from the spare fuel. Those cap
+// each burn, more tightly toward the end, so the burns are laid out from the last one backward.
+import arrays
+import random { Rng }
+import ./mission { Mission }
+import ./orbit { Speed }
+import ./plan { Plan, most_burns, spare_fuel_g }
+import ./planner { Search, Split, Waits }
+import ./probe { Probe }
+
+// Each setting runs from 0 to 1.
+pub data Recipe {
+  fuel: F64,        // Where in the target it ends.
+  pieces: F64,      // How finely the fuel is split, if that's finer than the engine needs.
+  trims: [F64; 4],  // How near each of the last burns is to its cap, starting from the very last.
+  fixed: F64,       // How many of the last burns stay as they are when the timing is tuned.
+  aim: F64,         // When in the window it departs.
+  wait_at: F64,     // Which of the last three burns the main wait comes before.
+  first_wait: F64,  // How much of the time that's still idle goes by before the first burn.
+}
+
+const middling = Recipe {
+  fuel: 0.5,
+  pieces: 0.5,
+  trims: [0.5; 4],
+  fixed: 0.5,
+  aim: 0.5,
+  wait_at: 0.5,
+  first_wait: 0.5,
+}
+
+pub fn Recipe.drawn(edit rng: Rng) -> Recipe { middling.nudged(edit rng, chance: 1, reach: 0.5) }
+
+// Gives each setting this chance to move, by up to `reach` either way.
+pub fn Recipe.nudged(self, edit rng: Rng, chance: F64, reach: F64) -> Recipe {
+  Recipe {
+    fuel: nudge(@fuel, edit rng, chance, reach),
+    pieces: nudge(@pieces, edit rng, chance, reach),
+    trims: arrays.map(@trims, trim => nudge(trim, edit rng, chance, reach)),
+    fixed: nudge(@fixed, edit rng, chance, reach),
+    aim: nudge(@aim, edit rng, chance, reach),
+    wait_at: nudge(@wait_at, edit rng, chance, reach),
+    first_wait: nudge(@first_wait, edit rng, chance, reach),
+  }
+}
+
+fn nudge(setting: F64, edit rng: Rng, chance: F64, reach: F64) -> F64 {
+  if rng.chance(chance) { (setting + reach * (2 * rng.float() - 1)).clamp(0, 1) } else { setting }
+}
+
+// The whole number that a setting stands for. One of 1 or more gives `high`.
+fn pick(setting: F64, low: Int, high: Int) -> Int {
+  low + (setting * F64(high - low + 1)).to_int_clamped(0, high - low)
+}
+
+// Gives most of a setting's range to values near the middle, which is usually the safest.
+fn centered(setting: F64) -> F64 { 0.5 + (2 * setting - 1).powi(3) / 2 }
+
+// `lowest` and `highest` are the speeds at the two ends of the target, and `least_g` and `most_g`
+// are the spare fuel that's on target. `headroom` is how far all of the spare fuel would go past
+// `lowest`.
+pub type Drafter {
+  search: Search,
+  can_track: Bool,
+  least_g: Int,
+  most_g: Int,
+  lowest: Speed,
+  highest: Speed,
+  headroom: Speed,
+}
+
+// There's none if no burn can put the probe on target.
+pub fn drafter(mission: Mission, from: Probe, can_track: Bool) -> Drafter? {
+  search = Search { mission, from }
+  (least_g, most_g) = try search.fuel_range()
+  if most_g == 0 { return none }
+  lowest = orbit.perigee_speed(mission.start.perigee_km, mission.target.min_apogee_km)
+  highest = orbit.perigee_speed(mission.start.perigee_km, mission.target.max_apogee_km)
+  headroom = search.speed_after(spare_fuel_g(mission, from)) - lowest
+  Drafter { search, can_track, least_g: max(least_g, 1), most_g, lowest, highest, headroom }
+}
+
+// A sound plan whose burns are capped for an error of this many percent, if the recipe gives one.
+pub fn Drafter.plan(self, recipe: Recipe, error: Int) -> Plan? {
+  split = try @split(recipe, error)
+  window = @search.mission.window
+  soonest = @search.departure(split.soonest, Waits {})
+  if soonest > window.closes_at { return none }
+  aim = window.opens_at
+    + (window.closes_at - window.opens_at) * pick(centered(recipe.aim), 0, 1000) / 1000
+
+  // The main wait comes late, so that a fault shows while there's still time. Most recipes wait for
+  // as long as they can before the first burn too, and tuning makes up the rest.
+  idle = max((aim - soonest).micros(), 0)
+  after = pick(recipe.wait_at, 0, min(split.soonest.size, 3) - 1)
+  period = @search.waiting_period(split.soonest, Waits { after }).micros()
+  last = idle / period
+  first = pick(3 * recipe.first_wait, 0, (idle - last * period) / @search.period_after(0).micros())
+  @search.tune(:guarded, split, Waits { first, last, after }, aim)
+}
+
+// The recipe's burns are the soonest. The latest moves fuel forward among all but the fixed ones.
+fn Drafter.split(self, recipe: Recipe, error: Int) -> Split? {
+  fuel_g = pick(centered(recipe.fuel), @least_g, @most_g)
+  full = min(@search.mission.craft.max_burn_g, fuel_g.ceil_div(pick(recipe.pieces.powi(3), 1, 30)))
+  var soonest = List<Int>(), total = fuel_g
+  while total > 0 {
+    later_burns = soonest.size
+    if later_burns == most_burns { return none }
+    soonest.insert(0, total)
+    cap = min(min(full, total), @cap_g(total, fuel_g, error))
+
+    // The further a burn is from the end, the likelier it is to be as large as it can.
+    share = recipe.trims.get(later_burns).map(trim => trim * (1.3 + 0.4 * F64(later_burns))) else 1
+    total -= pick(share.powi(2), 1, cap)
+  }
+
+  first_fixed = soonest.size - pick(recipe.fixed, 1, min(soonest.size, 4))
+  latest = List.filled_by(soonest.size, i => {
+    if i < first_fixed { min((i + 1) * full, soonest[first_fixed] - 1) } else { soonest[i] }
+  })
+
+  Split { soonest, latest }
+}
+
+// The largest burn that brings the fuel used to `total`, and whose error the apogee has room for.
+// One that can't be mended has to leave the end of the plan on target as it is.
+fn Drafter.cap_g(self, total: Int, fuel_g: Int, error: Int) -> Int {
+  room = if @can_track and total < fuel_g {
+    min(@highest - @search.speed_after(total), @headroom)
+  } else {
+    end = @search.speed_after(fuel_g)
+    min(@highest - end, end - @lowest)
+  }
+
+  craft = @search.mission.craft
+  left_g = craft.dry_mass_g + @search.from.fuel_g - total
+  orbit.fuel_for(craft.specific_impulse_s, left_g, (room * 100).div(error, :down))
+    .to_int_clamped(1, craft.max_burn_g)
+}

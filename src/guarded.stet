@@ -1,0 +1,82 @@
+// Looks for the plan that survives the largest error in any one burn.
+//
+// Whether an error leaves a way into the window can't be worked out ahead, so this tries drafts.
+// Each climb draws recipes, and then wanders among those near its best that do as well, until one
+// does better. The seed is fixed, so the same outlook always gives the same plan.
+import random { Rng }
+import ./draft { Drafter, Recipe }
+import ./margin { Outlook }
+import ./plan { Plan }
+
+const climbs = 4
+const draws_per_climb = 200
+const drafts_per_climb = 1_000
+
+// The search stops once it has done this much, counted in burns planned. A clock wouldn't replay.
+const most_work = 200_000
+
+// The best plan that's found, if its margin is at least `wanted`. It has no margins yet.
+pub fn guarded(outlook: Outlook, wanted: Int, seed: Int = 1) -> Plan? {
+  Outlook { mission, tolerance, estimate, budget } = outlook
+  if estimate.phase is not :orbiting or wanted > tolerance { return none }
+  drafter = try draft.drafter(mission, estimate, can_track: budget.tracking_left > 0)
+  var hunt = Hunt { outlook, drafter, rng: random.new(seed) }
+  for _ in 0..climbs {
+    hunt.climb()
+    if hunt.best?.margin == tolerance { break }
+  }
+
+  best = try hunt.best
+  if best.margin >= wanted { best.plan } else { none }
+}
+
+type Find { plan: Plan, margin: Int }
+type Hunt { outlook: Outlook, drafter: Drafter, rng: Rng, best: Find? = none, work: Int = 0 }
+
+// The best has the largest margin, then the fewest burns, then the least fuel.
+fn Hunt.would_be_best(self, plan: Plan, margin: Int) -> Bool {
+  best = @best else return true
+  (-margin, plan.burns(), plan.fuel_g()) < (-best.margin, best.plan.burns(), best.plan.fuel_g())
+}
+
+// `level` is the largest margin that this climb has found.
+fn Hunt.climb(edit self) {
+  tolerance = @outlook.tolerance
+  var held: Recipe? = none, level = 0
+  for drafts in 0..drafts_per_climb {
+    if @work >= most_work { return }
+    recipe = if drafts >= draws_per_climb and held is some(near) {
+      reach = F64(0.02).pow(@rng.float())
+      near.nudged(edit @rng, chance: 0.4, reach)
+    } else {
+      Recipe.drawn(edit @rng)
+    }
+
+    plan = @drafter.plan(recipe, min(level + 1, tolerance)) else continue
+    @work += plan.burns()
+    if plan.steps.size > @outlook.budget.turns_left { continue }
+    if level == tolerance and not @would_be_best(plan, level) { continue }
+
+    // To survive one error is a quick sign of a margin that large.
+    if not @survives(plan, level) { continue }
+    held = recipe
+    if @would_be_best(plan, level) or (level < tolerance and @survives(plan, level + 1)) {
+      var margin = 0
+      while margin < tolerance and @survives(plan, margin + 1) { margin += 1 }
+      if @would_be_best(plan, margin) { @best = Find { plan, margin } }
+      level = max(level, margin)
+    }
+  }
+}
+
+// Whether every burn is seen to survive just this error before the work runs out. The last burns
+// are the likeliest to fail.
+fn Hunt.survives(edit self, plan: Plan, error: Int) -> Bool {
+  burns = @outlook.burns(plan.steps)
+  for i, burn in reverse burns {
+    @work += 2 * (burns.size - i + 2)
+    if @work >= most_work or not burn.survives_both_ways(@outlook.mission, error) { return false }
+  }
+
+  true
+}
