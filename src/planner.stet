@@ -194,6 +194,7 @@ fn Search.fit(self, style: Style, split: Split) -> Plan? {
   window = @mission.window
   (soonest_period, latest_period) = (@waiting_period(split.soonest), @waiting_period(split.latest))
   var soonest = @departure(split.soonest, Waits {}), latest = @departure(split.latest, Waits {})
+  first_period = @period_after(0)
   var first = 0, tries = 0
   while soonest <= window.closes_at and tries < most_tries {
     last = max((window.opens_at - latest).micros().ceil_div(latest_period.micros()), 0)
@@ -206,8 +207,8 @@ fn Search.fit(self, style: Style, split: Split) -> Plan? {
     }
 
     first += 1
-    soonest += @period_after(0)
-    latest += @period_after(0)
+    soonest += first_period
+    latest += first_period
   }
 
   none
@@ -225,8 +226,17 @@ pub fn Search.tune(self, style: Style, split: Split, waits: Waits, aim: Moment) 
   }
 
   notches = split.notches()
-  crossing = first_that(notches, notch => @departure(split.blend(notch), waits) >= aim)
-  for notch in [min(crossing, notches), max(crossing - 1, 0)] {
+
+  // The aim is often out of reach, and that shows at once at an extreme.
+  crossing = if @departure(split.latest, waits) < aim {
+    notches + 1
+  } else if @departure(split.soonest, waits) >= aim {
+    0
+  } else {
+    first_that(notches, notch => @departure(split.blend(notch), waits) >= aim)
+  }
+
+  for notch in reverse max(crossing - 1, 0)..=min(crossing, notches) {
     plan = Plan { style, steps: steps_for(split.blend(notch), waits) }
     if plan.is_sound(@mission, @from) { return plan }
   }
