@@ -82,8 +82,10 @@ pub fn drafter(mission: Mission, from: Probe, can_track: Bool) -> Drafter? {
   Drafter { search, can_track, least_g: max(least_g, 1), most_g, lowest, highest, headroom }
 }
 
+pub fn Drafter.work(self) -> Int { @search.work }
+
 // A sound plan whose burns are capped for an error of this many percent, if the recipe gives one.
-pub fn Drafter.plan(self, recipe: Recipe, error: Int) -> Plan? {
+pub fn Drafter.plan(edit self, recipe: Recipe, error: Int) -> Plan? {
   split = try @split(recipe, error)
   window = @search.mission.window
   soonest = @search.departure(split.soonest, Waits {})

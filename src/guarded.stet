@@ -12,8 +12,9 @@ const climbs = 4
 const draws_per_climb = 200
 const drafts_per_climb = 1_000
 
-// The search stops once it has done this much, counted in burns planned. A clock wouldn't replay.
-const most_work = 200_000
+// The search stops once it has done this much, as the planner counts it, which takes about a
+// quarter of a second. A limit on the time itself wouldn't replay.
+const most_work = 120_000_000
 
 // The best plan that's found, if its margin is at least `wanted`. It has no margins yet.
 pub fn guarded(outlook: Outlook, wanted: Int, seed: Int = 1) -> Plan? {
@@ -31,7 +32,9 @@ pub fn guarded(outlook: Outlook, wanted: Int, seed: Int = 1) -> Plan? {
 }
 
 type Find { plan: Plan, margin: Int }
-type Hunt { outlook: Outlook, drafter: Drafter, rng: Rng, best: Find? = none, work: Int = 0 }
+type Hunt { outlook: Outlook, drafter: Drafter, rng: Rng, best: Find? = none, trial_work: Int = 0 }
+
+fn Hunt.is_spent(self) -> Bool { @drafter.work() + @trial_work >= most_work }
 
 // The best has the largest margin, then the fewest burns, then the least fuel.
 fn Hunt.would_be_best(self, plan: Plan, margin: Int) -> Bool {
@@ -44,7 +47,7 @@ fn Hunt.climb(edit self) {
   tolerance = @outlook.tolerance
   var held: Recipe? = none, level = 0
   for drafts in 0..drafts_per_climb {
-    if @work >= most_work { return }
+    if @is_spent() { return }
     recipe = if drafts >= draws_per_climb and held is some(near) {
       reach = F64(0.02).pow(@rng.float())
       near.nudged(edit @rng, chance: 0.4, reach)
@@ -53,7 +56,6 @@ fn Hunt.climb(edit self) {
     }
 
     plan = @drafter.plan(recipe, min(level + 1, tolerance)) else continue
-    @work += plan.burns()
     if plan.steps.size > @outlook.budget.turns_left { continue }
     if level == tolerance and not @would_be_best(plan, level) { continue }
 
@@ -72,10 +74,12 @@ fn Hunt.climb(edit self) {
 // Whether every burn is seen to survive just this error before the work runs out. The last burns
 // are the likeliest to fail.
 fn Hunt.survives(edit self, plan: Plan, error: Int) -> Bool {
-  burns = @outlook.burns(plan.steps)
-  for i, burn in reverse burns {
-    @work += 2 * (burns.size - i + 2)
-    if @work >= most_work or not burn.survives_both_ways(@outlook.mission, error) { return false }
+  for burn in reverse @outlook.burns(plan.steps) {
+    for signed_error in [error, -error] {
+      trial = burn.trial(@outlook.mission, signed_error)
+      @trial_work += trial.work
+      if not trial.is_survived or @is_spent() { return false }
+    }
   }
 
   true

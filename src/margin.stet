@@ -2,7 +2,7 @@
 import ./budget { Budget }
 import ./mission { BurnGrams, Mission, Tolerance }
 import ./plan { Plan, Step }
-import ./planner
+import ./planner { Search }
 import ./probe { Probe }
 
 // All that margins depend on. The trainee knows all of it.
@@ -50,26 +50,31 @@ pub fn Outlook.burns(self, steps: [Step]) -> List<Burn> {
   burns
 }
 
+// `work` is what it cost to find out, as the planner counts it.
+pub data Trial { is_survived: Bool, work: Int = 0 }
+
 // Whether the flight can still depart if this burn's thrust is off by this many percent.
-fn Burn.survives(self, mission: Mission, error: Int) -> Bool {
+pub fn Burn.trial(self, mission: Mission, error: Int) -> Trial {
   var probe = @from.after_error(mission, @fuel_g, error)
 
   // An error that's too small to change the speed is never seen, and the plan departs as it is.
-  if probe == @from.after_burn(mission, @fuel_g, []) { return true }
+  if probe == @from.after_burn(mission, @fuel_g, []) { return Trial { is_survived: true } }
 
   for step in @unseen { probe = step.forecast(mission, probe) }
-  fix = @fix else return probe.after_coast(mission).phase is :departed
-  probe.phase is :departed or planner.has_plan(mission, probe, fix.turns_left)
-}
+  if @fix is none { probe = probe.after_coast(mission) }
 
-pub fn Burn.survives_both_ways(self, mission: Mission, error: Int) -> Bool {
-  @survives(mission, error) and @survives(mission, -error)
+  work = 2 * (@unseen.size + 2) * planner.formula_work + probe.passage - @from.passage
+  var search = Search { mission, from: probe, work }
+  is_survived = probe.phase is :departed or (@fix is some(fix) and search.has_plan(fix.turns_left))
+  Trial { is_survived, work: search.work }
 }
 
 // Surviving an error says nothing about a smaller one, so this tries them all.
 fn Burn.margin(self, mission: Mission, tolerance: Tolerance) -> Int {
   for error in 1..=tolerance {
-    if not @survives_both_ways(mission, error) { return error - 1 }
+    if not (@trial(mission, error).is_survived and @trial(mission, -error).is_survived) {
+      return error - 1
+    }
   }
 
   tolerance

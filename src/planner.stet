@@ -19,35 +19,47 @@ pub fn plans(mission: Mission, from: Probe) -> List<Plan> {
     from.phase is :orbiting and plan.is_within_limits(mission, from) and plan.departs(mission, from)
   }
 
-  if from.phase is not :orbiting { return [] }
-  search = Search { mission, from }
-  (least, most) = search.fuel_range() else return []
-  middle = search.middle_fuel(most)
-
-  var found = List<Plan>()
-  for plan in [
-    search.spread(:direct, middle, extra: 0),
-    search.spread(:phased, middle, extra: 1),
-    search.spread(:lean, least, extra: 0) else search.spread(:lean, least, extra: 1),
-  ] {
-    if plan is some(new) and not found.any(known => known.steps == new.steps) { found.push(new) }
-  }
-
-  if found.is_empty() and search.coasting(least, most) is some(plan) { found.push(plan) }
-  found
+  var search = Search { mission, from }
+  search.plans_until(most_steps: 0)
 }
 
 // Whether `plans` has one of at most this many steps. Margins ask this thousands of times, and the
-// direct plan usually settles it.
-pub fn has_plan(mission: Mission, from: Probe, most_steps: Int) -> Bool {
-  claim result == plans(mission, from).any(plan => plan.steps.size <= most_steps)
+// first plan usually settles it.
+pub fn Search.has_plan(edit self, most_steps: Int) -> Bool {
+  @plans_until(most_steps).any(plan => plan.steps.size <= most_steps)
+}
 
-  if from.phase is not :orbiting { return false }
-  search = Search { mission, from }
-  (_, most) = search.fuel_range() else return false
-  direct = search.spread(:direct, search.middle_fuel(most), extra: 0)
-  (direct is some(plan) and plan.steps.size <= most_steps)
-    or plans(mission, from).any(plan => plan.steps.size <= most_steps)
+// Stops at the first plan that has at most this many steps.
+fn Search.plans_until(edit self, most_steps: Int) -> List<Plan> {
+  claim every plan in result {
+    @from.phase is :orbiting
+      and plan.is_within_limits(@mission, @from)
+      and plan.departs(@mission, @from)
+  }
+
+  if @from.phase is not :orbiting { return [] }
+  @work += 3 * most_halvings * formula_work
+  (least, most) = @fuel_range() else return []
+  target = @mission.target
+  middle_km = Km(target.min_apogee_km + target.max_apogee_km).div(2, :down)
+  middle = min(@fuel_to_reach(middle_km), most)
+
+  var found = List<Plan>()
+  for style in [Style.direct, :phased, :lean] {
+    plan = match style {
+      :direct => @spread(style, middle, extra: 0)
+      :phased => @spread(style, middle, extra: 1)
+      else => @spread(style, least, extra: 0) else @spread(style, least, extra: 1)
+    }
+
+    if plan is some(new) and not found.any(known => known.steps == new.steps) {
+      found.push(new)
+      if new.steps.size <= most_steps { break }
+    }
+  }
+
+  if found.is_empty() and @coasting(least, most) is some(plan) { found.push(plan) }
+  found
 }
 
 // Why `plans` found nothing for a probe that's still orbiting.
@@ -69,7 +81,13 @@ pub fn obstacle(mission: Mission, from: Probe) -> Obstacle {
   if soonest > mission.window.closes_at { :too_late } else { :no_fit }
 }
 
-pub data Search { mission: Mission, from: Probe }
+// One search can cost a thousand times another, so `work` counts it for a caller that makes many.
+// Its unit is stepping over one orbit, and it errs on the high side.
+pub data Search { mission: Mission, from: Probe, work: Int = 0 }
+
+// What it costs to work out an orbit, and the most of those that it takes to settle on a gram.
+pub const formula_work = 25
+const most_halvings = 24
 
 // The two extremes of a family of plans. Each lists, for each passage that may have a burn, the
 // total fuel that's been burned by the end of it. The last of those passages is the departure.
@@ -118,12 +136,6 @@ pub fn Search.fuel_range(self) -> (Int, Int)? {
   if least <= most { (least, most) } else { none }
 }
 
-// The fuel that reaches the middle of the target, or `most` if that's less.
-fn Search.middle_fuel(self, most: Int) -> Int {
-  target = @mission.target
-  min(@fuel_to_reach(Km(target.min_apogee_km + target.max_apogee_km).div(2, :down)), most)
-}
-
 fn Search.fewest_burns(self, grams: Int) -> Int {
   max(grams.ceil_div(@mission.craft.max_burn_g), 1)
 }
@@ -137,7 +149,7 @@ fn Search.split(self, least: Int, most: Int, passages: Int) -> Split {
   }
 }
 
-fn Search.spread(self, style: Style, grams: Int, extra: Int) -> Plan? {
+fn Search.spread(edit self, style: Style, grams: Int, extra: Int) -> Plan? {
   claim if result is some(plan) {
     plan.is_within_limits(@mission, @from) and plan.departs(@mission, @from)
   }
@@ -148,7 +160,7 @@ fn Search.spread(self, style: Style, grams: Int, extra: Int) -> Plan? {
 }
 
 // Here it's the apogee, anywhere on target, that sets the time of departure.
-fn Search.coasting(self, least: Int, most: Int) -> Plan? {
+fn Search.coasting(edit self, least: Int, most: Int) -> Plan? {
   claim if result is some(plan) {
     plan.is_within_limits(@mission, @from) and plan.departs(@mission, @from)
   }
@@ -186,7 +198,7 @@ pub fn Search.departure(self, totals: [Int], waits: Waits) -> Moment {
 }
 
 // Waits as little as it can before the first burn, so that a fault shows while there's still time.
-fn Search.fit(self, style: Style, split: Split) -> Plan? {
+fn Search.fit(edit self, style: Style, split: Split) -> Plan? {
   claim if result is some(plan) {
     plan.is_within_limits(@mission, @from) and plan.departs(@mission, @from)
   }
@@ -206,6 +218,7 @@ fn Search.fit(self, style: Style, split: Split) -> Plan? {
       tries += 1
     }
 
+    @work += 2
     first += 1
     soonest += first_period
     latest += first_period
@@ -220,11 +233,12 @@ pub fn Search.middle_of_window(self) -> Moment {
 }
 
 // Slides between the two extremes, to depart as near to `aim` as it can.
-pub fn Search.tune(self, style: Style, split: Split, waits: Waits, aim: Moment) -> Plan? {
+pub fn Search.tune(edit self, style: Style, split: Split, waits: Waits, aim: Moment) -> Plan? {
   claim if result is some(plan) {
     plan.is_within_limits(@mission, @from) and plan.departs(@mission, @from)
   }
 
+  @work += 8 * split.soonest.size * formula_work + 2 * (waits.first + waits.last)
   notches = split.notches()
 
   // The aim is often out of reach, and that shows at once at an extreme.
@@ -233,6 +247,7 @@ pub fn Search.tune(self, style: Style, split: Split, waits: Waits, aim: Moment) 
   } else if @departure(split.soonest, waits) >= aim {
     0
   } else {
+    @work += most_halvings * split.soonest.size * formula_work
     first_that(notches, notch => @departure(split.blend(notch), waits) >= aim)
   }
 
