@@ -14,7 +14,7 @@ const drafts_per_climb = 1_000
 
 // The search stops once it has done this much, as the planner counts it, which takes about a
 // quarter of a second. A limit on the time itself wouldn't replay.
-const most_work = 120_000_000
+const most_work = 60_000_000
 
 // The best plan that's found, if its margin is at least `wanted`. It has no margins yet.
 pub fn guarded(outlook: Outlook, wanted: Int, seed: Int = 1) -> Plan? {

@@ -63,7 +63,7 @@ pub fn Burn.trial(self, mission: Mission, error: Int) -> Trial {
   for step in @unseen { probe = step.forecast(mission, probe) }
   if @fix is none { probe = probe.after_coast(mission) }
 
-  work = 2 * (@unseen.size + 2) * planner.formula_work + probe.passage - @from.passage
+  work = 2 * (@unseen.size + 2) * planner.formula_work
   var search = Search { mission, from: probe, work }
   is_survived = probe.phase is :departed or (@fix is some(fix) and search.has_plan(fix.turns_left))
   Trial { is_survived, work: search.work }

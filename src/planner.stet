@@ -82,7 +82,7 @@ pub fn obstacle(mission: Mission, from: Probe) -> Obstacle {
 }
 
 // One search can cost a thousand times another, so `work` counts it for a caller that makes many.
-// Its unit is stepping over one orbit, and it errs on the high side.
+// Its unit is a few instructions.
 pub data Search { mission: Mission, from: Probe, work: Int = 0 }
 
 // What it costs to work out an orbit, and the most of those that it takes to settle on a gram.
@@ -238,25 +238,44 @@ pub fn Search.tune(edit self, style: Style, split: Split, waits: Waits, aim: Mom
     plan.is_within_limits(@mission, @from) and plan.departs(@mission, @from)
   }
 
-  @work += 8 * split.soonest.size * formula_work + 2 * (waits.first + waits.last)
+  @work += 8 * split.soonest.size * formula_work
   notches = split.notches()
-
-  // The aim is often out of reach, and that shows at once at an extreme.
-  crossing = if @departure(split.latest, waits) < aim {
-    notches + 1
-  } else if @departure(split.soonest, waits) >= aim {
-    0
-  } else {
-    @work += most_halvings * split.soonest.size * formula_work
-    first_that(notches, notch => @departure(split.blend(notch), waits) >= aim)
-  }
-
+  crossing = @crossing(split, waits, aim)
   for notch in reverse max(crossing - 1, 0)..=min(crossing, notches) {
     plan = Plan { style, steps: steps_for(split.blend(notch), waits) }
     if plan.is_sound(@mission, @from) { return plan }
   }
 
   none
+}
+
+// The first notch that departs at `aim` or later, or one past the last if none does. Each guess is
+// on the line between the nearest notches on either side, which takes far fewer than halving.
+fn Search.crossing(edit self, split: Split, waits: Waits, aim: Moment) -> Int {
+  var low = 0, high = split.notches()
+  var late = F64((@departure(split.latest, waits) - aim).micros())
+  if late < 0 { return high + 1 }
+  var early = F64((aim - @departure(split.soonest, waits)).micros())
+  if early <= 0 { return 0 }
+
+  // An end that stays put counts for less each time, so that the guesses close in from both sides.
+  var was_late: Bool? = none
+  while high - low > 1 {
+    @work += split.soonest.size * formula_work
+    guess = low + (F64(high - low) * early / (early + late)).to_int_clamped(1, high - low - 1)
+    lateness = F64((@departure(split.blend(guess), waits) - aim).micros())
+    if lateness >= 0 {
+      (high, late) = (guess, lateness + 500)
+      if was_late == true { early /= 2 }
+    } else {
+      (low, early) = (guess, -lateness)
+      if was_late == false { late /= 2 }
+    }
+
+    was_late = lateness >= 0
+  }
+
+  high
 }
 
 // Enough positions between the extremes that no total moves by over a gram from one to the next.

@@ -163,3 +163,23 @@ test "if some flight can recover from a high orbit, the planner finds a plan" {
 
   expect missed.is_empty()
 }
+
+test "guessing at the crossing finds the notch that halving does" {
+  var rng = random.new(1), between = 0
+  for seed in 0..1_000 {
+    mission = mission_with_a_solution(u32(seed))
+    var search = Search { mission, from: Probe.parked(mission) }
+    (least, _) = search.fuel_range() else panic("it has a solution")
+    split = search.split(least, least, search.fewest_burns(least) + rng.below(2))
+    waits = Waits { first: rng.below(3), last: rng.below(3) }
+
+    // Half of the aims are a notch's own time, give or take a millisecond.
+    aim = search.departure(split.blend(rng.between(0, split.notches())), waits)
+      + if rng.chance(0.5) { 1ms * rng.between(-1, 1) } else { 1m * rng.between(-600, 600) }
+    expected = first_that(split.notches(), at => search.departure(split.blend(at), waits) >= aim)
+    expect search.crossing(split, waits, aim) == expected
+    if 0 < expected <= split.notches() { between += 1 }
+  }
+
+  expect between > 500
+}
