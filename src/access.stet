@@ -6,6 +6,7 @@ import server/http
 import server/private_rows { Private, Reader }
 import server/saved_state { Tx }
 import ./mission { Mission }
+import ./navigator { Opening }
 import ./run { Run }
 import ./state { Attempt, Exercise, State }
 
@@ -50,11 +51,11 @@ pub fn briefing(stored: Private<Exercise>) -> Briefing {
 
 // Any member who has the exercise's id may also fly it. The faults go into the Run, which doesn't
 // give them out.
-pub fn new_attempt(state: State, exercise_id: Str) -> Attempt {
+pub fn new_attempt(state: State, exercise_id: Str, opening: Opening?) -> Attempt {
   stored = error.found(state.exercises.get(exercise_id))
   Exercise { title, mission, faults, reference } =
     stored.read(private_rows.read_as(stored.owner)) else panic("a row opens for its owner")
-  Attempt { exercise_id, title, reference, run: Run(mission, faults) }
+  Attempt { exercise_id, title, reference, run: Run(mission, faults, opening) }
 }
 
 pub fn read_attempt(viewer: Viewer, stored: Private<Attempt>) -> Attempt? {

@@ -74,7 +74,7 @@ fn NewExercise.exercise(self) -> Exercise {
 }
 
 fn create(caller: SignedIn<Text>, request: Request, new: NewExercise) -> Response {
-  exercise = new.exercise()
+  exercise = request.compute(() => new.exercise())
   database.write(request, caller, (state, tx) => {
     id = tx.new_id()
     state.exercises.insert(id, Private(tx.user_id, exercise))

@@ -32,7 +32,7 @@ claim never uses private_rows.read_as except [
 ]
 
 // Finishing a copy of a run would reveal its real probe, so only these may carry out a decision.
-claim never uses run.Run.after except [trainee.decide, advice.follow]
+claim never uses run.Run.after except [trainee.prepare_decision, trainee.decide, advice.follow]
 
 fn add_routes(edit router: http.Router<Text>) {
   accounts.add_routes(edit router)

@@ -717,6 +717,34 @@ test "the advice says when its plan is risky, and gives the margin" with scenari
   })
 }
 
+test "of different burns that are planned at once for one turn, one fires as it was sent"
+    with scenarios {
+  with_server(() => {
+    (ann, bo) = (sign_up("ann"), sign_up("bo"))
+    run = run_of(ann, bo, with_tolerance(1))
+    replies = simulate(only: [], () => {
+      tasks.map_index(3, i => decide(bo, run, 1, full_burn.replace("20000", "{19_000 + i}")))
+    })
+
+    expect replies.map(reply => reply.status()).sorted() == [200, 409, 409]
+    fired = replies.find_where(reply => reply.status() == 200) else panic("one did")
+    expect replies[fired].int_at("estimate.fuel_g") == 71_000 - fired
+    expect bo.get("/runs/{run}").body == replies[fired].body
+  })
+}
+
+test "a start or a decision that's sent again with its key gets its first reply" with scenarios {
+  in_class((ann, bo, exercise, _) => {
+    (starter, decider) =
+      (bo.with_header("idempotency-key", "a"), bo.with_header("idempotency-key", "b"))
+    run = start_run(starter, exercise)
+    first = decide(decider, run, 1, full_burn)
+    expect ann.delete("/exercises/{exercise}").status() == 204
+    expect start_run(starter, exercise) == run
+    expect decide(decider, run, 1, full_burn).body == first.body
+  })
+}
+
 test "a run outlives its exercise, until its trainee deletes it" with scenarios {
   in_class((ann, bo, exercise, run) => {
     expect ann.delete("/exercises/{exercise}").status() == 204

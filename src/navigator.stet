@@ -49,12 +49,21 @@ pub spec fn Navigator.has_plans_that_depart(self) -> Bool {
 }
 
 pub fn Navigator.new(mission: Mission) -> Navigator {
-  claim result.has_plans_that_depart()
+  claim result.has_plans_that_depart() and result.mission == mission
 
   estimate = Probe.parked(mission)
   plans = planner.plans(mission, estimate)
   Navigator { mission, estimate, tracking_left: mission.tracking_passes, plans }.ranked()
 }
+
+// A new run's navigator that was made ahead, since its plans can take seconds.
+pub type Opening { pub readonly navigator: Navigator }
+  claim known_start(@navigator.mission) == @navigator
+
+// To a proof this is none if it panics, which lets a type's claim call it.
+fn known_start(mission: Mission) -> Navigator? { Navigator(mission) }
+
+pub fn Opening.new(mission: Mission) -> Opening { Opening { navigator: Navigator(mission) } }
 
 // The number of the decision to come, counting from 1.
 pub fn Navigator.turn(self) -> Int { @log.size + 1 }

@@ -3,19 +3,19 @@
 //
 // Each proof sends one request to two states that differ only in such secrets, and compares the
 // replies or refusals. After a write the states still look alike, so the same goes for any series
-// of requests.
+// of requests. What was prepared for a write may be anything, and may differ between the two.
 import error
 import server/http { SignedIn }
 import server/private_rows { Private }
 import server/saved_state { Tx }
 import ./access
 import ./mission { BurnGrams, Fault, Faults, Mission }
-import ./navigator { Decision, Navigator }
+import ./navigator { Decision, Navigator, Opening }
 import ./plan { Plan }
 import ./run { Run }
 import ./state { Attempt, Exercise, State }
 import ./supervision
-import ./trainee
+import ./trainee { Prepared }
 
 // All of a stored run but its faults and its real probe.
 data KnownRun {
@@ -152,12 +152,13 @@ pub fn starting_keeps_secrets(
   tx: Tx,
   exercise_id: Str,
   new_id: Str,
+  openings: (Opening?, Opening?),
 ) -> ProofOnly<Bool> fails nothing {
   proved require look_alike(a, b, tx.user_id)
   claim result
 
-  from_a = outcome(() => trainee.start(edit a, tx, exercise_id, new_id))
-  from_b = outcome(() => trainee.start(edit b, tx, exercise_id, new_id))
+  from_a = outcome(() => trainee.start(edit a, tx, exercise_id, new_id, openings.0))
+  from_b = outcome(() => trainee.start(edit b, tx, exercise_id, new_id, openings.1))
   proof_only(identical(from_a, from_b) and look_alike(a, b, tx.user_id))
 }
 
@@ -169,12 +170,13 @@ pub fn refusing_keeps_secrets(
   id: Str,
   turn: Int,
   decision: Decision,
+  prepared: (Prepared?, Prepared?),
 ) -> ProofOnly<Bool> fails nothing {
   proved require look_alike(a, b, tx.user_id)
   claim result
 
-  from_a = outcome(() => trainee.decide(edit a, tx, id, turn, decision))
-  from_b = outcome(() => trainee.decide(edit b, tx, id, turn, decision))
+  from_a = outcome(() => trainee.decide(edit a, tx, id, turn, decision, prepared.0))
+  from_b = outcome(() => trainee.decide(edit b, tx, id, turn, decision, prepared.1))
   if from_a is :replied(_) and from_b is :replied(_) { return proof_only(true) }
   proof_only(identical(from_a, from_b) and look_alike(a, b, tx.user_id))
 }
@@ -188,6 +190,7 @@ pub fn deciding_keeps_secrets(
   id: Str,
   turn: Int,
   decision: Decision,
+  prepared: (Prepared?, Prepared?),
 ) -> ProofOnly<Bool> fails nothing {
   proved require look_alike(a, b, tx.user_id)
   proved require decision is :fly(_)
@@ -195,8 +198,14 @@ pub fn deciding_keeps_secrets(
   claim result
 
   prove identical(known_run(a.runs.row(id)), known_run(b.runs.row(id)))
-  from_a = trainee.decide(edit a, tx, id, turn, decision) catch _ { return proof_only(true) }
-  from_b = trainee.decide(edit b, tx, id, turn, decision) catch _ { return proof_only(true) }
+  from_a = trainee.decide(edit a, tx, id, turn, decision, prepared.0) catch _ {
+    return proof_only(true)
+  }
+
+  from_b = trainee.decide(edit b, tx, id, turn, decision, prepared.1) catch _ {
+    return proof_only(true)
+  }
+
   spec now_a = opened(a.runs.row(id))
   spec now_b = opened(b.runs.row(id))
   prove now_a is not none and now_b is not none

@@ -6,7 +6,7 @@ part run_proofs
 
 import server/store
 import ./mission { Fault, Mission }
-import ./navigator { Decision, Entry, Navigator }
+import ./navigator { Decision, Entry, Navigator, Opening }
 import ./plan { Step }
 import ./probe { Probe, most_orbits }
 import ./replay
@@ -32,10 +32,17 @@ pub spec fn Run.real_probe(self) -> Probe { @actual }
 
 pub fn Run.has_faults(self, faults: [Fault]) -> Bool { @faults == faults }
 
-pub fn Run.new(mission: Mission, faults: [Fault]) -> Run uses nothing {
+pub fn Run.new(mission: Mission, faults: [Fault], opening: Opening? = none) -> Run uses nothing {
   claim result.is_valid() and result.has_faults(faults)
+  claim result.navigator == Navigator(mission)
 
-  Run { navigator: Navigator(mission), actual: Probe.parked(mission), faults }
+  navigator = if opening is some(made) and made.navigator.mission == mission {
+    made.navigator
+  } else {
+    Navigator(mission)
+  }
+
+  Run { navigator, actual: Probe.parked(mission), faults }
 }
 
 // Fails with a Refusal. It can't read a clock or draw a random number, so it replays exactly.

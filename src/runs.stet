@@ -13,17 +13,20 @@ pub fn add_routes(edit router: http.Router<Text>) {
   router.write("POST /runs", create)
   router.read("GET /runs", list)
   router.read("GET /runs/:id", show)
-  router.read("GET /runs/:id/preview", preview)
   router.write("POST /runs/:id/decisions", decide)
   router.write("DELETE /runs/:id", delete)
+
+  // Margins can take seconds.
+  router.with(http.Options { slow: :cut }, group => group.read("GET /runs/:id/preview", preview))
 }
 
 data NewRun is Json { exercise_id: Text }
 
 fn create(caller: SignedIn<Text>, request: Request, new: NewRun) -> Response {
+  opening = database.read(request, state => trainee.prepare_start(state, new.exercise_id))
   database.write(request, caller, (state, tx) => {
     id = tx.new_id()
-    Created(trainee.start(edit state, tx, new.exercise_id, id)).respond()
+    Created(trainee.start(edit state, tx, new.exercise_id, id, opening)).respond()
   })
 }
 
@@ -49,8 +52,11 @@ fn preview(caller: SignedIn<Text>, request: Request, id: Str, trial: TrialBurn) 
 data NewDecision is Json { turn: Int, decision: Order }
 
 fn decide(caller: SignedIn<Text>, request: Request, id: Str, new: NewDecision) -> Response {
+  (turn, decision) = (new.turn, new.decision.decision())
+  prepared =
+    database.read(request, state => trainee.prepare_decision(state, caller, id, turn, decision))
   database.write(request, caller, (state, tx) => {
-    http.json_of(200, trainee.decide(edit state, tx, id, new.turn, new.decision.decision()))
+    http.json_of(200, trainee.decide(edit state, tx, id, turn, decision, prepared))
   })
 }
 

@@ -7,7 +7,8 @@ import server/private_rows { Private }
 import server/saved_state { Tx }
 import ./access { Briefing, Viewer }
 import ./mission { BurnGrams }
-import ./navigator { Decision, Refusal }
+import ./navigator { Decision, Opening, Refusal }
+import ./run { Run }
 import ./run_view { Preview, RunView }
 import ./state { Attempt, State }
 
@@ -19,8 +20,20 @@ fn view(id: Str, attempt: Attempt) -> RunView {
   run_view.run_view(id, attempt.title, attempt.reference, attempt.run.navigator)
 }
 
-pub fn start(edit state: State, tx: Tx, exercise_id: Str, new_id: Str) -> RunView {
-  attempt = access.new_attempt(state, exercise_id)
+// Planning can take seconds, and every other writer waits for a change. So a start or a decision is
+// prepared in a read first. That only saves the change some work, and can't alter what it does.
+pub fn prepare_start(state: State, exercise_id: Str) -> Opening? {
+  Opening(access.briefing(try state.exercises.get(exercise_id)).mission)
+}
+
+pub fn start(
+  edit state: State,
+  tx: Tx,
+  exercise_id: Str,
+  new_id: Str,
+  opening: Opening?,
+) -> RunView {
+  attempt = access.new_attempt(state, exercise_id, opening)
   state.runs.insert(new_id, Private(tx.user_id, attempt))
   view(new_id, attempt)
 }
@@ -50,23 +63,62 @@ pub fn preview(state: State, caller: SignedIn<Text>, id: Str, fuel_g: BurnGrams)
   run_view.preview(navigator, fuel_g)
 }
 
-pub fn decide(edit state: State, tx: Tx, id: Str, turn: Int, decision: Decision) -> RunView {
+// Where a decision leads. It may have been to track, so keep the fields private.
+pub type Prepared { from: Run, decision: Decision, next: Run }
+  claim known_after(@from, @decision) == @next
+
+// This is none if the decision is refused, and to a proof if it panics.
+fn known_after(run: Run, decision: Decision) -> Run? {
+  run.after(decision) catch _ { return none }
+}
+
+// It never fails, since a request that repeats an idempotency key has to reach the change.
+pub fn prepare_decision(
+  state: State,
+  caller: SignedIn<Text>,
+  id: Str,
+  turn: Int,
+  decision: Decision,
+) -> Prepared? {
+  from = (try access.read_attempt(access.viewer_for(caller), try state.runs.get(id))).run
+  if turn != from.navigator.turn() { return none }
+  Prepared { from, decision, next: try known_after(from, decision) }
+}
+
+pub fn decide(
+  edit state: State,
+  tx: Tx,
+  id: Str,
+  turn: Int,
+  decision: Decision,
+  prepared: Prepared?,
+) -> RunView {
   attempt = access.attempt(state, access.writer_for(tx), id)
-  updated = after_decision(attempt, turn, decision)
+  updated = after_decision(attempt, turn, decision, prepared)
   state.runs.put(id, Private(tx.user_id, updated))
   view(id, updated)
 }
 
 // A decision names its turn, so one that's sent twice, or from a stale screen, can't fire twice.
-fn after_decision(take attempt: Attempt, turn: Int, decision: Decision) -> Attempt {
+fn after_decision(
+  take attempt: Attempt,
+  turn: Int,
+  decision: Decision,
+  prepared: Prepared?,
+) -> Attempt {
   claim succeeds
     == (turn == attempt.run.navigator.turn() and attempt.run.navigator.refusal(decision) is none)
   claim if succeeds { result.run.navigator.turn() == turn + 1 }
   claim if succeeds { identical(result, Attempt { ..attempt, run: result.run }) }
+  claim if succeeds { known_after(attempt.run, decision) == result.run }
 
   due = attempt.run.navigator.turn()
   if turn != due {
     fail error.conflict("This run is at turn {due}.", code: "wrong_turn")
+  }
+
+  if prepared is some(ready) and ready.decision == decision and ready.from == attempt.run {
+    return Attempt { ..attempt, run: ready.next }
   }
 
   run = attempt.run.after(decision) catch refusal { fail refused(refusal) }
