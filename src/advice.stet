@@ -81,7 +81,7 @@ pub fn follow(mission: Mission, faults: [Fault]) -> Run {
 
   var run = Run(mission, faults)
   while advice(run.navigator) is some(next) {
-    run = run.after(next.decision) catch _ { panic("advice is never refused") }
+    run = run.after(next.decision, :next_decision) catch _ { panic("advice is never refused") }
   }
 
   run

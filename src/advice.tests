@@ -1,6 +1,6 @@
 import random
 import ./mission { Craft, Start, Target, Window }
-import ./samples { at, lunar_mission }
+import ./samples { at, drawn_mission, lunar_mission }
 
 fn decisions(navigator: Navigator) -> List<Decision> { navigator.log.map(entry => entry.decision) }
 
@@ -152,6 +152,22 @@ test "advice is never refused, and its burns leave the real reserve alone" (seed
     if next.decision is :fly(:burn(_)) {
       expect run.after(:finish).navigator.estimate.fuel_g >= mission.craft.reserve_g
     }
+  }
+}
+
+test "a demonstration, which skips the margins that it doesn't need, ends as a trainee's run does" {
+  set_time_limit(120s)
+  var rng = random.new(1)
+  for _ in 0..40 {
+    mission = drawn_mission(edit rng)
+    faults = List.filled_by(2, i => Fault {
+      burn: 3 * i + rng.between(1, 3),
+      thrust_percent: rng.between(90, 110),
+    })
+
+    var run = Run(mission, faults)
+    while advice(run.navigator) is some(next) { run = run.after(next.decision) }
+    expect follow(mission, faults) == run
   }
 }
 

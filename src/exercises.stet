@@ -74,7 +74,13 @@ fn NewExercise.exercise(self) -> Exercise {
 }
 
 fn create(caller: SignedIn<Text>, request: Request, new: NewExercise) -> Response {
-  exercise = request.compute(() => new.exercise())
+  // Margins can take seconds.
+  exercise = if new.mission.tolerance() is none {
+    new.exercise()
+  } else {
+    request.compute(() => new.exercise())
+  }
+
   database.write(request, caller, (state, tx) => {
     id = tx.new_id()
     state.exercises.insert(id, Private(tx.user_id, exercise))

@@ -16,6 +16,10 @@ pub type Decision = fly(Step) | track | finish
 // A decision, and what the trainee knew once it was carried out.
 pub data Entry { decision: Decision, estimate: Probe, is_confirmed: Bool }
 
+// What has to be worked out after a decision. A demonstration takes all of the advice and is only
+// shown at its end, so while it follows a plan it needs no margins and no guarded alternative.
+pub type Detail = everything | next_decision
+
 // This bounds the size of a stored run. The trainee can always finish.
 const most_turns = 500
 
@@ -53,7 +57,7 @@ pub fn Navigator.new(mission: Mission) -> Navigator {
 
   estimate = Probe.parked(mission)
   plans = planner.plans(mission, estimate)
-  Navigator { mission, estimate, tracking_left: mission.tracking_passes, plans }.ranked()
+  Navigator { mission, estimate, tracking_left: mission.tracking_passes, plans }.ranked(:everything)
 }
 
 // A new run's navigator that was made ahead, since its plans can take seconds.
@@ -114,7 +118,7 @@ pub fn Navigator.refusal(self, decision: Decision) -> Refusal? {
   }
 }
 
-pub fn Navigator.after_step(take self, step: Step) -> Navigator {
+pub fn Navigator.after_step(take self, step: Step, detail: Detail = :everything) -> Navigator {
   claim result.has_plans_that_depart()
 
   estimate = step.forecast(@mission, @estimate)
@@ -129,7 +133,7 @@ pub fn Navigator.after_step(take self, step: Step) -> Navigator {
     plans,
     is_following: kept is not none,
     log: @log + [entry],
-  }.ranked()
+  }.ranked(detail)
 }
 
 // What's left of the plan that this step takes up, if it leads to `estimate` and can still be
@@ -167,7 +171,12 @@ fn Navigator.fresh_plans(self, from: Probe) -> List<Plan> {
 
 // Takes in what tracking measured, for a decision to track or to finish. Any surprise means that
 // the plans are rebuilt.
-pub fn Navigator.after_fix(take self, decision: Decision, measured: Probe) -> Navigator {
+pub fn Navigator.after_fix(
+  take self,
+  decision: Decision,
+  measured: Probe,
+  detail: Detail = :everything,
+) -> Navigator {
   require measured.is_possible(@mission)
   claim if @has_plans_that_depart() { result.has_plans_that_depart() }
 
@@ -185,14 +194,14 @@ pub fn Navigator.after_fix(take self, decision: Decision, measured: Probe) -> Na
     plans,
     is_following: @is_following and measured == @estimate and plans.first() == @plans.first(),
     log: @log + [Entry { decision, estimate: measured, is_confirmed: true }],
-  }.ranked()
+  }.ranked(detail)
 }
 
 // Gives each plan its margins, adds a guarded plan if one beats them all, and lists them by margin.
 // Margins depend on the passes and turns that are left, so every decision ends with this.
-fn Navigator.ranked(take self) -> Navigator {
+fn Navigator.ranked(take self, detail: Detail) -> Navigator {
   tolerance = @mission.tolerance() else return self
-  if @is_over() { return self }
+  if @is_over() or (@is_following and detail is :next_decision) { return self }
   outlook = Outlook { mission: @mission, tolerance, estimate: @estimate, budget: @budget() }
 
   // A guarded plan that isn't being followed has to earn its place again.

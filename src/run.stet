@@ -6,7 +6,7 @@ part run_proofs
 
 import server/store
 import ./mission { Fault, Mission }
-import ./navigator { Decision, Entry, Navigator, Opening }
+import ./navigator { Decision, Detail, Entry, Navigator, Opening }
 import ./plan { Step }
 import ./probe { Probe, most_orbits }
 import ./replay
@@ -46,7 +46,7 @@ pub fn Run.new(mission: Mission, faults: [Fault], opening: Opening? = none) -> R
 }
 
 // Fails with a Refusal. It can't read a clock or draw a random number, so it replays exactly.
-pub fn Run.after(take self, decision: Decision) -> Run uses nothing {
+pub fn Run.after(take self, decision: Decision, detail: Detail = :everything) -> Run uses nothing {
   claim fails == (@navigator.refusal(decision) is not none)
   claim if succeeds and @is_valid() { result.is_valid() }
   claim if succeeds {
@@ -110,8 +110,12 @@ pub fn Run.after(take self, decision: Decision) -> Run uses nothing {
   actual = @moved(@actual, @navigator.estimate, decision)
   Run { navigator, faults, .. } = take self
   match decision {
-    :fly(step) => Run { navigator: navigator.after_step(step), actual, faults }
-    :track | :finish => Run { navigator: navigator.after_fix(decision, actual), actual, faults }
+    :fly(step) => Run { navigator: navigator.after_step(step, detail), actual, faults }
+    :track | :finish => Run {
+      navigator: navigator.after_fix(decision, actual, detail),
+      actual,
+      faults,
+    }
   }
 }
 
