@@ -18,8 +18,9 @@ pub fn add_routes(edit router: http.Router<Text>) {
   router.read("GET /exercises/:id/runs", list)
   router.read("GET /exercises/:id/runs/:run_id", show)
 
-  // This plans at every turn, and there can be 500.
-  router.with(http.Options { slow: :cut }, group => {
+  // This plans at every turn, and there can be 500. With a tolerance, each surprise can take
+  // seconds.
+  router.with(http.Options { time_limit: 20m }, group => {
     group.read("GET /exercises/:id/demonstration", demonstrate)
   })
 }

@@ -1,5 +1,6 @@
 // Takes the built server through the largest exercise that it allows: a year from the lowest orbit,
 // a plan of 50 burns, 500 faults and 500 decisions. Then it checks that a kill loses nothing.
+// It also flies that mission with a tolerance, and one whose margins are very slow to work out.
 import exec
 import json { Json, RawJson }
 import settings
@@ -28,10 +29,25 @@ const mission = `
   }
   `
 
-// The engine never lights, so each burn is followed by tracking and by new plans.
-fn exercise() -> Text {
-  faults = List.filled_by(500, i => "\{\"burn\":{i + 1},\"duration_percent\":0}").join(",")
-  "\{\"title\":\"{"x".repeat(200)}\",\"mission\":{mission},\"faults\":[{faults}]}"
+// Each replanning takes dozens of tries to hit a window of 3 ms, a year away. So its margins take
+// longer than the server allows a request or a change, unless they're worked out apart from those.
+const slow_mission = `
+  {
+    "craft": {
+      "dry_mass_g": 4103503, "fuel_g": 10000000, "reserve_g": 0,
+      "specific_impulse_s": 195, "max_burn_g": 35894, "thrust_tolerance_percent": 3
+    },
+    "start": {"perigee_km": 100, "apogee_km": 100, "passage_at": "2027-03-01T00:00:00Z"},
+    "target": {"min_apogee_km": 1015, "max_apogee_km": 1016},
+    "window": {"opens_at": "2028-02-29T23:59:59.997Z", "closes_at": "2028-03-01T00:00:00Z"},
+    "tracking_passes": 500
+  }
+  `
+
+// The engine doesn't light for this many burns, so each is followed by tracking and by new plans.
+fn exercise(mission_json: Str, duds: Size) -> Text {
+  faults = List.filled_by(duds, i => "\{\"burn\":{i + 1},\"duration_percent\":0}").join(",")
+  "\{\"title\":\"{"x".repeat(200)}\",\"mission\":{mission_json},\"faults\":[{faults}]}"
 }
 
 // Starts the server, and waits until it says that it's ready.
@@ -56,6 +72,22 @@ fn fly(api: web.Client, exercise_id: Str, least_decisions: Int) -> Run {
   run
 }
 
+fn fly_with_tolerances(api: web.Client) {
+  tolerant = mission.replace("73000", `73000, "thrust_tolerance_percent": 10`)
+  id = api.post_json<Created>("/exercises", exercise(tolerant, 20)).id
+  run = fly(api, id, least_decisions: 0)
+  if run.turn < 140 or api.get_json<Review>("/exercises/{id}/demonstration").run.log != run.log {
+    panic("the demonstration wasn't the whole run that the advice gives")
+  }
+
+  slow_id = api.post_json<Created>("/exercises", exercise(slow_mission, 0)).id
+  slow = api.post_json<Run>("/runs", json.object().put("exercise_id", slow_id).finish())
+  _ = api.get_json<RawJson>("/runs/{slow.id}/preview?fuel_g=1000")
+  advice = slow.advice else panic("a new run has advice")
+  body = json.encode(NewDecision { turn: 1, decision: advice.decision })
+  _ = api.post_json<Run>("/runs/{slow.id}/decisions", body)
+}
+
 fn main() {
   url = settings.url("URL") else panic("URL isn't set")
   var api = web.Client { site: web.site(url) }, server = start()
@@ -63,7 +95,7 @@ fn main() {
   token = api.post_json<Joined>("/join", json.encode(login)).token
   api.auth = web.bearer_from_secret(copy token, url)
 
-  exercise_id = api.post_json<Created>("/exercises", exercise()).id
+  exercise_id = api.post_json<Created>("/exercises", exercise(mission, 500)).id
   run = fly(api, exercise_id, least_decisions: 500)
   if run.turn != 502 or run.debrief is none {
     panic("the run didn't last 500 decisions and a finish")
@@ -84,6 +116,8 @@ fn main() {
   if api.get_json<Review>("/exercises/{exercise_id}/demonstration").run.log != advised.log {
     panic("the same decisions didn't replay identically")
   }
+
+  fly_with_tolerances(api)
 
   // On Windows, :term is a kill.
   stopped = exec.stop(server, :term, 10s)
