@@ -18,6 +18,8 @@ const most_work = 60_000_000
 
 // The best plan that's found, if its margin is at least `wanted`. It has no margins yet.
 pub fn guarded(outlook: Outlook, wanted: Int, seed: Int = 1) -> Plan? {
+  claim if result is some(plan) { outlook.can_offer(plan) }
+
   Outlook { mission, tolerance, estimate, budget } = outlook
   if estimate.phase is not :orbiting or wanted > tolerance { return none }
   drafter = try draft.drafter(mission, estimate, can_track: budget.tracking_left > 0)
@@ -28,6 +30,10 @@ pub fn guarded(outlook: Outlook, wanted: Int, seed: Int = 1) -> Plan? {
   }
 
   best = try hunt.best
+  if not best.plan.is_sound(mission, estimate) or best.plan.steps.size > budget.turns_left {
+    panic("only drafts that can be flown are kept")
+  }
+
   if best.margin >= wanted { best.plan } else { none }
 }
 

@@ -8,6 +8,14 @@ import ./probe { Probe }
 // All that margins depend on. The trainee knows all of it.
 pub data Outlook { mission: Mission, tolerance: Tolerance, estimate: Probe, budget: Budget }
 
+// The rules of any plan on offer.
+pub spec fn Outlook.can_offer(self, plan: Plan) -> Bool {
+  @estimate.phase is :orbiting
+    and plan.is_within_limits(@mission, @estimate)
+    and plan.departs(@mission, @estimate)
+    and plan.steps.size <= @budget.turns_left
+}
+
 // A tracking pass that's taken once this many of a plan's steps have been flown.
 data Fix { steps_flown: Int, turns_left: Int }
 
@@ -69,18 +77,35 @@ pub fn Burn.trial(self, mission: Mission, error: Int) -> Trial {
   Trial { is_survived, work: search.work }
 }
 
+fn Burn.survives(self, mission: Mission, error: Int) -> Bool {
+  @trial(mission, error).is_survived and @trial(mission, -error).is_survived
+}
+
 // Surviving an error says nothing about a smaller one, so this tries them all.
 fn Burn.margin(self, mission: Mission, tolerance: Tolerance) -> Int {
-  for error in 1..=tolerance {
-    if not (@trial(mission, error).is_survived and @trial(mission, -error).is_survived) {
-      return error - 1
-    }
-  }
+  claim 0 <= result <= tolerance
+  claim every error in 1..=result { @survives(mission, error) }
+  claim result == tolerance or not @survives(mission, result + 1)
 
-  tolerance
+  var margin = 0
+  while margin < tolerance and @survives(mission, margin + 1) { margin += 1 }
+  margin
+}
+
+// To a proof this is none if it panics, which lets a claim about a list call it.
+fn Outlook.known_margins(self, steps: [Step]) -> List<Int>? { @margins(steps) }
+
+fn Outlook.margins(self, steps: [Step]) -> List<Int> {
+  @burns(steps).map(burn => burn.margin(@mission, @tolerance))
+}
+
+pub spec fn Outlook.has_rated(self, plan: Plan) -> Bool {
+  @known_margins(plan.steps) == plan.margins
 }
 
 // The plan with its margins. It has to be sound, and to fit in the turns that are left.
 pub fn Outlook.rated(self, plan: Plan) -> Plan {
-  Plan { ..plan, margins: @burns(plan.steps).map(burn => burn.margin(@mission, @tolerance)) }
+  claim result.steps == plan.steps and result.style == plan.style and @has_rated(result)
+
+  Plan { ..plan, margins: @margins(plan.steps) }
 }

@@ -2,9 +2,9 @@
 // learns of them only through the measurement that `after_fix` is handed.
 import server/store
 import ./budget { Budget }
-import ./guarded
 import ./margin { Outlook }
 import ./mission { Mission }
+import ./offer
 import ./plan { Plan, Step }
 import ./planner
 import ./probe { Probe }
@@ -52,8 +52,15 @@ pub spec fn Navigator.has_plans_that_depart(self) -> Bool {
   }
 }
 
+// No plan on offer has margins that were worked out for an earlier turn.
+pub spec fn Navigator.has_current_margins(self) -> Bool {
+  outlook = @outlook() else return true
+  @is_over() or every plan in @plans { outlook.has_rated(plan) }
+}
+
 pub fn Navigator.new(mission: Mission) -> Navigator {
-  claim result.has_plans_that_depart() and result.mission == mission
+  claim result.has_plans_that_depart() and result.mission == mission and result.log.is_empty()
+  claim result.has_current_margins()
 
   estimate = Probe.parked(mission)
   plans = planner.plans(mission, estimate)
@@ -120,6 +127,7 @@ pub fn Navigator.refusal(self, decision: Decision) -> Refusal? {
 
 pub fn Navigator.after_step(take self, step: Step, detail: Detail = :everything) -> Navigator {
   claim result.has_plans_that_depart()
+  claim if detail is :everything { result.has_current_margins() }
 
   estimate = step.forecast(@mission, @estimate)
   is_confirmed = @is_confirmed and step is :wait(_)
@@ -166,6 +174,13 @@ fn Navigator.plans_after(self, kept: Plan?, estimate: Probe) -> List<Plan> {
 
 // New plans, for when the decision that's being made has led to `from`.
 fn Navigator.fresh_plans(self, from: Probe) -> List<Plan> {
+  claim every plan in result {
+    from.phase is :orbiting
+      and plan.is_within_limits(@mission, from)
+      and plan.departs(@mission, from)
+      and @has_turn_to_spare(plan)
+  }
+
   planner.plans(@mission, from).filter(plan => @has_turn_to_spare(plan))
 }
 
@@ -179,6 +194,7 @@ pub fn Navigator.after_fix(
 ) -> Navigator {
   require measured.is_possible(@mission)
   claim if @has_plans_that_depart() { result.has_plans_that_depart() }
+  claim if detail is :everything { result.has_current_margins() }
 
   plans: List<Plan> = match decision {
     :finish => []
@@ -197,22 +213,26 @@ pub fn Navigator.after_fix(
   }.ranked(detail)
 }
 
-// Gives each plan its margins, adds a guarded plan if one beats them all, and lists them by margin.
 // Margins depend on the passes and turns that are left, so every decision ends with this.
 fn Navigator.ranked(take self, detail: Detail) -> Navigator {
-  tolerance = @mission.tolerance() else return self
+  claim result == Navigator { ..self, plans: result.plans }
+  claim if @has_plans_that_depart() { result.has_plans_that_depart() }
+  claim if @mission.tolerance() is none { result == self }
+  claim if detail is :everything { result.has_current_margins() }
+
+  outlook = @outlook() else return self
   if @is_over() or (@is_following and detail is :next_decision) { return self }
-  outlook = Outlook { mission: @mission, tolerance, estimate: @estimate, budget: @budget() }
-
-  // A guarded plan that isn't being followed has to earn its place again.
-  staying = if @is_following { 1 } else { 0 }
-  others = @plans[staying..].filter(plan => plan.style is not :guarded)
-  var plans = (@plans[..staying] + others).map(plan => outlook.rated(plan))
-  wanted = plans.map(plan => plan.margin(tolerance) + 1).max() else 0
-  if plans.first()?.style != :guarded and guarded.guarded(outlook, wanted) is some(plan) {
-    plans.push(outlook.rated(plan))
+  Navigator {
+    ..self,
+    plans: offer.ranked(outlook, @plans, staying: if @is_following { 1 } else { 0 }),
   }
+}
 
-  plans[staying..].sort_by(plan => (-plan.margin(tolerance), Int(plan.style)))
-  Navigator { ..self, plans }
+fn Navigator.outlook(self) -> Outlook? {
+  Outlook {
+    mission: @mission,
+    tolerance: try @mission.tolerance(),
+    estimate: @estimate,
+    budget: @budget(),
+  }
 }

@@ -168,25 +168,31 @@ pub fn Probe.after_wait(self, mission: Mission, orbits: Orbits) -> Probe {
   path = @ellipse(mission) else return Probe { ..self, phase: :overshot }
   if path.apogee_km > Km(mission.target.max_apogee_km) { return Probe { ..self, phase: :overshot } }
 
-  // These count the orbits until the first passage that's too late, and the first in the window.
-  period = path.period.micros()
-  too_late = (mission.window.closes_at - @passage_at).micros() / period + 1
-  due = max((mission.window.opens_at - @passage_at).micros().ceil_div(period), 0)
   is_on_target = path.apogee_km >= Km(mission.target.min_apogee_km)
-  (phase, passed) = if is_on_target and due < orbits and due < too_late {
-    (Phase.departed, due)
-  } else if too_late <= orbits {
-    (Phase.missed_window, too_late)
-  } else {
-    (Phase.orbiting, Int(orbits))
+
+  // Nothing can end the flight until the window opens, so those orbits go by at once.
+  until_open = max((mission.window.opens_at - @passage_at).micros(), 0)
+  skipped = min(until_open / path.period.micros(), orbits)
+  var passage = @passage + skipped, passage_at = @passage_at + path.period * skipped
+  for done in skipped..orbits {
+    invariant passage_at <= mission.window.closes_at
+    invariant passage_at.micros() == @passage_at.micros() + done * path.period.micros()
+    invariant if done > 0 and is_on_target {
+      passage_at.micros() - path.period.micros() < mission.window.opens_at.micros()
+    }
+
+    if is_on_target and mission.window.opens_at <= passage_at <= mission.window.closes_at {
+      return Probe { ..self, phase: :departed, passage, passage_at }
+    }
+
+    passage += 1
+    passage_at += path.period
+    if passage_at > mission.window.closes_at {
+      return Probe { ..self, phase: :missed_window, passage, passage_at }
+    }
   }
 
-  Probe {
-    ..self,
-    phase,
-    passage: @passage + passed,
-    passage_at: @passage_at + path.period * passed,
-  }
+  Probe { ..self, passage, passage_at }
 }
 
 // Lets passages go by until the flight ends.
