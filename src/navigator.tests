@@ -1,8 +1,9 @@
 import random
+import ./advice
 import ./mission { Fault }
 import ./plan { Style }
 import ./run { Run }
-import ./samples { drawn_mission, with_tolerance }
+import ./samples { at, drawn_mission, lunar_mission, with_tolerance }
 
 fn listed(run: Run) -> List<(Style, Int)> {
   tolerance = run.navigator.mission.tolerance() else panic("it has one")
@@ -42,9 +43,9 @@ test "plans are listed by margin, after the one that's being followed" {
 
       // There's one plan of a style, and a guarded one that isn't being followed beats the rest.
       expect Set.of(before.plans.map(plan => plan.style.name)).size == before.plans.size
-      if listed(run).find_where(((style, _)) => style is :guarded) is some(at)
-          and (at > 0 or followed is none) {
-        expect listed(run).count(((_, margin)) => margin >= listed(run)[at].1) == 1
+      if listed(run).find_where(((style, _)) => style is :guarded) is some(place)
+          and (place > 0 or followed is none) {
+        expect listed(run).count(((_, margin)) => margin >= listed(run)[place].1) == 1
       }
 
       others = listed(run)[if followed is none { 0 } else { 1 }..]
@@ -63,4 +64,35 @@ test "plans are listed by margin, after the one that's being followed" {
   }
 
   expect reordered > 20
+}
+
+// README.md's exercise. The decisions are those of the release before tolerances, whose saved runs
+// don't say whether a plan is being followed.
+test "a run that an earlier release left open gets the advice that it would have, to its end" {
+  mission = lunar_mission()
+  faults = [Fault { burn: 1, thrust_percent: 87 }, Fault { burn: 3, duration_percent: 60 }]
+  var navigator = Navigator { ..Navigator(mission).after_step(:burn(19_674)), is_following: false }
+  var real = Probe.parked(mission).after_burn(mission, 19_674, faults)
+  while advice.advice(navigator) is some(next) {
+    if next.decision is :fly(step) {
+      real = step.flown(mission, real, faults)
+      navigator = navigator.after_step(step)
+    } else {
+      navigator = navigator.after_fix(next.decision, real)
+    }
+  }
+
+  expect navigator.log[1..].map(entry => entry.decision) == [
+    :track,
+    :fly(:burn(20_000)),
+    :track,
+    :fly(:burn(20_000)),
+    :track,
+    :fly(:burn(18_248)),
+    :track,
+    :fly(:wait(2)),
+    :fly(:burn(5_694)),
+    :track,
+  ]
+  expect real.phase == :departed and real.passage_at == at("2027-03-14T06:00:59.512Z")
 }
