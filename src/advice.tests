@@ -1,6 +1,6 @@
 import random
 import ./mission { Craft, Start, Target, Window }
-import ./samples { at, drawn_mission, lunar_mission }
+import ./samples { at, drawn_mission, lunar_mission, with_tolerance }
 
 fn decisions(navigator: Navigator) -> List<Decision> { navigator.log.map(entry => entry.decision) }
 
@@ -221,4 +221,29 @@ test "any mission that's allowed can be flown to an end, and departs if it has a
   }
 
   expect planned > 500
+}
+
+test "any mission that's allowed can have a tolerance, and departs despite an error of its margin" {
+  set_time_limit(480s)
+  var rng = random.new(2), erred = 0
+  for _ in 0..400 {
+    tolerance = rng.between(1, 10)
+    var mission = with_tolerance(tolerance, any_mission(edit rng))
+    if rng.chance(0.1) { mission.window.opens_at = at("0001-01-01T00:00:00Z") }
+    plan = Navigator(mission).plans.first() else continue
+    error = plan.margin(tolerance) * if rng.chance(0.5) { 1 } else { -1 }
+    fault = Fault { burn: rng.between(1, max(plan.burns(), 1)), thrust_percent: 100 + error }
+    expect follow(mission, [fault]).navigator.estimate.phase == :departed
+    if error != 0 { erred += 1 }
+
+    wild = Fault {
+      burn: 1,
+      thrust_percent: rng.between(0, 200),
+      duration_percent: rng.between(0, 100),
+    }
+
+    expect follow(mission, [wild]).navigator.is_over()
+  }
+
+  expect erred > 25
 }

@@ -90,8 +90,8 @@ pub fn Drafter.plan(edit self, recipe: Recipe, error: Int) -> Plan? {
   window = @search.mission.window
   soonest = @search.departure(split.soonest, Waits {})
   if soonest > window.closes_at { return none }
-  aim = window.opens_at
-    + (window.closes_at - window.opens_at) * pick(centered(recipe.aim), 0, 1000) / 1000
+  earliest = max(window.opens_at, @search.from.passage_at)
+  aim = earliest + (window.closes_at - earliest) * pick(centered(recipe.aim), 0, 1000) / 1000
 
   // The main wait comes late, so that a fault shows while there's still time. Most recipes wait for
   // as long as they can before the first burn too, and tuning makes up the rest.
