@@ -9,6 +9,7 @@ import server/scenarios {
 }
 import server/two_worlds
 import ./mission { Craft, Fault, Mission, Window }
+import ./navigator { Navigator }
 import ./samples { at, lunar_mission, with_tolerance }
 
 fn with_server(scenario: fn()) { scenarios.run(main, scenario) }
@@ -680,6 +681,27 @@ test "with no tolerance, a 2% error loses the flight, and no reply speaks of mar
         expect not reply.contains(word)
       }
     }
+  })
+}
+
+// The window is so short that only the search for a guarded plan happens to hit it.
+test "a tolerance doesn't change which exercises are accepted" with scenarios {
+  base = lunar_mission()
+  missions = List.filled_by(40, i => {
+    opens_at = base.window.opens_at + 1h * i
+    Mission { ..base, window: Window { opens_at, closes_at: opens_at + 5ms } }
+  })
+
+  mission = missions.first_where(mission => {
+    Navigator(mission).plans.is_empty()
+      and not Navigator(with_tolerance(3, mission)).plans.is_empty()
+  }) else panic("one has only a guarded plan")
+
+  with_server(() => {
+    ann = sign_up("ann")
+    refused = ann.post("/exercises", body_for(with_tolerance(3, mission)))
+    expect refused.status() == 422
+      and refused.body == ann.post("/exercises", body_for(mission)).body
   })
 }
 
