@@ -52,10 +52,15 @@ pub spec fn Navigator.has_plans_that_depart(self) -> Bool {
   }
 }
 
-// No plan on offer has margins that were worked out for an earlier turn.
+// No plan on offer has margins that were worked out for an earlier turn, and all but one that's
+// being followed are listed by them.
 pub spec fn Navigator.has_current_margins(self) -> Bool {
   outlook = @outlook() else return true
-  @is_over() or every plan in @plans { outlook.has_rated(plan) }
+  if @is_over() { return true }
+  staying = if @is_following { 1 } else { 0 }
+  (every plan in @plans { outlook.has_rated(plan) }) and every i in staying + 1..@plans.size {
+    @plans[i - 1].margin(outlook.tolerance) >= @plans[i].margin(outlook.tolerance)
+  }
 }
 
 pub fn Navigator.new(mission: Mission) -> Navigator {

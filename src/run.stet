@@ -49,6 +49,7 @@ pub fn Run.new(mission: Mission, faults: [Fault], opening: Opening? = none) -> R
 pub fn Run.after(take self, decision: Decision, detail: Detail = :everything) -> Run uses nothing {
   claim fails == (@navigator.refusal(decision) is not none)
   claim if succeeds and @is_valid() { result.is_valid() }
+  claim if succeeds and detail is :everything { result.navigator.has_current_margins() }
   claim if succeeds {
     result.faults == @faults
       and result.navigator.mission == @navigator.mission
