@@ -58,9 +58,10 @@ None.
 - A trainee is following a plan if their last burn or wait was its next step, and tracking has
   brought no surprise since. If they aren't following one, all of the plans are listed by margin.
 - There's one plan of each style at most, so no other guarded plan is looked for while the trainee
-  is following one. In a run that has no other plan, a guarded one is offered whatever its margin.
+  is following one. In a run that has no other plan, a guarded one is offered whatever its margin,
+  and the advice is to fly it.
 - A decision or a preview answers within a second when plans have up to ten burns, and within ten
-  seconds at the limits.
+  seconds at the limits. A demonstration that takes over 20 minutes gets 504.
 - The search for a plan may miss the few flights that README.md describes.
 - The advice is to track after every burn, but to save the last pass for aiming the last burn, and
   never to track with a turn that the plan needs. If there's no plan, and nothing to track, it's to

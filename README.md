@@ -72,6 +72,42 @@ Each decision names its `turn`, so none can fire twice. The reply is the run, wh
 - `debrief`, once `is_over`: the outcome, fuel, burns, apogee and departure beside the reference's.
 - `log`: each decision, and what was known after it.
 
+## An engine that's a few percent off
+
+A mission's `craft` may have a `thrust_tolerance_percent`, from 1 to 10, which trainees see. All of
+this section is only for missions that have one.
+
+A plan *survives* an error in one burn's thrust if the probe still departs, or if the tracking that
+reveals the error leaves a `direct`, `phased`, `lean` or `coasting` plan. That supposes that the
+estimate is right, the other burns are sound, and the trainee tracks when the advice would.
+
+- Each burn of each plan has a `margin_percent`. The plan survives every whole error up to that,
+  weak or strong. It's at most the tolerance, and the plan's own is the least of its burns'.
+- Plans are listed by margin, after the one that's being followed. The reference plan is the one
+  that's first at the start.
+- If no plan reaches the tolerance, the service looks for a `guarded` one, and offers it if it beats
+  them all. With a tolerance of 3, the mission above has `guarded` with a margin of 3, `direct` with
+  1, and `phased` and `lean` with 0.
+- Advice to burn or wait gives the margin in its reason. `is_risky` says that the recommended plan
+  falls short of the tolerance.
+- A preview has `if_weak` and `if_strong`, for the two ends of the tolerance.
+
+**What the search tries.** It lays burns out from the last one backward, capping each so that a
+strong burn can't overshoot and the spare fuel can make up a weak one. It varies where in the target
+and the window the plan ends, how finely the fuel is split, the sizes of the last four burns, a wait
+before one of the last three, and a wait before the first. It draws 200 such plans from a fixed seed
+and tries 800 more near its best. It does that up to four times, until it reaches the tolerance or
+has done a set amount of work. A guarded plan always ends in a burn.
+
+**How often it works.** Of 400 drawn missions that can be planned, the recommended plan reaches the
+tolerance on 326, and would on 84 without a guarded plan. They have tolerances of 1 to 10, 0 to 10
+tracking passes, and windows of 1 to 400 hours (`drawn_mission` in src/samples.tests). It isn't
+known how many of the other 74 have a plan that would.
+
+**How long it takes.** A decision on the mission above takes about 10 ms. The slowest that were
+found took 0.6 s with plans of ten burns, and 4 s with 50. A demonstration plans again after each
+surprise, so hundreds of faults on a 50-burn mission can take minutes, and it's stopped after 20.
+
 ## Routes
 
 | Route | Who | What for |
@@ -121,16 +157,23 @@ These take the formulas for period, apogee and speed gained as they are. Those a
 - An advised burn, and the total of any plan on offer, leave the reserve in the real tank, whatever
   the faults, since the known fuel never exceeds the real. Advice is never refused.
 
-These hold because each plan is flown and checked as it's made, or as a step is taken off it, and
+These include guarded plans. They hold because each plan is flown and checked as it's made, or as a step is taken off it, and
 that check is proved right. That the search finds a plan is only tested, so "no way was found"
 doesn't prove that there's none.
+
+**Proved of margins** (src/margin.stet, src/offer.stet, src/navigator.stet):
+- A burn's margin is the largest error, up to the tolerance, for which its trial passes both ways,
+  as does that of every smaller error. That a trial foresees what would really happen is only tested.
+- After each of a trainee's decisions, the margins of the plans on offer are worked out afresh, and
+  the plans after any that's being followed are in order of margin.
+- With no tolerance, working out margins changes nothing about a run.
 
 **Proved of what's shown:**
 - No reply or refusal depends on a fault that its caller didn't set, or on anything untracked about
   a real probe, unless the caller is that run's instructor. Tracking or finishing reveals nothing
   but what follows from the probe as it is. src/privacy.stet proves this of a briefing, of starting,
   showing, previewing, deciding and deleting a run, of each item in a trainee's list, and of asking
-  for an exercise or a review. It stops at the functions that the handlers call. The handlers
+  for an exercise or a review, with their margins and choice of plan. It stops at the functions that the handlers call. The handlers
   themselves, which runs are on a page, and the instructor's lists and demonstration are only
   tested. Nothing checks how long a reply takes.
 - A debrief's `flown` totals are worked out from the real probe. The instructor's `actual` is the
@@ -151,9 +194,11 @@ decision. Those are the only two ways to make a run, but a saved one isn't check
   exercise and its log, and its real probe moves only by the decisions that are added. Once it's
   over, it can be deleted but never changed.
 
-The compiler checks that a decision uses no clock, random number or other input, so the same
+The compiler checks that a decision uses no clock, source of chance or other input, so the same
 decisions replay identically. It also keeps a run's faults and real probe private to src/run.stet,
-and lets only `trainee.decide` and the demonstration's `advice.follow` carry out a decision.
+and lets only `trainee.prepare_decision`, `trainee.decide` and the demonstration's `advice.follow`
+carry out a decision. A start or a decision is planned before its change, so that other writers
+needn't wait, and it's proved to lead to the same run as if it weren't.
 
 **Only checked as it runs:** the limits of 1,000 exercises and 200 runs.
 
@@ -162,6 +207,11 @@ and lets only `trainee.decide` and the demonstration's `advice.follow` carry out
 - That a plan is found when there is one, on 3,000 missions and 5,000 recoveries that are built
   around a known flight. It can miss a window that's shorter than one gram's effect on the timing,
   which is tens of minutes for a 10 kg probe, and a few flights that need all 50 burns.
+- That a margin is never overstated. Margins are compared with a slow model on 500 drawn missions,
+  and runs on drawn missions are flown by the advice with an error that's within the margin.
+- When a guarded plan is offered, which plan counts as being followed, and that a demonstration,
+  which skips the margins that it doesn't need, ends as a trainee's run would.
+- That a mission with no tolerance has no new fields, and gets the advice that it did before.
 - That the JSON has the right figures, the rest of a debrief, that valid requests are accepted, and
   that each route uses the right access check.
 - That every route sends a trainee the same bytes with an untracked fault as without it.
