@@ -2,7 +2,6 @@
 //
 // A strong burn mustn't overshoot, and a weak one has to be made up from the spare fuel. Those cap
 // each burn, more tightly toward the end, so the burns are laid out from the last one backward.
-import arrays
 import random { Rng }
 import ./mission { Mission }
 import ./orbit { Speed }
@@ -12,19 +11,19 @@ import ./probe { Probe }
 
 // Each setting runs from 0 to 1.
 pub data Recipe {
-  fuel: F64,        // Where in the target it ends.
-  pieces: F64,      // How finely the fuel is split, if that's finer than the engine needs.
-  trims: [F64; 4],  // How near each of the last burns is to its cap, starting from the very last.
-  fixed: F64,       // How many of the last burns stay as they are when the timing is tuned.
-  aim: F64,         // When in the window it departs.
-  wait_at: F64,     // Which of the last three burns the main wait comes before.
-  first_wait: F64,  // How much of the time that's still idle goes by before the first burn.
+  fuel: F64,         // Where in the target it ends.
+  pieces: F64,       // How finely the fuel is split, if that's finer than the engine needs.
+  trims: List<F64>,  // How near each of the last burns is to its cap, starting from the very last.
+  fixed: F64,        // How many of the last burns stay as they are when the timing is tuned.
+  aim: F64,          // When in the window it departs.
+  wait_at: F64,      // Which of the last three burns the main wait comes before.
+  first_wait: F64,   // How much of the time that's still idle goes by before the first burn.
 }
 
 const middling = Recipe {
   fuel: 0.5,
   pieces: 0.5,
-  trims: [0.5; 4],
+  trims: [0.5, 0.5, 0.5, 0.5],
   fixed: 0.5,
   aim: 0.5,
   wait_at: 0.5,
@@ -38,7 +37,7 @@ pub fn Recipe.nudged(self, edit rng: Rng, chance: F64, reach: F64) -> Recipe {
   Recipe {
     fuel: nudge(@fuel, edit rng, chance, reach),
     pieces: nudge(@pieces, edit rng, chance, reach),
-    trims: arrays.map(@trims, trim => nudge(trim, edit rng, chance, reach)),
+    trims: @trims.map(trim => nudge(trim, edit rng, chance, reach)),
     fixed: nudge(@fixed, edit rng, chance, reach),
     aim: nudge(@aim, edit rng, chance, reach),
     wait_at: nudge(@wait_at, edit rng, chance, reach),
