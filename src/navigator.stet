@@ -137,44 +137,33 @@ pub fn Navigator.after_step(take self, step: Step, detail: Detail = :everything)
   estimate = step.forecast(@mission, @estimate)
   is_confirmed = @is_confirmed and step is :wait(_)
   entry = Entry { decision: :fly(step), estimate, is_confirmed }
-  kept = @kept_plan(step, estimate)
-  plans = @plans_after(kept, estimate)
-  Navigator {
-    ..self,
-    estimate,
-    is_confirmed,
-    plans,
-    is_following: kept is not none,
-    log: @log + [entry],
-  }.ranked(detail)
+  (plans, is_following) = @plans_after(step, estimate)
+  Navigator { ..self, estimate, is_confirmed, plans, is_following, log: @log + [entry] }.ranked(
+    detail
+  )
 }
 
-// What's left of the plan that this step takes up, if it leads to `estimate` and can still be
-// flown.
-fn Navigator.kept_plan(self, step: Step, estimate: Probe) -> Plan? {
-  claim if result is some(plan) {
+// The plan that the trainee is following stays first, so that the advice doesn't drift. This also
+// says whether there is one.
+fn Navigator.plans_after(self, step: Step, estimate: Probe) -> (List<Plan>, Bool) {
+  claim every plan in result.0 {
     estimate.phase is :orbiting
       and plan.is_within_limits(@mission, estimate)
       and plan.departs(@mission, estimate)
       and @has_turn_to_spare(plan)
   }
 
+  fresh = @fresh_plans(estimate)
   for plan in @plans {
     if plan.after(step) is some(rest)
         and @has_turn_to_spare(rest)
         and rest.is_sound(@mission, estimate) {
-      return rest
+      others = fresh.filter(other => other.style != rest.style and other.steps != rest.steps)
+      return ([rest] + others, true)
     }
   }
 
-  none
-}
-
-// The plan that the trainee is following stays first, so that the advice doesn't drift.
-fn Navigator.plans_after(self, kept: Plan?, estimate: Probe) -> List<Plan> {
-  fresh = @fresh_plans(estimate)
-  rest = kept else return fresh
-  [rest] + fresh.filter(other => other.style != rest.style and other.steps != rest.steps)
+  (fresh, false)
 }
 
 // New plans, for when the decision that's being made has led to `from`.
