@@ -1,7 +1,11 @@
 # Notes
 
 ## Open questions about the spec
-None.
+- Should every burn have an `achieved`? The ticket for it names no exception, but rules 4 and 13
+  outrank it. So there's none for a burn that tracking hasn't measured by itself, and none in a run
+  that an earlier release finished.
+- Should an instructor's view and a demonstration have `achieved` for those unmeasured burns? They
+  don't, since their log is the same as the trainee's. Their `actual` has the real probe.
 
 ## Rules that must always hold
 1. Every later passage time follows from the orbit that the probe actually achieved.
@@ -27,6 +31,8 @@ None.
 15. Margins, previews and the choice of plan follow only from what the trainee knows.
 16. A mission with no thrust tolerance has no margins, guarded plans or fields for them, and its
     plans are in the order of their styles.
+17. The figures in a burn's `achieved` are exactly what the real probe did in that one burn. They're
+    never a forecast or a guess.
 
 ## Other rules that a user would notice
 - There are no roles. Any member may set exercises, and may fly one as often as they like if they
@@ -49,6 +55,12 @@ None.
   refused once the estimate says that the flight has ended.
 - A burn that's cut short uses its share of the fuel, rounded down to a gram. One that never lights
   still counts as a burn.
+- A burn's `achieved` appears with the tracking or finish that follows it, if the probe made no
+  other burn since its orbit was last known. Burns that are measured together never get one.
+- A burn that the probe ignored, since its flight had ended unseen, has an `achieved` of zeros once
+  tracking or a finish has shown that.
+- A run that was over before there was `achieved` never has it. One that was still open has it for
+  its earlier burns too.
 - Plans other than `guarded` aim at the middle of the window, burn as early as they can, and assume
   a sound engine. So a fault in their departure burn can seldom be mended.
 - A `thrust_tolerance_percent` of `null` gets 400. A tolerance doesn't limit the faults, and an
