@@ -39,6 +39,10 @@ It listens on `HOST` (127.0.0.1) and `PORT` (8080), and keeps its data in `DATA`
     call $bo /runs/$run/decisions '{"turn": 2, "decision": {"action": "track"}}' | field estimate
     call $bo /runs/$run | field advice
 
+    # The log now says that the burn gave 87% of its push. Turn 1 has
+    # "achieved": {"fuel_g": 20000, "delta_v_m_s": 203.550679, "percent_of_expected": 87}
+    call $bo /runs/$run | field log
+
 ## How a run goes
 
 Orbits are two-body, and heights are above the equator. A burn is instantaneous, at perigee and
@@ -70,7 +74,21 @@ Each decision names its `turn`, so none can fire twice. The reply is the run, wh
   and `lean` uses the least fuel. `coasting`, the last resort, departs with no last burn. To take
   up a plan, fly its first step. If two begin alike, the one that's listed first is taken.
 - `debrief`, once `is_over`: the outcome, fuel, burns, apogee and departure beside the reference's.
-- `log`: each decision, and what was known after it.
+- `log`: each decision, what was known after it, and how a burn really did.
+
+Once tracking or a finish has measured a burn, its entry in the log has `achieved`:
+- `fuel_g`: the whole grams that it really used.
+- `delta_v_m_s`: the speed that it really gained.
+- `percent_of_expected`: that gain as a percentage of what the estimate expected when the burn was
+  ordered, to the nearest whole number with a half rounded up. It can be over 100, and is left out
+  if no gain was expected.
+
+So a weak burn shows all of its fuel and less speed, and one that was cut short shows less of both.
+One that never lit shows zeros, as does one that was ordered after the flight had ended unseen.
+Tracking only gives the total of the burns since the orbit was last known, so if the probe made
+several, none of them has `achieved`. Nor does any other kind of entry, or a run that was over
+before the service had this field. An instructor's view of a run has the same log as its trainee's,
+and a demonstration's log follows the same rules.
 
 ## An engine that's a few percent off
 

@@ -8,7 +8,7 @@ import server/scenarios {
   wait,
 }
 import server/two_worlds
-import ./mission { Craft, Fault, Mission, Window }
+import ./mission { Craft, Fault, Mission, Target, Window }
 import ./navigator { Navigator }
 import ./samples { at, lunar_mission, with_tolerance }
 
@@ -141,7 +141,8 @@ test "a trainee recovers from a weak burn, and is compared with the reference pl
     expect end.int_at("debrief.difference.fuel_g")
       == 90_000 - end.int_at("estimate.fuel_g") - 73_695
     expect end.int_at("debrief.difference.fuel_g") > 2_000
-    expect not end.contains("percent") and not end.contains("advice")
+    expect end.body.count("percent") == end.body.count(`"percent_of_expected"`)
+    expect not end.contains("_percent") and not end.contains("advice")
   })
 }
 
@@ -752,6 +753,124 @@ test "of different burns that are planned at once for one turn, one fires as it 
     fired = replies.find_where(reply => reply.status() == 200) else panic("one did")
     expect replies[fired].int_at("estimate.fuel_g") == 71_000 - fired
     expect bo.get("/runs/{run}").body == replies[fired].body
+  })
+}
+
+fn burn_of(fuel_g: Int) -> Text { full_burn.replace("20000", "{fuel_g}") }
+
+// Ann sets this exercise, and Bo makes these decisions. Returns the last reply, once it has checked
+// that Ann is sent the same log, and that a restart doesn't change it.
+fn reply_after(mission: Mission, faults: List<Fault>, decisions: List<Text>) -> Reply {
+  (ann, bo) = (sign_up("ann"), sign_up("bo"))
+  exercise = ann.post("/exercises", body_for(mission, faults)).text_at("id")
+  run = start_run(bo, exercise)
+  var reply = bo.get("/runs/{run}")
+  for i, decision in decisions { reply = decide(bo, run, i + 1, decision) }
+  expect ann.get("/exercises/{exercise}/runs/{run}").json_at("run.log") == reply.json_at("log")
+
+  kill()
+  start([])
+  expect bo.get("/runs/{run}").body == reply.body
+  reply
+}
+
+// Each entry's `achieved`, or none if it has no such field.
+fn achieved_in(reply: Reply, log: Str = "log") -> List<Text?> {
+  List.filled_by(reply.int_at("{log}.size"), i => {
+    if not reply.json_at("{log}.{i}").contains("achieved") { return none }
+    reply.json_at("{log}.{i}.achieved")
+  })
+}
+
+fn figures(fuel_g: Int, delta_v_m_s: Str, percent: Int) -> Text {
+  "\{\"fuel_g\":{fuel_g},\"delta_v_m_s\":{delta_v_m_s},\"percent_of_expected\":{percent}}"
+}
+
+test "the log shows how a weak, a sound and a short burn really did" with scenarios {
+  with_server(() => {
+    decisions: List<Text> = [full_burn, track, full_burn, track, full_burn, track]
+    expect achieved_in(reply_after(lunar_mission(), two_faults, decisions)) == [
+      figures(20_000, "203.550679", 87),
+      none,
+      figures(20_000, "253.485219", 100),
+      none,
+      figures(12_000, "162.899404", 59),
+      none,
+    ]
+  })
+}
+
+test "a burn that never lit shows zeros, and one with no thrust shows its fuel" with scenarios {
+  with_server(() => {
+    faults: List<Fault> = [
+      Fault { burn: 1, duration_percent: 0 },
+      Fault { burn: 2, thrust_percent: 0 },
+    ]
+    expect achieved_in(reply_after(lunar_mission(), faults, [full_burn, track, full_burn, track]))
+      == [figures(0, "0.000000", 0), none, figures(20_000, "0.000000", 0), none]
+  })
+}
+
+test "a finish shows how a burn did, even after a wait" with scenarios {
+  with_server(() => {
+    faults: List<Fault> = [Fault { burn: 1, thrust_percent: 110, duration_percent: 50 }]
+    decisions: List<Text> = [burn_of(15_001), `{"action":"wait","orbits":2}`, finish]
+    end = reply_after(lunar_mission(), faults, decisions)
+    expect achieved_in(end) == [figures(7_500, "94.205318", 54), none, none]
+    expect end.text_at("debrief.flown.outcome") == "abandoned"
+  })
+}
+
+test "the log shows a burn that took the probe out of orbit" with scenarios {
+  with_server(() => {
+    base = lunar_mission()
+    mission = Mission { ..base, craft: Craft { ..base.craft, max_burn_g: 80_000 } }
+    end = reply_after(mission, [Fault { burn: 1, thrust_percent: 200 }], [burn_of(60_000), track])
+    expect end.text_at("estimate.phase") == "overshot"
+    expect not end.json_at("estimate").contains("apogee")
+    expect achieved_in(end) == [figures(60_000, "1528.022636", 200), none]
+  })
+}
+
+test "a run with a tolerance and its demonstration show how a burn did" with scenarios {
+  with_server(() => {
+    (ann, bo) = (sign_up("ann"), sign_up("bo"))
+    body = body_for(with_tolerance(3), [Fault { burn: 1, thrust_percent: 98 }])
+    exercise = ann.post("/exercises", body).text_at("id")
+    run = start_run(bo, exercise)
+    expect bo.get("/runs/{run}").json_at("advice.decision") == burn_of(8_135)
+    expect achieved_in(decide(bo, run, 1, burn_of(8_135))) == [none]
+
+    first = figures(8_135, "91.144078", 98)
+    expect achieved_in(decide(bo, run, 2, track)) == [first, none]
+    expect achieved_in(ann.get("/exercises/{exercise}/demonstration"), "run.log")[0] == first
+  })
+}
+
+test "a burn that was expected to gain nothing has no percentage" with scenarios {
+  with_server(() => {
+    mission = Mission {
+      ..lunar_mission(),
+      craft: Craft {
+        dry_mass_g: 10_000_000,
+        fuel_g: 10_000_000,
+        reserve_g: 0,
+        specific_impulse_s: 1,
+        max_burn_g: 1_000_000,
+      },
+      target: Target { min_apogee_km: 23_010, max_apogee_km: 23_030 },
+    }
+
+    expect achieved_in(reply_after(mission, [], [burn_of(1), track]))
+      == [`{"fuel_g":1,"delta_v_m_s":0.000000}`, none]
+  })
+}
+
+test "nobody's log splits up burns that were measured together" with scenarios {
+  last = each(track, finish)
+  with_server(() => {
+    expect achieved_in(reply_after(lunar_mission(), two_faults, [full_burn, full_burn, last]))
+      == [none, none, none]
   })
 }
 

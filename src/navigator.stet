@@ -26,6 +26,7 @@ const most_turns = 500
 // The estimate is the last measurement, carried forward as if the engine were sound. It's
 // confirmed if there's been no burn since. The plans start from it, and the first is recommended.
 // `is_following` says that the first is the rest of a plan that the trainee has taken up.
+// Each decision sets `has_achieved`, so it's false if the last was in a release without `achieved`.
 pub type Navigator {
   pub readonly mission: Mission,
   pub readonly estimate: Probe,
@@ -34,6 +35,7 @@ pub type Navigator {
   pub readonly plans: List<Plan>,
   pub readonly log: List<Entry> = [],
   is_following: Bool = false,
+  has_achieved: Bool = false,
 }
   claim @estimate.is_possible(@mission)
   claim if @log.last()?.decision == :finish { @is_confirmed }
@@ -99,6 +101,9 @@ pub fn Navigator.is_over(self) -> Bool {
   @log.last()?.decision == :finish or (@is_confirmed and @estimate.phase is not :orbiting)
 }
 
+// What a finished run shows never changes, so one that ended before there was `achieved` has none.
+pub fn Navigator.shows_achieved(self) -> Bool { @has_achieved or not @is_over() }
+
 // Whether this has all of the earlier log, unchanged.
 pub fn Navigator.follows(self, earlier: Navigator) -> Bool {
   @mission == earlier.mission and @log.first_items(earlier.log.size) == earlier.log
@@ -138,9 +143,15 @@ pub fn Navigator.after_step(take self, step: Step, detail: Detail = :everything)
   is_confirmed = @is_confirmed and step is :wait(_)
   entry = Entry { decision: :fly(step), estimate, is_confirmed }
   (plans, is_following) = @plans_after(step, estimate)
-  Navigator { ..self, estimate, is_confirmed, plans, is_following, log: @log + [entry] }.ranked(
-    detail
-  )
+  Navigator {
+    ..self,
+    estimate,
+    is_confirmed,
+    plans,
+    is_following,
+    has_achieved: true,
+    log: @log + [entry],
+  }.ranked(detail)
 }
 
 // The plan that the trainee is following stays first, so that the advice doesn't drift. This also
@@ -203,6 +214,7 @@ pub fn Navigator.after_fix(
     tracking_left: @tracking_left - if decision is :track { 1 } else { 0 },
     plans,
     is_following: @is_following and measured == @estimate and plans.first() == @plans.first(),
+    has_achieved: true,
     log: @log + [Entry { decision, estimate: measured, is_confirmed: true }],
   }.ranked(detail)
 }

@@ -3,6 +3,7 @@ import ./advice
 import ./mission { Fault }
 import ./plan { Style }
 import ./run { Run }
+import ./run_view
 import ./samples { at, drawn_mission, lunar_mission, with_tolerance }
 
 fn listed(run: Run) -> List<(Style, Int)> {
@@ -95,4 +96,32 @@ test "a run that an earlier release left open gets the advice that it would have
     :track,
   ]
   expect real.phase == :departed and real.passage_at == at("2027-03-14T06:00:59.512Z")
+}
+
+// The navigator as it's read from the data of a release that had no `achieved`.
+fn saved_earlier(run: Run) -> Navigator { Navigator { ..run.navigator, has_achieved: false } }
+
+fn percents_shown(navigator: Navigator) -> List<Int?> {
+  reference = Navigator(navigator.mission).plans[0]
+  run_view.run_view("id", "Drill", reference, navigator).log
+    .map(entry => entry.achieved?.percent_of_expected)
+}
+
+test "a run that an earlier release ended has no `achieved`, and one that it left open does" {
+  open = Run(lunar_mission(), [Fault { burn: 1, thrust_percent: 87 }])
+    .after(:fly(:burn(20_000)))
+    .after(:track)
+  expect percents_shown(saved_earlier(open)) == [87, none]
+
+  last: Decision = each(:finish, :fly(:wait(10_000)))
+  ended = open.after(last)
+  expect ended.navigator.is_over() and percents_shown(ended.navigator) == [87, none, none]
+  expect percents_shown(saved_earlier(ended)) == [none, none, none]
+
+  ended_now = match last {
+    :fly(step) => saved_earlier(open).after_step(step)
+    else => saved_earlier(open).after_fix(last, open.navigator.estimate)
+  }
+
+  expect ended_now == ended.navigator
 }

@@ -1,5 +1,6 @@
 // A run as its trainee is sent it. It's made from the Navigator, and never from the Run.
 import json { Json }
+import ./achieved { Achieved }
 import ./advice
 import ./debrief { Debrief }
 import ./mission { BurnGrams, Mission }
@@ -35,7 +36,14 @@ pub fn order_for(decision: Decision) -> Order {
 }
 
 pub data AdviceView { decision: Order, reason: Text, is_risky: Bool? }
-pub data EntryView { turn: Int, decision: Order, is_confirmed: Bool, estimate: ProbeView }
+
+pub data EntryView {
+  turn: Int,
+  decision: Order,
+  is_confirmed: Bool,
+  estimate: ProbeView,
+  achieved: Achieved?,
+}
 
 pub data RunView {
   id: Text,
@@ -93,6 +101,11 @@ fn entry_view(navigator: Navigator, index: Int) -> EntryView {
     decision: order_for(entry.decision),
     is_confirmed: entry.is_confirmed,
     estimate: views.probe_view(navigator.mission, entry.estimate),
+    achieved: if navigator.shows_achieved() {
+      achieved.achieved(navigator.mission, navigator.log, index)
+    } else {
+      none
+    },
   }
 }
 
