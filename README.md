@@ -197,13 +197,16 @@ doesn't prove that there's none.
 - A debrief's `flown` totals are worked out from the real probe. The instructor's `actual` is the
   real probe at each turn, and it's checked on every call that the replay has the run's own faults.
   A finish that didn't coast, as none did in earlier releases, doesn't coast in `actual` either.
+- Whatever the faults, the grams and the speed in a burn's `achieved` are what the real probe used
+  and gained in that one burn, and its percentage is rounded as described (src/achieved.stet). Which
+  burns have one, and the expected gain that it's compared with, are only tested.
 - A decision only leads to a debrief that says `abandoned` if it's a finish while the estimate says
   `orbiting`. That the instructor's list has the same outcome is only tested.
 - The access checks give a whole exercise only to its instructor, and a run only to its trainee or
   to the instructor of its exercise.
 
-What's said of kept plans and of `actual` is proved of a new run, and to stay true after each
-decision. Those are the only two ways to make a run, but a saved one isn't checked for it again.
+What's said of kept plans, `actual` and `achieved` is proved of a new run, and to stay true after
+each decision. Those are the only two ways to make a run, but a saved one isn't checked for it again.
 
 **Proved for every route, and also checked at each change** (src/state.stet):
 - Only its instructor adds or removes an exercise, and nobody edits one. Only its trainee changes
@@ -229,7 +232,8 @@ needn't wait, and it's proved to lead to the same run as if it weren't.
   and runs on drawn missions are flown by the advice with an error that's within the margin.
 - When a guarded plan is offered, which plan counts as being followed, and that a demonstration,
   which skips the margins that it doesn't need, ends as a trainee's run would.
-- That a mission with no tolerance has no new fields, and gets the advice that it did before.
+- That a mission with no tolerance has no fields for margins, and gets the advice that it did before.
+- That a run that an earlier release ended has no `achieved`.
 - That the JSON has the right figures, the rest of a debrief, that valid requests are accepted, and
   that each route uses the right access check.
 - That every route sends a trainee the same bytes with an untracked fault as without it.

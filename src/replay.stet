@@ -17,6 +17,37 @@ pub spec fn probe_after(log: [Entry], mission: Mission, faults: [Fault]) -> Prob
   }
 }
 
+// Each confirmed entry has the real probe, and each entry counts its burns while it's orbiting.
+pub spec fn is_faithful(log: [Entry], mission: Mission, faults: [Fault]) -> Bool {
+  last = log.last() else return true
+  real = probe_after(log, mission, faults) else return false
+  (if last.is_confirmed { last.estimate == real })
+    and (if real.phase is :orbiting { last.estimate.burns == real.burns })
+    and is_faithful(log[..log.size - 1], mission, faults)
+}
+
+pub proof fn was_faithful(log: [Entry], count: Int, mission: Mission, faults: [Fault]) {
+  require 0 <= count <= log.size, is_faithful(log, mission, faults)
+  claim is_faithful(log[..count], mission, faults)
+
+  if count < log.size { was_faithful(log[..log.size - 1], count, mission, faults) }
+}
+
+// From any entry on, the probe's fuel and speed only change with its count of burns.
+pub proof fn only_burns_count(log: [Entry], count: Int, mission: Mission, faults: [Fault]) {
+  require 0 <= count <= log.size
+  claim if probe_after(log, mission, faults) is some(end) {
+    probe_after(log[..count], mission, faults) is some(from)
+      and end.burns >= from.burns
+      and (if end.burns == from.burns { end.fuel_g == from.fuel_g and end.speed == from.speed })
+      and if from.phase is not :orbiting { end == from }
+  }
+
+  if count < log.size {
+    only_burns_count(log[..log.size - 1], count, mission, faults)
+  }
+}
+
 // To a proof these are none if they panic, which lets `probe_after` call them.
 fn known_start(mission: Mission) -> Probe? { Probe.parked(mission) }
 fn known_coast(mission: Mission, from: Probe) -> Probe? { from.after_coast(mission) }

@@ -20,10 +20,13 @@ pub type Run { pub readonly navigator: Navigator, actual: Probe, faults: List<Fa
 
 pub Run is store.Row
 
-// The real probe is just where the log's decisions took it, and every plan on offer departs. These
-// can't be the type's claims, which are tested whenever a saved run is read.
+// The real probe is just where the log's decisions took it, the log's measurements are of that
+// probe, and every plan on offer departs. These can't be the type's claims, which are tested
+// whenever a saved run is read.
 pub spec fn Run.is_valid(self) -> Bool {
   replay.probe_after(@navigator.log, @navigator.mission, @faults) == @actual
+    and replay.is_faithful(@navigator.log, @navigator.mission, @faults)
+    and (if @actual.phase is :orbiting { @navigator.estimate.burns == @actual.burns })
     and @navigator.has_plans_that_depart()
 }
 
@@ -35,6 +38,7 @@ pub fn Run.has_faults(self, faults: [Fault]) -> Bool { @faults == faults }
 pub fn Run.new(mission: Mission, faults: [Fault], opening: Opening? = none) -> Run uses nothing {
   claim result.is_valid() and result.has_faults(faults)
   claim result.navigator == Navigator(mission)
+  claim result.navigator.mission == mission and result.navigator.log.is_empty()
 
   navigator = if opening is some(made) and made.navigator.mission == mission {
     made.navigator

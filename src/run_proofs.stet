@@ -2,6 +2,7 @@
 // and the faults. None of it runs.
 part of run
 
+import ./achieved
 import ./advice
 import ./debrief
 import ./plan { Plan }
@@ -47,6 +48,18 @@ pub proof fn debrief_is_of_the_real_probe(run: Run, reference: Plan) {
     (report is not none) == run.navigator.is_over()
       and (report is none or report?.flown == debrief.totals(run.navigator.mission, run.actual))
   }
+}
+
+// Whatever the faults, a burn's `achieved` is what the real probe did in that one burn.
+pub proof fn achieved_is_of_the_real_probe(run: Run, index: Size) {
+  require run.is_valid(), index < run.navigator.log.size
+
+  claim if achieved.achieved(run.navigator.mission, run.navigator.log, index) returns shown
+      and shown is some(burn) {
+    burn.is_real(run.navigator.log, index, run.navigator.mission, run.faults)
+  }
+
+  achieved.is_never_a_guess(run.navigator.log, index, run.navigator.mission, run.faults)
 }
 
 // A trainee is only said to have given up if they finished while they thought it was still
