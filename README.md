@@ -206,7 +206,8 @@ doesn't prove that there's none.
   to the instructor of its exercise.
 
 What's said of kept plans, `actual` and `achieved` is proved of a new run, and to stay true after
-each decision. Those are the only two ways to make a run, but a saved one isn't checked for it again.
+each decision. Those are the only two ways to make a run, but a saved one isn't checked for it
+again.
 
 **Proved for every route, and also checked at each change** (src/state.stet):
 - Only its instructor adds or removes an exercise, and nobody edits one. Only its trainee changes
@@ -232,7 +233,8 @@ needn't wait, and it's proved to lead to the same run as if it weren't.
   and runs on drawn missions are flown by the advice with an error that's within the margin.
 - When a guarded plan is offered, which plan counts as being followed, and that a demonstration,
   which skips the margins that it doesn't need, ends as a trainee's run would.
-- That a mission with no tolerance has no fields for margins, and gets the advice that it did before.
+- That a mission with no tolerance has no fields for margins, and gets the advice that it did
+  before.
 - That a run that an earlier release ended has no `achieved`.
 - That the JSON has the right figures, the rest of a debrief, that valid requests are accepted, and
   that each route uses the right access check.
