@@ -175,39 +175,44 @@ These take the formulas for period, apogee and speed gained as they are. Those a
 - An advised burn, and the total of any plan on offer, leave the reserve in the real tank, whatever
   the faults, since the known fuel never exceeds the real. Advice is never refused.
 
-These include guarded plans. They hold because each plan is flown and checked as it's made, or as a step is taken off it, and
-that check is proved right. That the search finds a plan is only tested, so "no way was found"
-doesn't prove that there's none.
+These include guarded plans. They hold because each plan is flown and checked as it's made, or as a
+step is taken off it, and that check is proved right. That the search finds a plan is only tested,
+so "no way was found" doesn't prove that there's none.
 
 **Proved of margins** (src/margin.stet, src/offer.stet, src/navigator.stet):
-- A burn's margin is the largest error, up to the tolerance, for which its trial passes both ways,
-  as does that of every smaller error. That a trial foresees what would really happen is only tested.
+- The service finds a burn's margin by trying errors of 1%, 2% and so on. The margin stops just
+  short of the first error that it judges would lose the flight, or else at the tolerance.
 - After each of a trainee's decisions, the margins of the plans on offer are worked out afresh, and
   the plans after any that's being followed are in order of margin.
 - With no tolerance, working out margins changes nothing about a run.
 
+So it isn't proved that a margin is safe to rely on. That each error is judged rightly, both weak
+and strong, and that a plan's margin is the least of its burns', are only tested.
+
 **Proved of what's shown:**
 - No reply or refusal depends on a fault that its caller didn't set, or on anything untracked about
-  a real probe, unless the caller is that run's instructor. Tracking or finishing reveals nothing
-  but what follows from the probe as it is. src/privacy.stet proves this of a briefing, of starting,
-  showing, previewing, deciding and deleting a run, of each item in a trainee's list, and of asking
-  for an exercise or a review, with their margins and choice of plan. It stops at the functions that the handlers call. The handlers
-  themselves, which runs are on a page, and the instructor's lists and demonstration are only
-  tested. Nothing checks how long a reply takes.
+  a real probe, unless the caller is that run's instructor. That includes margins and the choice of
+  plan. Tracking or finishing reveals nothing but what follows from the probe as it is.
+
+  src/privacy.stet proves this of the functions that make a briefing, that start, show, preview,
+  decide and delete a run, that make each item in a trainee's list, and that open an exercise or an
+  instructor's view of a run. The handlers that call them, which runs are on a page, and the
+  instructor's lists and demonstration are only tested. Nothing checks whether the time that a reply
+  takes gives anything away.
 - A debrief's `flown` totals are worked out from the real probe. The instructor's `actual` is the
   real probe at each turn, and it's checked on every call that the replay has the run's own faults.
   A finish that didn't coast, as none did in earlier releases, doesn't coast in `actual` either.
 - Whatever the faults, the grams and the speed in a burn's `achieved` are what the real probe used
-  and gained in that one burn, and its percentage is rounded as described (src/achieved.stet). Which
-  burns have one, and the expected gain that it's compared with, are only tested.
+  and gained in that one burn (src/achieved.stet). Of its percentage, only the rounding is proved.
+  That it compares the right two gains, and which burns have an `achieved`, are only tested.
 - A decision only leads to a debrief that says `abandoned` if it's a finish while the estimate says
   `orbiting`. That the instructor's list has the same outcome is only tested.
 - The access checks give a whole exercise only to its instructor, and a run only to its trainee or
   to the instructor of its exercise.
 
-What's said of kept plans, `actual` and `achieved` is proved of a new run, and to stay true after
-each decision. Those are the only two ways to make a run, but a saved one isn't checked for it
-again.
+What's said of plans on offer, `actual` and `achieved` is proved to hold when a run starts, and to
+stay true after each decision. It isn't checked again when a saved run is read, so it doesn't cover
+a run that an earlier release began. Such a run may offer a plan that's longer than its turns left.
 
 **Proved for every route, and also checked at each change** (src/state.stet):
 - Only its instructor adds or removes an exercise, and nobody edits one. Only its trainee changes
@@ -231,8 +236,10 @@ needn't wait, and it's proved to lead to the same run as if it weren't.
   which is tens of minutes for a 10 kg probe, and a few flights that need all 50 burns.
 - That a margin is never overstated. Margins are compared with a slow model on 500 drawn missions,
   and runs on drawn missions are flown by the advice with an error that's within the margin.
-- When a guarded plan is offered, which plan counts as being followed, and that a demonstration,
-  which skips the margins that it doesn't need, ends as a trainee's run would.
+- Which plan counts as being followed. That can be wrong when two plans begin with waits of
+  different lengths (bug 1 in REVIEWS.md).
+- When a guarded plan is offered, and that a demonstration, which skips the margins that it doesn't
+  need, ends as a trainee's run would.
 - That a mission with no tolerance has no fields for margins, and gets the advice that it did
   before.
 - That a run that an earlier release ended has no `achieved`.
@@ -240,4 +247,5 @@ needn't wait, and it's proved to lead to the same run as if it weren't.
   that each route uses the right access check.
 - That every route sends a trainee the same bytes with an untracked fault as without it.
 - That decisions survive crashes and disk faults, and that racing decisions fire once.
-- That no route puts an exercise's id in the log.
+- That an exercise's id stays out of the log on the routes that take one. It can be logged if it's
+  sent in place of a run's id (bug 2 in REVIEWS.md).
