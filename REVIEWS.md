@@ -73,3 +73,64 @@ flight.**
 - 24 trainees at once, and logging in and starting a run beside eight slow demonstrations.
 - Data that a05062d wrote: 35 finished runs read byte for byte the same, and 25 open ones were flown
   to their end.
+
+## 2027-01-09, at b67de4a
+
+A second look at the same code, so the bugs above still stand, and their numbers go on here. All of
+this was seen over HTTP, on the built server.
+
+### Bugs
+
+**4. An exercise that can be flown is refused, though its window is nearly a day long.** This is
+minor, as it's very rare: 1 of about 100,000 orbits and targets that were modelled for README.md's
+craft, and 3 of 20,000 for one that's ten times as heavy.
+- Input: `POST /exercises` with this mission, which has README.md's craft.
+
+      {"craft": {"dry_mass_g": 180000, "fuel_g": 90000, "reserve_g": 8000,
+                 "specific_impulse_s": 310, "max_burn_g": 20000},
+       "start": {"perigee_km": 200, "apogee_km": 36600, "passage_at": "2027-03-01T00:00:00Z"},
+       "target": {"min_apogee_km": 359000, "max_apogee_km": 400000},
+       "window": {"opens_at": "2027-03-02T00:00:00Z", "closes_at": "2027-03-02T22:30:00Z"},
+       "tracking_passes": 5}
+
+- Right answer: 201, with a plan. Burns of 12,611, 20,000 and 20,000 g depart at 21:58:15 with an
+  apogee of 359,053 km, and leave the reserve. NOTES.md only lets the search miss the flights that
+  README.md describes, and this is neither kind: it takes three burns, and a gram moves its
+  departure by 7 s.
+- What it did: 422 `no_fit`. It accepts the mission with a `min_apogee_km` of 358,999, and with the
+  harder 359,001. It also accepts it if the window closes at 23:00, but then offers no `lean` plan.
+  The three burns were flown in that exercise. With 12,610 g first, they fall 4 m short.
+
+### Known gaps, for the owner to decide
+
+- **The promised reply times are for one trainee at a time.** Take README.md's mission with a
+  tolerance of 10, a `max_burn_g` of 2,500, a reserve of 14,000 g, a target of 380,000 to
+  390,000 km, 100 passes, and a window from 21:00 to 21:01 on 2027-10-21. It has 30 burns, and a
+  start or a decision takes 1 s alone. With 12 trainees who never pause, on four cores, it took up
+  to 8 s. With 30, 4 of 30 starts and 8 of 130 decisions got 503, some after 30 s. On README.md's
+  own mission, with a tolerance of 3 or 10, 100 trainees each got every reply within 0.5 s.
+
+### What else was tried, with no bug found
+
+- Data from four releases that the last review didn't try (62a6d91, 50daa2a, 104e5d4 and ee9b047),
+  taken straight to this one, and through each in turn. Every exercise and finished run read byte
+  for byte the same, for its instructor too, and the open runs were flown to their end.
+- 11,736 decisions beside the builds from before tolerances and before `achieved`. The replies
+  were the same, apart from ids and `achieved`.
+- Rule 14 from the middle of a run, after faults and unadvised decisions, with an error within one
+  burn's own margin. All 6,839 flights departed, and half were of a plan that wasn't recommended.
+  Bug 1's case was left out. In 13,265 advised passes that brought no surprise, the recommended
+  margin never fell.
+- 21,466 exercises from the ends of every range, with their runs, previews and demonstrations.
+  Nothing panicked, and no decision took over 0.7 s.
+- Two gaps that README.md names. None of 790 missions that were built around a flight of 50 burns
+  was missed. A probe that had overshot unseen made a wait of 5,000 orbits about 20 µs quicker, under
+  110 µs of noise, so a trainee would learn more by scouting.
+- A member with 200 runs of 500 decisions: lists, a restart through a link, a second server on the
+  same data, and files cut short. It either kept everything or refused to start.
+- Deleting an account, with a kill straight after. Its rows go about 10 ms after the reply, or at
+  the restart. Until then, a run of its exercise can still be started.
+- Setting an exercise and making slow decisions beside 16 slow demonstrations, which stop when their
+  clients hang up.
+- An exercise's id in mistyped paths, queries, headers and bodies, none of which logged it.
+  Decisions with repeated or stray fields were refused.
