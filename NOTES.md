@@ -1,11 +1,7 @@
 # Notes
 
 ## Open questions about the spec
-- Should every burn have an `achieved`? The ticket for it names no exception, but rules 4 and 13
-  outrank it. So there's none for a burn that tracking hasn't measured by itself, and none in a run
-  that an earlier release finished.
-- Should an instructor's view and a demonstration have `achieved` for those unmeasured burns? They
-  don't, since their log is the same as the trainee's. Their `actual` has the real probe.
+None.
 
 ## Rules that must always hold
 1. Every later passage time follows from the orbit that the probe actually achieved.
@@ -57,6 +53,7 @@
   still counts as a burn.
 - A burn's `achieved` appears with the tracking or finish that follows it, if the probe made no
   other burn since its orbit was last known. Burns that are measured together never get one.
+- An instructor's view and a demonstration have the trainee's log, so no more `achieved` than that.
 - A burn that the probe ignored, since its flight had ended unseen, has an `achieved` of zeros once
   tracking or a finish has shown that.
 - A run that was over before there was `achieved` never has it. One that was still open has it for
@@ -73,7 +70,8 @@
   is following one. In a run that has no other plan, a guarded one is offered whatever its margin,
   and the advice is to fly it.
 - A decision or a preview answers within a second when plans have up to ten burns, and within ten
-  seconds at the limits. A demonstration that takes over 20 minutes gets 504.
+  seconds at the limits. Those times are for one trainee at a time. A demonstration that takes over
+  20 minutes gets 504.
 - The search for a plan may miss the few flights that README.md describes.
 - The advice is to track after every burn, but to save the last pass for aiming the last burn, and
   never to track with a turn that the plan needs. If there's no plan, and nothing to track, it's to

@@ -126,6 +126,9 @@ known how many of the other 74 have a plan that would.
 found took 0.6 s with plans of ten burns, and 4 s with 50. A demonstration plans again after each
 surprise, so hundreds of faults on a 50-burn mission can take minutes, and it's stopped after 20.
 
+Those times are for one trainee at a time. A class that flies a mission of dozens of burns with a
+tolerance can get 503, as thirty trainees did.
+
 ## Routes
 
 | Route | Who | What for |
