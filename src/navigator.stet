@@ -5,7 +5,7 @@ import ./budget { Budget }
 import ./margin { Outlook }
 import ./mission { Mission }
 import ./offer
-import ./plan { Plan, Step }
+import ./plan { Plan, Step, Style }
 import ./planner
 import ./probe { Probe }
 
@@ -63,6 +63,10 @@ pub spec fn Navigator.has_current_margins(self) -> Bool {
   (every plan in @plans { outlook.has_rated(plan) }) and every i in staying + 1..@plans.size {
     @plans[i - 1].margin(outlook.tolerance) >= @plans[i].margin(outlook.tolerance)
   }
+}
+
+spec fn Navigator.recommends(self, style: Style, steps: [Step]) -> Bool {
+  @plans.first() is some(plan) and plan.style == style and plan.steps == steps
 }
 
 pub fn Navigator.new(mission: Mission) -> Navigator {
@@ -138,6 +142,16 @@ pub fn Navigator.refusal(self, decision: Decision) -> Refusal? {
 pub fn Navigator.after_step(take self, step: Step, detail: Detail = :everything) -> Navigator {
   claim result.has_plans_that_depart()
   claim if detail is :everything { result.has_current_margins() }
+
+  // A plan's whole first step takes it up, unless one that's listed before it has the same.
+  claim every i, chosen in @plans {
+    if @has_plans_that_depart()
+        and chosen.steps.size > 1
+        and chosen.steps[0] == step
+        and (every earlier in @plans[..i] { earlier.steps[0] != step }) {
+      result.is_following and result.recommends(chosen.style, chosen.steps[1..])
+    }
+  }
 
   estimate = step.forecast(@mission, @estimate)
   is_confirmed = @is_confirmed and step is :wait(_)

@@ -29,6 +29,52 @@ test "a plan that's taken up stays first, whatever its margin, until tracking br
     == if thrust_percent == 100 { (:phased, 0) } else { (:direct, 1) }
 }
 
+// What's left of the plan that this step takes up or keeps, in README.md's words.
+fn slowly_followed(plans: [Plan], step: Step) -> Plan? {
+  for plan in plans {
+    if plan.steps[0] == step { return Plan { ..plan, steps: plan.steps[1..] } }
+  }
+
+  for plan in plans {
+    if (plan.steps[0], step) is (:wait(planned), :wait(waited)) and waited < planned {
+      return Plan { ..plan, steps: [Step.wait(planned - waited)] + plan.steps[1..] }
+    }
+  }
+
+  none
+}
+
+// Half of the missions have no tolerance. The trainee changes plans at random.
+test "whichever plan's first step is flown, or part of a wait, the advice is then along it" {
+  set_time_limit(120s)
+  var rng = random.new(2), shorter_waits = 0
+  for _ in 0..200 {
+    var mission = drawn_mission(edit rng)
+    if rng.chance(0.5) { mission.craft.thrust_tolerance_percent = none }
+    var navigator = Navigator(Mission { ..mission, tracking_passes: 0 })
+    while rng.choice(navigator.plans) is some(chosen) {
+      step: Step = match chosen.steps[0] {
+        :wait(orbits) if rng.chance(0.3) => :wait(rng.between(1, orbits))
+        whole => whole
+      }
+
+      rest = slowly_followed(navigator.plans, step) else panic("it's a plan's step")
+      if navigator.plans[0].steps[0] is :wait(_)
+          and step is :wait(_)
+          and rest.style != navigator.plans[0].style {
+        shorter_waits += 1
+      }
+
+      navigator = navigator.after_step(step)
+      next = rest.steps.first() else break
+      expect navigator.plans[0].style == rest.style and navigator.plans[0].steps == rest.steps
+      expect advice.advice(navigator)?.decision == :fly(next)
+    }
+  }
+
+  expect shorter_waits > 20
+}
+
 // A trainee who takes up any plan or none, and tracks when they like.
 test "plans are listed by margin, after the one that's being followed" {
   set_time_limit(120s)
@@ -59,7 +105,7 @@ test "plans are listed by margin, after the one that's being followed" {
       } else {
         step = if rng.chance(0.7) { chosen.steps[0] } else { Step.burn(rng.between(1, 5_000)) }
         run = run.after(:fly(step)) catch _ { break }
-        followed = before.plans.filter_map(plan => plan.after(step)).first()
+        followed = slowly_followed(before.plans, step)
       }
     }
   }
