@@ -29,6 +29,8 @@ None.
     plans are in the order of their styles.
 17. The figures in a burn's `achieved` are exactly what the real probe did in that one burn. They're
     never a forecast or a guess.
+18. A trainee who flies a plan's whole first step is then advised along that plan, unless one listed
+    before it began with the very same step.
 
 ## Other rules that a user would notice
 - There are no roles. Any member may set exercises, and may fly one as often as they like if they
@@ -64,7 +66,7 @@ None.
   exercise is only accepted if it has a plan of a style other than `guarded`.
 - A plan's margins suppose that it's the recommended one, so its own steps decide when the advice
   would track. They're worked out again after each decision.
-- A trainee is following a plan if their last burn or wait was its next step, and tracking has
+- A trainee is following a plan if their last burn or wait took it up or kept it, and tracking has
   brought no surprise since. If they aren't following one, all of the plans are listed by margin.
 - There's one plan of each style at most, so no other guarded plan is looked for while the trainee
   is following one. In a run that has no other plan, a guarded one is offered whatever its margin,

@@ -71,10 +71,14 @@ Each decision names its `turn`, so none can fire twice. The reply is the run, wh
 - `advice`: the decision that the service would take, ready to send back, and the reason.
 - `plans`: ways to depart from here without the reserve, with the recommended one first. `direct`
   has the fewest burns to the middle of the band, `phased` spreads that fuel over one more passage,
-  and `lean` uses the least fuel. `coasting`, the last resort, departs with no last burn. To take
-  up a plan, fly its first step. If two begin alike, the one that's listed first is taken.
+  and `lean` uses the least fuel. `coasting`, the last resort, departs with no last burn.
 - `debrief`, once `is_over`: the outcome, fuel, burns, apogee and departure beside the reference's.
 - `log`: each decision, what was known after it, and how a burn really did.
+
+A burn or a wait that's the whole first step of a plan on offer takes up that plan, or the first
+listed if several begin so. Only if there's none does part of a wait keep a plan, which is the first
+listed that begins with a longer wait and has a turn to spare. What's left of the plan then comes
+first, and the advice follows it. That's so on every mission, with or without a tolerance.
 
 Once tracking or a finish has measured a burn, its entry in the log has `achieved`:
 - `fuel_g`: the whole grams that it really used.
@@ -175,6 +179,8 @@ These take the formulas for period, apogee and speed gained as they are. Those a
   that's shown for a plan on offer is in the window.
 - Every plan on offer fits in the turns that the run has left. While there's a plan, the advice is
   its next step, or to track with a turn that it can spare.
+- After a plan's whole first step, the rest of that plan is the recommended one, unless a plan that
+  was listed before it began with the same step.
 - An advised burn, and the total of any plan on offer, leave the reserve in the real tank, whatever
   the faults, since the known fuel never exceeds the real. Advice is never refused.
 
@@ -239,8 +245,7 @@ needn't wait, and it's proved to lead to the same run as if it weren't.
   which is tens of minutes for a 10 kg probe, and a few flights that need all 50 burns.
 - That a margin is never overstated. Margins are compared with a slow model on 500 drawn missions,
   and runs on drawn missions are flown by the advice with an error that's within the margin.
-- Which plan counts as being followed. That can be wrong when two plans begin with waits of
-  different lengths (bug 1 in REVIEWS.md).
+- Which plan is kept by part of a wait, and that tracking with no surprise keeps a plan first.
 - When a guarded plan is offered, and that a demonstration, which skips the margins that it doesn't
   need, ends as a trainee's run would.
 - That a mission with no tolerance has no fields for margins, and gets the advice that it did

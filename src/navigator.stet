@@ -178,17 +178,31 @@ fn Navigator.plans_after(self, step: Step, estimate: Probe) -> (List<Plan>, Bool
       and @has_turn_to_spare(plan)
   }
 
-  fresh = @fresh_plans(estimate)
-  for plan in @plans {
-    if plan.after(step) is some(rest)
-        and @has_turn_to_spare(rest)
-        and rest.is_sound(@mission, estimate) {
-      others = fresh.filter(other => other.style != rest.style and other.steps != rest.steps)
-      return ([rest] + others, true)
-    }
+  claim if @has_plans_that_depart()
+      and step.known_flown(@mission, @estimate, []) == estimate
+      and @plans.first_where(plan => plan.steps[0] == step) is some(plan)
+      and plan.steps.size > 1 {
+    result.1 and result.0.first() == Plan { ..plan, steps: plan.steps[1..] }
   }
 
-  (fresh, false)
+  // Part of a wait only keeps a plan if it's no plan's whole first step.
+  followed = match @plans.first_where(plan => plan.steps[0] == step) {
+    some(chosen) => {
+      proof plan.the_rest_is_sound(chosen, @mission, @estimate, estimate)
+      @rest_of(chosen, step, estimate)
+    }
+    none => @plans.filter_map(plan => @rest_of(plan, step, estimate)).first()
+  }
+
+  fresh = @fresh_plans(estimate)
+  rest = followed else return (fresh, false)
+  ([rest] + fresh.filter(other => other.style != rest.style and other.steps != rest.steps), true)
+}
+
+// What's left of the plan once this step has led to `from`, if that can still be flown.
+fn Navigator.rest_of(self, plan: Plan, step: Step, from: Probe) -> Plan? {
+  rest = try plan.after(step)
+  if @has_turn_to_spare(rest) and rest.is_sound(@mission, from) { rest } else { none }
 }
 
 // New plans, for when the decision that's being made has led to `from`.

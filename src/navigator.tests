@@ -44,31 +44,32 @@ fn slowly_followed(plans: [Plan], step: Step) -> Plan? {
   none
 }
 
-// Half of the missions have no tolerance. The trainee changes plans at random.
+// A strong engine makes plans begin with waits. Most of the missions have no tolerance, and the
+// trainee never tracks, and changes plans at random.
 test "whichever plan's first step is flown, or part of a wait, the advice is then along it" {
   set_time_limit(120s)
   var rng = random.new(2), shorter_waits = 0
-  for _ in 0..200 {
-    var mission = drawn_mission(edit rng)
-    if rng.chance(0.5) { mission.craft.thrust_tolerance_percent = none }
-    var navigator = Navigator(Mission { ..mission, tracking_passes: 0 })
+  for _ in 0..10_000 {
+    var mission = Mission { ..drawn_mission(edit rng), tracking_passes: 0 }
+    mission.craft.max_burn_g = rng.between(20_000, 70_000)
+    if rng.chance(0.99) { mission.craft.thrust_tolerance_percent = none }
+    var navigator = Navigator(mission)
     while rng.choice(navigator.plans) is some(chosen) {
-      step: Step = match chosen.steps[0] {
-        :wait(orbits) if rng.chance(0.3) => :wait(rng.between(1, orbits))
-        whole => whole
+      var steps = navigator.plans.map(plan => plan.steps[0])
+      if steps[0] is :wait(orbits) {
+        shorter_waits += steps.count(step => step is :wait(fewer) and fewer < orbits)
+        steps.push(:wait(rng.between(1, orbits)))
       }
 
-      rest = slowly_followed(navigator.plans, step) else panic("it's a plan's step")
-      if navigator.plans[0].steps[0] is :wait(_)
-          and step is :wait(_)
-          and rest.style != navigator.plans[0].style {
-        shorter_waits += 1
+      for step in steps {
+        rest = slowly_followed(navigator.plans, step) else panic("it's a plan's step")
+        next = rest.steps.first() else continue
+        after = navigator.after_step(step)
+        expect after.plans[0].style == rest.style and after.plans[0].steps == rest.steps
+        expect advice.advice(after)?.decision == :fly(next)
       }
 
-      navigator = navigator.after_step(step)
-      next = rest.steps.first() else break
-      expect navigator.plans[0].style == rest.style and navigator.plans[0].steps == rest.steps
-      expect advice.advice(navigator)?.decision == :fly(next)
+      navigator = navigator.after_step(chosen.steps[0])
     }
   }
 

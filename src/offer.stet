@@ -11,7 +11,10 @@ pub fn ranked(outlook: Outlook, given: [Plan], staying: Int) -> List<Plan> {
   }
 
   claim every plan in result { outlook.has_rated(plan) }
-  claim every i in 0..staying { result[i].steps == given[i].steps }
+  claim every i in 0..staying {
+    result[i].style == given[i].style and result[i].steps == given[i].steps
+  }
+
   claim every i in staying + 1..result.size {
     result[i - 1].margin(outlook.tolerance) >= result[i].margin(outlook.tolerance)
   }

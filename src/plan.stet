@@ -92,6 +92,20 @@ proof fn no_step_follows_the_end(steps: [Step], count: Int, mission: Mission, fr
   }
 }
 
+proof fn the_rest_ends_alike(steps: [Step], mission: Mission, from: Probe, next: Probe) {
+  require not steps.is_empty()
+  claim if end_of(steps, mission, from) is some(end)
+      and steps[0].known_flown(mission, from, []) == next {
+    from.phase is :orbiting
+      and (steps.size == 1 or next.phase is :orbiting)
+      and end_of(steps[1..], mission, next) == end
+  }
+
+  if steps.size > 1 {
+    the_rest_ends_alike(steps[..steps.size - 1], mission, from, next)
+  }
+}
+
 // Whether a sound engine can fly every step without the reserve, and departs at the last.
 pub fn Plan.is_sound(self, mission: Mission, from: Probe) -> Bool {
   claim result
@@ -111,4 +125,17 @@ pub fn Plan.is_sound(self, mission: Mission, from: Probe) -> Bool {
   }
 
   probe.phase is :departed
+}
+
+// A sound plan's first step leaves a sound plan, unless it was the last.
+pub proof fn the_rest_is_sound(plan: Plan, mission: Mission, from: Probe, next: Probe) {
+  require plan.is_within_limits(mission, from)
+  claim if plan.departs(mission, from)
+      and plan.steps.size > 1
+      and plan.steps[0].known_flown(mission, from, []) == next {
+    rest = Plan { ..plan, steps: plan.steps[1..] }
+    next.phase is :orbiting and rest.is_within_limits(mission, next) and rest.departs(mission, next)
+  }
+
+  the_rest_ends_alike(plan.steps, mission, from, next)
 }
