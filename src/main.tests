@@ -949,6 +949,20 @@ test "a trainee who tries to delete an exercise doesn't put its id in the log" w
   })
 }
 
+test "an exercise's id that's sent in place of a run's is refused, and isn't logged"
+    with scenarios {
+  in_class((_, bo, exercise, _) => {
+    since = checkpoint()
+    expect decide(bo, exercise, 1, track).status() == 404
+    expect bo.post("/runs/{exercise}/decisions", `{}`).status() == 400
+    expect bo.delete("/runs/{exercise}").status() == 404
+    expect bo.get("/runs/{exercise}").status() == 404
+    expect bo.get("/runs/{exercise}/preview?fuel_g=100").status() == 404
+    wait(1m)
+    expect not since.was_logged(exercise)
+  })
+}
+
 // It's a private link. A run's id isn't, so this leaves out the routes whose paths take that.
 test "no route puts an exercise's id in the log, whoever calls it" with scenarios {
   in_class((ann, bo, exercise, _) => {
