@@ -963,23 +963,59 @@ test "an exercise's id that's sent in place of a run's is refused, and isn't log
   })
 }
 
-// It's a private link. A run's id isn't, so this leaves out the routes whose paths take that.
-test "no route puts an exercise's id in the log, whoever calls it" with scenarios {
-  in_class((ann, bo, exercise, _) => {
-    since = checkpoint()
-    run = start_run(bo, exercise)
-    for caller in [anonymous(), bo, ann] {
-      for (method, pattern) in served_routes() {
-        if not pattern.contains(":") or pattern.starts_with("/runs/") { continue }
-        for path in fill_in_path(pattern, [exercise]) { _ = caller.call(method, path, "") }
-      }
-    }
+const headers_to_try: List<Text> = [
+  "authorization",
+  "cookie",
+  "idempotency-key",
+  "origin",
+  "referer",
+  "user-agent",
+  "x-forwarded-for",
+  "x-request-id",
+]
 
-    expect decide(bo, run, 1, full_burn).status() == 200
-    wait(1m)
-    expect since.places_reached(run) == [:log]
-    expect since.places_reached(exercise) == []
-  })
+// Calls a route with this id in each part of a request that a caller can fill in.
+fn send_everywhere(caller: TestClient, method: Str, path: Str, id: Str) {
+  for body in [
+    "",
+    "\{\"{id}\":\"{id}\"}",
+    "\{\"exercise_id\":\"{id}\"}",
+    "\{\"name\":\"{id}\",\"password\":\"{id}\"}",
+    "\{\"turn\":1,\"decision\":{track}}",
+    "\{\"turn\":1,\"decision\":\{\"action\":\"{id}\"}}",
+    exercise_body(title: id),
+  ] {
+    _ = caller.call(method, path, body)
+  }
+
+  for more in ["/{id}", "?from={id}&fuel_g={id}&{id}"] {
+    _ = caller.call(method, "{path}{more}", "")
+  }
+
+  for name in headers_to_try { _ = caller.with_header(name, id).call(method, path, "") }
+  _ = caller.with_host("{id}.example.com").call(method, path, "")
+}
+
+// It's a private link. Each route gets a server of its own, since some end a session or an account.
+test "no route puts an exercise's id in the log, whoever sends it and wherever" with scenarios {
+  set_time_limit(5m)
+  var routes = List<(Text, Text)>()
+  with_server(() => routes = served_routes())
+  for (method, pattern) in routes {
+    in_class((ann, bo, exercise, _) => {
+      since = checkpoint()
+      run = start_run(bo, exercise)
+      for caller in [anonymous(), bo, ann] {
+        for path in fill_in_path(pattern, [exercise, run]) {
+          send_everywhere(caller, method, path, exercise)
+        }
+      }
+
+      wait(1m)
+      expect since.was_logged("POST /runs")
+      expect since.places_reached(exercise) == []
+    })
+  }
 }
 
 // Creates one customer, which here is a single member. The next tests find each route by
