@@ -15,7 +15,7 @@ None.
 8. Every plan on offer can be flown in the turns that are left, and departs in the window, if the
    estimate is right and the engine is sound.
 9. A debrief, and the instructor's `actual`, are of the real probe.
-10. An exercise's id is a private link, and never reaches the log.
+10. An exercise's id is a private link, and never reaches the log, wherever it's sent.
 11. A run is `abandoned` only if its trainee finished while their estimate said that the probe was
     still orbiting, or finished it under a release in which no finish coasted.
 12. Every passage time in a finish's coast follows from the orbit that was actually achieved, and
@@ -37,6 +37,7 @@ None.
   have its id.
 - An exercise can't be edited, and its id can only be withdrawn by deleting it. Deleting it, or its
   instructor's account, stops new runs, but trainees keep theirs.
+- The server's log says who called which route, but not on which run or exercise.
 - This is a rehearsal, and isn't graded. A trainee may fly an exercise again and delete their runs,
   even to scout its faults. A run that they delete is gone for the instructor too.
 - The window bounds the passage at which the probe departs. The Moon itself isn't modelled.

@@ -255,5 +255,5 @@ needn't wait, and it's proved to lead to the same run as if it weren't.
   that each route uses the right access check.
 - That every route sends a trainee the same bytes with an untracked fault as without it.
 - That decisions survive crashes and disk faults, and that racing decisions fire once.
-- That an exercise's id stays out of the log on the routes that take one. It can be logged if it's
-  sent in place of a run's id (bug 2 in REVIEWS.md).
+- That an exercise's id stays out of the log, on every route, whether it's sent in the path, the
+  query, the body or a header.

@@ -34,14 +34,14 @@ claim never uses private_rows.read_as except [
 // Finishing a copy of a run would reveal its real probe, so only these may carry out a decision.
 claim never uses run.Run.after except [trainee.prepare_decision, trainee.decide, advice.follow]
 
+// No route has `logged_params`. A caller can send an exercise's id in place of any parameter, and
+// any member who read it in the log could fly the exercise.
 fn add_routes(edit router: http.Router<Text>) {
   accounts.add_routes(edit router)
   exercises.add_routes(edit router)
   supervision.add_routes(edit router)
   router.health("/healthz", () => true)
-
-  // The log shows a run's id. It mustn't show an exercise's, which lets any member fly it.
-  router.with(http.Options { logged_params: ["id"] }, group => runs.add_routes(edit group))
+  runs.add_routes(edit router)
 }
 
 fn sign_in(request: http.SignInRequest) -> auth.SignIn<Text> {
