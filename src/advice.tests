@@ -1,6 +1,7 @@
 import random
 import ./mission { Craft, Start, Target, Window }
-import ./samples { at, drawn_mission, lunar_mission, with_tolerance }
+import ./probe { Probe }
+import ./samples { at, drawn_mission, lunar_mission, mission_at_an_edge, with_tolerance }
 
 fn decisions(navigator: Navigator) -> List<Decision> { navigator.log.map(entry => entry.decision) }
 
@@ -58,6 +59,16 @@ test "the advice isn't to give up while one burn and a coast would still depart"
 
   dud = Fault { burn: 1, duration_percent: 0 }
   expect follow(mission, [dud]).navigator.estimate.phase == :departed
+}
+
+// The run starts an orbit sooner, so the dud leaves it just where that mission starts.
+test "the advice isn't to give up while a gram more than the least would still depart" {
+  var mission = mission_at_an_edge()
+  mission.start.passage_at -= Probe.parked(mission).ellipse(mission)?.period else panic("it orbits")
+  dud = Fault { burn: 1, duration_percent: 0 }
+  var run = Run(mission, [dud]).after(:fly(:burn(20_000))).after(:track)
+  while advice(run.navigator) is some(next) { run = run.after(next.decision) }
+  expect run.navigator.estimate.phase == :departed
 }
 
 test "a trainee who takes up another plan is kept on it" {

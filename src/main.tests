@@ -10,7 +10,7 @@ import server/scenarios {
 import server/two_worlds
 import ./mission { Craft, Fault, Mission, Target, Window }
 import ./navigator { Navigator }
-import ./samples { at, lunar_mission, with_tolerance }
+import ./samples { at, lunar_mission, mission_at_an_edge, with_tolerance }
 
 fn with_server(scenario: fn()) { scenarios.run(main, scenario) }
 
@@ -753,6 +753,36 @@ test "of different burns that are planned at once for one turn, one fires as it 
     fired = replies.find_where(reply => reply.status() == 200) else panic("one did")
     expect replies[fired].int_at("estimate.fuel_g") == 71_000 - fired
     expect bo.get("/runs/{run}").body == replies[fired].body
+  })
+}
+
+test "an exercise that takes a gram more in three burns than in one is accepted, and can be flown"
+    with scenarios {
+  mission = mission_at_an_edge(each("2027-03-02T22:30:00Z", "2027-03-02T21:58:15.939Z"))
+  with_server(() => {
+    (ann, bo) = (sign_up("ann"), sign_up("bo"))
+    created = ann.post("/exercises", body_for(mission))
+    expect created.status() == 201
+    expect follow_advice(bo, start_run(bo, created.text_at("id"))).text_at("debrief.flown.outcome")
+      == "departed"
+
+    run = start_run(bo, created.text_at("id"))
+    for i, fuel_g in [12_611, 20_000, 20_000] { _ = decide(bo, run, i + 1, burn_of(fuel_g)) }
+    end = decide(bo, run, 4, finish)
+    expect end.text_at("debrief.flown.departed_at") == "2027-03-02T21:58:15.939Z"
+    expect end.json_at("debrief.flown.apogee_km") == "359052.966"
+  })
+}
+
+test "with a longer window that exercise has a lean plan too, and with a shorter it's too late"
+    with scenarios {
+  with_server(() => {
+    (ann, bo) = (sign_up("ann"), sign_up("bo"))
+    refused = ann.post("/exercises", body_for(mission_at_an_edge("2027-03-02T21:58:00Z")))
+    expect refused.status() == 422 and refused.text_at("error") == "too_late"
+
+    offer = bo.get("/runs/{run_of(ann, bo, mission_at_an_edge("2027-03-02T23:00:00Z"))}")
+    expect styles(offer) == ["direct", "lean"] and offer.int_at("plans.1.fuel_g") <= 52_611
   })
 }
 

@@ -25,7 +25,18 @@ pub fn with_tolerance(percent: Tolerance, mission: Mission = lunar_mission()) ->
   Mission { ..mission, craft: Craft { ..mission.craft, thrust_tolerance_percent: percent } }
 }
 
-// A mission in the style of the one above, with a tolerance. Not all of them can be planned.
+// One burn of 52,610 g would just reach its target, but as three burns that falls 4 m short.
+pub fn mission_at_an_edge(closes_at: Str = "2027-03-02T22:30:00Z") -> Mission {
+  base = lunar_mission()
+  Mission {
+    ..base,
+    start: Start { ..base.start, perigee_km: 200, apogee_km: 36_600 },
+    target: Target { min_apogee_km: 359_000, max_apogee_km: 400_000 },
+    window: Window { opens_at: at("2027-03-02T00:00:00Z"), closes_at: at(closes_at) },
+  }
+}
+
+// A mission in the style of the first one, with a tolerance. Not all of them can be planned.
 pub fn drawn_mission(edit rng: random.Rng) -> Mission {
   base = lunar_mission()
   opens_at = base.start.passage_at + 1h * rng.between(100, 900)
