@@ -164,6 +164,84 @@ test "if some flight can recover from a high orbit, the planner finds a plan" {
   expect missed.is_empty()
 }
 
+// Burns this much fuel in as few burns as it takes, with the odd one first or last. Returns the
+// probe, and the time of its last burn.
+fn after_burning(mission: Mission, from: Probe, grams: Int, is_odd_first: Bool) -> (Probe, Moment) {
+  full = mission.craft.max_burn_g
+  var probe = from, last_at = from.passage_at, left = grams
+  while left > 0 {
+    burn = if is_odd_first { (left - 1) % full + 1 } else { min(left, full) }
+    (left, last_at) = (left - burn, probe.passage_at)
+    probe = probe.after_burn(mission, burn, [])
+  }
+
+  (probe, last_at)
+}
+
+fn apogee_m(mission: Mission, probe: Probe) -> Int {
+  probe.ellipse(mission)?.apogee_km.units else panic("it's still in orbit")
+}
+
+// The quickest or the slowest flight that there is, from the start or the middle of a run. Its
+// target has an edge within metres of where it ends, or of where a gram less or more would.
+fn flight_at_an_edge(seed: u32, is_quickest: Bool) -> (Mission, Probe) {
+  var rng = random.new(seed)
+  base = lunar_mission()
+  mass_g = 180_000 * rng.between(1, 50)
+  craft = Craft { ..base.craft, dry_mass_g: mass_g, fuel_g: mass_g, max_burn_g: mass_g }
+  start = Start { ..base.start, apogee_km: rng.between(200_000, 300_000) }
+  var free = open_ended(Mission { ..base, craft, start }), from = Probe.parked(free)
+  free.craft.specific_impulse_s = rng.between(100, 310)
+  if rng.chance(0.5) { from = from.after_burn(free, 100, []) }
+  var grams = Search { mission: free, from }.fuel_to_reach(Km(rng.between(350_000, 450_000)))
+  free.craft.max_burn_g = grams * 10 / rng.between(15, 60)
+
+  var edge_km = 0
+  loop {
+    reached_m = apogee_m(free, after_burning(free, from, grams, is_quickest).0)
+    edge_km = (reached_m + 500) / 1000
+    if (reached_m - 1000 * edge_km).abs() <= 8 {
+      if is_quickest and reached_m < 1000 * edge_km { grams += 1 }
+      if not is_quickest { grams -= 1 }
+      break
+    }
+
+    grams += 1
+  }
+
+  (end, last_at) = after_burning(free, from, grams, is_quickest)
+  (reached_km, more_km) = (apogee_m(free, end) / 1000, rng.between(1, 9_000))
+  mission = if is_quickest {
+    Mission {
+      ..free,
+      craft: Craft { ..free.craft, reserve_g: end.fuel_g - rng.below(2) * 5_000 },
+      target: Target { min_apogee_km: edge_km, max_apogee_km: reached_km + more_km },
+      window: Window { opens_at: last_at - 1h, closes_at: last_at + 1h * rng.below(2) },
+    }
+  } else {
+    Mission {
+      ..free,
+      target: Target { min_apogee_km: reached_km - more_km, max_apogee_km: edge_km },
+      window: Window { opens_at: end.passage_at, closes_at: end.passage_at + 1h },
+    }
+  }
+
+  (mission, from)
+}
+
+test "if some flight ends at the very edge of the target, the planner finds a plan" {
+  set_time_limit(120s)
+  var missed = List<(Int, Bool)>()
+  for seed in 0..500 {
+    for is_quickest in [true, false] {
+      (mission, from) = flight_at_an_edge(u32(seed), is_quickest)
+      if plans(mission, from).is_empty() { missed.push((seed, is_quickest)) }
+    }
+  }
+
+  expect missed.is_empty()
+}
+
 test "guessing at the crossing finds the notch that halving does" {
   var rng = random.new(1), between = 0
   for seed in 0..1_000 {
