@@ -4,14 +4,20 @@
 // to set the time of departure. Big burns first make the orbits on the way long, and big burns
 // last make them short. Waiting adds whole orbits. The search only proposes, and `Plan.is_sound`
 // decides.
+//
+// That's only nearly so, since each burn's speed is rounded. The search goes by the speed that the
+// fuel would give in one burn, and the *drift* is how much faster the plan's own burns leave it.
 import ./mission { BurnGrams, Mission }
-import ./orbit { Ellipse, Km, Speed }
+import ./orbit { Km, Speed }
 import ./plan { Plan, Step, Style, most_burns, spare_fuel_g }
 import ./probe { Orbits, Probe }
 
 // One gram can move a departure by minutes, and so step over a very short window. The search then
 // tries another number of waits, up to this many times.
 const most_tries = 64
+
+// The speed of each of 50 burns, and of their total, is rounded by half a millionth at most.
+const most_drift: Speed = 0.000_026
 
 // Sound plans, with the one that we recommend first. No two have the same steps.
 pub fn plans(mission: Mission, from: Probe) -> List<Plan> {
@@ -39,7 +45,7 @@ fn Search.plans_until(edit self, most_steps: Int) -> List<Plan> {
 
   if @from.phase is not :orbiting { return [] }
   @work += 3 * most_halvings * formula_work
-  (least, most) = @fuel_range() else return []
+  (least, most) = @fuel_range() else return @plans_by_drift()
   target = @mission.target
   middle_km = Km(target.min_apogee_km + target.max_apogee_km).div(2, :down)
   middle = min(@fuel_to_reach(middle_km), most)
@@ -49,7 +55,7 @@ fn Search.plans_until(edit self, most_steps: Int) -> List<Plan> {
     plan = match style {
       :direct => @spread(style, middle, extra: 0)
       :phased => @spread(style, middle, extra: 1)
-      else => @spread(style, least, extra: 0) else @spread(style, least, extra: 1)
+      else => @despite_drift(style, least, most)
     }
 
     if plan is some(new) and not found.any(known => known.steps == new.steps) {
@@ -58,8 +64,41 @@ fn Search.plans_until(edit self, most_steps: Int) -> List<Plan> {
     }
   }
 
-  if found.is_empty() and @coasting(least, most) is some(plan) { found.push(plan) }
-  found
+  if found.is_empty() and @despite_drift(:coasting, least, most) is some(plan) { found.push(plan) }
+  if found.is_empty() { @plans_by_drift() } else { found }
+}
+
+// Lean and coasting plans go to the edges of the target, where the drift can take them off it. If
+// that loses one, this tries again with the range of fuel that allows for it.
+fn Search.despite_drift(edit self, style: Style, least: Int, most: Int) -> Plan? {
+  claim if result is some(plan) {
+    plan.is_within_limits(@mission, @from) and plan.departs(@mission, @from)
+  }
+
+  var low = least, high = most
+  loop {
+    @losing_drift = none
+    found = if style is :lean { @lean(low) } else { @coasting(low, high) }
+    if found is some(plan) { return plan }
+    drift = try @losing_drift
+    raised = @fuel_to_reach(@target_floor(), drift).clamp(low, high)
+    lowered = (@fuel_to_reach(@above_target(), drift) - 1).clamp(raised, high)
+    if (raised, lowered) == (low, high) { return none }
+    (low, high) = (raised, lowered)
+  }
+}
+
+// The drift can also carry a gram less than the least onto the target. That only matters where the
+// least takes too much fuel, too many burns or too long, or is itself above the target.
+fn Search.plans_by_drift(edit self) -> List<Plan> {
+  claim every plan in result {
+    plan.is_within_limits(@mission, @from) and plan.departs(@mission, @from)
+  }
+
+  grams = @fuel_to_reach(@target_floor()) - 1
+  if grams < 0 or not @reaches(@target_floor(), grams, most_drift) { return [] }
+  if @fuel_range() is not none and obstacle(@mission, @from) is :no_fit { return [] }
+  if @lean(grams) is some(plan) { [plan] } else { [] }
 }
 
 // Why `plans` found nothing for a probe that's still orbiting.
@@ -72,7 +111,7 @@ pub table Obstacle | explanation: Literal {
 
 pub fn obstacle(mission: Mission, from: Probe) -> Obstacle {
   search = Search { mission, from }
-  least = search.fuel_to_reach(Km(mission.target.min_apogee_km))
+  least = search.fuel_to_reach(search.target_floor())
   if least > spare_fuel_g(mission, from) { return :not_enough_fuel }
   burns = search.fewest_burns(least)
   if burns > most_burns { return :too_many_burns }
@@ -82,8 +121,9 @@ pub fn obstacle(mission: Mission, from: Probe) -> Obstacle {
 }
 
 // One search can cost a thousand times another, so `work` counts it for a caller that makes many.
-// Its unit is a few instructions.
-pub data Search { mission: Mission, from: Probe, work: Int = 0 }
+// Its unit is a few instructions. `losing_drift` is that of the last plan that was tried and was in
+// time, but off target.
+pub data Search { mission: Mission, from: Probe, work: Int = 0, losing_drift: Speed? = none }
 
 // What it costs to work out an orbit, and the most of those that it takes to settle on a gram.
 pub const formula_work = 25
@@ -113,26 +153,45 @@ pub fn Search.speed_after(self, grams: Int) -> Speed {
   @from.speed + @from.speed_gained(@mission, grams)
 }
 
-fn Search.ellipse_after(self, grams: Int) -> Ellipse? {
-  orbit.ellipse(@mission.start.perigee_km, @speed_after(grams))
+// The speed after each passage, if the totals are taken to have no drift.
+fn Search.speeds(self, totals: [Int]) -> List<Speed> { totals.map(total => @speed_after(total)) }
+
+// The speed after each passage, just as the burns would leave it.
+fn Search.flown_speeds(self, totals: [Int]) -> List<Speed> {
+  craft = @mission.craft
+  var speed = @from.speed, burned = 0
+  totals.map(total => {
+    mass_g = craft.dry_mass_g + @from.fuel_g - burned
+    speed += orbit.delta_v(craft.specific_impulse_s, mass_g, total - burned, 100)
+    burned = total
+    speed
+  })
 }
 
-pub fn Search.period_after(self, grams: Int) -> Duration {
-  @ellipse_after(grams)?.period else panic("the search stays at or below the target")
+fn Search.period_at(self, speed: Speed) -> Duration {
+  orbit.ellipse(@mission.start.perigee_km, speed)?.period
+    else panic("the search stays at or below the target")
+}
+
+pub fn Search.period_after(self, grams: Int) -> Duration { @period_at(@speed_after(grams)) }
+
+// The lowest apogee that's on target, and the lowest that's above it.
+fn Search.target_floor(self) -> Km { Km(@mission.target.min_apogee_km) }
+fn Search.above_target(self) -> Km { Km(@mission.target.max_apogee_km) + 0.001 }
+
+fn Search.reaches(self, apogee_km: Km, grams: Int, drift: Speed) -> Bool {
+  path = orbit.ellipse(@mission.start.perigee_km, @speed_after(grams) + drift) else return true
+  path.apogee_km >= apogee_km
 }
 
 // The least fuel that lifts the apogee this high, or a gram more than is spare if none does.
-fn Search.fuel_to_reach(self, apogee_km: Km) -> Int {
-  first_that(spare_fuel_g(@mission, @from), grams => {
-    path = @ellipse_after(grams) else return true
-    path.apogee_km >= apogee_km
-  })
+fn Search.fuel_to_reach(self, apogee_km: Km, drift: Speed = 0) -> Int {
+  first_that(spare_fuel_g(@mission, @from), grams => @reaches(apogee_km, grams, drift))
 }
 
 // The least and the most spare fuel that put the apogee on target.
 pub fn Search.fuel_range(self) -> (Int, Int)? {
-  least = @fuel_to_reach(Km(@mission.target.min_apogee_km))
-  most = @fuel_to_reach(Km(@mission.target.max_apogee_km) + 0.001) - 1
+  (least, most) = (@fuel_to_reach(@target_floor()), @fuel_to_reach(@above_target()) - 1)
   if least <= most { (least, most) } else { none }
 }
 
@@ -157,6 +216,14 @@ fn Search.spread(edit self, style: Style, grams: Int, extra: Int) -> Plan? {
   passages = @fewest_burns(grams) + extra
   if passages > most_burns { return none }
   @fit(style, @split(grams, grams, passages))
+}
+
+fn Search.lean(edit self, grams: Int) -> Plan? {
+  claim if result is some(plan) {
+    plan.is_within_limits(@mission, @from) and plan.departs(@mission, @from)
+  }
+
+  @spread(:lean, grams, extra: 0) else @spread(:lean, grams, extra: 1)
 }
 
 // Here it's the apogee, anywhere on target, that sets the time of departure.
@@ -186,14 +253,24 @@ fn Search.split_then_coast(self, least: Int, most: Int, burns: Int) -> Split {
 }
 
 // The period of the orbit in which the last of the waits is made.
-pub fn Search.waiting_period(self, totals: [Int], waits: Waits = Waits {}) -> Duration {
+pub fn Search.waiting_period(self, totals: [Int], waits: Waits) -> Duration {
   @period_after(totals[..totals.size - 1 - waits.after].last() else 0)
 }
 
 pub fn Search.departure(self, totals: [Int], waits: Waits) -> Moment {
-  var at =
-    @from.passage_at + @period_after(0) * waits.first + @waiting_period(totals, waits) * waits.last
-  for total in totals[..totals.size - 1] { at += @period_after(total) }
+  @last_passage(@speeds(totals), waits)
+}
+
+// The same period and time, for a probe that leaves each passage at these speeds.
+fn Search.waiting_period_at(self, speeds: [Speed], waits: Waits = Waits {}) -> Duration {
+  @period_at(speeds[..speeds.size - 1 - waits.after].last() else @from.speed)
+}
+
+fn Search.last_passage(self, speeds: [Speed], waits: Waits = Waits {}) -> Moment {
+  var at = @from.passage_at
+    + @period_at(@from.speed) * waits.first
+    + @waiting_period_at(speeds, waits) * waits.last
+  for speed in speeds[..speeds.size - 1] { at += @period_at(speed) }
   at
 }
 
@@ -204,8 +281,9 @@ fn Search.fit(edit self, style: Style, split: Split) -> Plan? {
   }
 
   window = @mission.window
-  (soonest_period, latest_period) = (@waiting_period(split.soonest), @waiting_period(split.latest))
-  var soonest = @departure(split.soonest, Waits {}), latest = @departure(split.latest, Waits {})
+  (slow, fast) = (@flown_speeds(split.soonest), @flown_speeds(split.latest))
+  (soonest_period, latest_period) = (@waiting_period_at(slow), @waiting_period_at(fast))
+  var soonest = @last_passage(slow), latest = @last_passage(fast)
   first_period = @period_after(0)
   var first = 0, tries = 0
   while soonest <= window.closes_at and tries < most_tries {
@@ -242,11 +320,25 @@ pub fn Search.tune(edit self, style: Style, split: Split, waits: Waits, aim: Mom
   notches = split.notches()
   crossing = @crossing(split, waits, aim)
   for notch in reverse max(crossing - 1, 0)..=min(crossing, notches) {
-    plan = Plan { style, steps: steps_for(split.blend(notch), waits) }
+    totals = split.blend(notch)
+    plan = Plan { style, steps: steps_for(totals, waits) }
     if plan.is_sound(@mission, @from) { return plan }
+
+    speeds = @flown_speeds(totals)
+    if @mission.window.opens_at <= @last_passage(speeds, waits) <= @mission.window.closes_at {
+      @note_drift(totals[totals.size - 1], speeds[speeds.size - 1])
+    }
   }
 
   none
+}
+
+// A plan that burns this much in all was in time, and ends at this speed.
+fn Search.note_drift(edit self, grams: Int, speed: Speed) {
+  drift = speed - @speed_after(grams)
+  if not @reaches(@target_floor(), grams, drift) or @reaches(@above_target(), grams, drift) {
+    @losing_drift = drift
+  }
 }
 
 // The first notch that departs at `aim` or later, or one past the last if none does. Each guess is
