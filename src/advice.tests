@@ -1,7 +1,9 @@
 import random
 import ./mission { Craft, Start, Target, Window }
 import ./probe { Probe }
-import ./samples { at, drawn_mission, lunar_mission, mission_at_an_edge, with_tolerance }
+import ./samples {
+  at, drawn_mission, low_orbit_mission, lunar_mission, mission_at_an_edge, with_tolerance,
+}
 
 fn decisions(navigator: Navigator) -> List<Decision> { navigator.log.map(entry => entry.decision) }
 
@@ -87,18 +89,9 @@ test "waiting one orbit of several leaves the rest of the plan as it was" {
   expect run.after(:fly(:wait(1))).navigator.plans[0].steps == [:wait(5), steps[4]]
 }
 
-// A run from a low orbit, whose trainee has let this many passages go by, one at a time. The
-// direct plan from there has five steps.
+// A run whose trainee has let this many passages go by, one at a time.
 fn after_single_waits(count: Int) -> Run {
-  base = lunar_mission()
-  mission = Mission {
-    ..base,
-    craft: Craft { ..base.craft, fuel_g: 400_000, max_burn_g: 100_000 },
-    start: Start { ..base.start, apogee_km: 250 },
-    window: Window { opens_at: at("2027-04-20T00:00:00Z"), closes_at: at("2027-04-20T12:00:00Z") },
-  }
-
-  var run = Run(mission, [])
+  var run = Run(low_orbit_mission(), [])
   for _ in 0..count { run = run.after(:fly(:wait(1))) }
   run
 }

@@ -3,8 +3,8 @@ import ./advice
 import ./mission { Fault }
 import ./plan { Style }
 import ./run { Run }
-import ./run_view
-import ./samples { at, drawn_mission, lunar_mission, with_tolerance }
+import ./run_view { RunView }
+import ./samples { at, drawn_mission, low_orbit_mission, lunar_mission, with_tolerance }
 
 fn listed(run: Run) -> List<(Style, Int)> {
   tolerance = run.navigator.mission.tolerance() else panic("it has one")
@@ -148,10 +148,12 @@ test "a run that an earlier release left open gets the advice that it would have
 // The navigator as it's read from the data of a release that had no `achieved`.
 fn saved_earlier(run: Run) -> Navigator { Navigator { ..run.navigator, has_achieved: false } }
 
+fn shown(navigator: Navigator) -> RunView {
+  run_view.run_view("id", "Drill", Navigator(navigator.mission).plans[0], navigator)
+}
+
 fn percents_shown(navigator: Navigator) -> List<Int?> {
-  reference = Navigator(navigator.mission).plans[0]
-  run_view.run_view("id", "Drill", reference, navigator).log
-    .map(entry => entry.achieved?.percent_of_expected)
+  shown(navigator).log.map(entry => entry.achieved?.percent_of_expected)
 }
 
 test "a run that an earlier release ended has no `achieved`, and one that it left open does" {
@@ -171,4 +173,37 @@ test "a run that an earlier release ended has no `achieved`, and one that it lef
   }
 
   expect ended_now == ended.navigator
+}
+
+// A run after this many waits of one orbit, as it's read from the data of a release whose plans
+// took no account of the turns that were left.
+fn saved_without_counting_turns(waits: Int) -> Navigator {
+  var navigator = Navigator(low_orbit_mission())
+  for _ in 0..waits { navigator = navigator.after_step(:wait(1)) }
+  plans = planner.plans(navigator.mission, navigator.estimate)
+  expect plans.map(plan => (plan.style, plan.steps.size))
+    == [(:direct, 5), (:phased, 6), (:lean, 5)]
+  Navigator { ..navigator, plans, is_following: false, has_achieved: false }
+}
+
+test "an early release's run that has too few turns for any plan is advised to finish" {
+  view = shown(saved_without_counting_turns(497))
+  expect view.turn == 498 and view.log.size == 497 and view.plans.is_empty()
+  expect view.advice?.decision == :finish
+  expect view.advice?.reason == "There are too few decisions left to fly a plan."
+}
+
+test "an early release's run is offered the plans that fit its turns, and departs by the advice" {
+  var navigator = saved_without_counting_turns(495)
+  expect shown(navigator).plans.map(plan => (plan.style, plan.steps.size))
+    == [(:direct, 5), (:lean, 5)]
+  expect advice.advice(navigator)?.decision == :fly(:burn(100_000))
+  while advice.advice(navigator) is some(next) {
+    navigator = match next.decision {
+      :fly(step) => navigator.after_step(step)
+      else => navigator.after_fix(next.decision, navigator.estimate)
+    }
+  }
+
+  expect navigator.estimate.phase == :departed
 }

@@ -25,6 +25,17 @@ pub fn with_tolerance(percent: Tolerance, mission: Mission = lunar_mission()) ->
   Mission { ..mission, craft: Craft { ..mission.craft, thrust_tolerance_percent: percent } }
 }
 
+// There's time to wait for 500 orbits, and the direct plan from there has five steps.
+pub fn low_orbit_mission() -> Mission {
+  base = lunar_mission()
+  Mission {
+    ..base,
+    craft: Craft { ..base.craft, fuel_g: 400_000, max_burn_g: 100_000 },
+    start: Start { ..base.start, apogee_km: 250 },
+    window: Window { opens_at: at("2027-04-20T00:00:00Z"), closes_at: at("2027-04-20T12:00:00Z") },
+  }
+}
+
 // One burn of 52,610 g would just reach its target, but as three burns that falls 4 m short.
 pub fn mission_at_an_edge(closes_at: Str = "2027-03-02T22:30:00Z") -> Mission {
   base = lunar_mission()
