@@ -15,6 +15,13 @@ pub fn advice(navigator: Navigator) -> Advice? {
     navigator.estimate.fuel_g - grams >= navigator.mission.craft.reserve_g
   }
 
+  // Whichever release saved the run, it's only advised to fly a plan that it has the turns for.
+  claim if result?.decision is some(:fly(step)) {
+    any plan in navigator.plans {
+      plan.steps[0] == step and plan.steps.size <= navigator.turns_left()
+    }
+  }
+
   // It never throws away the recommended plan, by giving up or by using a turn that the plan needs.
   claim if navigator.has_plans_that_depart()
       and navigator.plans.first() is some(plan)

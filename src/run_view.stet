@@ -85,6 +85,9 @@ pub fn run_view(id: Str, title: Str, reference: Plan, navigator: Navigator) -> R
 }
 
 fn plan_views(navigator: Navigator) -> List<PlanView> {
+  // This supposes nothing of the run, so it holds whichever release saved it.
+  claim every shown in result { shown.steps.size <= navigator.turns_left() }
+
   claim result.size == navigator.plans.size
   claim if navigator.has_plans_that_depart() {
     window = navigator.mission.window

@@ -56,6 +56,7 @@ pub PlanView is Json
 
 pub fn plan_view(mission: Mission, from: Probe, plan: Plan) -> PlanView {
   require from.is_possible(mission)
+  claim result.steps.size == plan.steps.size
   claim if plan.departs(mission, from) {
     mission.window.opens_at <= result.departs_at <= mission.window.closes_at
   }
