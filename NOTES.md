@@ -12,8 +12,8 @@ None.
 6. A decision that was acknowledged is kept, is carried out once, and is never rewritten. A run keeps
    the exercise, mission, faults and reference plan that it started with.
 7. Only its trainee can fly a run, and only they and its instructor can see it.
-8. Every plan on offer can be flown in the turns that are left, and departs in the window, if the
-   estimate is right and the engine is sound.
+8. Every plan on offer can be flown in the turns that are left, whichever release saved the run. It
+   departs in the window, if the estimate is right and the engine is sound.
 9. A debrief, and the instructor's `actual`, are of the real probe.
 10. An exercise's id is a private link, and never reaches the log, wherever it's sent.
 11. A run is `abandoned` only if its trainee finished while their estimate said that the probe was

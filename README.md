@@ -221,7 +221,8 @@ and strong, and that a plan's margin is the least of its burns', are only tested
 
 What's said of plans on offer, `actual` and `achieved` is proved to hold when a run starts, and to
 stay true after each decision. It isn't checked again when a saved run is read, so it doesn't cover
-a run that an earlier release began. Such a run may offer a plan that's longer than its turns left.
+a run that an earlier release began. The exception is turns: whatever a saved run holds, it's proved
+to be shown only plans that fit the turns left, and to be advised to burn or wait only by one of them.
 
 **Proved for every route, and also checked at each change** (src/state.stet):
 - Only its instructor adds or removes an exercise, and nobody edits one. Only its trainee changes

@@ -17,14 +17,14 @@ pub fn advice(navigator: Navigator) -> Advice? {
 
   // Whichever release saved the run, it's only advised to fly a plan that it has the turns for.
   claim if result?.decision is some(:fly(step)) {
-    any plan in navigator.plans {
+    any plan in navigator.offered() {
       plan.steps[0] == step and plan.steps.size <= navigator.turns_left()
     }
   }
 
   // It never throws away the recommended plan, by giving up or by using a turn that the plan needs.
   claim if navigator.has_plans_that_depart()
-      and navigator.plans.first() is some(plan)
+      and navigator.offered().first() is some(plan)
       and result is some(next) {
     next.decision == :fly(plan.steps[0])
       or (next.decision is :track and plan.steps.size < navigator.turns_left())
@@ -42,7 +42,7 @@ pub fn advice(navigator: Navigator) -> Advice? {
     }
   }
 
-  if navigator.plans.first() is some(plan) {
+  if navigator.offered().first() is some(plan) {
     return Advice { decision: :fly(plan.steps[0]), reason: why_fly(navigator.mission, plan) }
   }
 
@@ -50,14 +50,14 @@ pub fn advice(navigator: Navigator) -> Advice? {
 }
 
 fn should_track(navigator: Navigator) -> Bool {
-  plan = navigator.plans.first() else return navigator.budget().should_track([])
+  plan = navigator.offered().first() else return navigator.budget().should_track([])
   navigator.budget().should_track(plan.steps)
 }
 
 // Whether the recommended plan falls short of the tolerance, or none if there's no tolerance.
 pub fn is_risky(navigator: Navigator) -> Bool? {
   tolerance = try navigator.mission.tolerance()
-  navigator.plans.first() is some(plan) and plan.margin(tolerance) < tolerance
+  navigator.offered().first() is some(plan) and plan.margin(tolerance) < tolerance
 }
 
 fn why_fly(mission: Mission, plan: Plan) -> Text {

@@ -12,7 +12,7 @@ test "with a sound engine, the advice is the first plan with tracking between it
   end = follow(mission, []).navigator
   expect end.estimate.phase == :departed
   expect decisions(end).filter(decision => decision is :fly(_))
-    == Navigator(mission).plans[0].steps.map(step => Decision.fly(step))
+    == Navigator(mission).offered()[0].steps.map(step => Decision.fly(step))
   expect decisions(end).count(decision => decision is :track) == min(mission.tracking_passes, 4)
 }
 
@@ -44,7 +44,7 @@ test "an early fault is recovered from, but only if it's tracked" {
 test "the advice is to stop when recovery would take the reserve" {
   run = Run(lunar_mission(), [Fault { burn: 1, thrust_percent: 0 }]).after(:fly(:burn(20_000)))
   seen = run.after(:track).navigator
-  expect seen.plans.is_empty()
+  expect seen.offered().is_empty()
   expect advice(seen)
     == Advice { decision: :finish, reason: "The target can't be reached without the reserve." }
 }
@@ -75,18 +75,18 @@ test "the advice isn't to give up while a gram more than the least would still d
 
 test "a trainee who takes up another plan is kept on it" {
   var run = Run(lunar_mission(), [])
-  chosen = run.navigator.plans[1]
+  chosen = run.navigator.offered()[1]
   run = run.after(:fly(chosen.steps[0])).after(:track)
-  expect run.navigator.plans[0].style == :phased
-  expect run.navigator.plans[0].steps == chosen.steps[1..]
+  expect run.navigator.offered()[0].style == :phased
+  expect run.navigator.offered()[0].steps == chosen.steps[1..]
 }
 
 test "waiting one orbit of several leaves the rest of the plan as it was" {
   var run = Run(lunar_mission(), [])
-  steps = run.navigator.plans[0].steps
+  steps = run.navigator.offered()[0].steps
   for step in steps[..3] { run = run.after(:fly(step)) }
   expect steps[3] == :wait(6)
-  expect run.after(:fly(:wait(1))).navigator.plans[0].steps == [:wait(5), steps[4]]
+  expect run.after(:fly(:wait(1))).navigator.offered()[0].steps == [:wait(5), steps[4]]
 }
 
 // A run whose trainee has let this many passages go by, one at a time.
@@ -104,7 +104,7 @@ test "tracking isn't advised with a turn that the plan needs" {
 
 test "a plan isn't offered if there aren't the turns left to fly it" {
   navigator = after_single_waits(each(496, 500)).navigator
-  expect navigator.plans.is_empty()
+  expect navigator.offered().is_empty()
   expect advice(navigator)?.decision == :finish
 }
 
@@ -115,10 +115,10 @@ test "the advice to finish says when it's turns that are short" {
 
 test "a plan is withdrawn once tracking or a part of its wait has used a turn that it needed" {
   var run = after_single_waits(495)
-  steps = run.navigator.plans[0].steps
+  steps = run.navigator.offered()[0].steps
   for step in steps[..3] { run = run.after(:fly(step)) }
-  expect run.navigator.plans[0].steps is [:wait(_), :burn(_)]
-  expect run.after(each(:track, :fly(:wait(1)))).navigator.plans.is_empty()
+  expect run.navigator.offered()[0].steps is [:wait(_), :burn(_)]
+  expect run.after(each(:track, :fly(:wait(1)))).navigator.offered().is_empty()
 }
 
 // A trainee who mostly takes the advice, with a bad engine, tight fuel and little tracking.
@@ -211,7 +211,7 @@ test "any mission that's allowed can be flown to an end, and departs if it has a
   var rng = random.new(1), planned = 0
   for _ in 0..5_000 {
     mission = any_mission(edit rng)
-    has_plan = not Navigator(mission).plans.is_empty()
+    has_plan = not Navigator(mission).offered().is_empty()
     expect (follow(mission, []).navigator.estimate.phase == :departed) == has_plan
     if has_plan { planned += 1 }
 
@@ -234,7 +234,7 @@ test "any mission that's allowed can have a tolerance, and departs despite an er
     tolerance = rng.between(1, 10)
     var mission = with_tolerance(tolerance, any_mission(edit rng))
     if rng.chance(0.1) { mission.window.opens_at = at("0001-01-01T00:00:00Z") }
-    plan = Navigator(mission).plans.first() else continue
+    plan = Navigator(mission).offered().first() else continue
     error = plan.margin(tolerance) * if rng.chance(0.5) { 1 } else { -1 }
     fault = Fault { burn: rng.between(1, max(plan.burns(), 1)), thrust_percent: 100 + error }
     expect follow(mission, [fault]).navigator.estimate.phase == :departed

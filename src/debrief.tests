@@ -3,7 +3,7 @@ import ./navigator { Decision }
 import ./run { Run }
 import ./samples { lunar_mission }
 
-fn reference() -> Plan { Navigator(lunar_mission()).plans[0] }
+fn reference() -> Plan { Navigator(lunar_mission()).offered()[0] }
 
 fn debrief_after(decisions: [Decision], faults: [Fault] = []) -> Debrief? {
   var run = Run(lunar_mission(), faults)
@@ -23,7 +23,7 @@ test "the reference plan, flown with a sound engine, differs in nothing" {
 
 // The phased plan departs at another time, and the lean one with another apogee.
 test "a difference is what was flown, less the reference" {
-  other = Navigator(lunar_mission()).plans[each(1, 2)]
+  other = Navigator(lunar_mission()).offered()[each(1, 2)]
   report = debrief_after(other.steps.map(step => Decision.fly(step)) + [Decision.finish])
     else panic("it's over")
   Debrief { flown, reference, difference, .. } = report

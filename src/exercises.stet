@@ -54,7 +54,7 @@ fn reference_plan(mission: Mission) -> Plan {
     fail error.new(422, "{obstacle.explanation}", code: "{obstacle}")
   }
 
-  Navigator(mission).plans[0]
+  Navigator(mission).offered()[0]
 }
 
 fn NewExercise.exercise(self) -> Exercise {

@@ -8,7 +8,7 @@ import ./samples { drawn_mission, lunar_mission, with_tolerance }
 
 fn first_listed(mission: Mission) -> List<(Style, Int)> {
   tolerance = mission.tolerance() else panic("it has one")
-  Navigator(mission).plans.map(plan => (plan.style, plan.margin(tolerance)))
+  Navigator(mission).offered().map(plan => (plan.style, plan.margin(tolerance)))
 }
 
 fn first_outlook(mission: Mission) -> Outlook {

@@ -694,8 +694,8 @@ test "a tolerance doesn't change which exercises are accepted" with scenarios {
   })
 
   mission = missions.first_where(mission => {
-    Navigator(mission).plans.is_empty()
-      and not Navigator(with_tolerance(3, mission)).plans.is_empty()
+    Navigator(mission).offered().is_empty()
+      and not Navigator(with_tolerance(3, mission)).offered().is_empty()
   }) else panic("one has only a guarded plan")
 
   with_server(() => {

@@ -5,7 +5,7 @@ import ./plan { Style }
 import ./samples { drawn_mission, lunar_mission, with_tolerance }
 
 fn first_margins(tracking_passes: Int, style: Style) -> List<Int>? {
-  plans = Navigator(with_tolerance(3, Mission { ..lunar_mission(), tracking_passes })).plans
+  plans = Navigator(with_tolerance(3, Mission { ..lunar_mission(), tracking_passes })).offered()
   plans.first_where(plan => plan.style == style)?.margins
 }
 

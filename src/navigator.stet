@@ -24,15 +24,16 @@ pub type Detail = everything | next_decision
 const most_turns = 500
 
 // The estimate is the last measurement, carried forward as if the engine were sound. It's
-// confirmed if there's been no burn since. The plans start from it, and the first is recommended.
-// `is_following` says that the first is the rest of a plan that the trainee has taken up.
+// confirmed if there's been no burn since. The plans start from it, and other modules only see
+// those that are `offered`. `is_following` says that the first is the rest of a plan that the
+// trainee has taken up.
 // Each decision sets `has_achieved`, so it's false if the last was in a release without `achieved`.
 pub type Navigator {
   pub readonly mission: Mission,
   pub readonly estimate: Probe,
   pub readonly is_confirmed: Bool = true,
   pub readonly tracking_left: Int,
-  pub readonly plans: List<Plan>,
+  plans: List<Plan>,
   pub readonly log: List<Entry> = [],
   is_following: Bool = false,
   has_achieved: Bool = false,
@@ -92,6 +93,15 @@ pub fn Navigator.turn(self) -> Int { @log.size + 1 }
 
 // How many more decisions there can be, apart from a finish.
 pub fn Navigator.turns_left(self) -> Int { max(most_turns - @log.size, 0) }
+
+// The plans on offer, with the recommended one first. A run that an early release saved may hold
+// others, which are too long for the turns that are left.
+pub fn Navigator.offered(self) -> List<Plan> {
+  claim every plan in result { plan.steps.size <= @turns_left() and @plans.has(plan) }
+  claim if @has_plans_that_depart() { result == @plans }
+
+  @plans.filter(plan => plan.steps.size <= @turns_left())
+}
 
 pub fn Navigator.budget(self) -> Budget {
   Budget { is_confirmed: @is_confirmed, tracking_left: @tracking_left, turns_left: @turns_left() }
@@ -186,12 +196,13 @@ fn Navigator.plans_after(self, step: Step, estimate: Probe) -> (List<Plan>, Bool
   }
 
   // Part of a wait only keeps a plan if it's no plan's whole first step.
-  followed = match @plans.first_where(plan => plan.steps[0] == step) {
+  offered = @offered()
+  followed = match offered.first_where(plan => plan.steps[0] == step) {
     some(chosen) => {
       proof plan.the_rest_is_sound(chosen, @mission, @estimate, estimate)
       @rest_of(chosen, step, estimate)
     }
-    none => @plans.filter_map(plan => @rest_of(plan, step, estimate)).first()
+    none => offered.filter_map(plan => @rest_of(plan, step, estimate)).first()
   }
 
   fresh = @fresh_plans(estimate)

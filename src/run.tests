@@ -145,7 +145,7 @@ fn finished_in_place(run: Run) -> Run {
 test "a run that an earlier release finished stays abandoned, and one that it left open coasts" {
   open = seemingly_departed()
   saved = finished_in_place(open)
-  reference = Navigator(lunar_mission()).plans[0]
+  reference = Navigator(lunar_mission()).offered()[0]
   expect debrief.debrief(saved.navigator, reference)?.flown.outcome == :abandoned
   expect saved.navigator.estimate is Probe { phase: :orbiting, passage: 11, .. }
   expect replay.history(saved.navigator, saved.faults)[4..] == [open.actual, open.actual]
@@ -213,7 +213,7 @@ test "a trainee who takes all of the advice departs, despite any one error withi
   var flights = 0
   for seed in 0..40 {
     start = after_whims(seed) else continue
-    plan = start.navigator.plans.first() else continue
+    plan = start.navigator.offered().first() else continue
     margin = plan.margin(start.navigator.mission.tolerance() else panic("it has one"))
     for later in 1..=plan.burns() {
       for error in -margin..=margin {

@@ -37,7 +37,7 @@ pub proof fn advice_spares_the_reserve(run: Run) {
 
 // So does all of any plan that's offered, since no burn uses more than was ordered.
 pub proof fn plans_spare_the_reserve(run: Run) {
-  claim every plan in run.navigator.plans {
+  claim every plan in run.navigator.offered() {
     plan.fuel_g() == 0 or run.actual.fuel_g - plan.fuel_g() >= run.navigator.mission.craft.reserve_g
   }
 }

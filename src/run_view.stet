@@ -88,13 +88,13 @@ fn plan_views(navigator: Navigator) -> List<PlanView> {
   // This supposes nothing of the run, so it holds whichever release saved it.
   claim every shown in result { shown.steps.size <= navigator.turns_left() }
 
-  claim result.size == navigator.plans.size
+  claim result.size == navigator.offered().size
   claim if navigator.has_plans_that_depart() {
     window = navigator.mission.window
     every shown in result { window.opens_at <= shown.departs_at <= window.closes_at }
   }
 
-  navigator.plans.map(plan => views.plan_view(navigator.mission, navigator.estimate, plan))
+  navigator.offered().map(plan => views.plan_view(navigator.mission, navigator.estimate, plan))
 }
 
 fn entry_view(navigator: Navigator, index: Int) -> EntryView {
