@@ -1,6 +1,6 @@
 // Takes the built server through the largest exercise that it allows: a year from the lowest orbit,
 // a plan of 50 burns, 500 faults and 500 decisions. Then it checks that a kill loses nothing.
-// It also flies that mission with a tolerance, and one whose margins are very slow to work out.
+// It also flies that mission with a tolerance, and two whose margins are very slow to work out.
 import exec
 import json { Json, RawJson }
 import settings
@@ -13,6 +13,8 @@ data Created is Json { id: Text }
 data Order is Json { action: Text, fuel_g: Int? = none, orbits: Int? = none }
 data Advice is Json { decision: Order }
 data NewDecision is Json { turn: Int, decision: Order }
+data Plan is Json { style: Text }
+data Offer is Json { plans: List<Plan> }
 data Run is Json { id: Text, turn: Int, advice: Advice?, log: RawJson, debrief: RawJson? }
 data Review is Json { run: Run }
 
@@ -40,6 +42,20 @@ const slow_mission = `
     "start": {"perigee_km": 100, "apogee_km": 100, "passage_at": "2027-03-01T00:00:00Z"},
     "target": {"min_apogee_km": 1015, "max_apogee_km": 1016},
     "window": {"opens_at": "2028-02-29T23:59:59.997Z", "closes_at": "2028-03-01T00:00:00Z"},
+    "tracking_passes": 500
+  }
+  `
+
+// Scripts get a development build, so it's slow/limits.stet that holds this one to five seconds.
+const slower_mission = `
+  {
+    "craft": {
+      "dry_mass_g": 2140550, "fuel_g": 10000000, "reserve_g": 0,
+      "specific_impulse_s": 34, "max_burn_g": 201537, "thrust_tolerance_percent": 10
+    },
+    "start": {"perigee_km": 100, "apogee_km": 100, "passage_at": "2027-03-01T00:00:00Z"},
+    "target": {"min_apogee_km": 2145, "max_apogee_km": 2149},
+    "window": {"opens_at": "2028-02-29T22:43:09.315Z", "closes_at": "2028-02-29T22:43:09.320Z"},
     "tracking_passes": 500
   }
   `
@@ -88,6 +104,14 @@ fn fly_with_tolerances(api: web.Client) {
   _ = api.post_json<Run>("/runs/{slow.id}/decisions", body)
 }
 
+fn wait_at_the_limits(api: web.Client) {
+  id = api.post_json<Created>("/exercises", exercise(slower_mission, 0)).id
+  run = api.post_json<Run>("/runs", json.object().put("exercise_id", id).finish())
+  body = json.encode(NewDecision { turn: 1, decision: Order { action: "wait", orbits: 1 } })
+  styles = api.post_json<Offer>("/runs/{run.id}/decisions", body).plans.map(plan => plan.style)
+  if styles.join(" ") != "direct phased lean" { panic("the plans at the limits have changed") }
+}
+
 fn main() {
   url = settings.url("URL") else panic("URL isn't set")
   var api = web.Client { site: web.site(url) }, server = start()
@@ -118,6 +142,7 @@ fn main() {
   }
 
   fly_with_tolerances(api)
+  wait_at_the_limits(web.Client { ..api, timeout: 30s })
 
   // On Windows, :term is a kill.
   stopped = exec.stop(server, :term, 10s)
