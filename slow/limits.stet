@@ -3,7 +3,8 @@
 //
 //     stet build slow/limits.stet && tmp/limits
 import json
-import /src/mission { Mission }
+import random { Rng }
+import /src/mission { Craft, Mission, Window }
 import /src/navigator { Navigator }
 
 // Nearly every error in each of 50 burns is survived, but only after dozens of tries to hit the
@@ -35,6 +36,26 @@ const known: List<Text> = [
     `,
 ]
 
+// Slow missions have windows that few tries hit. This keeps that so, by making the window longer as
+// it makes the craft lighter, and varies the time, the number of burns and the passes.
+fn drawn_like(base: Mission, edit rng: Rng) -> Mission {
+  (craft, window) = (base.craft, base.window)
+  lighter = if rng.chance(0.5) { 1 } else { rng.between(2, 100) }
+  length = (window.closes_at - window.opens_at) * lighter * rng.between(1, 6) / 2
+  closes_at = window.closes_at - 1s * rng.between(0, 5_000_000)
+  Mission {
+    ..base,
+    craft: Craft {
+      ..craft,
+      dry_mass_g: craft.dry_mass_g / lighter,
+      fuel_g: craft.fuel_g / lighter,
+      max_burn_g: craft.max_burn_g * rng.between(980, 1_050) / 1_000 / lighter,
+    },
+    window: Window { opens_at: closes_at - Duration.from_ms(length.ms()), closes_at },
+    tracking_passes: if rng.chance(0.8) { 500 } else { rng.between(0, 50) },
+  }
+}
+
 // How long it takes to plan after a wait of one orbit.
 fn time_to_decide(mission: Mission) -> Duration {
   navigator = Navigator(mission)
@@ -46,7 +67,11 @@ fn time_to_decide(mission: Mission) -> Duration {
 }
 
 fn main() -> u8 {
-  missions = known.map(text => json.decode<Mission>(text))
+  var missions = known.map(text => json.decode<Mission>(text)), rng = random.new(1)
+  for i in 0..60 {
+    missions.push(drawn_like(missions[i % known.size], edit rng))
+  }
+
   too_slow = missions.count(mission => time_to_decide(mission) > 5s)
   Console.print("{too_slow} of {missions.size} decisions took over five seconds")
   if too_slow == 0 { 0 } else { 1 }
