@@ -72,9 +72,9 @@ None.
 - There's one plan of each style at most, so no other guarded plan is looked for while the trainee
   is following one. In a run that has no other plan, a guarded one is offered whatever its margin,
   and the advice is to fly it.
-- A decision or a preview answers within a second when plans have up to ten burns, and within ten
-  seconds at the limits. Those times are for one trainee at a time. A demonstration that takes over
-  20 minutes gets 504.
+- A decision or a preview answers within a second when plans have up to ten burns, and within five
+  seconds at the limits. Those times are for one trainee at a time, on an idle server. A
+  demonstration that takes over 20 minutes gets 504.
 - The search for a plan may miss the few flights that README.md describes.
 - The advice is to track after every burn, but to save the last pass for aiming the last burn, and
   never to track with a turn that the plan needs. If there's no plan, and nothing to track, it's to

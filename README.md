@@ -126,9 +126,10 @@ tolerance on 326, and would on 84 without a guarded plan. They have tolerances o
 tracking passes, and windows of 1 to 400 hours (`drawn_mission` in src/samples.tests). It isn't
 known how many of the other 74 have a plan that would.
 
-**How long it takes.** A decision on the mission above takes about 10 ms. The slowest that were
-found took 0.6 s with plans of ten burns, and 4 s with 50. A demonstration plans again after each
-surprise, so hundreds of faults on a 50-burn mission can take minutes, and it's stopped after 20.
+**How long it takes.** A decision on the mission above takes about 10 ms. The slowest that are known
+take 0.3 s with plans of ten burns, and 2.1 s with 50. slow/limits.stet has that mission, and times
+others like it. A demonstration plans again after each surprise, so hundreds of faults on a 50-burn
+mission can take minutes, and it's stopped after 20.
 
 Those times are for one trainee at a time. A class that flies a mission of dozens of burns with a
 tolerance can get 503, as thirty trainees did.
@@ -221,8 +222,9 @@ and strong, and that a plan's margin is the least of its burns', are only tested
 
 What's said of plans on offer, `actual` and `achieved` is proved to hold when a run starts, and to
 stay true after each decision. It isn't checked again when a saved run is read, so it doesn't cover
-a run that an earlier release began. The exception is turns: whatever a saved run holds, it's proved
-to be shown only plans that fit the turns left, and to be advised to burn or wait only by one of them.
+a run that an earlier release began. The exception is turns. Whatever a saved run holds, it's proved
+that it's only shown plans that fit the turns left, and that any burn or wait that's advised is the
+next step of one of those.
 
 **Proved for every route, and also checked at each change** (src/state.stet):
 - Only its instructor adds or removes an exercise, and nobody edits one. Only its trainee changes
@@ -240,7 +242,9 @@ needn't wait, and it's proved to lead to the same run as if it weren't.
 **Only checked as it runs:** the limits of 1,000 exercises and 200 runs.
 
 **Only tested:**
-- The formulas, against known values and numerical integrations.
+- The formulas, against known values and numerical integrations, and that the planner's quicker
+  forms of them give the same answers.
+- That a decision takes five seconds at most, by slow/limits.stet, which has to be run by hand.
 - That a plan is found when there is one, on 3,000 missions and 5,000 recoveries that are built
   around a known flight, and 1,000 flights at the very edge of a target. It can miss a window that's
   shorter than one gram's effect on the timing, which is tens of minutes for a 10 kg probe, and a

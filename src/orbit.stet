@@ -19,7 +19,13 @@ pub type Km = Decimal(3)
 
 fn radius_m(altitude_km: Int) -> F64 { earth_radius_m + F64(altitude_km) * 1000 }
 
-fn to_speed(value: F64) -> Speed {
+inline fn to_speed(value: F64) -> Speed {
+  // `from_float` is slow, and only differs from plain rounding near a tie.
+  nearest = (value * 1e6).round()
+  if (value * 1e6 - nearest).abs() < 0.499 and nearest.to_int(0, 1 << 40) is some(units) {
+    return Speed.units(units)
+  }
+
   Speed.from_float(value, :half_even) else panic("a mission's ranges keep speeds finite")
 }
 
@@ -79,14 +85,44 @@ pub fn ellipse(perigee_km: AltitudeKm, speed: Speed) -> Ellipse? {
   }
 }
 
+// The sum of the periods that `ellipse` gives for these speeds, each of which must have one.
+//
+// This and `delta_vs` are where the planner spends its time. Each has a short loop for each stage,
+// which is several times as fast as a call of `ellipse` or `delta_v` for each item.
+pub simd fn total_period(perigee_km: AltitudeKm, speeds: [Speed]) -> Duration {
+  near = radius_m(perigee_km)
+  periods = speeds.map(speed => {
+    axis = 1 / (2 / near - m_per_s(speed) * m_per_s(speed) / earth_gm)
+    (tau * axis * (axis / earth_gm).sqrt() * 1000).round()
+  })
+
+  Duration.from_ms(periods.sum(ms => ms.to_int() else panic("a bound orbit has a finite period")))
+}
+
+inline fn exact_gain(
+  specific_impulse_s: Int,
+  mass_g: Int,
+  burned_g: Int,
+  thrust_percent: Int,
+) -> F64 {
+  exhaust = standard_gravity * F64(specific_impulse_s) * F64(thrust_percent) / 100
+  exhaust * (F64(burned_g) / F64(mass_g - burned_g)).log1p()
+}
+
 // The speed that a craft of `mass_g` gains by burning `burned_g` of it.
 pub fn delta_v(specific_impulse_s: Int, mass_g: Int, burned_g: Int, thrust_percent: Int) -> Gain {
   require 0 <= burned_g < mass_g
   claim if burned_g == 0 or thrust_percent == 0 { result == 0 }
 
   if burned_g == 0 or thrust_percent == 0 { return 0 }
-  exhaust = standard_gravity * F64(specific_impulse_s) * F64(thrust_percent) / 100
-  to_speed(exhaust * (F64(burned_g) / F64(mass_g - burned_g)).log1p())
+  to_speed(exact_gain(specific_impulse_s, mass_g, burned_g, thrust_percent))
+}
+
+// `delta_v` of a sound engine, for each pair of a mass and the grams of it that are burned.
+pub simd fn delta_vs(specific_impulse_s: Int, burns: [(Int, Int)]) -> List<Speed> {
+  burns
+    .map(((mass_g, burned_g)) => exact_gain(specific_impulse_s, mass_g, burned_g, 100))
+    .map(gain => to_speed(gain))
 }
 
 // The grams that gain this speed for a craft that's left with `mass_g`. It may be infinite.

@@ -1,3 +1,5 @@
+import random
+
 fn ellipse_of(perigee_km: AltitudeKm, apogee_km: Int) -> Ellipse {
   ellipse(perigee_km, perigee_speed(perigee_km, apogee_km)) else panic("it's bound")
 }
@@ -72,4 +74,35 @@ test "the apogee and the period agree with Newton's law" {
   expect F64(found.apogee_km).is_near(F64(apogee_km), 0.02)
   expect F64(found.apogee_km).is_near(reached_km, 1)
   expect found.period.float_seconds().is_near(2 * seconds, 1)
+}
+
+// Half of the values are within a few bits or a few thousandths of a tie.
+test "a speed is rounded just as `from_float` would round it" {
+  var rng = random.new(1)
+  for _ in 0..100_000 {
+    units = F64(1e13).pow(rng.float())
+    near_tie = units.floor() + 0.5 + (rng.float() - 0.5) * F64(1e-12).pow(rng.float()) / 100
+    for value in [units / 1e6, near_tie / 1e6] {
+      expect to_speed(value) == Speed.from_float(value, :half_even)
+    }
+  }
+}
+
+test "the formulas for many items give what those for one do" {
+  var rng = random.new(1)
+  for _ in 0..2_000 {
+    (count, impulse_s) = (rng.between(0, 51), rng.between(1, 10_000))
+    burns = List.filled_by(count, _ => {
+      mass_g = rng.between(1_000, 20_000_000)
+      (mass_g, rng.below(if rng.chance(0.5) { 3 } else { mass_g }))
+    })
+
+    expect delta_vs(impulse_s, burns)
+      == burns.map(((mass_g, burned_g)) => Speed(delta_v(impulse_s, mass_g, burned_g, 100)))
+
+    perigee_km = rng.between(100, 50_000)
+    speeds = List.filled_by(count, _ => perigee_speed(perigee_km, rng.between(perigee_km, 900_000)))
+    expect total_period(perigee_km, speeds).ms()
+      == speeds.sum(speed => ellipse(perigee_km, speed)?.period.ms() else panic("it's in orbit"))
+  }
 }

@@ -7,7 +7,7 @@
 //
 // That's only nearly so, since each burn's speed is rounded. The search goes by the speed that the
 // fuel would give in one burn, and the *drift* is how much faster the plan's own burns leave it.
-import ./mission { BurnGrams, Mission }
+import ./mission { BurnGrams, Mission, Window }
 import ./orbit { Km, Speed }
 import ./plan { Plan, Step, Style, most_burns, spare_fuel_g }
 import ./probe { Orbits, Probe }
@@ -77,6 +77,8 @@ fn Search.despite_drift(edit self, style: Style, least: Int, most: Int) -> Plan?
 
   var low = least, high = most
   loop {
+    decreases high - low
+
     @losing_drift = none
     found = if style is :lean { @lean(low) } else { @coasting(low, high) }
     if found is some(plan) { return plan }
@@ -153,17 +155,24 @@ pub fn Search.speed_after(self, grams: Int) -> Speed {
   @from.speed + @from.speed_gained(@mission, grams)
 }
 
+fn Search.mass_g(self) -> Int { @mission.craft.dry_mass_g + @from.fuel_g }
+
 // The speed after each passage, if the totals are taken to have no drift.
-fn Search.speeds(self, totals: [Int]) -> List<Speed> { totals.map(total => @speed_after(total)) }
+fn Search.speeds(self, totals: [Int]) -> List<Speed> {
+  burns = totals.map(total => (@mass_g(), total))
+  orbit.delta_vs(@mission.craft.specific_impulse_s, burns).map(gain => @from.speed + gain)
+}
 
 // The speed after each passage, just as the burns would leave it.
 fn Search.flown_speeds(self, totals: [Int]) -> List<Speed> {
-  craft = @mission.craft
-  var speed = @from.speed, burned = 0
-  totals.map(total => {
-    mass_g = craft.dry_mass_g + @from.fuel_g - burned
-    speed += orbit.delta_v(craft.specific_impulse_s, mass_g, total - burned, 100)
-    burned = total
+  burns = List.filled_by(totals.size, i => {
+    burned = if i == 0 { 0 } else { totals[i - 1] }
+    (@mass_g() - burned, totals[i] - burned)
+  })
+
+  var speed = @from.speed
+  orbit.delta_vs(@mission.craft.specific_impulse_s, burns).map(gain => {
+    speed += gain
     speed
   })
 }
@@ -267,11 +276,10 @@ fn Search.waiting_period_at(self, speeds: [Speed], waits: Waits = Waits {}) -> D
 }
 
 fn Search.last_passage(self, speeds: [Speed], waits: Waits = Waits {}) -> Moment {
-  var at = @from.passage_at
+  @from.passage_at
     + @period_at(@from.speed) * waits.first
     + @waiting_period_at(speeds, waits) * waits.last
-  for speed in speeds[..speeds.size - 1] { at += @period_at(speed) }
-  at
+    + orbit.total_period(@mission.start.perigee_km, speeds[..speeds.size - 1])
 }
 
 // Waits as little as it can before the first burn, so that a fault shows while there's still time.
@@ -321,16 +329,26 @@ pub fn Search.tune(edit self, style: Style, split: Split, waits: Waits, aim: Mom
   crossing = @crossing(split, waits, aim)
   for notch in reverse max(crossing - 1, 0)..=min(crossing, notches) {
     totals = split.blend(notch)
+    speeds = @flown_speeds(totals)
+    last_at = @last_passage(speeds, waits)
+    if not @may_depart(last_at, @waiting_period_at(speeds, waits)) { continue }
+
     plan = Plan { style, steps: steps_for(totals, waits) }
     if plan.is_sound(@mission, @from) { return plan }
-
-    speeds = @flown_speeds(totals)
-    if @mission.window.opens_at <= @last_passage(speeds, waits) <= @mission.window.closes_at {
+    if last_at <= @mission.window.closes_at {
       @note_drift(totals[totals.size - 1], speeds[speeds.size - 1])
     }
   }
 
   none
+}
+
+// Most tries miss a short window, and this rules them out far sooner than flying them would. A plan
+// departs at its last passage, or if it ends in a wait, maybe some whole periods before that.
+fn Search.may_depart(self, last_at: Moment, period: Duration) -> Bool {
+  Window { opens_at, closes_at } = @mission.window
+  last_at >= opens_at
+    and (last_at - opens_at).micros() % period.micros() <= (closes_at - opens_at).micros()
 }
 
 // A plan that burns this much in all was in time, and ends at this speed.

@@ -261,3 +261,37 @@ test "guessing at the crossing finds the notch that halving does" {
 
   expect between > 500
 }
+
+// The window is put at the very millisecond of a plan's last burn, or of a passage in its last
+// wait.
+test "the quick test of a plan's timing never turns down one that departs" {
+  var rng = random.new(1), early = 0
+  for _ in 0..2_000 {
+    base = open_ended(with_craft(max_burn_g: 80_000))
+    from = Probe.parked(base)
+    (grams, coasts) = (rng.between(60_000, 70_000), rng.below(4))
+    totals = List.filled_by(rng.below(6), _ => rng.between(0, grams - 1)).sorted()
+      + List.filled(coasts + 1, grams)
+    waits = Waits { first: rng.below(3), last: rng.below(3) }
+    plan = Plan { style: :coasting, steps: steps_for(totals, waits) }
+
+    end = flown(base, plan)
+    path = end.ellipse(base) else panic("it's in orbit")
+    back = if plan.steps.last() is some(:wait(orbits)) { rng.between(1, orbits) } else { 1 }
+    departs_at = end.passage_at - path.period * back
+    mission = Mission {
+      ..base,
+      target: Target { min_apogee_km: path.apogee_km.units / 1000, max_apogee_km: 900_000 },
+      window: Window { opens_at: departs_at, closes_at: departs_at },
+    }
+
+    expect plan.is_sound(mission, from)
+    search = Search { mission, from }
+    speeds = search.flown_speeds(totals)
+    expect speeds.last() == end.speed
+    expect search.may_depart(search.last_passage(speeds, waits), search.waiting_period_at(speeds))
+    if back > 1 { early += 1 }
+  }
+
+  expect early > 100
+}
