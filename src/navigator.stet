@@ -263,6 +263,10 @@ fn Navigator.ranked(take self, detail: Detail) -> Navigator {
   claim result == Navigator { ..self, plans: result.plans }
   claim if @has_plans_that_depart() { result.has_plans_that_depart() }
   claim if @mission.tolerance() is none { result == self }
+  claim if @is_following and @plans.first() is some(plan) {
+    result.recommends(plan.style, plan.steps)
+  }
+
   claim if detail is :everything { result.has_current_margins() }
 
   outlook = @outlook() else return self

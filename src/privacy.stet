@@ -198,6 +198,13 @@ pub fn deciding_keeps_secrets(
   claim result
 
   prove identical(known_run(a.runs.row(id)), known_run(b.runs.row(id)))
+  proof if (opened(a.runs.row(id)), opened(b.runs.row(id))) is (some(was_a), some(was_b)) {
+    match decision {
+      :fly(step) => run.flying_reveals_nothing(was_a.run, was_b.run, step)
+      else => run.tracking_reveals_only_the_probe(was_a.run, was_b.run, decision)
+    }
+  }
+
   from_a = trainee.decide(edit a, tx, id, turn, decision, prepared.0) catch _ {
     return proof_only(true)
   }

@@ -93,10 +93,23 @@ pub fn decide(
   decision: Decision,
   prepared: Prepared?,
 ) -> RunView {
+  // The run is flown on by this decision, and the reply only shows what its trainee then knows.
+  claim if succeeds {
+    saved_attempt(old state, tx, id) is some(was)
+      and saved_attempt(state, tx, id) is some(now)
+      and known_after(was.run, decision) == now.run
+      and identical(now, Attempt { ..was, run: now.run })
+      and identical(result, run_view.run_view(id, now.title, now.reference, now.run.navigator))
+  }
+
   attempt = access.attempt(state, access.writer_for(tx), id)
   updated = after_decision(attempt, turn, decision, prepared)
   state.runs.put(id, Private(tx.user_id, updated))
   view(id, updated)
+}
+
+spec fn saved_attempt(state: State, tx: Tx, id: Str) -> Attempt? {
+  access.read_attempt(access.writer_for(tx), try state.runs.row(id))
 }
 
 // A decision names its turn, so one that's sent twice, or from a stale screen, can't fire twice.
