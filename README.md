@@ -248,8 +248,8 @@ needn't wait, and it's proved to lead to the same run as if it weren't.
 - That a plan is found when there is one, on 3,000 missions and 5,000 recoveries that are built
   around a known flight, and 1,000 flights at the very edge of a target. It can miss a window that's
   shorter than one gram's effect on the timing, which is tens of minutes for a 10 kg probe, and a
-  few flights that need all 50 burns. It can also miss one that's only on target because of how its
-  burns' speeds are rounded, if there's no fuel or time to aim further in.
+  few flights that need all 50 burns. It can also miss one that ends so near the target's edge that
+  the rounding of each burn's speed matters, if there's no fuel or time to aim further in.
 - That a margin is never overstated. Margins are compared with a slow model on 500 drawn missions,
   and runs on drawn missions are flown by the advice with an error that's within the margin.
 - Which plan is kept by part of a wait, and that tracking with no surprise keeps a plan first.

@@ -1,5 +1,8 @@
 # Reviews
 
+Each review says what was so at its commit. Bugs 1 to 4, and the gap about an early release's open
+runs, have since been mended. The owner has accepted the other gaps, which README.md describes.
+
 ## 2027-01-09, at 3cd7d96
 
 All of this was seen over HTTP, on the built server.

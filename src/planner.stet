@@ -289,9 +289,10 @@ fn Search.fit(edit self, style: Style, split: Split) -> Plan? {
   }
 
   window = @mission.window
-  (slow, fast) = (@flown_speeds(split.soonest), @flown_speeds(split.latest))
-  (soonest_period, latest_period) = (@waiting_period_at(slow), @waiting_period_at(fast))
-  var soonest = @last_passage(slow), latest = @last_passage(fast)
+  (soonest_speeds, latest_speeds) = (@flown_speeds(split.soonest), @flown_speeds(split.latest))
+  soonest_period = @waiting_period_at(soonest_speeds)
+  latest_period = @waiting_period_at(latest_speeds)
+  var soonest = @last_passage(soonest_speeds), latest = @last_passage(latest_speeds)
   first_period = @period_after(0)
   var first = 0, tries = 0
   while soonest <= window.closes_at and tries < most_tries {
