@@ -46,7 +46,7 @@ const slow_mission = `
   }
   `
 
-// Scripts get a development build, so it's slow/limits.stet that holds this one to five seconds.
+// A script may get a development build, so it's slow/limits.stet that holds this to five seconds.
 const slower_mission = `
   {
     "craft": {
