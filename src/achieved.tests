@@ -1,45 +1,33 @@
 import random
-import ./mission { BurnGrams, Craft, Fault }
+import ./flights { burn, flown }
+import ./mission { Craft, Fault }
 import ./navigator { Decision }
 import ./run { Run }
-import ./samples { lunar_mission }
-
-fn burn(grams: BurnGrams) -> Decision { :fly(:burn(grams)) }
+import ./samples { lunar_mission, weak_first_burn }
 
 fn reports(run: Run) -> List<Achieved?> {
   (mission, log) = (run.navigator.mission, run.navigator.log)
   List.filled_by(log.size, i => achieved(mission, log, i))
 }
 
-fn reports_after(faults: [Fault], decisions: [Decision]) -> List<Achieved?> {
-  var run = Run(lunar_mission(), faults)
-  for decision in decisions { run = run.after(decision) }
-  reports(run)
-}
-
-const weak_start: List<Fault> = [Fault { burn: 1, thrust_percent: 87 }]
-const weak_burn = Achieved { fuel_g: 20_000, delta_v_m_s: 203.550679, percent_of_expected: 87 }
+// What a burn of 20,000 g does under `weak_first_burn`.
+const weak_report = Achieved { fuel_g: 20_000, delta_v_m_s: 203.550679, percent_of_expected: 87 }
 
 test "a burn is only reported once tracking or a finish has measured it" {
   unmeasured = [burn(20_000), :fly(:wait(2))]
-  expect reports_after(weak_start, unmeasured) == [none, none]
-  expect reports_after(weak_start, [burn(20_000), :fly(:wait(2)), each(:track, :finish)])
-    == [weak_burn, none, none]
+  expect reports(flown([weak_first_burn], unmeasured)) == [none, none]
+  expect reports(flown([weak_first_burn], [burn(20_000), :fly(:wait(2)), each(:track, :finish)]))
+    == [weak_report, none, none]
 }
 
 test "burns that are measured together aren't reported, and those on either side are" {
-  shown = reports_after(weak_start, [
-    burn(20_000),
-    :track,
-    burn(100),
-    :fly(:wait(1)),
-    burn(100),
-    :track,
-    burn(100),
-    :finish,
-  ])
+  run = flown(
+    [weak_first_burn],
+    [burn(20_000), :track, burn(100), :fly(:wait(1)), burn(100), :track, burn(100), :finish],
+  )
 
-  expect shown[..6] == [weak_burn, none, none, none, none, none]
+  shown = reports(run)
+  expect shown[..6] == [weak_report, none, none, none, none, none]
   expect shown[6]?.fuel_g == 100 and shown[6]?.percent_of_expected == 100
 }
 
@@ -47,10 +35,10 @@ test "a burn after the flight ended unseen shows zeros, and doesn't hide the one
   hot = [1, 2].map(number => Fault { burn: number, thrust_percent: 200 })
   full = burn(20_000)
   zeros = Achieved { fuel_g: 0, delta_v_m_s: 0, percent_of_expected: 0 }
-  expect reports_after(hot, [full, full, full]) == [none, none, none]
-  expect reports_after(hot, [full, full, full, :track]) == [none, none, zeros, none]
+  expect reports(flown(hot, [full, full, full])) == [none, none, none]
+  expect reports(flown(hot, [full, full, full, :track])) == [none, none, zeros, none]
 
-  shown = reports_after(hot, [full, :track, full, full, :track])
+  shown = reports(flown(hot, [full, :track, full, full, :track]))
   expect shown[2]?.fuel_g == 20_000 and shown[2]?.percent_of_expected == 200 and shown[3] == zeros
 }
 

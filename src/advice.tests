@@ -1,9 +1,8 @@
 import random
+import ./flights { advised_to_the_end, after_single_waits, burn, flown }
 import ./mission { Craft, Start, Target, Window }
 import ./probe { Probe }
-import ./samples {
-  at, drawn_mission, low_orbit_mission, lunar_mission, mission_at_an_edge, with_tolerance,
-}
+import ./samples { at, drawn_mission, lunar_mission, mission_at_an_edge, with_tolerance }
 
 fn decisions(navigator: Navigator) -> List<Decision> { navigator.log.map(entry => entry.decision) }
 
@@ -42,8 +41,7 @@ test "an early fault is recovered from, but only if it's tracked" {
 }
 
 test "the advice is to stop when recovery would take the reserve" {
-  run = Run(lunar_mission(), [Fault { burn: 1, thrust_percent: 0 }]).after(:fly(:burn(20_000)))
-  seen = run.after(:track).navigator
+  seen = flown([Fault { burn: 1, thrust_percent: 0 }], [burn(20_000), :track]).navigator
   expect seen.offered().is_empty()
   expect advice(seen)
     == Advice { decision: :finish, reason: "The target can't be reached without the reserve." }
@@ -68,8 +66,7 @@ test "the advice isn't to give up while a gram more than the least would still d
   var mission = mission_at_an_edge()
   mission.start.passage_at -= Probe.parked(mission).ellipse(mission)?.period else panic("it orbits")
   dud = Fault { burn: 1, duration_percent: 0 }
-  var run = Run(mission, [dud]).after(:fly(:burn(20_000))).after(:track)
-  while advice(run.navigator) is some(next) { run = run.after(next.decision) }
+  run = advised_to_the_end(flown([dud], [burn(20_000), :track], mission))
   expect run.navigator.estimate.phase == :departed
 }
 
@@ -89,16 +86,8 @@ test "waiting one orbit of several leaves the rest of the plan as it was" {
   expect run.after(:fly(:wait(1))).navigator.offered()[0].steps == [:wait(5), steps[4]]
 }
 
-// A run whose trainee has let this many passages go by, one at a time.
-fn after_single_waits(count: Int) -> Run {
-  var run = Run(low_orbit_mission(), [])
-  for _ in 0..count { run = run.after(:fly(:wait(1))) }
-  run
-}
-
 test "tracking isn't advised with a turn that the plan needs" {
-  var run = after_single_waits(each(494, 495))
-  while advice(run.navigator) is some(next) { run = run.after(next.decision) }
+  run = advised_to_the_end(after_single_waits(each(494, 495)))
   expect run.navigator.estimate.phase == :departed
 }
 
@@ -169,9 +158,7 @@ test "a demonstration, which skips the margins that it doesn't need, ends as a t
       thrust_percent: rng.between(90, 110),
     })
 
-    var run = Run(mission, faults)
-    while advice(run.navigator) is some(next) { run = run.after(next.decision) }
-    expect follow(mission, faults) == run
+    expect follow(mission, faults) == advised_to_the_end(Run(mission, faults))
   }
 }
 

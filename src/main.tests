@@ -10,7 +10,7 @@ import server/scenarios {
 import server/two_worlds
 import ./mission { Craft, Fault, Mission, Target, Window }
 import ./navigator { Navigator }
-import ./samples { at, lunar_mission, mission_at_an_edge, with_tolerance }
+import ./samples { at, lunar_mission, mission_at_an_edge, two_faults, with_tolerance }
 
 fn with_server(scenario: fn()) { scenarios.run(main, scenario) }
 
@@ -410,12 +410,7 @@ test "a demonstration is the run that taking all of the advice gives" with scena
 
 const finish = `{"action":"finish"}`
 
-// README.md's faults, and the steps that are advised for its mission if nothing is tracked.
-const two_faults: List<Fault> = [
-  Fault { burn: 1, thrust_percent: 87 },
-  Fault { burn: 3, duration_percent: 60 },
-]
-
+// The steps that are advised for README.md's mission if nothing is tracked.
 const five_steps: List<Text> = [
   `{"action":"burn","fuel_g":19674}`,
   full_burn,

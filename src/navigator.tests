@@ -1,10 +1,11 @@
 import random
 import ./advice
+import ./flights { advised_to_the_end, after_single_waits, burn, flown }
 import ./mission { Fault }
 import ./plan { Style }
-import ./run { Run }
+import ./run { Run, saved_with }
 import ./run_view { RunView }
-import ./samples { at, drawn_mission, low_orbit_mission, lunar_mission, with_tolerance }
+import ./samples { at, drawn_mission, two_faults, weak_first_burn, with_tolerance }
 
 fn listed(run: Run) -> List<(Style, Int)> {
   tolerance = run.navigator.mission.tolerance() else panic("it has one")
@@ -117,19 +118,9 @@ test "plans are listed by margin, after the one that's being followed" {
 // README.md's exercise. The decisions are those of the release before tolerances, whose saved runs
 // don't say whether a plan is being followed.
 test "a run that an earlier release left open gets the advice that it would have, to its end" {
-  mission = lunar_mission()
-  faults = [Fault { burn: 1, thrust_percent: 87 }, Fault { burn: 3, duration_percent: 60 }]
-  var navigator = Navigator { ..Navigator(mission).after_step(:burn(19_674)), is_following: false }
-  var real = Probe.parked(mission).after_burn(mission, 19_674, faults)
-  while advice.advice(navigator) is some(next) {
-    if next.decision is :fly(step) {
-      real = step.flown(mission, real, faults)
-      navigator = navigator.after_step(step)
-    } else {
-      navigator = navigator.after_fix(next.decision, real)
-    }
-  }
-
+  open = flown(two_faults, [burn(19_674)])
+  saved = saved_with(open, Navigator { ..open.navigator, is_following: false })
+  navigator = advised_to_the_end(saved).navigator
   expect navigator.log[1..].map(entry => entry.decision) == [
     :track,
     :fly(:burn(20_000)),
@@ -142,7 +133,8 @@ test "a run that an earlier release left open gets the advice that it would have
     :fly(:burn(5_694)),
     :track,
   ]
-  expect real.phase == :departed and real.passage_at == at("2027-03-14T06:00:59.512Z")
+  expect navigator.is_confirmed and navigator.estimate.phase == :departed
+  expect navigator.estimate.passage_at == at("2027-03-14T06:00:59.512Z")
 }
 
 // The navigator as it's read from the data of a release that had no `achieved`.
@@ -157,9 +149,7 @@ fn percents_shown(navigator: Navigator) -> List<Int?> {
 }
 
 test "a run that an earlier release ended has no `achieved`, and one that it left open does" {
-  open = Run(lunar_mission(), [Fault { burn: 1, thrust_percent: 87 }])
-    .after(:fly(:burn(20_000)))
-    .after(:track)
+  open = flown([weak_first_burn], [burn(20_000), :track])
   expect percents_shown(saved_earlier(open)) == [87, none]
 
   last: Decision = each(:finish, :fly(:wait(10_000)))
@@ -177,33 +167,25 @@ test "a run that an earlier release ended has no `achieved`, and one that it lef
 
 // A run after this many waits of one orbit, as it's read from the data of a release whose plans
 // took no account of the turns that were left.
-fn saved_without_counting_turns(waits: Int) -> Navigator {
-  var navigator = Navigator(low_orbit_mission())
-  for _ in 0..waits { navigator = navigator.after_step(:wait(1)) }
-  plans = planner.plans(navigator.mission, navigator.estimate)
+fn saved_without_counting_turns(waits: Size) -> Run {
+  run = after_single_waits(waits)
+  plans = planner.plans(run.navigator.mission, run.navigator.estimate)
   expect plans.map(plan => (plan.style, plan.steps.size))
     == [(:direct, 5), (:phased, 6), (:lean, 5)]
-  Navigator { ..navigator, plans, is_following: false, has_achieved: false }
+  saved_with(run, Navigator { ..run.navigator, plans, is_following: false, has_achieved: false })
 }
 
 test "an early release's run that has too few turns for any plan is advised to finish" {
-  view = shown(saved_without_counting_turns(497))
+  view = shown(saved_without_counting_turns(497).navigator)
   expect view.turn == 498 and view.log.size == 497 and view.plans.is_empty()
   expect view.advice?.decision == :finish
   expect view.advice?.reason == "There are too few decisions left to fly a plan."
 }
 
 test "an early release's run is offered the plans that fit its turns, and departs by the advice" {
-  var navigator = saved_without_counting_turns(495)
-  expect shown(navigator).plans.map(plan => (plan.style, plan.steps.size))
+  run = saved_without_counting_turns(495)
+  expect shown(run.navigator).plans.map(plan => (plan.style, plan.steps.size))
     == [(:direct, 5), (:lean, 5)]
-  expect advice.advice(navigator)?.decision == :fly(:burn(100_000))
-  while advice.advice(navigator) is some(next) {
-    navigator = match next.decision {
-      :fly(step) => navigator.after_step(step)
-      else => navigator.after_fix(next.decision, navigator.estimate)
-    }
-  }
-
-  expect navigator.estimate.phase == :departed
+  expect advice.advice(run.navigator)?.decision == burn(100_000)
+  expect advised_to_the_end(run).navigator.estimate.phase == :departed
 }

@@ -1,28 +1,24 @@
 import random
-import ./mission { BurnGrams, Craft, Start, Window }
+import ./flights { advised_to_the_end, burn, flown }
+import ./mission { Craft, Start, Window }
 import ./navigator { Refusal }
-import ./samples { drawn_mission, lunar_mission }
+import ./samples { drawn_mission, lunar_mission, two_faults }
 
-fn burn(grams: BurnGrams) -> Decision { :fly(:burn(grams)) }
+// The run as an earlier release would have saved it, if that had left it this navigator.
+pub fn saved_with(run: Run, navigator: Navigator) -> Run { Run { ..run, navigator } }
 
-fn flown(faults: [Fault], decisions: [Decision], mission: Mission = lunar_mission()) -> Run {
-  var run = Run(mission, faults)
-  for decision in decisions { run = run.after(decision) }
-  run
-}
-
-const weak_start: List<Fault> = [Fault { burn: 1, thrust_percent: 80, duration_percent: 50 }]
+const weak_and_short: List<Fault> = [Fault { burn: 1, thrust_percent: 80, duration_percent: 50 }]
 
 test "a fault is unseen until it's tracked, and later passages follow from the real orbit" {
   decisions = [burn(20_000), :fly(:wait(3)), burn(5_000)]
-  (faulty, sound) = (flown(weak_start, decisions), flown([], decisions))
+  (faulty, sound) = (flown(weak_and_short, decisions), flown([], decisions))
   expect faulty.navigator == sound.navigator
 
   seen = faulty.after(:track).navigator
   mission = lunar_mission()
   expect seen.estimate
     == Probe.parked(mission)
-      .after_burn(mission, 20_000, weak_start)
+      .after_burn(mission, 20_000, weak_and_short)
       .after_wait(mission, 3)
       .after_burn(mission, 5_000, [])
   expect seen.estimate.fuel_g == 75_000 and seen.estimate.passage_at < sound.actual.passage_at
@@ -56,8 +52,8 @@ test "a trainee may spend the reserve, but not fuel that the probe isn't known t
   small = Mission { ..lunar_mission(), craft }
   expect flown([], [burn(20_001)], small) fails Refusal.burn_too_long
   expect flown([], [burn(20_000), burn(10_000)], small).actual.fuel_g == 0
-  expect flown(weak_start, [burn(20_000), burn(10_001)], small) fails Refusal.not_enough_fuel
-  expect flown(weak_start, [burn(20_000), :track, burn(20_000)], small).actual.fuel_g == 0
+  expect flown(weak_and_short, [burn(20_000), burn(10_001)], small) fails Refusal.not_enough_fuel
+  expect flown(weak_and_short, [burn(20_000), :track, burn(20_000)], small).actual.fuel_g == 0
 }
 
 test "after 500 decisions a run can only finish" {
@@ -73,7 +69,7 @@ test "after 500 decisions a run can only finish" {
 }
 
 test "a run doesn't follow an earlier one if its real probe was swapped" {
-  earlier = flown(weak_start, [burn(20_000)])
+  earlier = flown(weak_and_short, [burn(20_000)])
   later = each(earlier, earlier.after(burn(100)), earlier.after(:fly(:wait(2))).after(burn(100)))
   expect later.follows(earlier)
   expect not Run { ..later, actual: later.navigator.estimate }.follows(earlier)
@@ -131,7 +127,7 @@ test "a finish leaves the probe where it is if it seems to be orbiting, or else 
 // have departed, and is really orbiting.
 fn seemingly_departed() -> Run {
   flown(
-    [Fault { burn: 1, thrust_percent: 87 }, Fault { burn: 3, duration_percent: 60 }],
+    two_faults,
     [burn(19_674), burn(20_000), burn(20_000), :fly(:wait(6)), burn(14_021)],
     Mission { ..lunar_mission(), tracking_passes: 0 },
   )
@@ -139,7 +135,7 @@ fn seemingly_departed() -> Run {
 
 // The run that was saved by a release in which no finish coasted.
 fn finished_in_place(run: Run) -> Run {
-  Run { ..run, navigator: run.navigator.after_fix(:finish, run.actual) }
+  saved_with(run, run.navigator.after_fix(:finish, run.actual))
 }
 
 test "a run that an earlier release finished stays abandoned, and one that it left open coasts" {
@@ -157,7 +153,7 @@ test "a run doesn't follow an earlier one if its finish skipped a coast, or adde
   open = seemingly_departed()
   expect not finished_in_place(open).follows(open)
 
-  early = flown(weak_start, [burn(20_000)])
+  early = flown(weak_and_short, [burn(20_000)])
   actual = early.actual.after_coast(lunar_mission())
   expect not Run { ..early, actual, navigator: early.navigator.after_fix(:finish, actual) }.follows(
     early
@@ -218,9 +214,7 @@ test "a trainee who takes all of the advice departs, despite any one error withi
     for later in 1..=plan.burns() {
       for error in -margin..=margin {
         fault = Fault { burn: start.actual.burns + later, thrust_percent: 100 + error }
-        var run = Run { ..start, faults: [fault] }
-        while advice.advice(run.navigator) is some(next) { run = run.after(next.decision) }
-        expect run.actual.phase == :departed
+        expect advised_to_the_end(Run { ..start, faults: [fault] }).actual.phase == :departed
         if error != 0 { flights += 1 }
       }
     }

@@ -1,10 +1,11 @@
-// A mission that the tests share. It takes four burns, and about 74 kg of the 82 kg that's usable.
+// The missions and the faults that the tests share.
 import random
 import time
-import ./mission { Craft, Mission, Start, Target, Tolerance, Window }
+import ./mission { Craft, Fault, Mission, Start, Target, Tolerance, Window }
 
 pub fn at(text: Str) -> Moment { time.parse(text) else panic("that's not a time") }
 
+// README.md's mission. It takes four burns, and about 74 kg of the 82 kg that's usable.
 pub fn lunar_mission() -> Mission {
   Mission {
     craft: Craft {
@@ -20,6 +21,10 @@ pub fn lunar_mission() -> Mission {
     tracking_passes: 5,
   }
 }
+
+// README.md's faults.
+pub const weak_first_burn = Fault { burn: 1, thrust_percent: 87 }
+pub const two_faults: List<Fault> = [weak_first_burn, Fault { burn: 3, duration_percent: 60 }]
 
 pub fn with_tolerance(percent: Tolerance, mission: Mission = lunar_mission()) -> Mission {
   Mission { ..mission, craft: Craft { ..mission.craft, thrust_tolerance_percent: percent } }

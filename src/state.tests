@@ -1,5 +1,6 @@
 // These tests break each rule in `State.rules` on purpose. The routes never do, so nothing else
 // would notice if a rule were weakened or removed.
+import ./flights { flown }
 import ./mission { Fault }
 import ./navigator { Decision }
 import ./samples { lunar_mission }
@@ -22,22 +23,14 @@ fn put_exercise(edit state: State, owner: Str, id: Str, take title: Title = "Dri
   state.exercises.put(id, Private(owner, exercise))
 }
 
-fn attempt_after(
-  decisions: [Decision],
-  faults: [Fault] = [],
-  mission: Mission = lunar_mission(),
-) -> Attempt {
-  var run = Run(mission, faults)
-  for decision in decisions {
-    run = run.after(decision) catch _ { panic("it's allowed") }
-  }
-
-  reference = Plan { style: :direct, steps: [] }
-  Attempt { exercise_id: "e0", title: "Drill", reference, run }
+// A run of Ann's exercise.
+fn attempt_of(take run: Run) -> Attempt {
+  Attempt { exercise_id: "e0", title: "Drill", reference: Plan { style: :direct, steps: [] }, run }
 }
 
 fn put_run(edit state: State, owner: Str, id: Str, decisions: [Decision] = []) {
-  state.runs.put(id, Private(owner, attempt_after(decisions)))
+  run = flown([], decisions) catch _ { panic("it's allowed") }
+  state.runs.put(id, Private(owner, attempt_of(run)))
 }
 
 test "only its instructor adds or removes an exercise, and nobody edits it" {
@@ -68,15 +61,15 @@ test "a run's decisions are never rewritten" {
   expect not is_allowed("ann", state => put_run(edit state, "ann", "r0", [:fly(:wait(2)), :finish]))
 }
 
-// Each of these differs from `attempt_after(decisions)` in one thing that came from the exercise.
+// Each of these differs from the honest run in one thing that came from the exercise.
 fn impostors(decisions: [Decision]) -> List<Attempt> {
-  honest = attempt_after(decisions)
+  honest = attempt_of(flown([], decisions))
   [
     Attempt { ..honest, exercise_id: "e1" },
     Attempt { ..honest, title: "Another" },
     Attempt { ..honest, reference: Plan { style: :lean, steps: [] } },
-    attempt_after(decisions, faults: [Fault { burn: 9, thrust_percent: 99 }]),
-    attempt_after(decisions, mission: Mission { ..lunar_mission(), tracking_passes: 6 }),
+    attempt_of(flown([Fault { burn: 9, thrust_percent: 99 }], decisions)),
+    attempt_of(flown([], decisions, Mission { ..lunar_mission(), tracking_passes: 6 })),
   ]
 }
 
