@@ -24,7 +24,9 @@ test "a plan with no burns has the whole tolerance" {
   expect Plan { style: :coasting, steps: [:wait(1)] }.margin(7) == 7
 }
 
-// The ticket's words, a decision at a time. Keep this apart from the code that it checks.
+// README.md's rule, a decision at a time: a plan survives an error in one burn if the probe still
+// departs, or if the tracking that reveals it leaves a plan. Keep this apart from the code that it
+// checks.
 fn slowly_survives(outlook: Outlook, plan: Plan, burn: Int, thrust_percent: Int) -> Bool {
   mission = outlook.mission
   faults = [Fault { burn: outlook.estimate.burns + burn, thrust_percent }]

@@ -6,6 +6,7 @@ import json { Json, RawJson }
 import settings
 import unix
 import web
+import /src/mission { Mission }
 
 data Login is Json { name: Text, password: Text }
 data Joined is Json { token: Text }
@@ -18,7 +19,7 @@ data Offer is Json { plans: List<Plan> }
 data Run is Json { id: Text, turn: Int, advice: Advice?, log: RawJson, debrief: RawJson? }
 data Review is Json { run: Run }
 
-const mission = `
+const largest_mission = `
   {
     "craft": {
       "dry_mass_g": 4000000, "fuel_g": 6000000, "reserve_g": 0,
@@ -33,7 +34,7 @@ const mission = `
 
 // Each replanning takes dozens of tries to hit a window of 3 ms, a year away. So its margins take
 // longer than the server allows a request or a change, unless they're worked out apart from those.
-const slow_mission = `
+const mission_past_the_cpu_limit = `
   {
     "craft": {
       "dry_mass_g": 4103503, "fuel_g": 10000000, "reserve_g": 0,
@@ -46,8 +47,10 @@ const slow_mission = `
   }
   `
 
-// A script may get a development build, so it's slow/limits.stet that holds this to five seconds.
-const slower_mission = `
+// Waiting one orbit on this mission is one of the slowest decisions that are known. This script
+// checks that it's answered, and with which plans. A script may get a development build, so it's
+// slow/limits.stet that holds it to five seconds.
+const mission_with_a_slow_decision = `
   {
     "craft": {
       "dry_mass_g": 2140550, "fuel_g": 10000000, "reserve_g": 0,
@@ -88,24 +91,28 @@ fn fly(api: web.Client, exercise_id: Str, least_decisions: Int) -> Run {
   run
 }
 
-fn fly_with_tolerances(api: web.Client) {
-  tolerant = mission.replace("73000", `73000, "thrust_tolerance_percent": 10`)
-  id = api.post_json<Created>("/exercises", exercise(tolerant, 20)).id
+fn fly_with_a_tolerance(api: web.Client) {
+  var tolerant = json.decode<Mission>(largest_mission)
+  tolerant.craft.thrust_tolerance_percent = 10
+  id = api.post_json<Created>("/exercises", exercise(json.encode(tolerant), 20)).id
   run = fly(api, id, least_decisions: 0)
   if run.turn < 140 or api.get_json<Review>("/exercises/{id}/demonstration").run.log != run.log {
     panic("the demonstration wasn't the whole run that the advice gives")
   }
-
-  slow_id = api.post_json<Created>("/exercises", exercise(slow_mission, 0)).id
-  slow = api.post_json<Run>("/runs", json.object().put("exercise_id", slow_id).finish())
-  _ = api.get_json<RawJson>("/runs/{slow.id}/preview?fuel_g=1000")
-  advice = slow.advice else panic("a new run has advice")
-  body = json.encode(NewDecision { turn: 1, decision: advice.decision })
-  _ = api.post_json<Run>("/runs/{slow.id}/decisions", body)
 }
 
-fn wait_at_the_limits(api: web.Client) {
-  id = api.post_json<Created>("/exercises", exercise(slower_mission, 0)).id
+// Calls each route that works out margins, and fails if the server stops one.
+fn plan_past_the_cpu_limit(api: web.Client) {
+  id = api.post_json<Created>("/exercises", exercise(mission_past_the_cpu_limit, 0)).id
+  run = api.post_json<Run>("/runs", json.object().put("exercise_id", id).finish())
+  _ = api.get_json<RawJson>("/runs/{run.id}/preview?fuel_g=1000")
+  advice = run.advice else panic("a new run has advice")
+  body = json.encode(NewDecision { turn: 1, decision: advice.decision })
+  _ = api.post_json<Run>("/runs/{run.id}/decisions", body)
+}
+
+fn make_a_slow_decision(api: web.Client) {
+  id = api.post_json<Created>("/exercises", exercise(mission_with_a_slow_decision, 0)).id
   run = api.post_json<Run>("/runs", json.object().put("exercise_id", id).finish())
   body = json.encode(NewDecision { turn: 1, decision: Order { action: "wait", orbits: 1 } })
   styles = api.post_json<Offer>("/runs/{run.id}/decisions", body).plans.map(plan => plan.style)
@@ -119,7 +126,7 @@ fn main() {
   token = api.post_json<Joined>("/join", json.encode(login)).token
   api.auth = web.bearer_from_secret(copy token, url)
 
-  exercise_id = api.post_json<Created>("/exercises", exercise(mission, 500)).id
+  exercise_id = api.post_json<Created>("/exercises", exercise(largest_mission, 500)).id
   run = fly(api, exercise_id, least_decisions: 500)
   if run.turn != 502 or run.debrief is none {
     panic("the run didn't last 500 decisions and a finish")
@@ -141,8 +148,9 @@ fn main() {
     panic("the same decisions didn't replay identically")
   }
 
-  fly_with_tolerances(api)
-  wait_at_the_limits(web.Client { ..api, timeout: 30s })
+  fly_with_a_tolerance(api)
+  plan_past_the_cpu_limit(api)
+  make_a_slow_decision(web.Client { ..api, timeout: 30s })
 
   // On Windows, :term is a kill.
   stopped = exec.stop(server, :term, 10s)
