@@ -10,7 +10,10 @@ import server/scenarios {
 import server/two_worlds
 import ./mission { Craft, Fault, Mission, Target, Window }
 import ./navigator { Navigator }
-import ./samples { at, lunar_mission, mission_at_an_edge, two_faults, with_tolerance }
+import ./samples {
+  at, lunar_mission, mission_at_an_edge, two_faults, with_craft, with_passes, with_tolerance,
+  with_window_at,
+}
 
 fn with_server(scenario: fn()) { scenarios.run(main, scenario) }
 
@@ -25,19 +28,33 @@ fn log_in(name: Str) -> TestClient {
 
 const weak_second_burn: List<Fault> = [Fault { burn: 2, thrust_percent: 87 }]
 
-fn exercise_body(faults: List<Fault> = weak_second_burn, title: Str = "Drill") -> Text {
-  json.object().put("title", title).put("mission", lunar_mission()).put("faults", faults).finish()
+fn exercise_body(
+  mission: Mission = lunar_mission(),
+  faults: List<Fault> = [],
+  title: Str = "Drill",
+) -> Text {
+  json.object().put("title", title).put("mission", mission).put("faults", faults).finish()
+}
+
+// Returns the exercise's id.
+fn set_exercise(
+  instructor: TestClient,
+  mission: Mission = lunar_mission(),
+  faults: List<Fault> = [],
+  title: Str = "Drill",
+) -> Text {
+  instructor.post("/exercises", exercise_body(mission, faults, title)).text_at("id")
 }
 
 test "an exercise is saved once for each idempotency key, and survives a crash" with scenarios {
   with_server(() => {
     ann = sign_up("ann").with_header("idempotency-key", "k")
-    created = ann.post("/exercises", exercise_body())
+    created = ann.post("/exercises", exercise_body(faults: weak_second_burn))
     expect created.status() == 201 and created.int_at("faults.0.thrust_percent") == 87
 
     kill()
     start([])
-    expect ann.post("/exercises", exercise_body()).body == created.body
+    expect ann.post("/exercises", exercise_body(faults: weak_second_burn)).body == created.body
   })
 }
 
@@ -57,7 +74,7 @@ test "an exercise that makes no sense is refused" with scenarios {
       (`"duration_percent":100`, `"duration_percent":101`, "duration_percent"),
       (`"faults":[`, `"faults":[{"burn":2},`, "one fault for each burn"),
     ] {
-      reply = ann.post("/exercises", exercise_body().replace(good, bad))
+      reply = ann.post("/exercises", exercise_body(faults: weak_second_burn).replace(good, bad))
       expect reply.status() == 400 and reply.contains(problem)
     }
   })
@@ -66,11 +83,12 @@ test "an exercise that makes no sense is refused" with scenarios {
 test "an exercise comes with a reference plan, or is refused with the reason" with scenarios {
   with_server(() => {
     ann = sign_up("ann")
-    created = ann.post("/exercises", exercise_body())
+    created = ann.post("/exercises", exercise_body(faults: weak_second_burn))
     expect created.int_at("reference_plan.fuel_g") == 73_695
     expect created.text_at("reference_plan.departs_at").starts_with("2027-03-14T06:0")
 
-    refused = ann.post("/exercises", exercise_body().replace("2027-03-14T", "2027-03-02T"))
+    too_soon = with_window_at("2027-03-02T00:00:00Z", "2027-03-02T12:00:00Z")
+    refused = ann.post("/exercises", exercise_body(too_soon, weak_second_burn))
     expect refused.status() == 422 and refused.text_at("error") == "too_late"
     expect ann.get("/exercises").int_at("items.size") == 1
   })
@@ -79,7 +97,7 @@ test "an exercise comes with a reference plan, or is refused with the reason" wi
 test "a trainee is briefed on the mission, and only the instructor sees the faults" with scenarios {
   with_server(() => {
     (ann, bo) = (sign_up("ann"), sign_up("bo"))
-    id = ann.post("/exercises", exercise_body()).text_at("id")
+    id = set_exercise(ann, faults: weak_second_burn)
     briefing = json.object().put("title", "Drill").put("mission", lunar_mission()).finish()
     expect bo.get("/briefings/{id}").body == briefing
     expect anonymous().get("/briefings/{id}").status() == 401
@@ -95,15 +113,24 @@ test "a trainee is briefed on the mission, and only the instructor sees the faul
 test "exercises are listed a page at a time" with scenarios {
   with_server(() => {
     ann = sign_up("ann")
-    for title in ["a", "b", "c"] { _ = ann.post("/exercises", exercise_body(title: title)) }
+    for title in ["a", "b", "c"] { _ = set_exercise(ann, title: title) }
     next = ann.get("/exercises?limit=2").text_at("next")
     rest = ann.get("/exercises?from={next}")
     expect rest.text_at("items.0.title") == "c" and rest.json_at("next") == "null"
   })
 }
 
+fn burn_of(fuel_g: Int) -> Text {
+  json.object().put("action", "burn").put("fuel_g", fuel_g).finish()
+}
+
+fn wait_of(orbits: Int) -> Text {
+  json.object().put("action", "wait").put("orbits", orbits).finish()
+}
+
 const full_burn = `{"action":"burn","fuel_g":20000}`
 const track = `{"action":"track"}`
+const finish = `{"action":"finish"}`
 
 fn start_run(trainee: TestClient, exercise_id: Str) -> Text {
   trainee.post("/runs", json.object().put("exercise_id", exercise_id).finish()).text_at("id")
@@ -126,7 +153,7 @@ fn follow_advice(trainee: TestClient, run: Str) -> Reply {
 fn in_class(scene: fn(TestClient, TestClient, Text, Text)) {
   with_server(() => {
     (ann, bo) = (sign_up("ann"), sign_up("bo"))
-    exercise = ann.post("/exercises", exercise_body()).text_at("id")
+    exercise = set_exercise(ann, faults: weak_second_burn)
     scene(ann, bo, exercise, start_run(bo, exercise))
   })
 }
@@ -149,8 +176,7 @@ test "a trainee recovers from a weak burn, and is compared with the reference pl
 // The figures were worked out apart from this code.
 test "tracking shows the probe that a fault left" with scenarios {
   in_class((ann, bo, _, _) => {
-    cut_short = exercise_body([Fault { burn: 1, duration_percent: 50 }])
-    run = start_run(bo, ann.post("/exercises", cut_short).text_at("id"))
+    run = start_run(bo, set_exercise(ann, faults: [Fault { burn: 1, duration_percent: 50 }]))
     expect decide(bo, run, 1, full_burn).json_at("is_confirmed") == "false"
     seen = decide(bo, run, 2, track)
     expect seen.json_at("is_confirmed") == "true" and seen.int_at("tracking_left") == 4
@@ -165,10 +191,10 @@ test "the times and the fuel that a trainee is sent add up, and the log keeps th
     var before = bo.get("/runs/{run}"), replies = List<Reply>()
     for (decision, orbits, fuel_g) in [
       (full_burn, 1, 20_000),
-      (`{"action":"wait","orbits":7}`, 7, 0),
+      (wait_of(7), 7, 0),
       (track, 0, 0),
-      (`{"action":"burn","fuel_g":1}`, 1, 1),
-      (`{"action":"wait","orbits":1}`, 1, 0),
+      (burn_of(1), 1, 1),
+      (wait_of(1), 1, 0),
     ] {
       after = decide(bo, run, before.int_at("turn"), decision)
       elapsed = at(after.text_at("estimate.passage_at")) - at(before.text_at("estimate.passage_at"))
@@ -192,7 +218,7 @@ test "the times and the fuel that a trainee is sent add up, and the log keeps th
 test "a plan that's flown as it's shown does what it says" with scenarios {
   plan = "plans.{each(0, 1, 2)}"
   in_class((ann, bo, _, _) => {
-    run = start_run(bo, ann.post("/exercises", exercise_body([])).text_at("id"))
+    run = start_run(bo, set_exercise(ann))
     offer = bo.get("/runs/{run}")
     var now = copy offer
     for i in 0..offer.int_at("{plan}.steps.size") {
@@ -233,7 +259,7 @@ test "the same decisions give the same run, on another day and after a restart" 
 
 test "until tracking, a faulty run reads just as a sound one does" with scenarios {
   in_class((ann, bo, _, faulty) => {
-    sound = start_run(bo, ann.post("/exercises", exercise_body([])).text_at("id"))
+    sound = start_run(bo, set_exercise(ann))
     for i, decision in [full_burn, track, full_burn, `{"action":"wait"}`, full_burn] {
       expect decide(bo, faulty, i + 1, decision).body.replace(faulty, sound)
         == decide(bo, sound, i + 1, decision).body
@@ -252,8 +278,8 @@ test "no route tells a trainee of a fault that they haven't tracked" with scenar
 
   // The burn really takes the probe out of orbit, and uses less fuel than Bo thinks.
   fault = Fault { burn: 1, thrust_percent: 200, duration_percent: 70 }
-  body = exercise_body([fault]).replace(`"max_burn_g":20000`, `"max_burn_g":80000`)
-  sound = exercise_body([]).replace(`"max_burn_g":20000`, `"max_burn_g":80000`)
+  body = exercise_body(with_craft(max_burn_g: 80_000), [fault])
+  sound = exercise_body(with_craft(max_burn_g: 80_000))
   two_worlds.run(
     with_server,
     worlds => {
@@ -266,10 +292,9 @@ test "no route tells a trainee of a fault that they haven't tracked" with scenar
       )
 
       run = start_run(bo, created.text_at("id"))
-      expect decide(bo, run, 1, `{"action":"burn","fuel_g":70000}`).status() == 200
+      expect decide(bo, run, 1, burn_of(70_000)).status() == 200
       expect decide(bo, run, 1, track).text_at("error") == "wrong_turn"
-      expect decide(bo, run, 2, `{"action":"burn","fuel_g":20001}`).text_at("error")
-        == "not_enough_fuel"
+      expect decide(bo, run, 2, burn_of(20_001)).text_at("error") == "not_enough_fuel"
       worlds.also_get(["/runs?limit=1", "/runs/{run}/preview?fuel_g=20000"])
     },
     except: ["POST /runs/:id/decisions"],
@@ -287,13 +312,13 @@ test "a trainee who never tracks can't tell any faults from none" (moves: Moves,
   faults = List.filled_by(3, i => Fault { ..early[i], burn: i + 1 })
   with_server(() => {
     (ann, bo) = (sign_up("ann"), sign_up("bo"))
-    faulty = start_run(bo, ann.post("/exercises", exercise_body(faults)).text_at("id"))
-    sound = start_run(bo, ann.post("/exercises", exercise_body([])).text_at("id"))
+    faulty = start_run(bo, set_exercise(ann, faults: faults))
+    sound = start_run(bo, set_exercise(ann))
     for move in moves {
       decision: Text = match move {
         :full_burn => full_burn
-        :burn(kilograms) => full_burn.replace("20000", "{kilograms * 1000}")
-        :wait(orbits) => json.object().put("action", "wait").put("orbits", orbits).finish()
+        :burn(kilograms) => burn_of(kilograms * 1000)
+        :wait(orbits) => wait_of(orbits)
       }
 
       turn = bo.get("/runs/{sound}").int_at("turn")
@@ -321,9 +346,7 @@ test "a preview shows what a burn would, and fires nothing" with scenarios {
     fired = decide(bo, run, 1, full_burn)
     for part in ["estimate", "plans"] { expect fired.json_at(part) == preview.json_at(part) }
 
-    for turn in 2..=4 {
-      _ = decide(bo, run, turn, full_burn.replace("20000", "19000"))
-    }
+    for turn in 2..=4 { _ = decide(bo, run, turn, burn_of(19_000)) }
 
     expect bo.get("/runs/{run}/preview?fuel_g=5000").status() == 409
   })
@@ -331,8 +354,7 @@ test "a preview shows what a burn would, and fires nothing" with scenarios {
 
 test "a preview warns of the first gram of the reserve" with scenarios {
   in_class((ann, bo, _, _) => {
-    body = exercise_body().replace(`"reserve_g":8000`, `"reserve_g":16000`)
-    run = start_run(bo, ann.post("/exercises", body).text_at("id"))
+    run = start_run(bo, set_exercise(ann, with_craft(reserve_g: 16_000), weak_second_burn))
     for turn in 1..=3 { _ = decide(bo, run, turn, full_burn) }
     expect bo.get("/runs/{run}/preview?fuel_g=14000").json_at("touches_reserve") == "false"
     expect bo.get("/runs/{run}/preview?fuel_g=14001").json_at("touches_reserve") == "true"
@@ -344,10 +366,9 @@ test "a refused decision says why, and changes nothing" with scenarios {
     before = bo.get("/runs/{run}").body
     expect decide(bo, run, 2, full_burn).text_at("error") == "wrong_turn"
     expect decide(bo, run, 1, track).text_at("error") == "nothing_to_track"
-    expect decide(bo, run, 1, `{"action":"burn","fuel_g":20001}`).text_at("error")
-      == "burn_too_long"
-    for grams in ["0", "-1", "1.5"] {
-      expect decide(bo, run, 1, full_burn.replace("20000", grams)).status() == 400
+    expect decide(bo, run, 1, burn_of(20_001)).text_at("error") == "burn_too_long"
+    for malformed in [burn_of(0), burn_of(-1), `{"action":"burn","fuel_g":1.5}`] {
+      expect decide(bo, run, 1, malformed).status() == 400
     }
 
     expect decide(ann, run, 1, full_burn).status() == 404
@@ -396,7 +417,7 @@ test "a trainee can't use the instructor's routes, even for their own run" with 
       expect bo.get("/exercises/{exercise}/{route}").status() == 404
     }
 
-    own = bo.post("/exercises", exercise_body()).text_at("id")
+    own = set_exercise(bo, faults: weak_second_burn)
     expect bo.get("/exercises/{own}/runs/{run}").status() == 404
   })
 }
@@ -408,24 +429,14 @@ test "a demonstration is the run that taking all of the advice gives" with scena
   })
 }
 
-const finish = `{"action":"finish"}`
-
 // The steps that are advised for README.md's mission if nothing is tracked.
-const five_steps: List<Text> = [
-  `{"action":"burn","fuel_g":19674}`,
-  full_burn,
-  full_burn,
-  `{"action":"wait","orbits":6}`,
-  `{"action":"burn","fuel_g":14021}`,
-]
-
-fn untracked_mission() -> Mission { Mission { ..lunar_mission(), tracking_passes: 0 } }
+const five_steps: List<Text> = [burn_of(19_674), full_burn, full_burn, wait_of(6), burn_of(14_021)]
 
 // Ann sets this exercise, and Bo makes these decisions and finishes. Returns Ann's review of the
 // run, once it has checked that all who are told how it ended are told the same.
 fn review_of_finish(mission: Mission, faults: List<Fault>, decisions: List<Text>) -> Reply {
   (ann, bo) = (sign_up("ann"), sign_up("bo"))
-  exercise = ann.post("/exercises", body_for(mission, faults)).text_at("id")
+  exercise = set_exercise(ann, mission, faults)
   run = start_run(bo, exercise)
   for i, decision in decisions { expect decide(bo, run, i + 1, decision).status() == 200 }
   end = decide(bo, run, decisions.size + 1, finish)
@@ -455,8 +466,7 @@ fn whereabouts(reply: Reply, probe: Str) -> (Text, Int, Text) {
 test "a probe that seems to have departed coasts on, and misses the window" with scenarios {
   passes = each(0, 5)
   with_server(() => {
-    mission = Mission { ..lunar_mission(), tracking_passes: passes }
-    review = review_of_finish(mission, two_faults, five_steps)
+    review = review_of_finish(with_passes(passes), two_faults, five_steps)
     expect review.text_at("run.debrief.flown.outcome") == "missed_window"
     expect review.int_at("run.debrief.flown.burns") == 4
     expect review.int_at("run.debrief.flown.fuel_used_g") == 65_695
@@ -472,8 +482,7 @@ test "a probe that seems to have departed coasts on, and misses the window" with
 test "a demonstration's probe coasts on too" with scenarios {
   with_server(() => {
     ann = sign_up("ann")
-    body = exercise_body(two_faults).replace(`"tracking_passes":5`, `"tracking_passes":0`)
-    shown = ann.get("/exercises/{ann.post("/exercises", body).text_at("id")}/demonstration")
+    shown = ann.get("/exercises/{set_exercise(ann, with_passes(0), two_faults)}/demonstration")
     expect shown.text_at("run.debrief.flown.outcome") == "missed_window"
     expect whereabouts(shown, "actual.5") == ("missed_window", 13, "2027-03-16T01:09:34.042Z")
   })
@@ -481,10 +490,9 @@ test "a demonstration's probe coasts on too" with scenarios {
 
 test "a probe that seems to have overshot coasts on, and departs" with scenarios {
   with_server(() => {
-    window = Window { opens_at: at("2027-03-23T00:00:00Z"), closes_at: at("2027-03-26T00:00:00Z") }
+    mission = with_window_at("2027-03-23T00:00:00Z", "2027-03-26T00:00:00Z", with_passes(0))
     faults: List<Fault> = [Fault { burn: 4, duration_percent: 68 }]
-    review =
-      review_of_finish(Mission { ..untracked_mission(), window }, faults, List.filled(4, full_burn))
+    review = review_of_finish(mission, faults, List.filled(4, full_burn))
     expect review.text_at("run.log.3.estimate.phase") == "overshot"
     expect review.text_at("run.debrief.flown.outcome") == "departed"
     expect whereabouts(review, "run.estimate") == ("departed", 6, "2027-03-23T19:57:30.155Z")
@@ -497,7 +505,7 @@ test "a probe that seems to have overshot coasts on, and departs" with scenarios
 test "a probe that really overshot stays where it did" with scenarios {
   with_server(() => {
     faults: List<Fault> = [Fault { burn: 4, duration_percent: 70 }]
-    review = review_of_finish(untracked_mission(), faults, List.filled(4, full_burn))
+    review = review_of_finish(with_passes(0), faults, List.filled(4, full_burn))
     expect review.text_at("run.debrief.flown.outcome") == "overshot"
     expect whereabouts(review, "run.estimate") == ("overshot", 4, "2027-03-03T20:32:51.267Z")
   })
@@ -522,22 +530,18 @@ test "a trainee who finishes after one burn abandons the probe where it is" with
   })
 }
 
-fn body_for(mission: Mission, faults: List<Fault> = []) -> Text {
-  json.object().put("title", "Drill").put("mission", mission).put("faults", faults).finish()
-}
-
 test "a tolerance is a whole number from 1 to 10, which trainees see" with scenarios {
   with_server(() => {
     (ann, bo) = (sign_up("ann"), sign_up("bo"))
     for percent in [1, 10] {
-      id = ann.post("/exercises", body_for(with_tolerance(percent), two_faults)).text_at("id")
+      id = set_exercise(ann, with_tolerance(percent), two_faults)
       for path in ["/briefings/{id}", "/runs/{start_run(bo, id)}"] {
         expect bo.get(path).int_at("mission.craft.thrust_tolerance_percent") == percent
       }
     }
 
     for bad in ["0", "11", "2.5", "-3", "null", `"3"`, "true"] {
-      body = body_for(with_tolerance(3)).replace(`_percent":3`, `_percent":` + bad)
+      body = exercise_body(with_tolerance(3)).replace(`_percent":3`, `_percent":` + bad)
       reply = ann.post("/exercises", body)
       expect reply.status() == 400 and reply.contains("thrust_tolerance_percent")
     }
@@ -546,7 +550,7 @@ test "a tolerance is a whole number from 1 to 10, which trainees see" with scena
 
 // Ann sets this exercise, and Bo starts a run of it.
 fn run_of(ann: TestClient, bo: TestClient, mission: Mission, faults: List<Fault> = []) -> Text {
-  start_run(bo, ann.post("/exercises", body_for(mission, faults)).text_at("id"))
+  start_run(bo, set_exercise(ann, mission, faults))
 }
 
 test "a preview shows the two ends of the tolerance, and nothing of the faults" with scenarios {
@@ -603,7 +607,7 @@ fn margins_at(reply: Reply, plan: Str) -> (Int, List<Int>) {
 test "margins are shown in runs, previews and reference plans" with scenarios {
   with_server(() => {
     (ann, bo) = (sign_up("ann"), sign_up("bo"))
-    exercise = ann.post("/exercises", body_for(with_tolerance(1)))
+    exercise = ann.post("/exercises", exercise_body(with_tolerance(1)))
     run = start_run(bo, exercise.text_at("id"))
     offer = bo.get("/runs/{run}")
     expect margins_at(offer, "plans.0") == (1, [1, 1, 1, 1])
@@ -620,7 +624,7 @@ test "margins are shown in runs, previews and reference plans" with scenarios {
 test "a guarded plan is recommended when no other reaches the tolerance" with scenarios {
   with_server(() => {
     (ann, bo) = (sign_up("ann"), sign_up("bo"))
-    exercise = ann.post("/exercises", body_for(with_tolerance(3)))
+    exercise = ann.post("/exercises", exercise_body(with_tolerance(3)))
     offer = bo.get("/runs/{start_run(bo, exercise.text_at("id"))}")
     expect styles(offer) == ["guarded", "direct", "phased", "lean"]
     expect margins_at(offer, "plans.0") == (3, [3, 3, 3, 3, 3])
@@ -644,8 +648,8 @@ test "a demonstration survives any one error within the tolerance, without the r
     ann = sign_up("ann")
     for burn in 1..=8 {
       for thrust_percent in 97..=103 {
-        body = body_for(with_tolerance(3), [Fault { burn, thrust_percent }])
-        shown = ann.get("/exercises/{ann.post("/exercises", body).text_at("id")}/demonstration")
+        exercise = set_exercise(ann, with_tolerance(3), [Fault { burn, thrust_percent }])
+        shown = ann.get("/exercises/{exercise}/demonstration")
         expect shown.text_at("run.debrief.flown.outcome") == "departed"
         expect shown.int_at("run.debrief.flown.reserve_used_g") == 0
       }
@@ -658,7 +662,7 @@ test "with no tolerance, a 2% error loses the flight, and no reply speaks of mar
   (thrust_percent, outcome) = each((98, "missed_window"), (102, "overshot"))
   with_server(() => {
     (ann, bo) = (sign_up("ann"), sign_up("bo"))
-    created = ann.post("/exercises", exercise_body([Fault { burn: 4, thrust_percent }]))
+    created = ann.post("/exercises", exercise_body(faults: [Fault { burn: 4, thrust_percent }]))
     exercise = created.text_at("id")
     shown = ann.get("/exercises/{exercise}/demonstration")
     expect shown.text_at("run.debrief.flown.outcome") == outcome
@@ -695,9 +699,9 @@ test "a tolerance doesn't change which exercises are accepted" with scenarios {
 
   with_server(() => {
     ann = sign_up("ann")
-    refused = ann.post("/exercises", body_for(with_tolerance(3, mission)))
+    refused = ann.post("/exercises", exercise_body(with_tolerance(3, mission)))
     expect refused.status() == 422
-      and refused.body == ann.post("/exercises", body_for(mission)).body
+      and refused.body == ann.post("/exercises", exercise_body(mission)).body
   })
 }
 
@@ -710,13 +714,9 @@ test "the advice says when its plan is risky, and gives the margin" with scenari
       == "It's the next step of the direct plan, which has a margin of 1%."
 
     // There's only time for one burn.
-    base = with_tolerance(3)
-    window = Window { opens_at: at("2027-03-01T00:00:00Z"), closes_at: at("2027-03-01T01:00:00Z") }
-    run = run_of(ann, bo, Mission {
-      ..base,
-      window,
-      craft: Craft { ..base.craft, max_burn_g: 80_000 },
-    })
+    mission =
+      with_window_at("2027-03-01T00:00:00Z", "2027-03-01T01:00:00Z", with_craft(max_burn_g: 80_000))
+    run = run_of(ann, bo, with_tolerance(3, mission))
 
     offer = bo.get("/runs/{run}")
     expect styles(offer) == ["direct", "lean"]
@@ -741,7 +741,7 @@ test "of different burns that are planned at once for one turn, one fires as it 
     (ann, bo) = (sign_up("ann"), sign_up("bo"))
     run = run_of(ann, bo, with_tolerance(1))
     replies = simulate(only: [], () => {
-      tasks.map_index(3, i => decide(bo, run, 1, full_burn.replace("20000", "{19_000 + i}")))
+      tasks.map_index(3, i => decide(bo, run, 1, burn_of(19_000 + i)))
     })
 
     expect replies.map(reply => reply.status()).sorted() == [200, 409, 409]
@@ -756,7 +756,7 @@ test "an exercise that takes a gram more in three burns than in one is accepted,
   mission = mission_at_an_edge(each("2027-03-02T22:30:00Z", "2027-03-02T21:58:15.939Z"))
   with_server(() => {
     (ann, bo) = (sign_up("ann"), sign_up("bo"))
-    created = ann.post("/exercises", body_for(mission))
+    created = ann.post("/exercises", exercise_body(mission))
     expect created.status() == 201
     expect follow_advice(bo, start_run(bo, created.text_at("id"))).text_at("debrief.flown.outcome")
       == "departed"
@@ -773,18 +773,12 @@ test "with a longer window that exercise has a lean plan too, and with a shorter
     with scenarios {
   with_server(() => {
     (ann, bo) = (sign_up("ann"), sign_up("bo"))
-    refused = ann.post("/exercises", body_for(mission_at_an_edge("2027-03-02T21:58:00Z")))
+    refused = ann.post("/exercises", exercise_body(mission_at_an_edge("2027-03-02T21:58:00Z")))
     expect refused.status() == 422 and refused.text_at("error") == "too_late"
 
     offer = bo.get("/runs/{run_of(ann, bo, mission_at_an_edge("2027-03-02T23:00:00Z"))}")
     expect styles(offer) == ["direct", "lean"] and offer.int_at("plans.1.fuel_g") <= 52_611
   })
-}
-
-fn burn_of(fuel_g: Int) -> Text { full_burn.replace("20000", "{fuel_g}") }
-
-fn wait_of(orbits: Int) -> Text {
-  json.object().put("action", "wait").put("orbits", orbits).finish()
 }
 
 // Bo flies three burns, after which the plans begin with waits of different lengths.
@@ -831,7 +825,7 @@ test "a wait that's no plan's whole step, or is several plans', keeps the first 
 // that Ann is sent the same log, and that a restart doesn't change it.
 fn reply_after(mission: Mission, faults: List<Fault>, decisions: List<Text>) -> Reply {
   (ann, bo) = (sign_up("ann"), sign_up("bo"))
-  exercise = ann.post("/exercises", body_for(mission, faults)).text_at("id")
+  exercise = set_exercise(ann, mission, faults)
   run = start_run(bo, exercise)
   var reply = bo.get("/runs/{run}")
   for i, decision in decisions { reply = decide(bo, run, i + 1, decision) }
@@ -883,7 +877,7 @@ test "a burn that never lit shows zeros, and one with no thrust shows its fuel" 
 test "a finish shows how a burn did, even after a wait" with scenarios {
   with_server(() => {
     faults: List<Fault> = [Fault { burn: 1, thrust_percent: 110, duration_percent: 50 }]
-    decisions: List<Text> = [burn_of(15_001), `{"action":"wait","orbits":2}`, finish]
+    decisions: List<Text> = [burn_of(15_001), wait_of(2), finish]
     end = reply_after(lunar_mission(), faults, decisions)
     expect achieved_in(end) == [figures(7_500, "94.205318", 54), none, none]
     expect end.text_at("debrief.flown.outcome") == "abandoned"
@@ -892,8 +886,7 @@ test "a finish shows how a burn did, even after a wait" with scenarios {
 
 test "the log shows a burn that took the probe out of orbit" with scenarios {
   with_server(() => {
-    base = lunar_mission()
-    mission = Mission { ..base, craft: Craft { ..base.craft, max_burn_g: 80_000 } }
+    mission = with_craft(max_burn_g: 80_000)
     end = reply_after(mission, [Fault { burn: 1, thrust_percent: 200 }], [burn_of(60_000), track])
     expect end.text_at("estimate.phase") == "overshot"
     expect not end.json_at("estimate").contains("apogee")
@@ -904,8 +897,7 @@ test "the log shows a burn that took the probe out of orbit" with scenarios {
 test "a run with a tolerance and its demonstration show how a burn did" with scenarios {
   with_server(() => {
     (ann, bo) = (sign_up("ann"), sign_up("bo"))
-    body = body_for(with_tolerance(3), [Fault { burn: 1, thrust_percent: 98 }])
-    exercise = ann.post("/exercises", body).text_at("id")
+    exercise = set_exercise(ann, with_tolerance(3), [Fault { burn: 1, thrust_percent: 98 }])
     run = start_run(bo, exercise)
     expect bo.get("/runs/{run}").json_at("advice.decision") == burn_of(8_135)
     expect achieved_in(decide(bo, run, 1, burn_of(8_135))) == [none]
@@ -1008,7 +1000,7 @@ fn send_everywhere(caller: TestClient, method: Str, path: Str, id: Str) {
     "\{\"name\":\"{id}\",\"password\":\"{id}\"}",
     "\{\"turn\":1,\"decision\":{track}}",
     "\{\"turn\":1,\"decision\":\{\"action\":\"{id}\"}}",
-    exercise_body(title: id),
+    exercise_body(faults: weak_second_burn, title: id),
   ] {
     _ = caller.call(method, path, body)
   }
@@ -1047,9 +1039,9 @@ test "no route puts an exercise's id in the log, whoever sends it and wherever" 
 // themselves. If one of them can't make a request work, send that route one here.
 fn set_up_customer(name: Str) -> Customer {
   (owner, spare) = (sign_up(name), log_in(name))
-  exercise_id = owner.post("/exercises", exercise_body(title: "{name}'s drill")).text_at("id")
+  exercise_id = set_exercise(owner, faults: weak_second_burn, title: "{name}'s drill")
   (finished, open) = (start_run(owner, exercise_id), start_run(owner, exercise_id))
-  for i, decision in [full_burn, `{"action":"wait","orbits":2}`, track, finish] {
+  for i, decision in [full_burn, wait_of(2), track, finish] {
     expect decide(owner, finished, i + 1, decision).status() == 200
   }
 

@@ -1,10 +1,10 @@
 import random
 import ./mission { Craft, Start, Target, Window }
-import ./samples { lunar_mission }
+import ./samples { lunar_mission, with_craft }
 
 fn first_plans(mission: Mission) -> List<Plan> { plans(mission, Probe.parked(mission)) }
 
-fn flown(mission: Mission, plan: Plan) -> Probe {
+fn probe_at_end(mission: Mission, plan: Plan) -> Probe {
   var probe = Probe.parked(mission)
   for step in plan.steps { probe = step.forecast(mission, probe) }
   probe
@@ -15,24 +15,21 @@ fn with_window(mission: Mission, opens: Duration, closes: Duration) -> Mission {
   Mission { ..mission, window: Window { opens_at: first + opens, closes_at: first + closes } }
 }
 
-fn with_craft(max_burn_g: BurnGrams = 20_000, reserve_g: Int = 8_000) -> Mission {
-  Mission { ..lunar_mission(), craft: Craft { ..lunar_mission().craft, max_burn_g, reserve_g } }
-}
-
 test "each style does what its name says" {
   mission = lunar_mission()
   [direct, phased, lean] = first_plans(mission) else panic("there are three plans")
   expect [direct.style, phased.style, lean.style] == [:direct, :phased, :lean]
-  expect flown(mission, direct).burns == 4 and flown(mission, lean).burns == 4
+  expect probe_at_end(mission, direct).burns == 4 and probe_at_end(mission, lean).burns == 4
   expect phased.steps == [:burn(20_000), :burn(20_000), :burn(20_000), :burn(13_695), :wait(1)]
 
   for (plan, apogee_km) in [(direct, 385_000.0), (phased, 385_000.0), (lean, 370_000.0)] {
-    expect F64(flown(mission, plan).ellipse(mission)?.apogee_km else 0).is_near(apogee_km, 80)
+    expect F64(probe_at_end(mission, plan).ellipse(mission)?.apogee_km else 0)
+      .is_near(apogee_km, 80)
   }
 
   // The phased plan is already as late as its burns can make it.
   for plan in [direct, lean] {
-    expect (flown(mission, plan).passage_at - (mission.window.opens_at + 6h)).abs() < 5m
+    expect (probe_at_end(mission, plan).passage_at - (mission.window.opens_at + 6h)).abs() < 5m
   }
 }
 
@@ -275,7 +272,7 @@ test "the quick test of a plan's timing never turns down one that departs" {
     waits = Waits { first: rng.below(3), last: rng.below(3) }
     plan = Plan { style: :coasting, steps: steps_for(totals, waits) }
 
-    end = flown(base, plan)
+    end = probe_at_end(base, plan)
     path = end.ellipse(base) else panic("it's in orbit")
     back = if plan.steps.last() is some(:wait(orbits)) { rng.between(1, orbits) } else { 1 }
     departs_at = end.passage_at - path.period * back

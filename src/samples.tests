@@ -1,7 +1,7 @@
 // The missions and the faults that the tests share.
 import random
 import time
-import ./mission { Craft, Fault, Mission, Start, Target, Tolerance, Window }
+import ./mission { BurnGrams, Craft, Fault, Mission, Start, Target, Tolerance, Window }
 
 pub fn at(text: Str) -> Moment { time.parse(text) else panic("that's not a time") }
 
@@ -28,6 +28,22 @@ pub const two_faults: List<Fault> = [weak_first_burn, Fault { burn: 3, duration_
 
 pub fn with_tolerance(percent: Tolerance, mission: Mission = lunar_mission()) -> Mission {
   Mission { ..mission, craft: Craft { ..mission.craft, thrust_tolerance_percent: percent } }
+}
+
+pub fn with_craft(max_burn_g: BurnGrams = 20_000, reserve_g: Int = 8_000) -> Mission {
+  Mission { ..lunar_mission(), craft: Craft { ..lunar_mission().craft, max_burn_g, reserve_g } }
+}
+
+pub fn with_passes(tracking_passes: Int) -> Mission {
+  Mission { ..lunar_mission(), tracking_passes }
+}
+
+pub fn with_window_at(
+  opens_at: Str,
+  closes_at: Str,
+  mission: Mission = lunar_mission(),
+) -> Mission {
+  Mission { ..mission, window: Window { opens_at: at(opens_at), closes_at: at(closes_at) } }
 }
 
 // There's time to wait for 500 orbits, and the direct plan from there has five steps.
