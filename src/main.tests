@@ -95,8 +95,7 @@ test "an exercise comes with a reference plan, or is refused with the reason" wi
 }
 
 test "a trainee is briefed on the mission, and only the instructor sees the faults" with scenarios {
-  with_server(() => {
-    (ann, bo) = (sign_up("ann"), sign_up("bo"))
+  with_ann_and_bo((ann, bo) => {
     id = set_exercise(ann, faults: weak_second_burn)
     briefing = json.object().put("title", "Drill").put("mission", lunar_mission()).finish()
     expect bo.get("/briefings/{id}").body == briefing
@@ -140,6 +139,18 @@ fn decide(trainee: TestClient, run: Str, turn: Int, decision: Str) -> Reply {
   trainee.post("/runs/{run}/decisions", "\{\"turn\":{turn},\"decision\":{decision}}")
 }
 
+// Sends a new run these decisions, each of which has to be accepted. Returns the last reply.
+fn decide_all(trainee: TestClient, run: Str, decisions: List<Text>) -> Reply {
+  var last: Reply? = none
+  for i, decision in decisions {
+    reply = decide(trainee, run, i + 1, decision)
+    expect reply.status() == 200
+    last = reply
+  }
+
+  last else panic("there's a decision")
+}
+
 fn follow_advice(trainee: TestClient, run: Str) -> Reply {
   var reply = trainee.get("/runs/{run}")
   while reply.json_at("is_over") == "false" {
@@ -149,17 +160,52 @@ fn follow_advice(trainee: TestClient, run: Str) -> Reply {
   reply
 }
 
-// Ann sets an exercise, and Bo starts a run of it.
-fn in_class(scene: fn(TestClient, TestClient, Text, Text)) {
-  with_server(() => {
-    (ann, bo) = (sign_up("ann"), sign_up("bo"))
-    exercise = set_exercise(ann, faults: weak_second_burn)
+fn with_ann_and_bo(scene: fn(TestClient, TestClient)) {
+  with_server(() => scene(sign_up("ann"), sign_up("bo")))
+}
+
+// Ann sets an exercise, and Bo starts a run of it. The scene is given Ann, Bo and those two ids.
+fn in_class(
+  mission: Mission = lunar_mission(),
+  faults: List<Fault> = [],
+  scene: fn(TestClient, TestClient, Text, Text),
+) {
+  with_ann_and_bo((ann, bo) => {
+    exercise = set_exercise(ann, mission, faults)
     scene(ann, bo, exercise, start_run(bo, exercise))
   })
 }
 
+// Ann sets this exercise, and Bo makes these decisions. Returns Ann's review of the run, once it
+// has checked that both of them are told the same, and that a restart changes none of it.
+fn review_after(mission: Mission, faults: List<Fault>, decisions: List<Text>) -> Reply {
+  var checked: Reply? = none
+  in_class(mission, faults, (ann, bo, exercise, run) => {
+    last = decide_all(bo, run, decisions)
+    review = ann.get("/exercises/{exercise}/runs/{run}")
+    expect last.int_at("turn") == decisions.size + 1
+    expect review.json_at("run") == last.body and review.int_at("actual.size") == decisions.size
+
+    kill()
+    start([])
+    if last.json_at("is_over") == "true" {
+      expect decide(bo, run, last.int_at("turn"), finish).text_at("error") == "run_over"
+      expect review.json_at("actual.{decisions.size - 1}") == last.json_at("estimate")
+      expect last.json_at("log.{decisions.size - 1}.estimate") == last.json_at("estimate")
+      expect ann.get("/exercises/{exercise}/runs").text_at("items.0.outcome")
+        == last.text_at("debrief.flown.outcome")
+    }
+
+    expect bo.get("/runs/{run}").body == last.body
+    expect ann.get("/exercises/{exercise}/runs/{run}").body == review.body
+    checked = review
+  })
+
+  checked else panic("the scene ran")
+}
+
 test "a trainee recovers from a weak burn, and is compared with the reference plan" with scenarios {
-  in_class((ann, bo, exercise, run) => {
+  in_class(faults: weak_second_burn, (ann, bo, exercise, run) => {
     expect not bo.get("/runs/{run}").contains("debrief")
     end = follow_advice(bo, run)
     expect end.text_at("debrief.flown.outcome") == "departed"
@@ -175,8 +221,7 @@ test "a trainee recovers from a weak burn, and is compared with the reference pl
 
 // The figures were worked out apart from this code.
 test "tracking shows the probe that a fault left" with scenarios {
-  in_class((ann, bo, _, _) => {
-    run = start_run(bo, set_exercise(ann, faults: [Fault { burn: 1, duration_percent: 50 }]))
+  in_class(faults: [Fault { burn: 1, duration_percent: 50 }], (_, bo, _, run) => {
     expect decide(bo, run, 1, full_burn).json_at("is_confirmed") == "false"
     seen = decide(bo, run, 2, track)
     expect seen.json_at("is_confirmed") == "true" and seen.int_at("tracking_left") == 4
@@ -187,7 +232,7 @@ test "tracking shows the probe that a fault left" with scenarios {
 }
 
 test "the times and the fuel that a trainee is sent add up, and the log keeps them" with scenarios {
-  in_class((_, bo, _, run) => {
+  in_class(faults: weak_second_burn, (_, bo, _, run) => {
     var before = bo.get("/runs/{run}"), replies = List<Reply>()
     for (decision, orbits, fuel_g) in [
       (full_burn, 1, 20_000),
@@ -217,8 +262,7 @@ test "the times and the fuel that a trainee is sent add up, and the log keeps th
 
 test "a plan that's flown as it's shown does what it says" with scenarios {
   plan = "plans.{each(0, 1, 2)}"
-  in_class((ann, bo, _, _) => {
-    run = start_run(bo, set_exercise(ann))
+  in_class((_, bo, _, run) => {
     offer = bo.get("/runs/{run}")
     var now = copy offer
     for i in 0..offer.int_at("{plan}.steps.size") {
@@ -241,7 +285,7 @@ test "a plan that's flown as it's shown does what it says" with scenarios {
 }
 
 test "the same decisions give the same run, on another day and after a restart" with scenarios {
-  in_class((_, bo, exercise, run) => {
+  in_class(faults: weak_second_burn, (_, bo, exercise, run) => {
     end = follow_advice(bo, run)
     expect end.text_at("estimate.phase") == "departed"
 
@@ -258,7 +302,7 @@ test "the same decisions give the same run, on another day and after a restart" 
 }
 
 test "until tracking, a faulty run reads just as a sound one does" with scenarios {
-  in_class((ann, bo, _, faulty) => {
+  in_class(faults: weak_second_burn, (ann, bo, _, faulty) => {
     sound = start_run(bo, set_exercise(ann))
     for i, decision in [full_burn, track, full_burn, `{"action":"wait"}`, full_burn] {
       expect decide(bo, faulty, i + 1, decision).body.replace(faulty, sound)
@@ -310,9 +354,7 @@ test "a trainee who never tracks can't tell any faults from none" (moves: Moves,
     with scenarios {
   set_time_limit(120s)
   faults = List.filled_by(3, i => Fault { ..early[i], burn: i + 1 })
-  with_server(() => {
-    (ann, bo) = (sign_up("ann"), sign_up("bo"))
-    faulty = start_run(bo, set_exercise(ann, faults: faults))
+  in_class(faults: faults, (ann, bo, _, faulty) => {
     sound = start_run(bo, set_exercise(ann))
     for move in moves {
       decision: Text = match move {
@@ -338,7 +380,7 @@ test "a trainee who never tracks can't tell any faults from none" (moves: Moves,
 }
 
 test "a preview shows what a burn would, and fires nothing" with scenarios {
-  in_class((_, bo, _, run) => {
+  in_class(faults: weak_second_burn, (_, bo, _, run) => {
     preview = bo.get("/runs/{run}/preview?fuel_g=20000")
     expect preview.json_at("touches_reserve") == "false"
     expect bo.get("/runs/{run}/preview?fuel_g=20001").text_at("error") == "burn_too_long"
@@ -353,16 +395,15 @@ test "a preview shows what a burn would, and fires nothing" with scenarios {
 }
 
 test "a preview warns of the first gram of the reserve" with scenarios {
-  in_class((ann, bo, _, _) => {
-    run = start_run(bo, set_exercise(ann, with_craft(reserve_g: 16_000), weak_second_burn))
-    for turn in 1..=3 { _ = decide(bo, run, turn, full_burn) }
+  in_class(with_craft(reserve_g: 16_000), weak_second_burn, (_, bo, _, run) => {
+    _ = decide_all(bo, run, List.filled(3, full_burn))
     expect bo.get("/runs/{run}/preview?fuel_g=14000").json_at("touches_reserve") == "false"
     expect bo.get("/runs/{run}/preview?fuel_g=14001").json_at("touches_reserve") == "true"
   })
 }
 
 test "a refused decision says why, and changes nothing" with scenarios {
-  in_class((ann, bo, _, run) => {
+  in_class(faults: weak_second_burn, (ann, bo, _, run) => {
     before = bo.get("/runs/{run}").body
     expect decide(bo, run, 2, full_burn).text_at("error") == "wrong_turn"
     expect decide(bo, run, 1, track).text_at("error") == "nothing_to_track"
@@ -377,7 +418,7 @@ test "a refused decision says why, and changes nothing" with scenarios {
 }
 
 test "of several burns that are sent for one turn, only one fires" with scenarios {
-  in_class((_, bo, _, run) => {
+  in_class(faults: weak_second_burn, (_, bo, _, run) => {
     statuses =
       simulate(only: [], () => tasks.map_index(3, _ => decide(bo, run, 1, full_burn).status()))
     expect statuses.sorted() == [200, 409, 409]
@@ -386,7 +427,7 @@ test "of several burns that are sent for one turn, only one fires" with scenario
 }
 
 test "whatever fails, an acknowledged burn is kept and a retry doesn't fire twice" with scenarios {
-  in_class((_, bo, _, run) => {
+  in_class(faults: weak_second_burn, (_, bo, _, run) => {
     reply = simulate(() => decide(bo, run, 1, full_burn))
     if reply.end is :status(200) { expect bo.get("/runs/{run}").body == reply.body }
     _ = decide(bo, run, 1, full_burn)
@@ -395,8 +436,8 @@ test "whatever fails, an acknowledged burn is kept and a retry doesn't fire twic
 }
 
 test "the instructor sees the real probe, before the trainee has tracked it" with scenarios {
-  in_class((ann, bo, exercise, run) => {
-    for turn in 1..=2 { _ = decide(bo, run, turn, full_burn) }
+  in_class(faults: weak_second_burn, (ann, bo, exercise, run) => {
+    _ = decide_all(bo, run, [full_burn, full_burn])
     review = ann.get("/exercises/{exercise}/runs/{run}")
     expect review.json_at("run") == bo.get("/runs/{run}").body
     expect review.json_at("actual.1") != review.json_at("run.estimate")
@@ -412,7 +453,7 @@ test "the instructor sees the real probe, before the trainee has tracked it" wit
 }
 
 test "a trainee can't use the instructor's routes, even for their own run" with scenarios {
-  in_class((_, bo, exercise, run) => {
+  in_class(faults: weak_second_burn, (_, bo, exercise, run) => {
     for route in ["runs", "runs/{run}", "demonstration"] {
       expect bo.get("/exercises/{exercise}/{route}").status() == 404
     }
@@ -423,7 +464,7 @@ test "a trainee can't use the instructor's routes, even for their own run" with 
 }
 
 test "a demonstration is the run that taking all of the advice gives" with scenarios {
-  in_class((ann, bo, exercise, run) => {
+  in_class(faults: weak_second_burn, (ann, bo, exercise, run) => {
     shown = ann.get("/exercises/{exercise}/demonstration").json_at("run")
     expect shown == follow_advice(bo, run).body.replace(run, "demonstration")
   })
@@ -431,29 +472,6 @@ test "a demonstration is the run that taking all of the advice gives" with scena
 
 // The steps that are advised for README.md's mission if nothing is tracked.
 const five_steps: List<Text> = [burn_of(19_674), full_burn, full_burn, wait_of(6), burn_of(14_021)]
-
-// Ann sets this exercise, and Bo makes these decisions and finishes. Returns Ann's review of the
-// run, once it has checked that all who are told how it ended are told the same.
-fn review_of_finish(mission: Mission, faults: List<Fault>, decisions: List<Text>) -> Reply {
-  (ann, bo) = (sign_up("ann"), sign_up("bo"))
-  exercise = set_exercise(ann, mission, faults)
-  run = start_run(bo, exercise)
-  for i, decision in decisions { expect decide(bo, run, i + 1, decision).status() == 200 }
-  end = decide(bo, run, decisions.size + 1, finish)
-  expect end.int_at("turn") == decisions.size + 2
-
-  kill()
-  start([])
-  expect decide(bo, run, end.int_at("turn"), finish).text_at("error") == "run_over"
-  review = ann.get("/exercises/{exercise}/runs/{run}")
-  expect review.json_at("run") == end.body and bo.get("/runs/{run}").body == end.body
-  expect review.int_at("actual.size") == decisions.size + 1
-  expect review.json_at("actual.{decisions.size}") == end.json_at("estimate")
-  expect end.json_at("log.{decisions.size}.estimate") == end.json_at("estimate")
-  expect ann.get("/exercises/{exercise}/runs").text_at("items.0.outcome")
-    == end.text_at("debrief.flown.outcome")
-  review
-}
 
 fn whereabouts(reply: Reply, probe: Str) -> (Text, Int, Text) {
   (
@@ -465,18 +483,16 @@ fn whereabouts(reply: Reply, probe: Str) -> (Text, Int, Text) {
 
 test "a probe that seems to have departed coasts on, and misses the window" with scenarios {
   passes = each(0, 5)
-  with_server(() => {
-    review = review_of_finish(with_passes(passes), two_faults, five_steps)
-    expect review.text_at("run.debrief.flown.outcome") == "missed_window"
-    expect review.int_at("run.debrief.flown.burns") == 4
-    expect review.int_at("run.debrief.flown.fuel_used_g") == 65_695
-    expect review.json_at("run.debrief.flown.apogee_km") == "138225.663"
-    expect whereabouts(review, "run.estimate") == ("missed_window", 13, "2027-03-16T01:09:34.042Z")
-    expect review.int_at("run.estimate.fuel_g") == 24_305
-    expect whereabouts(review, "actual.4") == ("orbiting", 11, "2027-03-11T06:11:46.606Z")
-    expect review.int_at("run.debrief.tracking_used") == 0
-    expect review.int_at("run.tracking_left") == passes
-  })
+  review = review_after(with_passes(passes), two_faults, five_steps + [finish])
+  expect review.text_at("run.debrief.flown.outcome") == "missed_window"
+  expect review.int_at("run.debrief.flown.burns") == 4
+  expect review.int_at("run.debrief.flown.fuel_used_g") == 65_695
+  expect review.json_at("run.debrief.flown.apogee_km") == "138225.663"
+  expect whereabouts(review, "run.estimate") == ("missed_window", 13, "2027-03-16T01:09:34.042Z")
+  expect review.int_at("run.estimate.fuel_g") == 24_305
+  expect whereabouts(review, "actual.4") == ("orbiting", 11, "2027-03-11T06:11:46.606Z")
+  expect review.int_at("run.debrief.tracking_used") == 0
+  expect review.int_at("run.tracking_left") == passes
 }
 
 test "a demonstration's probe coasts on too" with scenarios {
@@ -489,50 +505,41 @@ test "a demonstration's probe coasts on too" with scenarios {
 }
 
 test "a probe that seems to have overshot coasts on, and departs" with scenarios {
-  with_server(() => {
-    mission = with_window_at("2027-03-23T00:00:00Z", "2027-03-26T00:00:00Z", with_passes(0))
-    faults: List<Fault> = [Fault { burn: 4, duration_percent: 68 }]
-    review = review_of_finish(mission, faults, List.filled(4, full_burn))
-    expect review.text_at("run.log.3.estimate.phase") == "overshot"
-    expect review.text_at("run.debrief.flown.outcome") == "departed"
-    expect whereabouts(review, "run.estimate") == ("departed", 6, "2027-03-23T19:57:30.155Z")
-    expect review.json_at("run.debrief.flown.apogee_km") == "378804.363"
-    expect review.int_at("run.debrief.flown.fuel_used_g") == 73_600
-    expect review.int_at("run.debrief.difference.departure_ms") == 32_234_100
-  })
+  mission = with_window_at("2027-03-23T00:00:00Z", "2027-03-26T00:00:00Z", with_passes(0))
+  faults: List<Fault> = [Fault { burn: 4, duration_percent: 68 }]
+  review = review_after(mission, faults, List.filled(4, full_burn) + [finish])
+  expect review.text_at("run.log.3.estimate.phase") == "overshot"
+  expect review.text_at("run.debrief.flown.outcome") == "departed"
+  expect whereabouts(review, "run.estimate") == ("departed", 6, "2027-03-23T19:57:30.155Z")
+  expect review.json_at("run.debrief.flown.apogee_km") == "378804.363"
+  expect review.int_at("run.debrief.flown.fuel_used_g") == 73_600
+  expect review.int_at("run.debrief.difference.departure_ms") == 32_234_100
 }
 
 test "a probe that really overshot stays where it did" with scenarios {
-  with_server(() => {
-    faults: List<Fault> = [Fault { burn: 4, duration_percent: 70 }]
-    review = review_of_finish(with_passes(0), faults, List.filled(4, full_burn))
-    expect review.text_at("run.debrief.flown.outcome") == "overshot"
-    expect whereabouts(review, "run.estimate") == ("overshot", 4, "2027-03-03T20:32:51.267Z")
-  })
+  faults: List<Fault> = [Fault { burn: 4, duration_percent: 70 }]
+  review = review_after(with_passes(0), faults, List.filled(4, full_burn) + [finish])
+  expect review.text_at("run.debrief.flown.outcome") == "overshot"
+  expect whereabouts(review, "run.estimate") == ("overshot", 4, "2027-03-03T20:32:51.267Z")
 }
 
 test "a trainee who has seen that the probe is still orbiting, and finishes, abandons it"
     with scenarios {
-  with_server(() => {
-    review = review_of_finish(lunar_mission(), two_faults, five_steps + [track])
-    expect review.text_at("run.debrief.flown.outcome") == "abandoned"
-    for probe in ["run.log.5.estimate", "run.estimate"] {
-      expect whereabouts(review, probe) == ("orbiting", 11, "2027-03-11T06:11:46.606Z")
-    }
-  })
+  review = review_after(lunar_mission(), two_faults, five_steps + [track, finish])
+  expect review.text_at("run.debrief.flown.outcome") == "abandoned"
+  for probe in ["run.log.5.estimate", "run.estimate"] {
+    expect whereabouts(review, probe) == ("orbiting", 11, "2027-03-11T06:11:46.606Z")
+  }
 }
 
 test "a trainee who finishes after one burn abandons the probe where it is" with scenarios {
-  with_server(() => {
-    review = review_of_finish(lunar_mission(), two_faults, [full_burn])
-    expect review.text_at("run.debrief.flown.outcome") == "abandoned"
-    expect whereabouts(review, "run.estimate") == ("orbiting", 2, "2027-03-01T09:03:34.700Z")
-  })
+  review = review_after(lunar_mission(), two_faults, [full_burn, finish])
+  expect review.text_at("run.debrief.flown.outcome") == "abandoned"
+  expect whereabouts(review, "run.estimate") == ("orbiting", 2, "2027-03-01T09:03:34.700Z")
 }
 
 test "a tolerance is a whole number from 1 to 10, which trainees see" with scenarios {
-  with_server(() => {
-    (ann, bo) = (sign_up("ann"), sign_up("bo"))
+  with_ann_and_bo((ann, bo) => {
     for percent in [1, 10] {
       id = set_exercise(ann, with_tolerance(percent), two_faults)
       for path in ["/briefings/{id}", "/runs/{start_run(bo, id)}"] {
@@ -548,15 +555,8 @@ test "a tolerance is a whole number from 1 to 10, which trainees see" with scena
   })
 }
 
-// Ann sets this exercise, and Bo starts a run of it.
-fn run_of(ann: TestClient, bo: TestClient, mission: Mission, faults: List<Fault> = []) -> Text {
-  start_run(bo, set_exercise(ann, mission, faults))
-}
-
 test "a preview shows the two ends of the tolerance, and nothing of the faults" with scenarios {
-  with_server(() => {
-    (ann, bo) = (sign_up("ann"), sign_up("bo"))
-    sound = run_of(ann, bo, with_tolerance(3))
+  in_class(with_tolerance(3), [], (ann, bo, _, sound) => {
     preview = bo.get("/runs/{sound}/preview?fuel_g=20000")
     expect preview.json_at("estimate.apogee_km") == "32677.563"
     expect preview.json_at("if_weak.apogee_km") == "32308.046"
@@ -567,7 +567,7 @@ test "a preview shows the two ends of the tolerance, and nothing of the faults" 
       expect preview.int_at("{probe}.fuel_g") == 70_000
     }
 
-    faulty = run_of(ann, bo, with_tolerance(3), two_faults)
+    faulty = start_run(bo, set_exercise(ann, with_tolerance(3), two_faults))
     expect bo.get("/runs/{faulty}/preview?fuel_g=20000").body == preview.body
     expect decide(bo, faulty, 1, full_burn).body.replace(faulty, sound)
       == decide(bo, sound, 1, full_burn).body
@@ -575,9 +575,7 @@ test "a preview shows the two ends of the tolerance, and nothing of the faults" 
 }
 
 test "a weak burn that's previewed is the one that tracking would show" with scenarios {
-  with_server(() => {
-    (ann, bo) = (sign_up("ann"), sign_up("bo"))
-    run = run_of(ann, bo, with_tolerance(7), [Fault { burn: 2, thrust_percent: 93 }])
+  in_class(with_tolerance(7), [Fault { burn: 2, thrust_percent: 93 }], (_, bo, _, run) => {
     _ = decide(bo, run, 1, full_burn)
     preview = bo.get("/runs/{run}/preview?fuel_g=20000")
     _ = decide(bo, run, 2, full_burn)
@@ -605,8 +603,7 @@ fn margins_at(reply: Reply, plan: Str) -> (Int, List<Int>) {
 }
 
 test "margins are shown in runs, previews and reference plans" with scenarios {
-  with_server(() => {
-    (ann, bo) = (sign_up("ann"), sign_up("bo"))
+  with_ann_and_bo((ann, bo) => {
     exercise = ann.post("/exercises", exercise_body(with_tolerance(1)))
     run = start_run(bo, exercise.text_at("id"))
     offer = bo.get("/runs/{run}")
@@ -622,8 +619,7 @@ test "margins are shown in runs, previews and reference plans" with scenarios {
 }
 
 test "a guarded plan is recommended when no other reaches the tolerance" with scenarios {
-  with_server(() => {
-    (ann, bo) = (sign_up("ann"), sign_up("bo"))
+  with_ann_and_bo((ann, bo) => {
     exercise = ann.post("/exercises", exercise_body(with_tolerance(3)))
     offer = bo.get("/runs/{start_run(bo, exercise.text_at("id"))}")
     expect styles(offer) == ["guarded", "direct", "phased", "lean"]
@@ -633,7 +629,7 @@ test "a guarded plan is recommended when no other reaches the tolerance" with sc
     expect offer.json_at("advice.is_risky") == "false"
     expect exercise.json_at("reference_plan") == offer.json_at("plans.0")
 
-    plain = bo.get("/runs/{run_of(ann, bo, lunar_mission())}")
+    plain = bo.get("/runs/{start_run(bo, set_exercise(ann))}")
     for i in 0..3 {
       var shown = offer.json_at("plans.{i + 1}")
       for margin in 0..=3 { shown = shown.replace(",\"margin_percent\":{margin}", "") }
@@ -660,8 +656,7 @@ test "a demonstration survives any one error within the tolerance, without the r
 test "with no tolerance, a 2% error loses the flight, and no reply speaks of margins"
     with scenarios {
   (thrust_percent, outcome) = each((98, "missed_window"), (102, "overshot"))
-  with_server(() => {
-    (ann, bo) = (sign_up("ann"), sign_up("bo"))
+  with_ann_and_bo((ann, bo) => {
     created = ann.post("/exercises", exercise_body(faults: [Fault { burn: 4, thrust_percent }]))
     exercise = created.text_at("id")
     shown = ann.get("/exercises/{exercise}/demonstration")
@@ -706,9 +701,8 @@ test "a tolerance doesn't change which exercises are accepted" with scenarios {
 }
 
 test "the advice says when its plan is risky, and gives the margin" with scenarios {
-  with_server(() => {
-    (ann, bo) = (sign_up("ann"), sign_up("bo"))
-    safe = bo.get("/runs/{run_of(ann, bo, with_tolerance(1))}")
+  in_class(with_tolerance(1), [], (ann, bo, _, safe_run) => {
+    safe = bo.get("/runs/{safe_run}")
     expect safe.json_at("advice.is_risky") == "false"
     expect safe.text_at("advice.reason")
       == "It's the next step of the direct plan, which has a margin of 1%."
@@ -716,7 +710,7 @@ test "the advice says when its plan is risky, and gives the margin" with scenari
     // There's only time for one burn.
     mission =
       with_window_at("2027-03-01T00:00:00Z", "2027-03-01T01:00:00Z", with_craft(max_burn_g: 80_000))
-    run = run_of(ann, bo, with_tolerance(3, mission))
+    run = start_run(bo, set_exercise(ann, with_tolerance(3, mission)))
 
     offer = bo.get("/runs/{run}")
     expect styles(offer) == ["direct", "lean"]
@@ -737,9 +731,7 @@ test "the advice says when its plan is risky, and gives the margin" with scenari
 
 test "of different burns that are planned at once for one turn, one fires as it was sent"
     with scenarios {
-  with_server(() => {
-    (ann, bo) = (sign_up("ann"), sign_up("bo"))
-    run = run_of(ann, bo, with_tolerance(1))
+  in_class(with_tolerance(1), [], (_, bo, _, run) => {
     replies = simulate(only: [], () => {
       tasks.map_index(3, i => decide(bo, run, 1, burn_of(19_000 + i)))
     })
@@ -754,16 +746,14 @@ test "of different burns that are planned at once for one turn, one fires as it 
 test "an exercise that takes a gram more in three burns than in one is accepted, and can be flown"
     with scenarios {
   mission = mission_at_an_edge(each("2027-03-02T22:30:00Z", "2027-03-02T21:58:15.939Z"))
-  with_server(() => {
-    (ann, bo) = (sign_up("ann"), sign_up("bo"))
+  with_ann_and_bo((ann, bo) => {
     created = ann.post("/exercises", exercise_body(mission))
     expect created.status() == 201
     expect follow_advice(bo, start_run(bo, created.text_at("id"))).text_at("debrief.flown.outcome")
       == "departed"
 
     run = start_run(bo, created.text_at("id"))
-    for i, fuel_g in [12_611, 20_000, 20_000] { _ = decide(bo, run, i + 1, burn_of(fuel_g)) }
-    end = decide(bo, run, 4, finish)
+    end = decide_all(bo, run, [burn_of(12_611), full_burn, full_burn, finish])
     expect end.text_at("debrief.flown.departed_at") == "2027-03-02T21:58:15.939Z"
     expect end.json_at("debrief.flown.apogee_km") == "359052.966"
   })
@@ -771,23 +761,20 @@ test "an exercise that takes a gram more in three burns than in one is accepted,
 
 test "with a longer window that exercise has a lean plan too, and with a shorter it's too late"
     with scenarios {
-  with_server(() => {
-    (ann, bo) = (sign_up("ann"), sign_up("bo"))
+  with_ann_and_bo((ann, bo) => {
     refused = ann.post("/exercises", exercise_body(mission_at_an_edge("2027-03-02T21:58:00Z")))
     expect refused.status() == 422 and refused.text_at("error") == "too_late"
 
-    offer = bo.get("/runs/{run_of(ann, bo, mission_at_an_edge("2027-03-02T23:00:00Z"))}")
+    exercise = set_exercise(ann, mission_at_an_edge("2027-03-02T23:00:00Z"))
+    offer = bo.get("/runs/{start_run(bo, exercise)}")
     expect styles(offer) == ["direct", "lean"] and offer.int_at("plans.1.fuel_g") <= 52_611
   })
 }
 
 // Bo flies three burns, after which the plans begin with waits of different lengths.
 fn run_at_a_choice_of_waits(ann: TestClient, bo: TestClient, thrust_percent: Int) -> Text {
-  run = run_of(ann, bo, with_tolerance(3), [Fault { burn: 4, thrust_percent }])
-  for i, decision in [burn_of(19_674), track, burn_of(20_000), track, burn_of(20_000), track] {
-    expect decide(bo, run, i + 1, decision).status() == 200
-  }
-
+  run = start_run(bo, set_exercise(ann, with_tolerance(3), [Fault { burn: 4, thrust_percent }]))
+  _ = decide_all(bo, run, [burn_of(19_674), track, full_burn, track, full_burn, track])
   offer = bo.get("/runs/{run}")
   expect styles(offer)[..2] == ["direct", "guarded"]
   expect offer.int_at("plans.0.steps.0.orbits") == 6 and offer.int_at("plans.1.steps.0.orbits") == 1
@@ -797,8 +784,7 @@ fn run_at_a_choice_of_waits(ann: TestClient, bo: TestClient, thrust_percent: Int
 test "a trainee who waits as the guarded plan does is advised along it, and departs"
     with scenarios {
   thrust_percent = each(97, 98, 102, 103)
-  with_server(() => {
-    (ann, bo) = (sign_up("ann"), sign_up("bo"))
+  with_ann_and_bo((ann, bo) => {
     run = run_at_a_choice_of_waits(ann, bo, thrust_percent)
     chosen = decide(bo, run, 7, wait_of(1))
     expect styles(chosen)[0] == "guarded" and margins_at(chosen, "plans.0") == (3, [3, 3])
@@ -814,31 +800,14 @@ test "a trainee who waits as the guarded plan does is advised along it, and depa
 test "a wait that's no plan's whole step, or is several plans', keeps the first listed"
     with scenarios {
   (orbits, advised) = each((2, wait_of(4)), (6, burn_of(14_021)))
-  with_server(() => {
-    (ann, bo) = (sign_up("ann"), sign_up("bo"))
+  with_ann_and_bo((ann, bo) => {
     reply = decide(bo, run_at_a_choice_of_waits(ann, bo, 98), 7, wait_of(orbits))
     expect styles(reply)[0] == "direct" and reply.json_at("advice.decision") == advised
   })
 }
 
-// Ann sets this exercise, and Bo makes these decisions. Returns the last reply, once it has checked
-// that Ann is sent the same log, and that a restart doesn't change it.
-fn reply_after(mission: Mission, faults: List<Fault>, decisions: List<Text>) -> Reply {
-  (ann, bo) = (sign_up("ann"), sign_up("bo"))
-  exercise = set_exercise(ann, mission, faults)
-  run = start_run(bo, exercise)
-  var reply = bo.get("/runs/{run}")
-  for i, decision in decisions { reply = decide(bo, run, i + 1, decision) }
-  expect ann.get("/exercises/{exercise}/runs/{run}").json_at("run.log") == reply.json_at("log")
-
-  kill()
-  start([])
-  expect bo.get("/runs/{run}").body == reply.body
-  reply
-}
-
 // Each entry's `achieved`, or none if it has no such field.
-fn achieved_in(reply: Reply, log: Str = "log") -> List<Text?> {
+fn achieved_in(reply: Reply, log: Str = "run.log") -> List<Text?> {
   List.filled_by(reply.int_at("{log}.size"), i => {
     if not reply.json_at("{log}.{i}").contains("achieved") { return none }
     reply.json_at("{log}.{i}.achieved")
@@ -850,93 +819,78 @@ fn figures(fuel_g: Int, delta_v_m_s: Str, percent: Int) -> Text {
 }
 
 test "the log shows how a weak, a sound and a short burn really did" with scenarios {
-  with_server(() => {
-    decisions: List<Text> = [full_burn, track, full_burn, track, full_burn, track]
-    expect achieved_in(reply_after(lunar_mission(), two_faults, decisions)) == [
-      figures(20_000, "203.550679", 87),
-      none,
-      figures(20_000, "253.485219", 100),
-      none,
-      figures(12_000, "162.899404", 59),
-      none,
-    ]
-  })
+  decisions: List<Text> = [full_burn, track, full_burn, track, full_burn, track]
+  expect achieved_in(review_after(lunar_mission(), two_faults, decisions)) == [
+    figures(20_000, "203.550679", 87),
+    none,
+    figures(20_000, "253.485219", 100),
+    none,
+    figures(12_000, "162.899404", 59),
+    none,
+  ]
 }
 
 test "a burn that never lit shows zeros, and one with no thrust shows its fuel" with scenarios {
-  with_server(() => {
-    faults: List<Fault> = [
-      Fault { burn: 1, duration_percent: 0 },
-      Fault { burn: 2, thrust_percent: 0 },
-    ]
-    expect achieved_in(reply_after(lunar_mission(), faults, [full_burn, track, full_burn, track]))
-      == [figures(0, "0.000000", 0), none, figures(20_000, "0.000000", 0), none]
-  })
+  faults: List<Fault> = [
+    Fault { burn: 1, duration_percent: 0 },
+    Fault { burn: 2, thrust_percent: 0 },
+  ]
+  expect achieved_in(review_after(lunar_mission(), faults, [full_burn, track, full_burn, track]))
+    == [figures(0, "0.000000", 0), none, figures(20_000, "0.000000", 0), none]
 }
 
 test "a finish shows how a burn did, even after a wait" with scenarios {
-  with_server(() => {
-    faults: List<Fault> = [Fault { burn: 1, thrust_percent: 110, duration_percent: 50 }]
-    decisions: List<Text> = [burn_of(15_001), wait_of(2), finish]
-    end = reply_after(lunar_mission(), faults, decisions)
-    expect achieved_in(end) == [figures(7_500, "94.205318", 54), none, none]
-    expect end.text_at("debrief.flown.outcome") == "abandoned"
-  })
+  faults: List<Fault> = [Fault { burn: 1, thrust_percent: 110, duration_percent: 50 }]
+  decisions: List<Text> = [burn_of(15_001), wait_of(2), finish]
+  review = review_after(lunar_mission(), faults, decisions)
+  expect achieved_in(review) == [figures(7_500, "94.205318", 54), none, none]
+  expect review.text_at("run.debrief.flown.outcome") == "abandoned"
 }
 
 test "the log shows a burn that took the probe out of orbit" with scenarios {
-  with_server(() => {
-    mission = with_craft(max_burn_g: 80_000)
-    end = reply_after(mission, [Fault { burn: 1, thrust_percent: 200 }], [burn_of(60_000), track])
-    expect end.text_at("estimate.phase") == "overshot"
-    expect not end.json_at("estimate").contains("apogee")
-    expect achieved_in(end) == [figures(60_000, "1528.022636", 200), none]
-  })
+  mission = with_craft(max_burn_g: 80_000)
+  review = review_after(mission, [Fault { burn: 1, thrust_percent: 200 }], [burn_of(60_000), track])
+  expect review.text_at("run.estimate.phase") == "overshot"
+  expect not review.json_at("run.estimate").contains("apogee")
+  expect achieved_in(review) == [figures(60_000, "1528.022636", 200), none]
 }
 
 test "a run with a tolerance and its demonstration show how a burn did" with scenarios {
-  with_server(() => {
-    (ann, bo) = (sign_up("ann"), sign_up("bo"))
-    exercise = set_exercise(ann, with_tolerance(3), [Fault { burn: 1, thrust_percent: 98 }])
-    run = start_run(bo, exercise)
+  in_class(with_tolerance(3), [Fault { burn: 1, thrust_percent: 98 }], (ann, bo, exercise, run) => {
     expect bo.get("/runs/{run}").json_at("advice.decision") == burn_of(8_135)
-    expect achieved_in(decide(bo, run, 1, burn_of(8_135))) == [none]
+    expect achieved_in(decide(bo, run, 1, burn_of(8_135)), "log") == [none]
 
     first = figures(8_135, "91.144078", 98)
-    expect achieved_in(decide(bo, run, 2, track)) == [first, none]
-    expect achieved_in(ann.get("/exercises/{exercise}/demonstration"), "run.log")[0] == first
+    expect achieved_in(decide(bo, run, 2, track), "log") == [first, none]
+    expect achieved_in(ann.get("/exercises/{exercise}/demonstration"))[0] == first
   })
 }
 
 test "a burn that was expected to gain nothing has no percentage" with scenarios {
-  with_server(() => {
-    mission = Mission {
-      ..lunar_mission(),
-      craft: Craft {
-        dry_mass_g: 10_000_000,
-        fuel_g: 10_000_000,
-        reserve_g: 0,
-        specific_impulse_s: 1,
-        max_burn_g: 1_000_000,
-      },
-      target: Target { min_apogee_km: 23_010, max_apogee_km: 23_030 },
-    }
+  mission = Mission {
+    ..lunar_mission(),
+    craft: Craft {
+      dry_mass_g: 10_000_000,
+      fuel_g: 10_000_000,
+      reserve_g: 0,
+      specific_impulse_s: 1,
+      max_burn_g: 1_000_000,
+    },
+    target: Target { min_apogee_km: 23_010, max_apogee_km: 23_030 },
+  }
 
-    expect achieved_in(reply_after(mission, [], [burn_of(1), track]))
-      == [`{"fuel_g":1,"delta_v_m_s":0.000000}`, none]
-  })
+  expect achieved_in(review_after(mission, [], [burn_of(1), track]))
+    == [`{"fuel_g":1,"delta_v_m_s":0.000000}`, none]
 }
 
 test "nobody's log splits up burns that were measured together" with scenarios {
   last = each(track, finish)
-  with_server(() => {
-    expect achieved_in(reply_after(lunar_mission(), two_faults, [full_burn, full_burn, last]))
-      == [none, none, none]
-  })
+  expect achieved_in(review_after(lunar_mission(), two_faults, [full_burn, full_burn, last]))
+    == [none, none, none]
 }
 
 test "a start or a decision that's sent again with its key gets its first reply" with scenarios {
-  in_class((ann, bo, exercise, _) => {
+  in_class(faults: weak_second_burn, (ann, bo, exercise, _) => {
     (starter, decider) =
       (bo.with_header("idempotency-key", "a"), bo.with_header("idempotency-key", "b"))
     run = start_run(starter, exercise)
@@ -948,7 +902,7 @@ test "a start or a decision that's sent again with its key gets its first reply"
 }
 
 test "a run outlives its exercise, until its trainee deletes it" with scenarios {
-  in_class((ann, bo, exercise, run) => {
+  in_class(faults: weak_second_burn, (ann, bo, exercise, run) => {
     expect ann.delete("/exercises/{exercise}").status() == 204
     expect follow_advice(bo, run).text_at("estimate.phase") == "departed"
     expect bo.get("/runs").text_at("items.0.id") == run
@@ -958,7 +912,7 @@ test "a run outlives its exercise, until its trainee deletes it" with scenarios 
 }
 
 test "a trainee who tries to delete an exercise doesn't put its id in the log" with scenarios {
-  in_class((_, bo, exercise, _) => {
+  in_class(faults: weak_second_burn, (_, bo, exercise, _) => {
     since = checkpoint()
     expect bo.delete("/exercises/{exercise}").status() == 404
     wait(1m)
@@ -968,7 +922,7 @@ test "a trainee who tries to delete an exercise doesn't put its id in the log" w
 
 test "an exercise's id that's sent in place of a run's is refused, and isn't logged"
     with scenarios {
-  in_class((_, bo, exercise, _) => {
+  in_class(faults: weak_second_burn, (_, bo, exercise, _) => {
     since = checkpoint()
     expect decide(bo, exercise, 1, track).status() == 404
     expect bo.post("/runs/{exercise}/decisions", `{}`).status() == 400
@@ -1019,7 +973,7 @@ test "no route puts an exercise's id in the log, whoever sends it and wherever" 
   var routes = List<(Text, Text)>()
   with_server(() => routes = served_routes())
   for (method, pattern) in routes {
-    in_class((ann, bo, exercise, _) => {
+    in_class(faults: weak_second_burn, (ann, bo, exercise, _) => {
       since = checkpoint()
       run = start_run(bo, exercise)
       for caller in [anonymous(), bo, ann] {
@@ -1041,10 +995,7 @@ fn set_up_customer(name: Str) -> Customer {
   (owner, spare) = (sign_up(name), log_in(name))
   exercise_id = set_exercise(owner, faults: weak_second_burn, title: "{name}'s drill")
   (finished, open) = (start_run(owner, exercise_id), start_run(owner, exercise_id))
-  for i, decision in [full_burn, wait_of(2), track, finish] {
-    expect decide(owner, finished, i + 1, decision).status() == 200
-  }
-
+  _ = decide_all(owner, finished, [full_burn, wait_of(2), track, finish])
   expect decide(owner, open, 1, full_burn).status() == 200
   expect owner.get("/runs/{open}/preview?fuel_g=100").status() == 200
   Customer { people: [owner], leavers: [(spare, spare.new_request("POST", "/logout", ""))] }
