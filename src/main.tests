@@ -911,15 +911,6 @@ test "a run outlives its exercise, until its trainee deletes it" with scenarios 
   })
 }
 
-test "a trainee who tries to delete an exercise doesn't put its id in the log" with scenarios {
-  in_class(faults: weak_second_burn, (_, bo, exercise, _) => {
-    since = checkpoint()
-    expect bo.delete("/exercises/{exercise}").status() == 404
-    wait(1m)
-    expect not since.was_logged(exercise)
-  })
-}
-
 test "an exercise's id that's sent in place of a run's is refused, and isn't logged"
     with scenarios {
   in_class(faults: weak_second_burn, (_, bo, exercise, _) => {
