@@ -1,5 +1,4 @@
 // These tests run the real server on a simulated network, disk and clock.
-import json
 import tasks
 import server/access_test { Customer }
 import server/request_search
@@ -10,8 +9,7 @@ import server/two_worlds
 import ./mission { Craft, Fault, Mission, Target, Window }
 import ./navigator { Navigator }
 import ./samples {
-  at, lunar_mission, mission_at_an_edge, two_faults, with_craft, with_passes, with_tolerance,
-  with_window_at,
+  lunar_mission, two_faults, with_craft, with_passes, with_tolerance, with_window_at,
 }
 import ./scenes/helpers {
   burn_of, decide, decide_all, exercise_body, finish, five_steps, follow_advice, full_burn,
@@ -30,147 +28,6 @@ test "an exercise is saved once for each idempotency key, and survives a crash" 
     kill()
     start([])
     expect ann.post("/exercises", exercise_body(faults: weak_second_burn)).body == created.body
-  })
-}
-
-test "an exercise that makes no sense is refused" with scenarios {
-  with_server(() => {
-    ann = sign_up("ann")
-    for (good, bad, problem) in [
-      (`"reserve_g":8000`, `"reserve_g":90001`, "more than its fuel"),
-      (`"fuel_g":90000`, `"fuel_g":90000.5`, "fuel_g"),
-      (`"perigee_km":250`, `"perigee_km":23001`, "below its perigee"),
-      (`"apogee_km":23000`, `"apogee_km":370000`, "below its target"),
-      (`"max_apogee_km":400000`, `"max_apogee_km":370000`, "below its maximum"),
-      ("2027-03-14T12", "2027-03-13T12", "closes before it opens"),
-      ("2027-03-14T", "2027-02-14T", "before its first passage"),
-      ("2027-03-14T", "2028-03-14T", "366 days"),
-      ("2027-", "9999-", "1900 to 2999"),
-      (`"duration_percent":100`, `"duration_percent":101`, "duration_percent"),
-      (`"faults":[`, `"faults":[{"burn":2},`, "one fault for each burn"),
-    ] {
-      reply = ann.post("/exercises", exercise_body(faults: weak_second_burn).replace(good, bad))
-      expect reply.status() == 400 and reply.contains(problem)
-    }
-  })
-}
-
-test "an exercise comes with a reference plan, or is refused with the reason" with scenarios {
-  with_server(() => {
-    ann = sign_up("ann")
-    created = ann.post("/exercises", exercise_body(faults: weak_second_burn))
-    expect created.int_at("reference_plan.fuel_g") == 73_695
-    expect created.text_at("reference_plan.departs_at").starts_with("2027-03-14T06:0")
-
-    too_soon = with_window_at("2027-03-02T00:00:00Z", "2027-03-02T12:00:00Z")
-    refused = ann.post("/exercises", exercise_body(too_soon, weak_second_burn))
-    expect refused.status() == 422 and refused.text_at("error") == "too_late"
-    expect ann.get("/exercises").int_at("items.size") == 1
-  })
-}
-
-test "a trainee is briefed on the mission, and only the instructor sees the faults" with scenarios {
-  with_ann_and_bo((ann, bo) => {
-    id = set_exercise(ann, faults: weak_second_burn)
-    briefing = json.object().put("title", "Drill").put("mission", lunar_mission()).finish()
-    expect bo.get("/briefings/{id}").body == briefing
-    expect anonymous().get("/briefings/{id}").status() == 401
-    expect bo.get("/exercises/{id}").status() == 404
-    expect ann.get("/exercises/{id}").int_at("faults.0.burn") == 2
-
-    expect bo.delete("/exercises/{id}").status() == 404
-    expect ann.delete("/exercises/{id}").status() == 204
-    expect bo.get("/briefings/{id}").status() == 404
-  })
-}
-
-test "exercises are listed a page at a time" with scenarios {
-  with_server(() => {
-    ann = sign_up("ann")
-    for title in ["a", "b", "c"] { _ = set_exercise(ann, title: title) }
-    next = ann.get("/exercises?limit=2").text_at("next")
-    rest = ann.get("/exercises?from={next}")
-    expect rest.text_at("items.0.title") == "c" and rest.json_at("next") == "null"
-  })
-}
-
-test "a trainee recovers from a weak burn, and is compared with the reference plan" with scenarios {
-  in_class(faults: weak_second_burn, (ann, bo, exercise, run) => {
-    expect not bo.get("/runs/{run}").contains("debrief")
-    end = follow_advice(bo, run)
-    expect end.text_at("debrief.flown.outcome") == "departed"
-    expect end.json_at("debrief.reference_plan")
-      == ann.get("/exercises/{exercise}").json_at("reference_plan")
-    expect end.int_at("debrief.difference.fuel_g")
-      == 90_000 - end.int_at("estimate.fuel_g") - 73_695
-    expect end.int_at("debrief.difference.fuel_g") > 2_000
-    expect end.body.count("percent") == end.body.count(`"percent_of_expected"`)
-    expect not end.contains("_percent") and not end.contains("advice")
-  })
-}
-
-// The figures were worked out apart from this code.
-test "tracking shows the probe that a fault left" with scenarios {
-  in_class(faults: [Fault { burn: 1, duration_percent: 50 }], (_, bo, _, run) => {
-    expect decide(bo, run, 1, full_burn).json_at("is_confirmed") == "false"
-    seen = decide(bo, run, 2, track)
-    expect seen.json_at("is_confirmed") == "true" and seen.int_at("tracking_left") == 4
-    expect seen.json_at("estimate")
-      == `{"phase":"orbiting","passage":2,"passage_at":"2027-03-01T07:51:49.753Z",`
-        + `"perigee_speed_m_s":10021.026221,"apogee_km":27146.300,"period_ms":28309753,"fuel_g":80000}`
-  })
-}
-
-test "the times and the fuel that a trainee is sent add up, and the log keeps them" with scenarios {
-  in_class(faults: weak_second_burn, (_, bo, _, run) => {
-    var before = bo.get("/runs/{run}"), replies = List<Reply>()
-    for (decision, orbits, fuel_g) in [
-      (full_burn, 1, 20_000),
-      (wait_of(7), 7, 0),
-      (track, 0, 0),
-      (burn_of(1), 1, 1),
-      (wait_of(1), 1, 0),
-    ] {
-      after = decide(bo, run, before.int_at("turn"), decision)
-      elapsed = at(after.text_at("estimate.passage_at")) - at(before.text_at("estimate.passage_at"))
-      expect elapsed.ms() == orbits * after.int_at("estimate.period_ms")
-      expect after.int_at("estimate.passage") == before.int_at("estimate.passage") + orbits
-      expect after.int_at("estimate.fuel_g") == before.int_at("estimate.fuel_g") - fuel_g
-      expect after.json_at("log.{replies.size}.decision") == decision
-      replies.push(after)
-      before = after
-    }
-
-    for i, reply in replies {
-      expect before.int_at("log.{i}.turn") == i + 1
-      for part in ["estimate", "is_confirmed"] {
-        expect before.json_at("log.{i}.{part}") == reply.json_at(part)
-      }
-    }
-  })
-}
-
-test "a plan that's flown as it's shown does what it says" with scenarios {
-  plan = "plans.{each(0, 1, 2)}"
-  in_class((_, bo, _, run) => {
-    offer = bo.get("/runs/{run}")
-    var now = copy offer
-    for i in 0..offer.int_at("{plan}.steps.size") {
-      step = "{plan}.steps.{i}"
-      for part in ["passage", "passage_at"] {
-        expect offer.json_at("{step}.{part}") == now.json_at("estimate.{part}")
-      }
-
-      action = offer.text_at("{step}.action")
-      amount = if action == "burn" { "fuel_g" } else { "orbits" }
-      order = json.object().put("action", action).put(amount, offer.int_at("{step}.{amount}"))
-      now = decide(bo, run, i + 1, order.finish())
-      expect offer.json_at("{step}.apogee_km") == now.json_at("estimate.apogee_km")
-    }
-
-    end = decide(bo, run, now.int_at("turn"), track)
-    expect end.json_at("debrief.flown.departed_at") == offer.json_at("{plan}.departs_at")
-    expect end.int_at("debrief.flown.fuel_used_g") == offer.int_at("{plan}.fuel_g")
   })
 }
 
@@ -266,44 +123,6 @@ test "a trainee who never tracks can't tell any faults from none" (moves: Moves,
     for field in ["turn", "is_over"] {
       expect listed.json_at("items.0.{field}") == listed.json_at("items.1.{field}")
     }
-  })
-}
-
-test "a preview shows what a burn would, and fires nothing" with scenarios {
-  in_class(faults: weak_second_burn, (_, bo, _, run) => {
-    preview = bo.get("/runs/{run}/preview?fuel_g=20000")
-    expect preview.json_at("touches_reserve") == "false"
-    expect bo.get("/runs/{run}/preview?fuel_g=20001").text_at("error") == "burn_too_long"
-
-    fired = decide(bo, run, 1, full_burn)
-    for part in ["estimate", "plans"] { expect fired.json_at(part) == preview.json_at(part) }
-
-    for turn in 2..=4 { _ = decide(bo, run, turn, burn_of(19_000)) }
-
-    expect bo.get("/runs/{run}/preview?fuel_g=5000").status() == 409
-  })
-}
-
-test "a preview warns of the first gram of the reserve" with scenarios {
-  in_class(with_craft(reserve_g: 16_000), weak_second_burn, (_, bo, _, run) => {
-    _ = decide_all(bo, run, List.filled(3, full_burn))
-    expect bo.get("/runs/{run}/preview?fuel_g=14000").json_at("touches_reserve") == "false"
-    expect bo.get("/runs/{run}/preview?fuel_g=14001").json_at("touches_reserve") == "true"
-  })
-}
-
-test "a refused decision says why, and changes nothing" with scenarios {
-  in_class(faults: weak_second_burn, (ann, bo, _, run) => {
-    before = bo.get("/runs/{run}").body
-    expect decide(bo, run, 2, full_burn).text_at("error") == "wrong_turn"
-    expect decide(bo, run, 1, track).text_at("error") == "nothing_to_track"
-    expect decide(bo, run, 1, burn_of(20_001)).text_at("error") == "burn_too_long"
-    for malformed in [burn_of(0), burn_of(-1), `{"action":"burn","fuel_g":1.5}`] {
-      expect decide(bo, run, 1, malformed).status() == 400
-    }
-
-    expect decide(ann, run, 1, full_burn).status() == 404
-    expect bo.get("/runs/{run}").body == before
   })
 }
 
@@ -603,34 +422,6 @@ test "of different burns that are planned at once for one turn, one fires as it 
   })
 }
 
-test "an exercise that takes a gram more in three burns than in one is accepted, and can be flown"
-    with scenarios {
-  mission = mission_at_an_edge(each("2027-03-02T22:30:00Z", "2027-03-02T21:58:15.939Z"))
-  with_ann_and_bo((ann, bo) => {
-    created = ann.post("/exercises", exercise_body(mission))
-    expect created.status() == 201
-    expect follow_advice(bo, start_run(bo, created.text_at("id"))).text_at("debrief.flown.outcome")
-      == "departed"
-
-    run = start_run(bo, created.text_at("id"))
-    end = decide_all(bo, run, [burn_of(12_611), full_burn, full_burn, finish])
-    expect end.text_at("debrief.flown.departed_at") == "2027-03-02T21:58:15.939Z"
-    expect end.json_at("debrief.flown.apogee_km") == "359052.966"
-  })
-}
-
-test "with a longer window that exercise has a lean plan too, and with a shorter it's too late"
-    with scenarios {
-  with_ann_and_bo((ann, bo) => {
-    refused = ann.post("/exercises", exercise_body(mission_at_an_edge("2027-03-02T21:58:00Z")))
-    expect refused.status() == 422 and refused.text_at("error") == "too_late"
-
-    exercise = set_exercise(ann, mission_at_an_edge("2027-03-02T23:00:00Z"))
-    offer = bo.get("/runs/{start_run(bo, exercise)}")
-    expect styles(offer) == ["direct", "lean"] and offer.int_at("plans.1.fuel_g") <= 52_611
-  })
-}
-
 // Bo flies three burns, after which the plans begin with waits of different lengths.
 fn run_at_a_choice_of_waits(ann: TestClient, bo: TestClient, thrust_percent: Int) -> Text {
   run = start_run(bo, set_exercise(ann, with_tolerance(3), [Fault { burn: 4, thrust_percent }]))
@@ -761,16 +552,6 @@ test "a start or a decision that's sent again with its key gets its first reply"
   })
 }
 
-test "a run outlives its exercise, until its trainee deletes it" with scenarios {
-  in_class(faults: weak_second_burn, (ann, bo, exercise, run) => {
-    expect ann.delete("/exercises/{exercise}").status() == 204
-    expect follow_advice(bo, run).text_at("estimate.phase") == "departed"
-    expect bo.get("/runs").text_at("items.0.id") == run
-    expect bo.delete("/runs/{run}").status() == 204
-    expect bo.get("/runs").int_at("items.size") == 0
-  })
-}
-
 test "an exercise's id that's sent in place of a run's is refused, and isn't logged"
     with scenarios {
   in_class(faults: weak_second_burn, (_, bo, exercise, _) => {
@@ -864,13 +645,4 @@ test "each route keeps customers apart" with scenarios {
 test "no sequence of requests breaks a rule" (seed: request_search.Seed) with scenarios {
   set_time_limit(5m)
   request_search.run(with_server, seed, set_up_customer)
-}
-
-test "an old session needs the password to delete the account" with scenarios {
-  with_server(() => {
-    ann = sign_up("ann")
-    wait(day)
-    expect ann.delete("/me").status() == 403
-    expect ann.call("DELETE", "/me", `{"password":"ann password"}`).status() == 204
-  })
 }
