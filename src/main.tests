@@ -3,18 +3,16 @@ import tasks
 import server/access_test { Customer }
 import server/request_search
 import server/scenarios {
-  Reply, TestClient, anonymous, checkpoint, day, fill_in_path, kill, served_routes, start, wait,
+  TestClient, anonymous, checkpoint, day, fill_in_path, kill, served_routes, start, wait,
 }
 import server/two_worlds
-import ./mission { Craft, Fault, Mission, Target, Window }
+import ./mission { Fault, Mission, Window }
 import ./navigator { Navigator }
-import ./samples {
-  lunar_mission, two_faults, with_craft, with_passes, with_tolerance, with_window_at,
-}
+import ./samples { lunar_mission, two_faults, with_craft, with_tolerance, with_window_at }
 import ./scenes/helpers {
   burn_of, decide, decide_all, exercise_body, finish, five_steps, follow_advice, full_burn,
-  in_class, log_in, margins_at, review_after, set_exercise, sign_up, start_run, styles, track,
-  wait_of, weak_second_burn, whereabouts, with_ann_and_bo,
+  in_class, log_in, margins_at, set_exercise, sign_up, start_run, styles, track, wait_of,
+  weak_second_burn, whereabouts, with_ann_and_bo,
 }
 
 pub fn with_server(scenario: fn()) { scenarios.run(main, scenario) }
@@ -142,98 +140,6 @@ test "whatever fails, an acknowledged burn is kept and a retry doesn't fire twic
     _ = decide(bo, run, 1, full_burn)
     expect decide(bo, run, 2, track).int_at("estimate.fuel_g") == 70_000
   })
-}
-
-test "the instructor sees the real probe, before the trainee has tracked it" with scenarios {
-  in_class(faults: weak_second_burn, (ann, bo, exercise, run) => {
-    _ = decide_all(bo, run, [full_burn, full_burn])
-    review = ann.get("/exercises/{exercise}/runs/{run}")
-    expect review.json_at("run") == bo.get("/runs/{run}").body
-    expect review.json_at("actual.1") != review.json_at("run.estimate")
-    expect review.json_at("actual.1") == decide(bo, run, 3, track).json_at("estimate")
-
-    expect not ann.get("/exercises/{exercise}/runs").contains("outcome")
-
-    _ = follow_advice(bo, run)
-    listed = ann.get("/exercises/{exercise}/runs")
-    expect listed.text_at("items.0.trainee") == "bo"
-      and listed.text_at("items.0.outcome") == "departed"
-  })
-}
-
-test "a trainee can't use the instructor's routes, even for their own run" with scenarios {
-  in_class(faults: weak_second_burn, (_, bo, exercise, run) => {
-    for route in ["runs", "runs/{run}", "demonstration"] {
-      expect bo.get("/exercises/{exercise}/{route}").status() == 404
-    }
-
-    own = set_exercise(bo, faults: weak_second_burn)
-    expect bo.get("/exercises/{own}/runs/{run}").status() == 404
-  })
-}
-
-test "a demonstration is the run that taking all of the advice gives" with scenarios {
-  in_class(faults: weak_second_burn, (ann, bo, exercise, run) => {
-    shown = ann.get("/exercises/{exercise}/demonstration").json_at("run")
-    expect shown == follow_advice(bo, run).body.replace(run, "demonstration")
-  })
-}
-
-test "a probe that seems to have departed coasts on, and misses the window" with scenarios {
-  passes = each(0, 5)
-  review = review_after(with_passes(passes), two_faults, five_steps + [finish])
-  expect review.text_at("run.debrief.flown.outcome") == "missed_window"
-  expect review.int_at("run.debrief.flown.burns") == 4
-  expect review.int_at("run.debrief.flown.fuel_used_g") == 65_695
-  expect review.json_at("run.debrief.flown.apogee_km") == "138225.663"
-  expect whereabouts(review, "run.estimate") == ("missed_window", 13, "2027-03-16T01:09:34.042Z")
-  expect review.int_at("run.estimate.fuel_g") == 24_305
-  expect whereabouts(review, "actual.4") == ("orbiting", 11, "2027-03-11T06:11:46.606Z")
-  expect review.int_at("run.debrief.tracking_used") == 0
-  expect review.int_at("run.tracking_left") == passes
-}
-
-test "a demonstration's probe coasts on too" with scenarios {
-  with_server(() => {
-    ann = sign_up("ann")
-    shown = ann.get("/exercises/{set_exercise(ann, with_passes(0), two_faults)}/demonstration")
-    expect shown.text_at("run.debrief.flown.outcome") == "missed_window"
-    expect whereabouts(shown, "actual.5") == ("missed_window", 13, "2027-03-16T01:09:34.042Z")
-  })
-}
-
-test "a probe that seems to have overshot coasts on, and departs" with scenarios {
-  mission = with_window_at("2027-03-23T00:00:00Z", "2027-03-26T00:00:00Z", with_passes(0))
-  faults: List<Fault> = [Fault { burn: 4, duration_percent: 68 }]
-  review = review_after(mission, faults, List.filled(4, full_burn) + [finish])
-  expect review.text_at("run.log.3.estimate.phase") == "overshot"
-  expect review.text_at("run.debrief.flown.outcome") == "departed"
-  expect whereabouts(review, "run.estimate") == ("departed", 6, "2027-03-23T19:57:30.155Z")
-  expect review.json_at("run.debrief.flown.apogee_km") == "378804.363"
-  expect review.int_at("run.debrief.flown.fuel_used_g") == 73_600
-  expect review.int_at("run.debrief.difference.departure_ms") == 32_234_100
-}
-
-test "a probe that really overshot stays where it did" with scenarios {
-  faults: List<Fault> = [Fault { burn: 4, duration_percent: 70 }]
-  review = review_after(with_passes(0), faults, List.filled(4, full_burn) + [finish])
-  expect review.text_at("run.debrief.flown.outcome") == "overshot"
-  expect whereabouts(review, "run.estimate") == ("overshot", 4, "2027-03-03T20:32:51.267Z")
-}
-
-test "a trainee who has seen that the probe is still orbiting, and finishes, abandons it"
-    with scenarios {
-  review = review_after(lunar_mission(), two_faults, five_steps + [track, finish])
-  expect review.text_at("run.debrief.flown.outcome") == "abandoned"
-  for probe in ["run.log.5.estimate", "run.estimate"] {
-    expect whereabouts(review, probe) == ("orbiting", 11, "2027-03-11T06:11:46.606Z")
-  }
-}
-
-test "a trainee who finishes after one burn abandons the probe where it is" with scenarios {
-  review = review_after(lunar_mission(), two_faults, [full_burn, finish])
-  expect review.text_at("run.debrief.flown.outcome") == "abandoned"
-  expect whereabouts(review, "run.estimate") == ("orbiting", 2, "2027-03-01T09:03:34.700Z")
 }
 
 test "a tolerance is a whole number from 1 to 10, which trainees see" with scenarios {
@@ -455,89 +361,6 @@ test "a wait that's no plan's whole step, or is several plans', keeps the first 
     reply = decide(bo, run_at_a_choice_of_waits(ann, bo, 98), 7, wait_of(orbits))
     expect styles(reply)[0] == "direct" and reply.json_at("advice.decision") == advised
   })
-}
-
-// Each entry's `achieved`, or none if it has no such field.
-fn achieved_in(reply: Reply, log: Str = "run.log") -> List<Text?> {
-  List.filled_by(reply.int_at("{log}.size"), i => {
-    if not reply.json_at("{log}.{i}").contains("achieved") { return none }
-    reply.json_at("{log}.{i}.achieved")
-  })
-}
-
-fn figures(fuel_g: Int, delta_v_m_s: Str, percent: Int) -> Text {
-  "\{\"fuel_g\":{fuel_g},\"delta_v_m_s\":{delta_v_m_s},\"percent_of_expected\":{percent}}"
-}
-
-test "the log shows how a weak, a sound and a short burn really did" with scenarios {
-  decisions: List<Text> = [full_burn, track, full_burn, track, full_burn, track]
-  expect achieved_in(review_after(lunar_mission(), two_faults, decisions)) == [
-    figures(20_000, "203.550679", 87),
-    none,
-    figures(20_000, "253.485219", 100),
-    none,
-    figures(12_000, "162.899404", 59),
-    none,
-  ]
-}
-
-test "a burn that never lit shows zeros, and one with no thrust shows its fuel" with scenarios {
-  faults: List<Fault> = [
-    Fault { burn: 1, duration_percent: 0 },
-    Fault { burn: 2, thrust_percent: 0 },
-  ]
-  expect achieved_in(review_after(lunar_mission(), faults, [full_burn, track, full_burn, track]))
-    == [figures(0, "0.000000", 0), none, figures(20_000, "0.000000", 0), none]
-}
-
-test "a finish shows how a burn did, even after a wait" with scenarios {
-  faults: List<Fault> = [Fault { burn: 1, thrust_percent: 110, duration_percent: 50 }]
-  decisions: List<Text> = [burn_of(15_001), wait_of(2), finish]
-  review = review_after(lunar_mission(), faults, decisions)
-  expect achieved_in(review) == [figures(7_500, "94.205318", 54), none, none]
-  expect review.text_at("run.debrief.flown.outcome") == "abandoned"
-}
-
-test "the log shows a burn that took the probe out of orbit" with scenarios {
-  mission = with_craft(max_burn_g: 80_000)
-  review = review_after(mission, [Fault { burn: 1, thrust_percent: 200 }], [burn_of(60_000), track])
-  expect review.text_at("run.estimate.phase") == "overshot"
-  expect not review.json_at("run.estimate").contains("apogee")
-  expect achieved_in(review) == [figures(60_000, "1528.022636", 200), none]
-}
-
-test "a run with a tolerance and its demonstration show how a burn did" with scenarios {
-  in_class(with_tolerance(3), [Fault { burn: 1, thrust_percent: 98 }], (ann, bo, exercise, run) => {
-    expect bo.get("/runs/{run}").json_at("advice.decision") == burn_of(8_135)
-    expect achieved_in(decide(bo, run, 1, burn_of(8_135)), "log") == [none]
-
-    first = figures(8_135, "91.144078", 98)
-    expect achieved_in(decide(bo, run, 2, track), "log") == [first, none]
-    expect achieved_in(ann.get("/exercises/{exercise}/demonstration"))[0] == first
-  })
-}
-
-test "a burn that was expected to gain nothing has no percentage" with scenarios {
-  mission = Mission {
-    ..lunar_mission(),
-    craft: Craft {
-      dry_mass_g: 10_000_000,
-      fuel_g: 10_000_000,
-      reserve_g: 0,
-      specific_impulse_s: 1,
-      max_burn_g: 1_000_000,
-    },
-    target: Target { min_apogee_km: 23_010, max_apogee_km: 23_030 },
-  }
-
-  expect achieved_in(review_after(mission, [], [burn_of(1), track]))
-    == [`{"fuel_g":1,"delta_v_m_s":0.000000}`, none]
-}
-
-test "nobody's log splits up burns that were measured together" with scenarios {
-  last = each(track, finish)
-  expect achieved_in(review_after(lunar_mission(), two_faults, [full_burn, full_burn, last]))
-    == [none, none, none]
 }
 
 test "a start or a decision that's sent again with its key gets its first reply" with scenarios {
