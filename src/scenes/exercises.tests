@@ -2,7 +2,7 @@
 import json
 import server/scenarios { anonymous }
 import /src/main { with_server }
-import /src/samples { lunar_mission, mission_at_an_edge, with_window_at }
+import /src/samples { lunar_mission, mission_at_an_edge, with_craft, with_window_at }
 import ./helpers {
   burn_of, decide_all, exercise_body, finish, follow_advice, full_burn, set_exercise, sign_up,
   start_run, styles, weak_second_burn, with_ann_and_bo,
@@ -19,6 +19,34 @@ test "an exercise comes with a reference plan, or is refused with the reason" wi
     refused = ann.post("/exercises", exercise_body(too_soon, weak_second_burn))
     expect refused.status() == 422 and refused.text_at("error") == "too_late"
     expect ann.get("/exercises").int_at("items.size") == 1
+  })
+}
+
+test "an exercise may need every spare gram, and is refused for the reason that applies"
+    with scenarios {
+  with_server(() => {
+    ann = sign_up("ann")
+    created = ann.post("/exercises", exercise_body(with_craft(reserve_g: 16_539)))
+    expect created.status() == 201 and created.text_at("reference_plan.style") == "direct"
+    expect created.int_at("reference_plan.fuel_g") == 73_461
+
+    for (mission, obstacle) in [
+      (with_craft(reserve_g: 16_540), "not_enough_fuel"),
+      (with_craft(max_burn_g: 1_469), "too_many_burns"),
+      (with_craft(max_burn_g: 1_470), "too_late"),
+    ] {
+      refused = ann.post("/exercises", exercise_body(mission))
+      expect refused.status() == 422 and refused.text_at("error") == obstacle
+    }
+  })
+}
+
+test "a title has 1 to 200 characters, however many bytes they take" with scenarios {
+  with_server(() => {
+    ann = sign_up("ann")
+    for (letters, status) in [(200, 201), (201, 400), (0, 400)] {
+      expect ann.post("/exercises", exercise_body(title: "é".repeat(letters))).status() == status
+    }
   })
 }
 

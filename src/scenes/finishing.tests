@@ -4,7 +4,23 @@ import /src/main { with_server }
 import /src/mission { Fault }
 import /src/samples { lunar_mission, two_faults, with_passes, with_window_at }
 import ./helpers {
-  finish, five_steps, full_burn, review_after, set_exercise, sign_up, track, whereabouts,
+  burn_of, finish, five_steps, full_burn, review_after, set_exercise, sign_up, track, wait_of,
+  whereabouts,
+}
+
+test "with no tracking, the advice is to finish once the flight seems over, and it says why"
+    with scenarios {
+  too_long_a_wait: List<Text> = [burn_of(1), wait_of(10_000)]
+  (decisions, reason) = each(
+    (five_steps, "By the estimate, the probe has departed."),
+    (List.filled(4, burn_of(20_000)), "By the estimate, the apogee is above the target."),
+    (too_long_a_wait, "By the estimate, the next passage is after the window closes."),
+  )
+
+  review = review_after(with_passes(0), [], decisions)
+  expect review.json_at("run.advice.decision") == finish
+  expect review.text_at("run.advice.reason") == reason
+  expect review.int_at("run.plans.size") == 0 and review.json_at("run.is_over") == "false"
 }
 
 test "a probe that seems to have departed coasts on, and misses the window" with scenarios {
