@@ -55,9 +55,13 @@ pub const five_steps: List<Text> = [
   burn_of(14_021),
 ]
 
+pub fn try_to_start(trainee: TestClient, exercise_id: Str) -> Reply {
+  trainee.post("/runs", json.object().put("exercise_id", exercise_id).finish())
+}
+
 // Returns the run's id.
 pub fn start_run(trainee: TestClient, exercise_id: Str) -> Text {
-  trainee.post("/runs", json.object().put("exercise_id", exercise_id).finish()).text_at("id")
+  try_to_start(trainee, exercise_id).text_at("id")
 }
 
 pub fn decide(trainee: TestClient, run: Str, turn: Int, decision: Str) -> Reply {
