@@ -23,7 +23,7 @@ pub fn advice(navigator: Navigator) -> Advice? {
   }
 
   // It never throws away the recommended plan, by giving up or by using a turn that the plan needs.
-  claim if navigator.has_plans_that_depart()
+  claim if navigator.plans_are_flyable_in_turns_left()
       and navigator.offered().first() is some(plan)
       and result is some(next) {
     next.decision == :fly(plan.steps[0])

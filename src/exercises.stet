@@ -42,10 +42,7 @@ fn view(id: Str, exercise: Exercise) -> ExerciseView {
 
 // A mission that can't be planned even for a sound engine is refused.
 fn reference_plan(mission: Mission) -> Plan {
-  claim if succeeds {
-    result.departs(mission, Probe.parked(mission))
-      and result.is_within_limits(mission, Probe.parked(mission))
-  }
+  claim if succeeds { result.is_flyable(mission, Probe.parked(mission)) }
 
   // A guarded plan doesn't count here, since a tolerance mustn't change what's accepted.
   parked = Probe.parked(mission)

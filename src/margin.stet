@@ -10,10 +10,7 @@ pub data Outlook { mission: Mission, tolerance: Tolerance, estimate: Probe, budg
 
 // The rules of any plan on offer.
 pub spec fn Outlook.can_offer(self, plan: Plan) -> Bool {
-  @estimate.phase is :orbiting
-    and plan.is_within_limits(@mission, @estimate)
-    and plan.departs(@mission, @estimate)
-    and plan.steps.size <= @budget.turns_left
+  plan.is_flyable_in(@budget.turns_left, @mission, @estimate)
 }
 
 // A tracking pass that's taken once this many of a plan's steps have been flown.

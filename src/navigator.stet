@@ -47,12 +47,9 @@ pub type Navigator {
 
 pub Navigator is store.Row
 
-// Each plan departs, and there are the turns left to fly it. This can't be one of the type's
-// claims, which are tested whenever a saved run is read.
-pub spec fn Navigator.has_plans_that_depart(self) -> Bool {
-  every plan in @plans {
-    plan.departs(@mission, @estimate) and plan.steps.size <= @turns_left()
-  }
+// The type's claims have only a part of this, since they're tested whenever a saved run is read.
+pub spec fn Navigator.plans_are_flyable_in_turns_left(self) -> Bool {
+  every plan in @plans { plan.is_flyable_in(@turns_left(), @mission, @estimate) }
 }
 
 // No plan on offer has margins that were worked out for an earlier turn, and all but one that's
@@ -71,7 +68,9 @@ spec fn Navigator.recommends(self, style: Style, steps: [Step]) -> Bool {
 }
 
 pub fn Navigator.new(mission: Mission) -> Navigator {
-  claim result.has_plans_that_depart() and result.mission == mission and result.log.is_empty()
+  claim result.plans_are_flyable_in_turns_left()
+    and result.mission == mission
+    and result.log.is_empty()
   claim result.has_current_margins()
 
   estimate = Probe.parked(mission)
@@ -98,7 +97,7 @@ pub fn Navigator.turns_left(self) -> Int { max(most_turns - @log.size, 0) }
 // others, which are too long for the turns that are left.
 pub fn Navigator.offered(self) -> List<Plan> {
   claim every plan in result { plan.steps.size <= @turns_left() and @plans.has(plan) }
-  claim if @has_plans_that_depart() { result == @plans }
+  claim if @plans_are_flyable_in_turns_left() { result == @plans }
 
   @plans.filter(plan => plan.steps.size <= @turns_left())
 }
@@ -150,12 +149,12 @@ pub fn Navigator.refusal(self, decision: Decision) -> Refusal? {
 }
 
 pub fn Navigator.after_step(take self, step: Step, detail: Detail = :everything) -> Navigator {
-  claim result.has_plans_that_depart()
+  claim result.plans_are_flyable_in_turns_left()
   claim if detail is :everything { result.has_current_margins() }
 
   // A plan's whole first step takes it up, unless one that's listed before it has the same.
   claim every i, chosen in @plans {
-    if @has_plans_that_depart()
+    if @plans_are_flyable_in_turns_left()
         and chosen.steps.size > 1
         and chosen.steps[0] == step
         and (every earlier in @plans[..i] { earlier.steps[0] != step }) {
@@ -181,14 +180,9 @@ pub fn Navigator.after_step(take self, step: Step, detail: Detail = :everything)
 // The plan that the trainee is following stays first, so that the advice doesn't drift. This also
 // says whether there is one.
 fn Navigator.plans_after(self, step: Step, estimate: Probe) -> (List<Plan>, Bool) {
-  claim every plan in result.0 {
-    estimate.phase is :orbiting
-      and plan.is_within_limits(@mission, estimate)
-      and plan.departs(@mission, estimate)
-      and @has_turn_to_spare(plan)
-  }
+  claim every plan in result.0 { plan.is_flyable_in(@turns_left() - 1, @mission, estimate) }
 
-  claim if @has_plans_that_depart()
+  claim if @plans_are_flyable_in_turns_left()
       and step.known_flown(@mission, @estimate, []) == estimate
       and @plans.first_where(plan => plan.steps[0] == step) is some(plan)
       and plan.steps.size > 1 {
@@ -216,14 +210,9 @@ fn Navigator.rest_of(self, plan: Plan, step: Step, from: Probe) -> Plan? {
   if @has_turn_to_spare(rest) and rest.is_sound(@mission, from) { rest } else { none }
 }
 
-// New plans, for when the decision that's being made has led to `from`.
+// New plans, for when the decision that's being made has used a turn and led to `from`.
 fn Navigator.fresh_plans(self, from: Probe) -> List<Plan> {
-  claim every plan in result {
-    from.phase is :orbiting
-      and plan.is_within_limits(@mission, from)
-      and plan.departs(@mission, from)
-      and @has_turn_to_spare(plan)
-  }
+  claim every plan in result { plan.is_flyable_in(@turns_left() - 1, @mission, from) }
 
   planner.plans(@mission, from).filter(plan => @has_turn_to_spare(plan))
 }
@@ -237,7 +226,7 @@ pub fn Navigator.after_fix(
   detail: Detail = :everything,
 ) -> Navigator {
   require measured.is_possible(@mission)
-  claim if @has_plans_that_depart() { result.has_plans_that_depart() }
+  claim if @plans_are_flyable_in_turns_left() { result.plans_are_flyable_in_turns_left() }
   claim if detail is :everything { result.has_current_margins() }
 
   plans: List<Plan> = match decision {
@@ -261,7 +250,7 @@ pub fn Navigator.after_fix(
 // Margins depend on the passes and turns that are left, so every decision ends with this.
 fn Navigator.ranked(take self, detail: Detail) -> Navigator {
   claim result == Navigator { ..self, plans: result.plans }
-  claim if @has_plans_that_depart() { result.has_plans_that_depart() }
+  claim if @plans_are_flyable_in_turns_left() { result.plans_are_flyable_in_turns_left() }
   claim if @mission.tolerance() is none { result == self }
   claim if @is_following and @plans.first() is some(plan) {
     result.recommends(plan.style, plan.steps)

@@ -83,6 +83,17 @@ pub spec fn Plan.departs(self, mission: Mission, from: Probe) -> Bool {
   end_of(@steps, mission, from) is some(end) and end.phase is :departed and end.has_met(mission)
 }
 
+// The plan can be flown from here. The probe is still orbiting, the plan asks no more than the
+// engine and the spare fuel allow, and on a sound engine it departs.
+pub spec fn Plan.is_flyable(self, mission: Mission, from: Probe) -> Bool {
+  from.phase is :orbiting and @is_within_limits(mission, from) and @departs(mission, from)
+}
+
+// It's flyable by a trainee who has only this many turns, since each step takes one.
+pub spec fn Plan.is_flyable_in(self, turns: Int, mission: Mission, from: Probe) -> Bool {
+  @is_flyable(mission, from) and @steps.size <= turns
+}
+
 proof fn no_step_follows_the_end(steps: [Step], count: Int, mission: Mission, from: Probe) {
   require 0 <= count <= steps.size, end_of(steps[..count], mission, from) is none
   claim end_of(steps, mission, from) is none
@@ -106,10 +117,9 @@ proof fn the_rest_ends_alike(steps: [Step], mission: Mission, from: Probe, next:
   }
 }
 
-// Whether a sound engine can fly every step without the reserve, and departs at the last.
+// Flies the plan, to find out whether it `is_flyable`.
 pub fn Plan.is_sound(self, mission: Mission, from: Probe) -> Bool {
-  claim result
-    == (from.phase is :orbiting and @is_within_limits(mission, from) and @departs(mission, from))
+  claim result == @is_flyable(mission, from)
 
   if from.phase is not :orbiting or not @is_within_limits(mission, from) { return false }
   var probe = from
@@ -133,8 +143,7 @@ pub proof fn the_rest_is_sound(plan: Plan, mission: Mission, from: Probe, next: 
   claim if plan.departs(mission, from)
       and plan.steps.size > 1
       and plan.steps[0].known_flown(mission, from, []) == next {
-    rest = Plan { ..plan, steps: plan.steps[1..] }
-    next.phase is :orbiting and rest.is_within_limits(mission, next) and rest.departs(mission, next)
+    Plan { ..plan, steps: plan.steps[1..] }.is_flyable(mission, next)
   }
 
   the_rest_ends_alike(plan.steps, mission, from, next)

@@ -21,9 +21,7 @@ const most_drift: Speed = 0.000_026
 
 // Sound plans, with the one that we recommend first. No two have the same steps.
 pub fn plans(mission: Mission, from: Probe) -> List<Plan> {
-  claim every plan in result {
-    from.phase is :orbiting and plan.is_within_limits(mission, from) and plan.departs(mission, from)
-  }
+  claim every plan in result { plan.is_flyable(mission, from) }
 
   var search = Search { mission, from }
   search.plans_until(most_steps: 0)
@@ -37,11 +35,7 @@ pub fn Search.has_plan(edit self, most_steps: Int) -> Bool {
 
 // Stops at the first plan that has at most this many steps.
 fn Search.plans_until(edit self, most_steps: Int) -> List<Plan> {
-  claim every plan in result {
-    @from.phase is :orbiting
-      and plan.is_within_limits(@mission, @from)
-      and plan.departs(@mission, @from)
-  }
+  claim every plan in result { plan.is_flyable(@mission, @from) }
 
   if @from.phase is not :orbiting { return [] }
   @work += 3 * most_halvings * formula_work
@@ -71,9 +65,7 @@ fn Search.plans_until(edit self, most_steps: Int) -> List<Plan> {
 // Lean and coasting plans go to the edges of the target, where the drift can take them off it. If
 // that loses one, this tries again with the range of fuel that allows for it.
 fn Search.despite_drift(edit self, style: Style, least: Int, most: Int) -> Plan? {
-  claim if result is some(plan) {
-    plan.is_within_limits(@mission, @from) and plan.departs(@mission, @from)
-  }
+  claim if result is some(plan) { plan.is_flyable(@mission, @from) }
 
   var low = least, high = most
   loop {
@@ -93,9 +85,7 @@ fn Search.despite_drift(edit self, style: Style, least: Int, most: Int) -> Plan?
 // The drift can also carry a gram less than the least onto the target. That only matters where the
 // least takes too much fuel, too many burns or too long, or is itself above the target.
 fn Search.plans_by_drift(edit self) -> List<Plan> {
-  claim every plan in result {
-    plan.is_within_limits(@mission, @from) and plan.departs(@mission, @from)
-  }
+  claim every plan in result { plan.is_flyable(@mission, @from) }
 
   grams = @fuel_to_reach(@target_floor()) - 1
   if grams < 0 or not @reaches(@target_floor(), grams, most_drift) { return [] }
@@ -218,9 +208,7 @@ fn Search.split(self, least: Int, most: Int, passages: Int) -> Split {
 }
 
 fn Search.spread(edit self, style: Style, grams: Int, extra: Int) -> Plan? {
-  claim if result is some(plan) {
-    plan.is_within_limits(@mission, @from) and plan.departs(@mission, @from)
-  }
+  claim if result is some(plan) { plan.is_flyable(@mission, @from) }
 
   passages = @fewest_burns(grams) + extra
   if passages > most_burns { return none }
@@ -228,18 +216,14 @@ fn Search.spread(edit self, style: Style, grams: Int, extra: Int) -> Plan? {
 }
 
 fn Search.lean(edit self, grams: Int) -> Plan? {
-  claim if result is some(plan) {
-    plan.is_within_limits(@mission, @from) and plan.departs(@mission, @from)
-  }
+  claim if result is some(plan) { plan.is_flyable(@mission, @from) }
 
   @spread(:lean, grams, extra: 0) else @spread(:lean, grams, extra: 1)
 }
 
 // Here it's the apogee, anywhere on target, that sets the time of departure.
 fn Search.coasting(edit self, least: Int, most: Int) -> Plan? {
-  claim if result is some(plan) {
-    plan.is_within_limits(@mission, @from) and plan.departs(@mission, @from)
-  }
+  claim if result is some(plan) { plan.is_flyable(@mission, @from) }
 
   (fewest, enough) = (@fewest_burns(least), min(@fewest_burns(most), most_burns))
   if fewest > enough { return none }
@@ -284,9 +268,7 @@ fn Search.last_passage(self, speeds: [Speed], waits: Waits = Waits {}) -> Moment
 
 // Waits as little as it can before the first burn, so that a fault shows while there's still time.
 fn Search.fit(edit self, style: Style, split: Split) -> Plan? {
-  claim if result is some(plan) {
-    plan.is_within_limits(@mission, @from) and plan.departs(@mission, @from)
-  }
+  claim if result is some(plan) { plan.is_flyable(@mission, @from) }
 
   window = @mission.window
   (soonest_speeds, latest_speeds) = (@flown_speeds(split.soonest), @flown_speeds(split.latest))
@@ -321,9 +303,7 @@ pub fn Search.middle_of_window(self) -> Moment {
 
 // Slides between the two extremes, to depart as near to `aim` as it can.
 pub fn Search.tune(edit self, style: Style, split: Split, waits: Waits, aim: Moment) -> Plan? {
-  claim if result is some(plan) {
-    plan.is_within_limits(@mission, @from) and plan.departs(@mission, @from)
-  }
+  claim if result is some(plan) { plan.is_flyable(@mission, @from) }
 
   @work += 8 * split.soonest.size * formula_work
   notches = split.notches()

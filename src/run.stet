@@ -21,13 +21,13 @@ pub type Run { pub readonly navigator: Navigator, actual: Probe, faults: List<Fa
 pub Run is store.Row
 
 // The real probe is just where the log's decisions took it, the log's measurements are of that
-// probe, and every plan on offer departs. These can't be the type's claims, which are tested
+// probe, and every plan on offer can be flown. These can't be the type's claims, which are tested
 // whenever a saved run is read.
 pub spec fn Run.is_valid(self) -> Bool {
   replay.probe_after(@navigator.log, @navigator.mission, @faults) == @actual
     and replay.is_faithful(@navigator.log, @navigator.mission, @faults)
     and (if @actual.phase is :orbiting { @navigator.estimate.burns == @actual.burns })
-    and @navigator.has_plans_that_depart()
+    and @navigator.plans_are_flyable_in_turns_left()
 }
 
 // For claims. Code can't call a spec function.

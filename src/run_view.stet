@@ -89,7 +89,7 @@ fn plan_views(navigator: Navigator) -> List<PlanView> {
   claim every shown in result { shown.steps.size <= navigator.turns_left() }
 
   claim result.size == navigator.offered().size
-  claim if navigator.has_plans_that_depart() {
+  claim if navigator.plans_are_flyable_in_turns_left() {
     window = navigator.mission.window
     every shown in result { window.opens_at <= shown.departs_at <= window.closes_at }
   }
