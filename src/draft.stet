@@ -99,7 +99,7 @@ pub fn Drafter.plan(edit self, recipe: Recipe, error: Int) -> Plan? {
   period = @search.waiting_period(split.soonest, Waits { after }).micros()
   last = idle / period
   first = pick(3 * recipe.first_wait, 0, (idle - last * period) / @search.period_after(0).micros())
-  @search.tune(:guarded, split, Waits { first, last, after }, aim)
+  @search.tune(:guarded, split, Waits { first, last, after }, aim).plan()
 }
 
 // The recipe's burns are the soonest. The latest moves fuel forward among all but the fixed ones.

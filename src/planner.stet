@@ -24,17 +24,17 @@ pub fn plans(mission: Mission, from: Probe) -> List<Plan> {
   claim every plan in result { plan.is_flyable(mission, from) }
 
   var search = Search { mission, from }
-  search.plans_until(most_steps: 0)
+  search.find_plans(stop_within_steps: none)
 }
 
 // Whether `plans` has one of at most this many steps. Margins ask this thousands of times, and the
 // first plan usually settles it.
 pub fn Search.has_plan(edit self, most_steps: Int) -> Bool {
-  @plans_until(most_steps).any(plan => plan.steps.size <= most_steps)
+  @find_plans(stop_within_steps: most_steps).any(plan => plan.steps.size <= most_steps)
 }
 
-// Stops at the first plan that has at most this many steps.
-fn Search.plans_until(edit self, most_steps: Int) -> List<Plan> {
+// If it's given a number of steps, it stops at the first plan that has no more than that.
+fn Search.find_plans(edit self, stop_within_steps: Int?) -> List<Plan> {
   claim every plan in result { plan.is_flyable(@mission, @from) }
 
   if @from.phase is not :orbiting { return [] }
@@ -46,35 +46,51 @@ fn Search.plans_until(edit self, most_steps: Int) -> List<Plan> {
 
   var found = List<Plan>()
   for style in [Style.direct, :phased, :lean] {
-    plan = match style {
-      :direct => @spread(style, middle, extra: 0)
-      :phased => @spread(style, middle, extra: 1)
-      else => @despite_drift(style, least, most)
-    }
-
-    if plan is some(new) and not found.any(known => known.steps == new.steps) {
+    new = @plan_in_style(style, least, middle, most) else continue
+    if not found.any(earlier => earlier.steps == new.steps) {
       found.push(new)
-      if new.steps.size <= most_steps { break }
+      if stop_within_steps is some(most_steps) and new.steps.size <= most_steps { break }
     }
   }
 
-  if found.is_empty() and @despite_drift(:coasting, least, most) is some(plan) { found.push(plan) }
+  if found.is_empty() and @plan_in_style(:coasting, least, middle, most) is some(plan) {
+    found.push(plan)
+  }
+
   if found.is_empty() { @plans_by_drift() } else { found }
+}
+
+// The three amounts of fuel reach the bottom, the middle and the top of the target.
+fn Search.plan_in_style(edit self, style: Style, least: Int, middle: Int, most: Int) -> Plan? {
+  claim if result is some(plan) { plan.is_flyable(@mission, @from) }
+
+  match style {
+    :direct => @spread(style, middle, extra: 0).plan()
+    :phased => @spread(style, middle, extra: 1).plan()
+    :lean => @despite_drift(least, most, (search, low, _) => search.lean(low))
+    :coasting => @despite_drift(least, most, (search, low, high) => search.coasting(low, high))
+    :guarded => panic("guarded.stet looks for those")
+  }
 }
 
 // Lean and coasting plans go to the edges of the target, where the drift can take them off it. If
 // that loses one, this tries again with the range of fuel that allows for it.
-fn Search.despite_drift(edit self, style: Style, least: Int, most: Int) -> Plan? {
-  claim if result is some(plan) { plan.is_flyable(@mission, @from) }
-
+fn Search.despite_drift(
+  edit self,
+  least: Int,
+  most: Int,
+  attempt: fn(edit Search, Int, Int) -> Fit,
+) -> Plan? {
   var low = least, high = most
   loop {
     decreases high - low
 
-    @losing_drift = none
-    found = if style is :lean { @lean(low) } else { @coasting(low, high) }
-    if found is some(plan) { return plan }
-    drift = try @losing_drift
+    drift = match attempt(edit self, low, high) {
+      :found(plan) => return plan
+      :off_target(drift) => drift
+      :missed => return none
+    }
+
     raised = @fuel_to_reach(@target_floor(), drift).clamp(low, high)
     lowered = (@fuel_to_reach(@above_target(), drift) - 1).clamp(raised, high)
     if (raised, lowered) == (low, high) { return none }
@@ -90,7 +106,7 @@ fn Search.plans_by_drift(edit self) -> List<Plan> {
   grams = @fuel_to_reach(@target_floor()) - 1
   if grams < 0 or not @reaches(@target_floor(), grams, most_drift) { return [] }
   if @fuel_range() is not none and obstacle(@mission, @from) is :no_fit { return [] }
-  if @lean(grams) is some(plan) { [plan] } else { [] }
+  if @lean(grams) is :found(plan) { [plan] } else { [] }
 }
 
 // Why `plans` found nothing for a probe that's still orbiting.
@@ -113,9 +129,21 @@ pub fn obstacle(mission: Mission, from: Probe) -> Obstacle {
 }
 
 // One search can cost a thousand times another, so `work` counts it for a caller that makes many.
-// Its unit is a few instructions. `losing_drift` is that of the last plan that was tried and was in
-// time, but off target.
-pub data Search { mission: Mission, from: Probe, work: Int = 0, losing_drift: Speed? = none }
+// Its unit is a few instructions.
+pub data Search { mission: Mission, from: Probe, work: Int = 0 }
+
+// What came of trying to fit some burns to the window. They're `off_target` if they were in time,
+// but this much drift took them off the target.
+pub type Fit = found(Plan) | off_target(drift: Speed) | missed
+
+pub fn Fit.plan(take self) -> Plan? {
+  if self is :found(plan) { plan } else { none }
+}
+
+// What a try that failed and a later one come to. A plain miss says nothing new.
+fn Fit.followed_by(take self, take later: Fit) -> Fit {
+  if later is :missed { self } else { later }
+}
 
 // What it costs to work out an orbit, and the most of those that it takes to settle on a gram.
 pub const formula_work = 25
@@ -183,6 +211,10 @@ fn Search.reaches(self, apogee_km: Km, grams: Int, drift: Speed) -> Bool {
   path.apogee_km >= apogee_km
 }
 
+fn Search.is_on_target(self, grams: Int, drift: Speed) -> Bool {
+  @reaches(@target_floor(), grams, drift) and not @reaches(@above_target(), grams, drift)
+}
+
 // The least fuel that lifts the apogee this high, or a gram more than is spare if none does.
 fn Search.fuel_to_reach(self, apogee_km: Km, drift: Speed = 0) -> Int {
   first_that(spare_fuel_g(@mission, @from), grams => @reaches(apogee_km, grams, drift))
@@ -207,36 +239,38 @@ fn Search.split(self, least: Int, most: Int, passages: Int) -> Split {
   }
 }
 
-fn Search.spread(edit self, style: Style, grams: Int, extra: Int) -> Plan? {
-  claim if result is some(plan) { plan.is_flyable(@mission, @from) }
+fn Search.spread(edit self, style: Style, grams: Int, extra: Int) -> Fit {
+  claim if result is :found(plan) { plan.is_flyable(@mission, @from) }
 
   passages = @fewest_burns(grams) + extra
-  if passages > most_burns { return none }
+  if passages > most_burns { return :missed }
   @fit(style, @split(grams, grams, passages))
 }
 
-fn Search.lean(edit self, grams: Int) -> Plan? {
-  claim if result is some(plan) { plan.is_flyable(@mission, @from) }
+fn Search.lean(edit self, grams: Int) -> Fit {
+  claim if result is :found(plan) { plan.is_flyable(@mission, @from) }
 
-  @spread(:lean, grams, extra: 0) else @spread(:lean, grams, extra: 1)
+  fit = @spread(:lean, grams, extra: 0)
+  if fit is :found(_) { fit } else { fit.followed_by(@spread(:lean, grams, extra: 1)) }
 }
 
 // Here it's the apogee, anywhere on target, that sets the time of departure.
-fn Search.coasting(edit self, least: Int, most: Int) -> Plan? {
-  claim if result is some(plan) { plan.is_flyable(@mission, @from) }
+fn Search.coasting(edit self, least: Int, most: Int) -> Fit {
+  claim if result is :found(plan) { plan.is_flyable(@mission, @from) }
 
   (fewest, enough) = (@fewest_burns(least), min(@fewest_burns(most), most_burns))
-  if fewest > enough { return none }
-  if @fit(:coasting, @split_then_coast(least, most, enough)) is some(plan) { return plan }
+  if fewest > enough { return :missed }
+  var fit = @fit(:coasting, @split_then_coast(least, most, enough))
 
   // The window may come before there's time for enough burns to reach the top of the target. Then
   // there's no time to wait either.
   for burns in fewest..enough {
+    if fit is :found(_) { break }
     split = @split_then_coast(least, most, burns)
-    if @tune(:coasting, split, Waits {}, @middle_of_window()) is some(plan) { return plan }
+    fit = fit.followed_by(@tune(:coasting, split, Waits {}, @middle_of_window()))
   }
 
-  none
+  fit
 }
 
 // The burns are followed by a passage that has none.
@@ -267,8 +301,8 @@ fn Search.last_passage(self, speeds: [Speed], waits: Waits = Waits {}) -> Moment
 }
 
 // Waits as little as it can before the first burn, so that a fault shows while there's still time.
-fn Search.fit(edit self, style: Style, split: Split) -> Plan? {
-  claim if result is some(plan) { plan.is_flyable(@mission, @from) }
+fn Search.fit(edit self, style: Style, split: Split) -> Fit {
+  claim if result is :found(plan) { plan.is_flyable(@mission, @from) }
 
   window = @mission.window
   (soonest_speeds, latest_speeds) = (@flown_speeds(split.soonest), @flown_speeds(split.latest))
@@ -276,14 +310,12 @@ fn Search.fit(edit self, style: Style, split: Split) -> Plan? {
   latest_period = @waiting_period_at(latest_speeds)
   var soonest = @last_passage(soonest_speeds), latest = @last_passage(latest_speeds)
   first_period = @period_after(0)
-  var first = 0, tries = 0
+  var first = 0, tries = 0, fit = Fit.missed
   while soonest <= window.closes_at and tries < most_tries {
     last = max((window.opens_at - latest).micros().ceil_div(latest_period.micros()), 0)
     if soonest + soonest_period * last <= window.closes_at {
-      if @tune(style, split, Waits { first, last }, @middle_of_window()) is some(plan) {
-        return plan
-      }
-
+      fit = fit.followed_by(@tune(style, split, Waits { first, last }, @middle_of_window()))
+      if fit is :found(_) { break }
       tries += 1
     }
 
@@ -293,7 +325,7 @@ fn Search.fit(edit self, style: Style, split: Split) -> Plan? {
     latest += first_period
   }
 
-  none
+  fit
 }
 
 pub fn Search.middle_of_window(self) -> Moment {
@@ -302,12 +334,13 @@ pub fn Search.middle_of_window(self) -> Moment {
 }
 
 // Slides between the two extremes, to depart as near to `aim` as it can.
-pub fn Search.tune(edit self, style: Style, split: Split, waits: Waits, aim: Moment) -> Plan? {
-  claim if result is some(plan) { plan.is_flyable(@mission, @from) }
+pub fn Search.tune(edit self, style: Style, split: Split, waits: Waits, aim: Moment) -> Fit {
+  claim if result is :found(plan) { plan.is_flyable(@mission, @from) }
 
   @work += 8 * split.soonest.size * formula_work
   notches = split.notches()
   crossing = @crossing(split, waits, aim)
+  var losing_drift: Speed? = none
   for notch in reverse max(crossing - 1, 0)..=min(crossing, notches) {
     totals = split.blend(notch)
     speeds = @flown_speeds(totals)
@@ -315,13 +348,15 @@ pub fn Search.tune(edit self, style: Style, split: Split, waits: Waits, aim: Mom
     if not @may_depart(last_at, @waiting_period_at(speeds, waits)) { continue }
 
     plan = Plan { style, steps: steps_for(totals, waits) }
-    if plan.is_sound(@mission, @from) { return plan }
+    if plan.is_sound(@mission, @from) { return :found(plan) }
     if last_at <= @mission.window.closes_at {
-      @note_drift(totals[totals.size - 1], speeds[speeds.size - 1])
+      (grams, speed) = (totals[totals.size - 1], speeds[speeds.size - 1])
+      drift = speed - @speed_after(grams)
+      if not @is_on_target(grams, drift) { losing_drift = drift }
     }
   }
 
-  none
+  if losing_drift is some(drift) { :off_target(drift) } else { :missed }
 }
 
 // Most tries miss a short window, and this rules them out far sooner than flying them would. A plan
@@ -330,14 +365,6 @@ fn Search.may_depart(self, last_at: Moment, period: Duration) -> Bool {
   Window { opens_at, closes_at } = @mission.window
   last_at >= opens_at
     and (last_at - opens_at).micros() % period.micros() <= (closes_at - opens_at).micros()
-}
-
-// A plan that burns this much in all was in time, and ends at this speed.
-fn Search.note_drift(edit self, grams: Int, speed: Speed) {
-  drift = speed - @speed_after(grams)
-  if not @reaches(@target_floor(), grams, drift) or @reaches(@above_target(), grams, drift) {
-    @losing_drift = drift
-  }
 }
 
 // The first notch that departs at `aim` or later, or one past the last if none does. Each guess is
