@@ -87,7 +87,8 @@ pub fn Drafter.work(self) -> Int { @search.work }
 pub fn Drafter.plan(edit self, recipe: Recipe, error: Int) -> Plan? {
   split = try @split(recipe, error)
   window = @search.mission.window
-  soonest = @search.departure(split.soonest, Waits {})
+  speeds = @search.nominal_speeds(split.soonest)
+  soonest = @search.last_passage_at(speeds)
   if soonest > window.closes_at { return none }
   earliest = max(window.opens_at, @search.from.passage_at)
   aim = earliest + (window.closes_at - earliest) * pick(centered(recipe.aim), 0, 1000) / 1000
@@ -96,9 +97,10 @@ pub fn Drafter.plan(edit self, recipe: Recipe, error: Int) -> Plan? {
   // as long as they can before the first burn too, and tuning makes up the rest.
   idle = max((aim - soonest).micros(), 0)
   after = pick(recipe.wait_at, 0, min(split.soonest.size, 3) - 1)
-  period = @search.waiting_period(split.soonest, Waits { after }).micros()
+  period = @search.waiting_period(speeds, Waits { after }).micros()
   last = idle / period
-  first = pick(3 * recipe.first_wait, 0, (idle - last * period) / @search.period_after(0).micros())
+  first_period = @search.period_at(@search.from.speed).micros()
+  first = pick(3 * recipe.first_wait, 0, (idle - last * period) / first_period)
   @search.tune(:guarded, split, Waits { first, last, after }, aim).plan()
 }
 

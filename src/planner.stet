@@ -124,8 +124,8 @@ pub fn obstacle(mission: Mission, from: Probe) -> Obstacle {
   burns = search.fewest_burns(least)
   if burns > most_burns { return :too_many_burns }
   if search.fuel_range() is none { return :no_fit }
-  soonest = search.departure(search.split(least, least, burns).soonest, Waits {})
-  if soonest > mission.window.closes_at { :too_late } else { :no_fit }
+  speeds = search.nominal_speeds(search.split(least, least, burns).soonest)
+  if search.last_passage_at(speeds) > mission.window.closes_at { :too_late } else { :no_fit }
 }
 
 // One search can cost a thousand times another, so `work` counts it for a caller that makes many.
@@ -176,7 +176,7 @@ pub fn Search.speed_after(self, grams: Int) -> Speed {
 fn Search.mass_g(self) -> Int { @mission.craft.dry_mass_g + @from.fuel_g }
 
 // The speed after each passage, if the totals are taken to have no drift.
-fn Search.speeds(self, totals: [Int]) -> List<Speed> {
+pub fn Search.nominal_speeds(self, totals: [Int]) -> List<Speed> {
   burns = totals.map(total => (@mass_g(), total))
   orbit.delta_vs(@mission.craft.specific_impulse_s, burns).map(gain => @from.speed + gain)
 }
@@ -195,12 +195,10 @@ fn Search.flown_speeds(self, totals: [Int]) -> List<Speed> {
   })
 }
 
-fn Search.period_at(self, speed: Speed) -> Duration {
+pub fn Search.period_at(self, speed: Speed) -> Duration {
   orbit.ellipse(@mission.start.perigee_km, speed)?.period
     else panic("the search stays at or below the target")
 }
-
-pub fn Search.period_after(self, grams: Int) -> Duration { @period_at(@speed_after(grams)) }
 
 // The lowest apogee that's on target, and the lowest that's above it.
 fn Search.target_floor(self) -> Km { Km(@mission.target.min_apogee_km) }
@@ -279,24 +277,17 @@ fn Search.split_then_coast(self, least: Int, most: Int, burns: Int) -> Split {
   Split { soonest: soonest + [least], latest: latest + [latest[burns - 1]] }
 }
 
-// The period of the orbit in which the last of the waits is made.
-pub fn Search.waiting_period(self, totals: [Int], waits: Waits) -> Duration {
-  @period_after(totals[..totals.size - 1 - waits.after].last() else 0)
-}
-
-pub fn Search.departure(self, totals: [Int], waits: Waits) -> Moment {
-  @last_passage(@speeds(totals), waits)
-}
-
-// The same period and time, for a probe that leaves each passage at these speeds.
-fn Search.waiting_period_at(self, speeds: [Speed], waits: Waits = Waits {}) -> Duration {
+// The period of the orbit in which the later wait is made, by a probe that leaves each passage at
+// these speeds.
+pub fn Search.waiting_period(self, speeds: [Speed], waits: Waits = Waits {}) -> Duration {
   @period_at(speeds[..speeds.size - 1 - waits.after].last() else @from.speed)
 }
 
-fn Search.last_passage(self, speeds: [Speed], waits: Waits = Waits {}) -> Moment {
+// When that probe comes to the last of those passages.
+pub fn Search.last_passage_at(self, speeds: [Speed], waits: Waits = Waits {}) -> Moment {
   @from.passage_at
     + @period_at(@from.speed) * waits.first
-    + @waiting_period_at(speeds, waits) * waits.last
+    + @waiting_period(speeds, waits) * waits.last
     + orbit.total_period(@mission.start.perigee_km, speeds[..speeds.size - 1])
 }
 
@@ -306,10 +297,10 @@ fn Search.fit(edit self, style: Style, split: Split) -> Fit {
 
   window = @mission.window
   (soonest_speeds, latest_speeds) = (@flown_speeds(split.soonest), @flown_speeds(split.latest))
-  soonest_period = @waiting_period_at(soonest_speeds)
-  latest_period = @waiting_period_at(latest_speeds)
-  var soonest = @last_passage(soonest_speeds), latest = @last_passage(latest_speeds)
-  first_period = @period_after(0)
+  soonest_period = @waiting_period(soonest_speeds)
+  latest_period = @waiting_period(latest_speeds)
+  var soonest = @last_passage_at(soonest_speeds), latest = @last_passage_at(latest_speeds)
+  first_period = @period_at(@from.speed)
   var first = 0, tries = 0, fit = Fit.missed
   while soonest <= window.closes_at and tries < most_tries {
     last = max((window.opens_at - latest).micros().ceil_div(latest_period.micros()), 0)
@@ -344,8 +335,8 @@ pub fn Search.tune(edit self, style: Style, split: Split, waits: Waits, aim: Mom
   for notch in reverse max(crossing - 1, 0)..=min(crossing, notches) {
     totals = split.blend(notch)
     speeds = @flown_speeds(totals)
-    last_at = @last_passage(speeds, waits)
-    if not @may_depart(last_at, @waiting_period_at(speeds, waits)) { continue }
+    last_at = @last_passage_at(speeds, waits)
+    if not @may_depart(last_at, @waiting_period(speeds, waits)) { continue }
 
     plan = Plan { style, steps: steps_for(totals, waits) }
     if plan.is_sound(@mission, @from) { return :found(plan) }
@@ -367,13 +358,23 @@ fn Search.may_depart(self, last_at: Moment, period: Duration) -> Bool {
     and (last_at - opens_at).micros() % period.micros() <= (closes_at - opens_at).micros()
 }
 
+fn Search.micros_late(self, totals: [Int], waits: Waits, aim: Moment) -> F64 {
+  F64((@last_passage_at(@nominal_speeds(totals), waits) - aim).micros())
+}
+
+// Periods are whole milliseconds, so a row of notches can all depart exactly at the aim. With a
+// lateness of 0, each guess would be the very next notch, and would creep along that row. So a late
+// guess counts as half a millisecond later, which points the next at the row's start. That doesn't
+// change which notch is found, but only the work that it takes.
+const half_ms_in_micros = 500.0
+
 // The first notch that departs at `aim` or later, or one past the last if none does. Each guess is
 // on the line between the nearest notches on either side, which takes far fewer than halving.
 fn Search.crossing(edit self, split: Split, waits: Waits, aim: Moment) -> Int {
   var low = 0, high = split.notches()
-  var late = F64((@departure(split.latest, waits) - aim).micros())
+  var late = @micros_late(split.latest, waits, aim)
   if late < 0 { return high + 1 }
-  var early = F64((aim - @departure(split.soonest, waits)).micros())
+  var early = -@micros_late(split.soonest, waits, aim)
   if early <= 0 { return 0 }
 
   // An end that stays put counts for less each time, so that the guesses close in from both sides.
@@ -381,9 +382,9 @@ fn Search.crossing(edit self, split: Split, waits: Waits, aim: Moment) -> Int {
   while high - low > 1 {
     @work += split.soonest.size * formula_work
     guess = low + (F64(high - low) * early / (early + late)).to_int_clamped(1, high - low - 1)
-    lateness = F64((@departure(split.blend(guess), waits) - aim).micros())
+    lateness = @micros_late(split.blend(guess), waits, aim)
     if lateness >= 0 {
-      (high, late) = (guess, lateness + 500)
+      (high, late) = (guess, lateness + half_ms_in_micros)
       if was_late == true { early /= 2 }
     } else {
       (low, early) = (guess, -lateness)

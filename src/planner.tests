@@ -239,6 +239,10 @@ test "if some flight ends at the very edge of the target, the planner finds a pl
   expect missed.is_empty()
 }
 
+fn departure_at(search: Search, totals: [Int], waits: Waits) -> Moment {
+  search.last_passage_at(search.nominal_speeds(totals), waits)
+}
+
 test "guessing at the crossing finds the notch that halving does" {
   var rng = random.new(1), between = 0
   for seed in 0..1_000 {
@@ -249,9 +253,10 @@ test "guessing at the crossing finds the notch that halving does" {
     waits = Waits { first: rng.below(3), last: rng.below(3) }
 
     // Half of the aims are a notch's own time, give or take a millisecond.
-    aim = search.departure(split.blend(rng.between(0, split.notches())), waits)
+    aim = departure_at(search, split.blend(rng.between(0, split.notches())), waits)
       + if rng.chance(0.5) { 1ms * rng.between(-1, 1) } else { 1m * rng.between(-600, 600) }
-    expected = first_that(split.notches(), at => search.departure(split.blend(at), waits) >= aim)
+    expected =
+      first_that(split.notches(), at => departure_at(search, split.blend(at), waits) >= aim)
     expect search.crossing(split, waits, aim) == expected
     if 0 < expected <= split.notches() { between += 1 }
   }
@@ -286,7 +291,7 @@ test "the quick test of a plan's timing never turns down one that departs" {
     search = Search { mission, from }
     speeds = search.flown_speeds(totals)
     expect speeds.last() == end.speed
-    expect search.may_depart(search.last_passage(speeds, waits), search.waiting_period_at(speeds))
+    expect search.may_depart(search.last_passage_at(speeds, waits), search.waiting_period(speeds))
     if back > 1 { early += 1 }
   }
 
