@@ -6,8 +6,10 @@ import random { Rng }
 import ./mission { Mission }
 import ./orbit { Speed }
 import ./plan { Plan, most_burns, spare_fuel_g }
-import ./planner { Search, Split, Waits }
 import ./probe { Probe }
+import ./search { Search }
+import ./split { Split, Waits }
+import ./timing
 
 // Each setting runs from 0 to 1.
 pub data Recipe {
@@ -77,7 +79,7 @@ pub fn drafter(mission: Mission, from: Probe, can_track: Bool) -> Drafter? {
   if most_g == 0 { return none }
   lowest = orbit.perigee_speed(mission.start.perigee_km, mission.target.min_apogee_km)
   highest = orbit.perigee_speed(mission.start.perigee_km, mission.target.max_apogee_km)
-  headroom = search.speed_after(spare_fuel_g(mission, from)) - lowest
+  headroom = search.nominal_speed(spare_fuel_g(mission, from)) - lowest
   Drafter { search, can_track, least_g: max(least_g, 1), most_g, lowest, highest, headroom }
 }
 
@@ -88,7 +90,7 @@ pub fn Drafter.plan(edit self, recipe: Recipe, error: Int) -> Plan? {
   split = try @split(recipe, error)
   window = @search.mission.window
   speeds = @search.nominal_speeds(split.soonest)
-  soonest = @search.last_passage_at(speeds)
+  soonest = timing.last_passage_at(@search, speeds)
   if soonest > window.closes_at { return none }
   earliest = max(window.opens_at, @search.from.passage_at)
   aim = earliest + (window.closes_at - earliest) * pick(centered(recipe.aim), 0, 1000) / 1000
@@ -97,11 +99,11 @@ pub fn Drafter.plan(edit self, recipe: Recipe, error: Int) -> Plan? {
   // as long as they can before the first burn too, and tuning makes up the rest.
   idle = max((aim - soonest).micros(), 0)
   after = pick(recipe.wait_at, 0, min(split.soonest.size, 3) - 1)
-  period = @search.waiting_period(speeds, Waits { after }).micros()
+  period = timing.waiting_period(@search, speeds, Waits { after }).micros()
   last = idle / period
   first_period = @search.period_at(@search.from.speed).micros()
   first = pick(3 * recipe.first_wait, 0, (idle - last * period) / first_period)
-  @search.tune(:guarded, split, Waits { first, last, after }, aim).plan()
+  timing.tune(edit @search, :guarded, split, Waits { first, last, after }, aim).plan()
 }
 
 // The recipe's burns are the soonest. The latest moves fuel forward among all but the fixed ones.
@@ -132,9 +134,9 @@ fn Drafter.split(self, recipe: Recipe, error: Int) -> Split? {
 // One that can't be mended has to leave the end of the plan on target as it is.
 fn Drafter.cap_g(self, total: Int, fuel_g: Int, error: Int) -> Int {
   room = if @can_track and total < fuel_g {
-    min(@highest - @search.speed_after(total), @headroom)
+    min(@highest - @search.nominal_speed(total), @headroom)
   } else {
-    end = @search.speed_after(fuel_g)
+    end = @search.nominal_speed(fuel_g)
     min(@highest - end, end - @lowest)
   }
 

@@ -2,8 +2,9 @@
 import ./budget { Budget }
 import ./mission { BurnGrams, Mission, Tolerance }
 import ./plan { Plan, Step }
-import ./planner { Search }
+import ./planner
 import ./probe { Probe }
+import ./search { Search, formula_work }
 
 // All that margins depend on. The trainee knows all of it.
 pub data Outlook { mission: Mission, tolerance: Tolerance, estimate: Probe, budget: Budget }
@@ -68,9 +69,10 @@ pub fn Burn.trial(self, mission: Mission, error: Int) -> Trial {
   for step in @unseen { probe = step.forecast(mission, probe) }
   if @fix is none { probe = probe.after_coast(mission) }
 
-  work = 2 * (@unseen.size + 2) * planner.formula_work
+  work = 2 * (@unseen.size + 2) * formula_work
   var search = Search { mission, from: probe, work }
-  is_survived = probe.phase is :departed or (@fix is some(fix) and search.has_plan(fix.turns_left))
+  is_survived = probe.phase is :departed
+    or (@fix is some(fix) and planner.has_plan(edit search, fix.turns_left))
   Trial { is_survived, work: search.work }
 }
 
