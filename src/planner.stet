@@ -1,7 +1,9 @@
 // Which styles of plan are tried, and with how much fuel, to take a probe from where it is to a
-// departure in the window. timing.stet fits each to the window.
+// departure in the window. timing.stet fits each to the window, and drift.stet rescues those that
+// end at the very edge of the target.
+import ./drift
 import ./mission { Mission }
-import ./orbit { Km, Speed }
+import ./orbit { Km }
 import ./plan { Plan, Style, most_burns, spare_fuel_g }
 import ./probe { Probe }
 import ./search { Search, formula_work }
@@ -10,9 +12,6 @@ import ./timing { Fit }
 
 // The most orbits that are worked out to settle on one gram of the largest tank.
 const most_halvings = 24
-
-// The speed of each of 50 burns, and of their total, is rounded by half a millionth at most.
-const most_drift: Speed = 0.000_026
 
 // Sound plans, with the one that we recommend first. No two have the same steps.
 pub fn plans(mission: Mission, from: Probe) -> List<Plan> {
@@ -34,7 +33,7 @@ fn find_plans(edit search: Search, stop_within_steps: Int?) -> List<Plan> {
 
   if search.from.phase is not :orbiting { return [] }
   search.work += 3 * most_halvings * formula_work
-  (least, most) = search.fuel_range() else return plans_by_drift(edit search)
+  (least, most) = search.fuel_range() else return plans_helped_by_drift(edit search)
   target = search.mission.target
   middle_km = Km(target.min_apogee_km + target.max_apogee_km).div(2, :down)
   middle = min(search.fuel_to_reach(middle_km), most)
@@ -52,7 +51,7 @@ fn find_plans(edit search: Search, stop_within_steps: Int?) -> List<Plan> {
     found.push(plan)
   }
 
-  if found.is_empty() { plans_by_drift(edit search) } else { found }
+  if found.is_empty() { plans_helped_by_drift(edit search) } else { found }
 }
 
 // The three amounts of fuel reach the bottom, the middle and the top of the target.
@@ -62,71 +61,13 @@ fn plan_in_style(edit search: Search, style: Style, least: Int, middle: Int, mos
   match style {
     :direct => spread(edit search, style, middle, extra: 0).plan()
     :phased => spread(edit search, style, middle, extra: 1).plan()
-    :lean => despite_drift(edit search, least, most, (inner, low, _) => lean(edit inner, low))
-    :coasting => despite_drift(edit search, least, most, coasting)
+    :lean => drift.allow_for(edit search, least, most, (inner, low, _) => lean(edit inner, low))
+    :coasting => drift.allow_for(edit search, least, most, coasting)
     :guarded => panic("guarded.stet looks for those")
   }
 }
 
-// Lean and coasting plans go to the edges of the target, where the drift can take them off it. If
-// that loses one, this tries again with the range of fuel that allows for it.
-fn despite_drift(
-  edit search: Search,
-  least: Int,
-  most: Int,
-  attempt: fn(edit Search, Int, Int) -> Fit,
-) -> Plan? {
-  var low = least, high = most
-  loop {
-    decreases high - low
-
-    drift = match attempt(edit search, low, high) {
-      :found(plan) => return plan
-      :off_target(drift) => drift
-      :missed => return none
-    }
-
-    raised = search.fuel_to_reach(search.target_floor(), drift).clamp(low, high)
-    lowered = (search.fuel_to_reach(search.above_target(), drift) - 1).clamp(raised, high)
-    if (raised, lowered) == (low, high) { return none }
-    (low, high) = (raised, lowered)
-  }
-}
-
-// The drift can also carry a gram less than the least onto the target. That only matters where the
-// least takes too much fuel, too many burns or too long, or is itself above the target.
-fn plans_by_drift(edit search: Search) -> List<Plan> {
-  claim every plan in result { plan.is_flyable(search.mission, search.from) }
-
-  grams = search.fuel_to_reach(search.target_floor()) - 1
-  if grams < 0 or not search.reaches(search.target_floor(), grams, most_drift) { return [] }
-  if search.fuel_range() is not none and obstacle(search.mission, search.from) is :no_fit {
-    return []
-  }
-
-  if lean(edit search, grams) is :found(plan) { [plan] } else { [] }
-}
-
-// Why `plans` found nothing for a probe that's still orbiting.
-pub table Obstacle | explanation: Literal {
-  not_enough_fuel  | "The target can't be reached without the reserve."
-  too_many_burns   | "Reaching the target would take more than 50 burns."
-  too_late         | "Even the quickest burns would reach the target after the window closes."
-  no_fit           | "No way was found to be on target at a passage in the window."
-}
-
-pub fn obstacle(mission: Mission, from: Probe) -> Obstacle {
-  search = Search { mission, from }
-  least = search.fuel_to_reach(search.target_floor())
-  if least > spare_fuel_g(mission, from) { return :not_enough_fuel }
-  burns = search.fewest_burns(least)
-  if burns > most_burns { return :too_many_burns }
-  if search.fuel_range() is none { return :no_fit }
-  speeds = search.nominal_speeds(Split.of(mission.craft, least, least, burns).soonest)
-  soonest = timing.last_passage_at(search, speeds)
-  if soonest > mission.window.closes_at { :too_late } else { :no_fit }
-}
-
+// Burns just this much, over the fewest passages that it can and `extra` more.
 fn spread(edit search: Search, style: Style, grams: Int, extra: Int) -> Fit {
   claim if result is :found(plan) { plan.is_flyable(search.mission, search.from) }
 
@@ -161,4 +102,37 @@ fn coasting(edit search: Search, least: Int, most: Int) -> Fit {
   }
 
   fit
+}
+
+// The last try is a lean plan that counts on drift. That only matters where a gram more is too much
+// fuel, takes too many burns or too long, or goes above the target.
+fn plans_helped_by_drift(edit search: Search) -> List<Plan> {
+  claim every plan in result { plan.is_flyable(search.mission, search.from) }
+
+  grams = drift.fuel_that_may_just_reach(search) else return []
+  if search.fuel_range() is not none and obstacle(search.mission, search.from) is :no_fit {
+    return []
+  }
+
+  if lean(edit search, grams) is :found(plan) { [plan] } else { [] }
+}
+
+// Why `plans` found nothing for a probe that's still orbiting.
+pub table Obstacle | explanation: Literal {
+  not_enough_fuel  | "The target can't be reached without the reserve."
+  too_many_burns   | "Reaching the target would take more than 50 burns."
+  too_late         | "Even the quickest burns would reach the target after the window closes."
+  no_fit           | "No way was found to be on target at a passage in the window."
+}
+
+pub fn obstacle(mission: Mission, from: Probe) -> Obstacle {
+  search = Search { mission, from }
+  least = search.fuel_to_reach(search.target_floor())
+  if least > spare_fuel_g(mission, from) { return :not_enough_fuel }
+  burns = search.fewest_burns(least)
+  if burns > most_burns { return :too_many_burns }
+  if search.fuel_range() is none { return :no_fit }
+  speeds = search.nominal_speeds(Split.of(mission.craft, least, least, burns).soonest)
+  soonest = timing.last_passage_at(search, speeds)
+  if soonest > mission.window.closes_at { :too_late } else { :no_fit }
 }
