@@ -57,10 +57,8 @@ pub spec fn Navigator.plans_are_flyable_in_turns_left(self) -> Bool {
 pub spec fn Navigator.has_current_margins(self) -> Bool {
   outlook = @outlook() else return true
   if @is_over() { return true }
-  staying = if @is_following { 1 } else { 0 }
-  (every plan in @plans { outlook.has_rated(plan) }) and every i in staying + 1..@plans.size {
-    @plans[i - 1].margin(outlook.tolerance) >= @plans[i].margin(outlook.tolerance)
-  }
+  offer.is_in_order(@plans, outlook.tolerance, @is_following)
+    and every plan in @plans { outlook.has_rated(plan) }
 }
 
 spec fn Navigator.recommends(self, style: Style, steps: [Step]) -> Bool {
@@ -75,7 +73,9 @@ pub fn Navigator.new(mission: Mission) -> Navigator {
 
   estimate = Probe.parked(mission)
   plans = planner.plans(mission, estimate)
-  Navigator { mission, estimate, tracking_left: mission.tracking_passes, plans }.ranked(:everything)
+  Navigator { mission, estimate, tracking_left: mission.tracking_passes, plans }.with_new_offer(
+    :everything
+  )
 }
 
 // A new run's navigator that was made ahead, since its plans can take seconds.
@@ -174,7 +174,7 @@ pub fn Navigator.after_step(take self, step: Step, detail: Detail = :everything)
     is_following,
     has_achieved: true,
     log: @log + [entry],
-  }.ranked(detail)
+  }.with_new_offer(detail)
 }
 
 // The plan that the trainee is following stays first, so that the advice doesn't drift. This also
@@ -244,11 +244,12 @@ pub fn Navigator.after_fix(
     is_following: @is_following and measured == @estimate and plans.first() == @plans.first(),
     has_achieved: true,
     log: @log + [Entry { decision, estimate: measured, is_confirmed: true }],
-  }.ranked(detail)
+  }.with_new_offer(detail)
 }
 
-// Margins depend on the passes and turns that are left, so every decision ends with this.
-fn Navigator.ranked(take self, detail: Detail) -> Navigator {
+// Works out the margins, the guarded plan and the order of the plans afresh. They depend on the
+// passes and turns that are left, so every decision ends with this.
+fn Navigator.with_new_offer(take self, detail: Detail) -> Navigator {
   claim result == Navigator { ..self, plans: result.plans }
   claim if @plans_are_flyable_in_turns_left() { result.plans_are_flyable_in_turns_left() }
   claim if @mission.tolerance() is none { result == self }
@@ -260,10 +261,7 @@ fn Navigator.ranked(take self, detail: Detail) -> Navigator {
 
   outlook = @outlook() else return self
   if @is_over() or (@is_following and detail is :next_decision) { return self }
-  Navigator {
-    ..self,
-    plans: offer.ranked(outlook, @plans, staying: if @is_following { 1 } else { 0 }),
-  }
+  Navigator { ..self, plans: offer.make_offer(outlook, @plans, @is_following) }
 }
 
 fn Navigator.outlook(self) -> Outlook? {

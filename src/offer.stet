@@ -1,32 +1,40 @@
 // Which plans are offered, and in what order, when the mission has a tolerance.
 import ./guarded
 import ./margin { Outlook }
+import ./mission { Tolerance }
 import ./plan { Plan }
 
-// Gives each plan its margins, adds a guarded plan if one beats them all, and lists them by margin.
-// The first `staying` of them, which is one if it's being followed, keep their place.
-pub fn ranked(outlook: Outlook, given: [Plan], staying: Int) -> List<Plan> {
+// The largest margin comes first, except that a plan that's being followed is before all the rest.
+pub spec fn is_in_order(plans: [Plan], tolerance: Tolerance, is_following: Bool) -> Bool {
+  every i in 1..plans.size {
+    (is_following and i == 1) or plans[i - 1].margin(tolerance) >= plans[i].margin(tolerance)
+  }
+}
+
+// Works out each plan's margins, searches for a guarded plan that beats them all, and puts them in
+// order. That can take seconds. If the trainee is following a plan, it's the first that's given.
+pub fn make_offer(outlook: Outlook, given: [Plan], is_following: Bool) -> List<Plan> {
   claim every plan in result {
     outlook.can_offer(plan) or any other in given { other.steps == plan.steps }
   }
 
   claim every plan in result { outlook.has_rated(plan) }
-  claim every i in 0..staying {
-    result[i].style == given[i].style and result[i].steps == given[i].steps
+  claim if is_following {
+    result[0].style == given[0].style and result[0].steps == given[0].steps
   }
 
-  claim every i in staying + 1..result.size {
-    result[i - 1].margin(outlook.tolerance) >= result[i].margin(outlook.tolerance)
-  }
+  claim is_in_order(result, outlook.tolerance, is_following)
+
+  followed: List<Plan> = if is_following { [outlook.rated(given[0])] } else { [] }
 
   // A guarded plan that isn't being followed has to earn its place again.
-  kept = given[..staying].map(plan => outlook.rated(plan))
-  var others =
-    given[staying..].filter(plan => plan.style is not :guarded).map(plan => outlook.rated(plan))
-  wanted = (kept + others).map(plan => plan.margin(outlook.tolerance) + 1).max() else 0
-  if kept.first()?.style != :guarded and guarded.guarded(outlook, wanted) is some(plan) {
+  var others = given[followed.size..]
+    .filter(plan => plan.style is not :guarded)
+    .map(plan => outlook.rated(plan))
+  wanted = (followed + others).map(plan => plan.margin(outlook.tolerance) + 1).max() else 0
+  if followed.first()?.style != :guarded and guarded.guarded(outlook, wanted) is some(plan) {
     others.push(outlook.rated(plan))
   }
 
-  kept + others.sorted_by(plan => (-plan.margin(outlook.tolerance), Int(plan.style)))
+  followed + others.sorted_by(plan => (-plan.margin(outlook.tolerance), Int(plan.style)))
 }
