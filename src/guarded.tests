@@ -38,13 +38,13 @@ test "the search reaches the largest tolerance from other seeds too" {
   }
 }
 
-fn known_plan(steps: List<Step>) -> Plan { Plan { style: :guarded, steps } }
+fn guarded_plan(steps: List<Step>) -> Plan { Plan { style: :guarded, steps } }
 
 test "plans that are known to reach a margin are given it" {
   (mission, plan) = each(
     (
       with_tolerance(3),
-      known_plan([
+      guarded_plan([
         :wait(4),
         :burn(19_113),
         :burn(20_000),
@@ -56,11 +56,11 @@ test "plans that are known to reach a margin are given it" {
     ),
     (
       with_tolerance(10),
-      known_plan([15_895, 20_000, 20_000, 13_512, 2_054, 2_224].map(g => Step.burn(g))),
+      guarded_plan([15_895, 20_000, 20_000, 13_512, 2_054, 2_224].map(g => Step.burn(g))),
     ),
     (
       narrow_target(),
-      known_plan([16_746, 20_000, 20_000, 10_406, 5_116, 1_410].map(g => Step.burn(g))),
+      guarded_plan([16_746, 20_000, 20_000, 10_406, 5_116, 1_410].map(g => Step.burn(g))),
     ),
   )
 

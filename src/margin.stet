@@ -19,7 +19,7 @@ data Fix { steps_flown: Int, turns_left: Int }
 
 // One burn of a plan. The steps in `unseen` are flown before the fix that would show an error in
 // it. If there's no such fix they run to the plan's end, and the trainee finishes.
-pub type Burn { from: Probe, fuel_g: BurnGrams, unseen: List<Step>, fix: Fix? }
+pub type PlannedBurn { from: Probe, fuel_g: BurnGrams, unseen: List<Step>, fix: Fix? }
 
 // Where the advice would track, for as long as tracking brought no surprise.
 fn Outlook.fixes(self, steps: [Step]) -> List<Fix> {
@@ -36,13 +36,13 @@ fn Outlook.fixes(self, steps: [Step]) -> List<Fix> {
   fixes
 }
 
-pub fn Outlook.burns(self, steps: [Step]) -> List<Burn> {
+pub fn Outlook.burns(self, steps: [Step]) -> List<PlannedBurn> {
   fixes = @fixes(steps)
-  var from = @estimate, burns = List<Burn>()
+  var from = @estimate, burns = List<PlannedBurn>()
   for i, step in steps {
     if step is :burn(fuel_g) {
       fix = fixes.first_where(fix => fix.steps_flown > i)
-      burns.push(Burn {
+      burns.push(PlannedBurn {
         from,
         fuel_g,
         unseen: steps[i + 1..(fix?.steps_flown else steps.size)],
@@ -60,7 +60,7 @@ pub fn Outlook.burns(self, steps: [Step]) -> List<Burn> {
 pub data Trial { is_survived: Bool, work: Int = 0 }
 
 // Whether the flight can still depart if this burn's thrust is off by this many percent.
-pub fn Burn.trial(self, mission: Mission, error: Int) -> Trial {
+pub fn PlannedBurn.trial(self, mission: Mission, error: Int) -> Trial {
   var probe = @from.after_error(mission, @fuel_g, error)
 
   // An error that's too small to change the speed is never seen, and the plan departs as it is.
@@ -76,12 +76,12 @@ pub fn Burn.trial(self, mission: Mission, error: Int) -> Trial {
   Trial { is_survived, work: search.work }
 }
 
-fn Burn.survives(self, mission: Mission, error: Int) -> Bool {
+fn PlannedBurn.survives(self, mission: Mission, error: Int) -> Bool {
   @trial(mission, error).is_survived and @trial(mission, -error).is_survived
 }
 
 // Surviving an error says nothing about a smaller one, so this tries them all.
-fn Burn.margin(self, mission: Mission, tolerance: Tolerance) -> Int {
+fn PlannedBurn.margin(self, mission: Mission, tolerance: Tolerance) -> Int {
   claim 0 <= result <= tolerance
   claim every error in 1..=result { @survives(mission, error) }
   claim result == tolerance or not @survives(mission, result + 1)
@@ -92,14 +92,14 @@ fn Burn.margin(self, mission: Mission, tolerance: Tolerance) -> Int {
 }
 
 // To a proof this is none if it panics, which lets a claim about a list call it.
-fn Outlook.known_margins(self, steps: [Step]) -> List<Int>? { @margins(steps) }
+fn Outlook.margins_or_none(self, steps: [Step]) -> List<Int>? { @margins(steps) }
 
 fn Outlook.margins(self, steps: [Step]) -> List<Int> {
   @burns(steps).map(burn => burn.margin(@mission, @tolerance))
 }
 
 pub spec fn Outlook.has_rated(self, plan: Plan) -> Bool {
-  @known_margins(plan.steps) == plan.margins
+  @margins_or_none(plan.steps) == plan.margins
 }
 
 // The plan with its margins. It has to be sound, and to fit in the turns that are left.

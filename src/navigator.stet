@@ -80,10 +80,10 @@ pub fn Navigator.new(mission: Mission) -> Navigator {
 
 // A new run's navigator that was made ahead, since its plans can take seconds.
 pub type Opening { pub readonly navigator: Navigator }
-  claim known_start(@navigator.mission) == @navigator
+  claim navigator_or_none(@navigator.mission) == @navigator
 
 // To a proof this is none if it panics, which lets a type's claim call it.
-fn known_start(mission: Mission) -> Navigator? { Navigator(mission) }
+fn navigator_or_none(mission: Mission) -> Navigator? { Navigator(mission) }
 
 pub fn Opening.new(mission: Mission) -> Opening { Opening { navigator: Navigator(mission) } }
 
@@ -183,7 +183,7 @@ fn Navigator.plans_after(self, step: Step, estimate: Probe) -> (List<Plan>, Bool
   claim every plan in result.0 { plan.is_flyable_in(@turns_left() - 1, @mission, estimate) }
 
   claim if @plans_are_flyable_in_turns_left()
-      and step.known_flown(@mission, @estimate, []) == estimate
+      and step.flown_or_none(@mission, @estimate, []) == estimate
       and @plans.first_where(plan => plan.steps[0] == step) is some(plan)
       and plan.steps.size > 1 {
     result.1 and result.0.first() == Plan { ..plan, steps: plan.steps[1..] }

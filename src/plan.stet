@@ -48,7 +48,7 @@ pub fn Step.flown(self, mission: Mission, from: Probe, faults: [Fault]) -> Probe
 }
 
 // To a proof this is none if the step panics, which lets a recursive spec function call it.
-pub fn Step.known_flown(self, mission: Mission, from: Probe, faults: [Fault]) -> Probe? {
+pub fn Step.flown_or_none(self, mission: Mission, from: Probe, faults: [Fault]) -> Probe? {
   @flown(mission, from, faults)
 }
 
@@ -75,7 +75,7 @@ pub fn Plan.is_within_limits(self, mission: Mission, from: Probe) -> Bool {
 pub spec fn end_of(steps: [Step], mission: Mission, from: Probe) -> Probe? {
   last = steps.last() else return from
   before = try end_of(steps[..steps.size - 1], mission, from)
-  if before.phase is :orbiting { last.known_flown(mission, before, []) } else { none }
+  if before.phase is :orbiting { last.flown_or_none(mission, before, []) } else { none }
 }
 
 // On a sound engine, its last step leaves the probe departed, in the window and on target.
@@ -106,7 +106,7 @@ proof fn no_step_follows_the_end(steps: [Step], count: Int, mission: Mission, fr
 proof fn the_rest_ends_alike(steps: [Step], mission: Mission, from: Probe, next: Probe) {
   require not steps.is_empty()
   claim if end_of(steps, mission, from) is some(end)
-      and steps[0].known_flown(mission, from, []) == next {
+      and steps[0].flown_or_none(mission, from, []) == next {
     from.phase is :orbiting
       and (steps.size == 1 or next.phase is :orbiting)
       and end_of(steps[1..], mission, next) == end
@@ -142,7 +142,7 @@ pub proof fn the_rest_is_sound(plan: Plan, mission: Mission, from: Probe, next: 
   require plan.is_within_limits(mission, from)
   claim if plan.departs(mission, from)
       and plan.steps.size > 1
-      and plan.steps[0].known_flown(mission, from, []) == next {
+      and plan.steps[0].flown_or_none(mission, from, []) == next {
     Plan { ..plan, steps: plan.steps[1..] }.is_flyable(mission, next)
   }
 

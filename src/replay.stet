@@ -8,11 +8,11 @@ import ./probe { Probe }
 
 // Where these decisions leave a probe whose engine has these faults.
 pub spec fn probe_after(log: [Entry], mission: Mission, faults: [Fault]) -> Probe? {
-  last = log.last() else return known_start(mission)
+  last = log.last() else return parked_or_none(mission)
   before = try probe_after(log[..log.size - 1], mission, faults)
   match last.decision {
-    :fly(step) => step.known_flown(mission, before, faults)
-    :finish if last.estimate != before => known_coast(mission, before)
+    :fly(step) => step.flown_or_none(mission, before, faults)
+    :finish if last.estimate != before => coasted_or_none(mission, before)
     :track | :finish => before
   }
 }
@@ -49,8 +49,8 @@ pub proof fn only_burns_count(log: [Entry], count: Int, mission: Mission, faults
 }
 
 // To a proof these are none if they panic, which lets `probe_after` call them.
-fn known_start(mission: Mission) -> Probe? { Probe.parked(mission) }
-fn known_coast(mission: Mission, from: Probe) -> Probe? { from.after_coast(mission) }
+fn parked_or_none(mission: Mission) -> Probe? { Probe.parked(mission) }
+fn coasted_or_none(mission: Mission, from: Probe) -> Probe? { from.after_coast(mission) }
 
 // The probe after each entry of the log.
 pub fn history(navigator: Navigator, faults: [Fault]) -> List<Probe> {

@@ -10,11 +10,11 @@ import ./plan { Plan }
 import ./probe { Orbits }
 import ./views { PlanView, ProbeView }
 
-pub data Burn { fuel_g: BurnGrams }
-pub data Wait { orbits: Orbits = 1 }
+pub data BurnOrder { fuel_g: BurnGrams }
+pub data WaitOrder { orbits: Orbits = 1 }
 
 // A decision in JSON, as in {"action":"burn","fuel_g":20000}.
-pub type Order = burn(Burn) | wait(Wait) | track | finish
+pub type Order = burn(BurnOrder) | wait(WaitOrder) | track | finish
 pub Order is Json { tag = :member("action") }
 
 pub fn Order.decision(self) -> Decision {
@@ -28,8 +28,8 @@ pub fn Order.decision(self) -> Decision {
 
 pub fn order_for(decision: Decision) -> Order {
   match decision {
-    :fly(:burn(fuel_g)) => :burn(Burn { fuel_g })
-    :fly(:wait(orbits)) => :wait(Wait { orbits })
+    :fly(:burn(fuel_g)) => :burn(BurnOrder { fuel_g })
+    :fly(:wait(orbits)) => :wait(WaitOrder { orbits })
     :track => :track
     :finish => :finish
   }

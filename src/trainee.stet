@@ -65,10 +65,10 @@ pub fn preview(state: State, caller: SignedIn<Text>, id: Str, fuel_g: BurnGrams)
 
 // Where a decision leads. It may have been to track, so keep the fields private.
 pub type Prepared { from: Run, decision: Decision, next: Run }
-  claim known_after(@from, @decision) == @next
+  claim run_after_or_none(@from, @decision) == @next
 
 // This is none if the decision is refused, and to a proof if it panics.
-fn known_after(run: Run, decision: Decision) -> Run? {
+fn run_after_or_none(run: Run, decision: Decision) -> Run? {
   run.after(decision) catch _ { return none }
 }
 
@@ -82,7 +82,7 @@ pub fn prepare_decision(
 ) -> Prepared? {
   from = (try access.read_attempt(access.viewer_for(caller), try state.runs.get(id))).run
   if turn != from.navigator.turn() { return none }
-  Prepared { from, decision, next: try known_after(from, decision) }
+  Prepared { from, decision, next: try run_after_or_none(from, decision) }
 }
 
 pub fn decide(
@@ -97,7 +97,7 @@ pub fn decide(
   claim if succeeds {
     saved_attempt(old state, tx, id) is some(was)
       and saved_attempt(state, tx, id) is some(now)
-      and known_after(was.run, decision) == now.run
+      and run_after_or_none(was.run, decision) == now.run
       and identical(now, Attempt { ..was, run: now.run })
       and identical(result, run_view.run_view(id, now.title, now.reference, now.run.navigator))
   }
@@ -123,7 +123,7 @@ fn after_decision(
     == (turn == attempt.run.navigator.turn() and attempt.run.navigator.refusal(decision) is none)
   claim if succeeds { result.run.navigator.turn() == turn + 1 }
   claim if succeeds { identical(result, Attempt { ..attempt, run: result.run }) }
-  claim if succeeds { known_after(attempt.run, decision) == result.run }
+  claim if succeeds { run_after_or_none(attempt.run, decision) == result.run }
 
   due = attempt.run.navigator.turn()
   if turn != due {
