@@ -8,9 +8,16 @@ import ./draft { Drafter, Recipe }
 import ./margin { Outlook }
 import ./plan { Plan }
 
+// These are tuned, like those in draft.stet. Their exact values follow from nothing.
 const climbs = 4
 const draws_per_climb = 200
 const drafts_per_climb = 1_000
+
+// So are these. A step to a nearby recipe moves four of its ten settings, on average. Its reach is
+// from this least one up to 1, and is as likely to be in one order of magnitude as in another, so
+// that a climb both polishes a recipe and jumps away from it.
+const chance_to_move = 0.4
+const least_reach = 0.02
 
 // The search stops once it has done this much, as the planner counts it, which takes about a
 // quarter of a second. A limit on the time itself wouldn't replay.
@@ -48,15 +55,16 @@ fn Hunt.would_be_best(self, plan: Plan, margin: Int) -> Bool {
   (-margin, plan.burns(), plan.fuel_g()) < (-best.margin, best.plan.burns(), best.plan.fuel_g())
 }
 
-// `level` is the largest margin that this climb has found.
+// `level` is the largest margin that this climb has found. `foothold` is the latest recipe whose
+// plan survived an error of that size, and is where the next step is taken from.
 fn Hunt.climb(edit self) {
   tolerance = @outlook.tolerance
-  var held: Recipe? = none, level = 0
+  var foothold: Recipe? = none, level = 0
   for drafts in 0..drafts_per_climb {
     if @is_spent() { return }
-    recipe = if drafts >= draws_per_climb and held is some(near) {
-      reach = F64(0.02).pow(@rng.float())
-      near.nudged(edit @rng, chance: 0.4, reach)
+    recipe = if drafts >= draws_per_climb and foothold is some(near) {
+      reach = least_reach.pow(@rng.float())
+      near.nudged(edit @rng, chance: chance_to_move, reach)
     } else {
       Recipe.drawn(edit @rng)
     }
@@ -67,7 +75,7 @@ fn Hunt.climb(edit self) {
 
     // To survive one error is a quick sign of a margin that large.
     if not @survives(plan, level) { continue }
-    held = recipe
+    foothold = recipe
     if @would_be_best(plan, level) or (level < tolerance and @survives(plan, level + 1)) {
       var margin = 0
       while margin < tolerance and @survives(plan, margin + 1) { margin += 1 }
