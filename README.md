@@ -1,25 +1,39 @@
 # Orbit Raising Rehearsal
 
-An HTTP service in which trainee lunar navigators stretch a probe's orbit by firing its engine at
-each closest approach, or *passage*. An instructor sets the craft, a departure window and hidden
-engine faults. The trainee burns, waits and requests tracking. The service advises each decision,
-rebuilds its plans after each surprise, and ends with a comparison against its reference plan.
+This is an HTTP service in which trainee lunar navigators practice stretching a probe's orbit until
+it reaches the Moon. The probe can only fire its engine at each closest approach to Earth, which is
+called a *passage*, so one weak burn changes the time of every later one.
 
-## Running it
+An instructor sets an *exercise*, which has a craft, a target, a departure window and some hidden
+engine faults. A trainee flies a *run* of it, by choosing when to burn, when to wait and when to ask
+for tracking. The service advises each decision and rebuilds its plans after each surprise. It ends
+with a *debrief*, which compares the run with the service's own reference plan.
+
+## Flying a first run
+
+Build the server and start it:
 
     stet build
     tmp/main
 
-It listens on `HOST` (127.0.0.1) and `PORT` (8080), and keeps its data in `DATA` (data/).
+It listens on `HOST` and `PORT`, which are 127.0.0.1 and 8080 by default. It keeps its data in the
+folder that `DATA` names, which is data/ by default.
 
-    field() { python3 -c "import json, sys; print(json.load(sys.stdin)['$1'])"; }
-    join() {
-      curl -s 127.0.0.1:8080/join --json '{"name": "'$1'", "password": "a long password"}' | field token
+Paste the following into bash in a second terminal. It needs Python 3, and curl 7.82 or later. To
+try it again, choose two new names.
+
+    # `field` prints one field of a JSON reply, and `call` sends a request as a member.
+    field() {
+      python3 -c "import json, sys; print(json.dumps(json.load(sys.stdin)['$1']).strip('\"'))"
     }
     call() { curl -s -H "Authorization: Bearer $1" "127.0.0.1:8080$2" ${3:+--json "$3"}; }
+    join() {
+      curl -s 127.0.0.1:8080/join --json '{"name": "'$1'", "password": "a long password"}' |
+        field token
+    }
     ann=$(join ann); bo=$(join bo)
 
-    # Ann sets an exercise whose first burn is weak, and gives its id to Bo.
+    # Ann sets an exercise with a weak first burn and a short third one, and gives Bo its id.
     exercise=$(call $ann /exercises '{
       "title": "A weak start",
       "mission": {
@@ -33,71 +47,100 @@ It listens on `HOST` (127.0.0.1) and `PORT` (8080), and keeps its data in `DATA`
       "faults": [{"burn": 1, "thrust_percent": 87}, {"burn": 3, "duration_percent": 60}]
     }' | field id)
 
-    # Bo burns and expects an apogee of 32,678 km. Tracking then shows the real one, and new plans.
-    run=$(call $bo /runs '{"exercise_id": "'$exercise'"}' | field id)
-    call $bo /runs/$run/decisions '{"turn": 1, "decision": {"action": "burn", "fuel_g": 20000}}' | field estimate
-    call $bo /runs/$run/decisions '{"turn": 2, "decision": {"action": "track"}}' | field estimate
-    call $bo /runs/$run | field advice
+    # Bo burns, and expects an apogee of 32,678 km. Tracking shows that it's really 31,120 km.
+    run=/runs/$(call $bo /runs '{"exercise_id": "'$exercise'"}' | field id)
+    decide() { call $bo $run/decisions '{"turn": '$1', "decision": '"$2"'}'; }
+    decide 1 '{"action": "burn", "fuel_g": 20000}' | field estimate
+    decide 2 '{"action": "track"}' | field estimate
 
-    # The log now says that the burn gave 87% of its push. Turn 1 has
-    # "achieved": {"fuel_g": 20000, "delta_v_m_s": 203.550679, "percent_of_expected": 87}
-    call $bo /runs/$run | field log
+    # The log now says that the burn gave 87% of its push.
+    call $bo $run | field log
+
+    # Bo takes the advice until the run is over, and then reads the debrief.
+    while [ "$(call $bo $run | field is_over)" = false ]; do
+      decision=$(call $bo $run | field advice | field decision)
+      echo "$decision"
+      decide $(call $bo $run | field turn) "$decision" > /dev/null
+    done
+    call $bo $run | field debrief | field flown
+    call $bo $run | field debrief | field difference
+
+The last two lines of its output say that Bo's probe `departed` after five burns, with its reserve
+untouched. The faults cost it one more burn and 1,954 g more fuel than the reference plan takes.
 
 ## How a run goes
 
-Orbits are two-body, and heights are above the equator. A burn is instantaneous, at perigee and
-along the path, so it raises the apogee and can never lower it. The probe **departs** at the first
-passage in the window that it leaves with its apogee in the target band. It has **overshot** once
-its apogee is above the band, and has **missed the window** once its next passage is too late.
+The probe follows two-body orbits, and heights are measured above the equator. A burn is
+instantaneous, at perigee and along the path, so it raises the apogee and can never lower it. The
+probe **departs** at the first passage in the window that it leaves with its apogee in the target
+band. It has **overshot** once its apogee is above the band, and has **missed the window** once its
+next passage is too late.
 
-A fault strikes one burn, counting from 1. `thrust_percent` (0 to 200) scales the push that each
-gram gives. `duration_percent` (0 to 100) cuts the burn short, and the unburned fuel stays aboard.
+A fault strikes one burn, counting from 1. Its `thrust_percent` (0 to 200) scales the push that each
+gram gives. Its `duration_percent` (0 to 100) cuts the burn short, so that it uses that share of its
+fuel, rounded down to a gram, and the rest stays aboard. A burn that never lights still counts.
+
+At each turn the trainee sends one of four decisions. It names its `turn`, so it can't fire twice.
 
 | Decision | What it does |
 |-|-|
-| `{"action": "burn", "fuel_g": 20000}` | Fires at the coming passage, and flies on to the next |
-| `{"action": "wait", "orbits": 2}` | Lets passages go by, one by default |
-| `{"action": "track"}` | Spends a tracking pass to learn the real orbit, passage time and fuel |
-| `{"action": "finish"}` | Ends the run, with one last tracking pass that's free |
+| `{"action": "burn", "fuel_g": 20000}` | It fires at the coming passage, and flies on to the next. |
+| `{"action": "wait", "orbits": 2}` | It lets passages go by, one by default. |
+| `{"action": "track"}` | It spends a tracking pass to learn the real orbit, passage time and fuel. |
+| `{"action": "finish"}` | It ends the run, with one last tracking pass that's free. |
+
+The reply is the whole run, which has these fields among others.
+- `estimate` is the last measurement, carried forward as if the engine were sound. `is_confirmed`
+  says that there's been no burn since.
+- `advice` has the decision that the service would take, ready to send back, and the reason.
+- `plans` lists ways to depart from here without the reserve, with the recommended one first.
+- `log` has each decision, what was known after it, and how each burn really did.
+- `debrief` appears once the run `is_over`. It sets the outcome, fuel, burns, apogee and departure
+  beside those of the reference plan.
+
+### Plans
+
+A plan has one of these styles. Unless the trainee is following one, or the mission has a tolerance,
+they're listed in this order.
+- `direct` takes the fewest burns to the middle of the band.
+- `phased` spreads that fuel over one more passage.
+- `lean` uses the least fuel.
+- `coasting` is the last resort, and departs with no last burn.
+
+A trainee takes up a plan by flying its whole first step. If several plans begin with that step,
+they take up the first that's listed. If none does, a wait keeps the first listed plan that begins
+with a longer wait and has a turn to spare. What's left of that plan then comes first, and the
+advice follows it, until they fly something else or tracking brings a surprise.
+
+### Finishing
 
 If the trainee finishes while the estimate says that the flight has ended, a probe that's really
 still orbiting coasts on to its own end, and the finish reveals that. The coast takes no fuel,
 tracking pass or further turn. If the estimate says `orbiting`, the probe stays where it is, and if
 it's really orbiting the run is **abandoned**.
 
-Each decision names its `turn`, so none can fire twice. The reply is the run, which has:
-- `estimate`: the last measurement, carried forward as if the engine were sound. `is_confirmed` says
-  that there's been no burn since.
-- `advice`: the decision that the service would take, ready to send back, and the reason.
-- `plans`: ways to depart from here without the reserve, with the recommended one first. `direct`
-  has the fewest burns to the middle of the band, `phased` spreads that fuel over one more passage,
-  and `lean` uses the least fuel. `coasting`, the last resort, departs with no last burn.
-- `debrief`, once `is_over`: the outcome, fuel, burns, apogee and departure beside the reference's.
-- `log`: each decision, what was known after it, and how a burn really did.
+### How a burn really did
 
-A burn or a wait that's the whole first step of a plan on offer takes up that plan, or the first
-listed if several begin so. Only if there's none does part of a wait keep a plan, which is the first
-listed that begins with a longer wait and has a turn to spare. What's left of the plan then comes
-first, and the advice follows it. That's so on every mission, with or without a tolerance.
-
-Once tracking or a finish has measured a burn, its entry in the log has `achieved`:
-- `fuel_g`: the whole grams that it really used.
-- `delta_v_m_s`: the speed that it really gained.
-- `percent_of_expected`: that gain as a percentage of what the estimate expected when the burn was
-  ordered, to the nearest whole number with a half rounded up. It can be over 100, and is left out
-  if no gain was expected.
+Once tracking or a finish has measured a burn, its entry in the log has `achieved`.
+- `fuel_g` is the whole grams that it really used.
+- `delta_v_m_s` is the speed that it really gained.
+- `percent_of_expected` is that gain as a percentage of what the estimate expected when the burn was
+  ordered. It's the nearest whole number, with a half rounded up. It can be over 100, and is left
+  out if no gain was expected.
 
 So a weak burn shows all of its fuel and less speed, and one that was cut short shows less of both.
 One that never lit shows zeros, as does one that was ordered after the flight had ended unseen.
+
 Tracking only gives the total of the burns since the orbit was last known, so if the probe made
-several, none of them has `achieved`. Nor does any other kind of entry, or a run that was over
-before the service had this field. An instructor's view of a run has the same log as its trainee's,
-and a demonstration's log follows the same rules.
+several, none of them ever has `achieved`. Nor does any other kind of entry. A run that was over
+before the service had this field never has it, and one that was still open has it for its earlier
+burns too. An instructor's view of a run has the same log as its trainee's, and a demonstration's
+log follows the same rules.
 
 ## An engine that's a few percent off
 
-A mission's `craft` may have a `thrust_tolerance_percent`, from 1 to 10, which trainees see. All of
-this section is only for missions that have one.
+A mission's `craft` may have a `thrust_tolerance_percent`, from 1 to 10, which trainees see. A
+mission without one has none of the margins, plans or fields that this section describes.
 
 A plan *survives* an error in one burn's thrust if the probe still departs, or if the tracking that
 reveals the error leaves a `direct`, `phased`, `lean` or `coasting` plan. That supposes that the
@@ -105,8 +148,8 @@ estimate is right, the other burns are sound, and the trainee tracks when the ad
 
 - Each burn of each plan has a `margin_percent`. The plan survives every whole error up to that,
   weak or strong. It's at most the tolerance, and the plan's own is the least of its burns'.
-- Plans are listed by margin, after the one that's being followed. The reference plan is the one
-  that's first at the start.
+- Plans are listed by margin, after any that's being followed. The reference plan is the one that's
+  first at the start.
 - If no plan reaches the tolerance, the service looks for a `guarded` one, and offers it if it beats
   them all. With a tolerance of 3, the mission above has `guarded` with a margin of 3, `direct` with
   1, and `phased` and `lean` with 0.
@@ -126,141 +169,138 @@ tolerance on 326, and would on 84 without a guarded plan. They have tolerances o
 tracking passes, and windows of 1 to 400 hours (`drawn_mission` in src/samples.tests). It isn't
 known how many of the other 74 have a plan that would.
 
-**How long it takes.** A decision on the mission above takes about 10 ms. The slowest that are known
-take 0.3 s with plans of ten burns, and 2.1 s with 50. slow/limits.stet has that mission, and times
-others like it. A demonstration plans again after each surprise, so hundreds of faults on a 50-burn
-mission can take minutes, and it's stopped after 20.
-
-Those times are for one trainee at a time. A class that flies a mission of dozens of burns with a
-tolerance can get 503, as thirty trainees did.
-
 ## Routes
 
-| Route | Who | What for |
+| Route | Who may call it | What it does |
 |-|-|-|
-| `POST /join`, `POST /login` | Anyone | A token, for the `Authorization: Bearer` header |
-| `POST /logout`, `DELETE /me` | A member | Ending a session, or the account and its data |
-| `POST /exercises` | A member, who becomes its instructor | Setting an exercise. It gets 422 if no plan is found |
-| `GET /exercises`, `GET` or `DELETE /exercises/:id` | Its instructor | Exercises, with faults and the reference plan |
-| `GET /exercises/:id/demonstration` | Its instructor | How taking all of the advice fares against the faults |
-| `GET /exercises/:id/runs`, `GET /exercises/:id/runs/:run_id` | Its instructor | Trainees' runs, with the `actual` probe at each turn |
-| `GET /briefings/:id` | A member who has the exercise's id | Its title and mission |
-| `POST /runs` | The same, who becomes its trainee | Starting a run |
-| `GET /runs`, `GET` or `DELETE /runs/:id` | Its trainee | Their runs |
-| `GET /runs/:id/preview?fuel_g=N` | Its trainee | What a burn is expected to do |
-| `POST /runs/:id/decisions` | Its trainee | The next decision. One that's refused gets 409 |
-| `GET /healthz` | Anyone | Whether the server is up |
+| `POST /join`, `POST /login` | Anyone | It begins a session, and gives its token. |
+| `POST /logout` | A member | It ends this session, and leaves their others. |
+| `DELETE /me` | A member | It deletes their account, exercises and runs. |
+| `POST /exercises` | A member, who becomes its instructor | It sets an exercise, or answers 422 if no plan is found. |
+| `GET /exercises` | An instructor | It lists their exercises. |
+| `GET` or `DELETE /exercises/:id` | Its instructor | It shows the exercise with its faults and reference plan, or deletes it. |
+| `GET /exercises/:id/demonstration` | Its instructor | It shows how taking all of the advice fares against the faults. |
+| `GET /exercises/:id/runs` | Its instructor | It lists trainees' runs. |
+| `GET /exercises/:id/runs/:run_id` | Its instructor | It shows a run, with the `actual` probe at each turn. |
+| `GET /briefings/:id` | A member who has the exercise's id | It shows the title and the mission. |
+| `POST /runs` | The same, who becomes its trainee | It starts a run. |
+| `GET /runs` | A trainee | It lists their runs, in the order that they were started. |
+| `GET` or `DELETE /runs/:id` | Its trainee | It shows the run, or deletes it. |
+| `GET /runs/:id/preview?fuel_g=N` | Its trainee | It shows what a burn is expected to do. |
+| `POST /runs/:id/decisions` | Its trainee | It carries out the next decision, or refuses it with 409. |
+| `GET /healthz` | Anyone | It says whether the server is up. |
 
-Lists take `limit`, and `from`, which is the last page's `next`. An error is
-`{"error": code, "message": text}`.
+A member sends their token in the `Authorization: Bearer` header. A session ends after 30 days, and
+they then have to log in again. Once ten minutes have passed since they logged in, `DELETE /me`
+needs their password, as `{"password": "…"}` in its body.
 
-## What's proved, and what isn't
+A list takes a `limit` from 1 to 200, which is 50 by default, and `from`, which is the last page's
+`next`. An error is `{"error": code, "message": text}`.
 
-Each proof is about the calls that don't panic, and takes the server library's word for the store.
+## Limits and reply times
 
-**Proved of the real probe** (src/run.stet):
-- A burn moves it on by one passage, and a wait by the number asked, each one period of the orbit
-  that it achieved. It stops short only at the passage that ends its flight, and only departs in the
-  window and on target.
-- A finish, while the estimate says that the flight has ended, moves it in the same way to the first
-  passage that ends its flight, and spends no tracking pass. That the coast reaches an end rests on
-  a check as it runs, that the probe's passage isn't before the mission's first.
-- Nothing else moves it, and nothing does once its flight has ended.
-- A burn uses its fault's share of the order, rounded down to a gram, or all of it if there's no
-  fault. It gains the speed that the rocket formula gives for those grams at the fault's thrust.
-  No other fuel goes, none appears, and no speed is gained without fuel.
-- It's never too slow to orbit, and the formula for its orbit can't panic. That rests on two checks
-  as it runs: that the parking speed is orbital, and that a burn's gain isn't negative.
+A mission lasts at most 366 days, and a plan has at most 50 burns. A run can have 500 decisions and
+then a finish. A member can have 1,000 exercises and 200 runs, and a title has 1 to 200 characters.
+src/mission.stet gives the range of each number in a mission.
 
-These take the formulas for period, apogee and speed gained as they are. Those are only tested.
+A decision or a preview should answer within a second when plans have up to ten burns, and within
+five seconds at the limits. It's margins that take the time, and **all of these times depend on the
+machine**. With a tolerance, a decision on the mission above has taken about 10 ms, and the slowest
+that's known with ten burns 0.3 s. The slowest with 50 took 2.1 s on one machine and about 3 s on
+another. slow/limits.stet has that mission, and times it and others like it on yours.
 
-**Proved of plans and advice:**
-- On a sound engine, every plan on offer, new or kept, departs from the estimate at its last step,
-  in the window and on target. So does the reference plan, from the parking orbit. The `departs_at`
-  that's shown for a plan on offer is in the window.
-- Every plan on offer fits in the turns that the run has left. While there's a plan, the advice is
-  its next step, or to track with a turn that it can spare.
-- After a plan's whole first step, the rest of that plan is the recommended one, unless a plan that
-  was listed before it began with the same step.
-- An advised burn, and the total of any plan on offer, leave the reserve in the real tank, whatever
-  the faults, since the known fuel never exceeds the real. Advice is never refused.
+Those times are for one trainee at a time, on an idle server. A class that flies a mission of dozens
+of burns with a tolerance can get 503, as thirty trainees did. A demonstration plans again after
+each surprise, so hundreds of faults on a 50-burn mission can take minutes. After 20 it gets 504.
 
-These include guarded plans. They hold because each plan is flown and checked as it's made, or as a
-step is taken off it, and that check is proved right. That the search finds a plan is only tested,
-so "no way was found" doesn't prove that there's none.
+## What you can rely on
 
-**Proved of margins** (src/margin.stet, src/offer.stet, src/navigator.stet):
-- The service finds a burn's margin by trying errors of 1%, 2% and so on. The margin stops just
-  short of the first error that it judges would lose the flight, or else at the tolerance.
-- After each of a trainee's decisions, the margins of the plans on offer are worked out afresh, and
-  the plans after any that's being followed are in order of margin.
-- With no tolerance, working out margins changes nothing about a run.
+Stet's prover has shown that these hold for every mission, fault and decision. The two lists after
+this one say what's only tested, and where the proofs stop.
 
-So it isn't proved that a margin is safe to rely on. That each error is judged rightly, both weak
-and strong, and that a plan's margin is the least of its burns', are only tested.
+- **Passage times follow from the real orbit.** A burn moves the probe on by one passage, and a wait
+  by the number asked, each one period of the orbit that it achieved. A finish's coast moves it in
+  the same way, and nothing else does. It stops at the passage that ends its flight, and it only
+  departs in the window and on target.
+- **Every gram is accounted for.** A burn uses its fault's share of the order, or all of it if
+  there's no fault, and gains the speed that the rocket formula gives for that. No other fuel goes,
+  none appears, and no speed is gained without fuel.
+- **Advice never touches the reserve.** An advised burn, and the total of any plan on offer, leave
+  the reserve in the real tank, whatever the faults have done.
+- **Every plan on offer works, if the estimate is right and the engine is sound.** It departs at its
+  last step, in the window and on target, and it fits in the turns that are left. The `departs_at`
+  that's shown for it is in the window. The reference plan departs too.
+- **The advice follows the plan.** It's never a decision that would be refused. While there's a
+  plan, it's that plan's next step, or to track with a turn to spare. After a plan's whole first
+  step, the rest of it is recommended, unless a plan that was listed earlier began the same way.
+- **A trainee learns only what tracking reveals.** No reply or refusal depends on a fault that its
+  caller didn't set, or on anything untracked about a probe, unless the caller is that run's
+  instructor. That includes margins and the choice of plan. Tracking shows the probe as it is, and
+  nothing of the faults that are still to come.
+- **What's reported really happened.** A debrief's `flown` totals, the instructor's `actual`, and
+  the grams and the speed in a burn's `achieved` are those of the real probe. A decision only leads
+  to `abandoned` if it's a finish while the estimate says `orbiting`.
+- **Nobody can change another's work, or rewrite their own.** Only its instructor adds or removes an
+  exercise, and nobody edits one. Only its trainee changes a run. It keeps the exercise, title,
+  mission, faults and reference plan that it started with, and its log only grows. Once it's over,
+  it can be deleted but never changed. The server also checks this at each change.
 
-**Proved of what's shown:**
-- No reply or refusal depends on a fault that its caller didn't set, or on anything untracked about
-  a real probe, unless the caller is that run's instructor. That includes margins and the choice of
-  plan. Tracking or finishing reveals nothing but what follows from the probe as it is.
+**The same decisions replay identically,** since the compiler checks that a decision uses no clock,
+source of chance or other input.
 
-  src/privacy.stet proves this of the functions that make a briefing, that start, show, preview,
-  decide and delete a run, that make each item in a trainee's list, and that open an exercise or an
-  instructor's view of a run. The handlers that call them, which runs are on a page, and the
-  instructor's lists and demonstration are only tested. Nothing checks whether the time that a reply
-  takes gives anything away.
-- A debrief's `flown` totals are worked out from the real probe. The instructor's `actual` is the
-  real probe at each turn, and it's checked on every call that the replay has the run's own faults.
-  A finish that didn't coast, as none did in earlier releases, doesn't coast in `actual` either.
-- Whatever the faults, the grams and the speed in a burn's `achieved` are what the real probe used
-  and gained in that one burn (src/achieved.stet). Of its percentage, only the rounding is proved.
-  That it compares the right two gains, and which burns have an `achieved`, are only tested.
-- A decision only leads to a debrief that says `abandoned` if it's a finish while the estimate says
-  `orbiting`. That the instructor's list has the same outcome is only tested.
-- The access checks give a whole exercise only to its instructor, and a run only to its trainee or
-  to the instructor of its exercise.
+### What's only tested
 
-What's said of plans on offer, `actual` and `achieved` is proved to hold when a run starts, and to
-stay true after each decision. It isn't checked again when a saved run is read, so it doesn't cover
-a run that an earlier release began. The exception is turns. Whatever a saved run holds, it's proved
-that it's only shown plans that fit the turns left, and that any burn or wait that's advised is the
-next step of one of those.
+- **That the physics is right.** The proofs take the formulas for period, apogee and speed gained as
+  they are. Those are tested against known values and numerical integrations, and the planner's
+  quicker forms are tested against them.
+- **That a plan is found when there is one.** So "no way was found" doesn't prove that there's none.
+  The search is tested on 3,000 missions and 5,000 recoveries that are built around a known flight,
+  and on 1,000 flights at the very edge of a target. It's known to miss three kinds of flight.
+  - The window is shorter than one gram's effect on the timing, which is tens of minutes for a 10 kg
+    probe.
+  - The flight is one of a few that need all 50 burns.
+  - The flight ends so near the target's edge that the rounding of each burn's speed matters, and
+    there's no fuel or time to aim further in.
+- **That a margin is safe to rely on.** It's proved that a burn's margin stops just short of the
+  first error that the service judges would lose the flight, or else at the tolerance. It's also
+  proved that margins are worked out afresh after each of a trainee's decisions, and that the plans
+  after any that's being followed are listed by them. But that each error is judged rightly, and
+  that a plan's margin is the least of its burns', are only tested. Margins are compared with a slow
+  model on 500 drawn missions, and runs are flown by the advice with an error that's within the
+  margin.
+- **That decisions survive crashes and disk faults,** and that racing decisions fire once.
+- **That each route checks who is calling.** The checks themselves are proved to give a whole
+  exercise only to its instructor, and a run only to its trainee or its exercise's instructor.
+- **That an exercise's id stays out of the log,** on every route and wherever in a request it's
+  sent.
+- **The finer points of advice.** These are which plan is kept by part of a wait, that tracking with
+  no surprise keeps a plan first, when a guarded plan is offered, and that a demonstration ends as a
+  trainee's run would.
+- **The rest of each reply.** That covers the figures in the JSON, the rest of a debrief, the
+  outcome in the instructor's list, which burns have `achieved` and which gains its percentage
+  compares, and that a mission with no tolerance has no fields for margins.
+- **Accounts, limits and times.** The tests cover sessions, and that valid requests are accepted.
+  The limits of 1,000 exercises and 200 runs are checked at each change. The five seconds are timed
+  by slow/limits.stet, which has to be run by hand.
 
-**Proved for every route, and also checked at each change** (src/state.stet):
-- Only its instructor adds or removes an exercise, and nobody edits one. Only its trainee changes
-  a run.
-- A run starts with its exercise's title, mission, faults and reference plan. It keeps those, its
-  exercise and its log, and its real probe moves only by the decisions that are added. Once it's
-  over, it can be deleted but never changed.
+### Where the proofs stop
 
-The compiler checks that a decision uses no clock, source of chance or other input, so the same
-decisions replay identically. It also keeps a run's faults and real probe private to src/run.stet,
-and lets only `trainee.prepare_decision`, `trainee.decide` and the demonstration's `advice.follow`
-carry out a decision. A start or a decision is planned before its change, so that other writers
-needn't wait, and it's proved to lead to the same run as if it weren't.
+- Each proof is about the calls that don't panic, and takes the server library's word for the store.
+- Some rest on a check that's made on every call. The checks are that the parking speed is orbital,
+  that a burn's gain isn't negative, that a coast doesn't begin before the mission does, and that an
+  instructor's replay has the run's own faults. Each plan is also flown and checked before it's
+  offered, and that check is proved right.
+- What's said of plans, `actual` and `achieved` is proved when a run starts and after each decision.
+  It isn't checked when a saved run is read, so it doesn't cover a run that an earlier release
+  began. Even such a run is proved to be shown, and advised along, only plans that fit its turns.
+  And a finish that didn't coast, as none did in early releases, doesn't coast in `actual` either.
+- src/privacy.stet proves secrecy of the functions that make a trainee's replies, and of those that
+  open an exercise or an instructor's view of a run. The handlers that call them, which runs are on
+  a page, and the instructor's lists and demonstration are only tested, by checking that every route
+  sends a trainee the same bytes with an untracked fault as without it. Nothing checks whether the
+  time that a reply takes gives anything away.
 
-**Only checked as it runs:** the limits of 1,000 exercises and 200 runs.
+## Working on it
 
-**Only tested:**
-- The formulas, against known values and numerical integrations, and that the planner's quicker
-  forms of them give the same answers.
-- That a decision takes five seconds at most, by slow/limits.stet, which has to be run by hand.
-- That a plan is found when there is one, on 3,000 missions and 5,000 recoveries that are built
-  around a known flight, and 1,000 flights at the very edge of a target. It can miss a window that's
-  shorter than one gram's effect on the timing, which is tens of minutes for a 10 kg probe, and a
-  few flights that need all 50 burns. It can also miss one that ends so near the target's edge that
-  the rounding of each burn's speed matters, if there's no fuel or time to aim further in.
-- That a margin is never overstated. Margins are compared with a slow model on 500 drawn missions,
-  and runs on drawn missions are flown by the advice with an error that's within the margin.
-- Which plan is kept by part of a wait, and that tracking with no surprise keeps a plan first.
-- When a guarded plan is offered, and that a demonstration, which skips the margins that it doesn't
-  need, ends as a trainee's run would.
-- That a mission with no tolerance has no fields for margins, and gets the advice that it did
-  before.
-- That a run that an earlier release ended has no `achieved`.
-- That the JSON has the right figures, the rest of a debrief, that valid requests are accepted, and
-  that each route uses the right access check.
-- That every route sends a trainee the same bytes with an untracked fault as without it.
-- That decisions survive crashes and disk faults, and that racing decisions fire once.
-- That an exercise's id stays out of the log, on every route, whether it's sent in the path, the
-  query, the body or a header.
+`stet test` runs the tests, and `stet prove` checks the proofs. AGENTS.md says where things are in
+the code, and NOTES.md lists the rules that must always hold.

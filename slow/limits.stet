@@ -1,5 +1,5 @@
-// Times the slowest decisions, which NOTES.md says take five seconds at most. It needs an optimized
-// build and an idle machine, so it isn't in test/:
+// Times the slowest decisions, which README.md says should take five seconds at most. It needs an
+// optimized build and an idle machine, so it isn't in test/:
 //
 //     stet build slow/limits.stet && tmp/limits
 import json

@@ -2,9 +2,20 @@
 import json
 import server/scenarios { Reply }
 import /src/mission { Fault }
-import /src/samples { at, with_craft }
+import /src/samples { at, two_faults, with_craft }
 import ./helpers {
   burn_of, decide, decide_all, follow_advice, full_burn, in_class, track, wait_of, weak_second_burn,
+}
+
+test "README.md's example ends as it says" with scenarios {
+  in_class(faults: two_faults, (_, bo, _, run) => {
+    expect decide_all(bo, run, [full_burn, track]).json_at("estimate.apogee_km") == "31120.102"
+    end = follow_advice(bo, run)
+    expect end.text_at("debrief.flown.outcome") == "departed"
+    expect end.int_at("debrief.flown.burns") == 5 and end.int_at("debrief.difference.burns") == 1
+    expect end.int_at("debrief.flown.reserve_used_g") == 0
+    expect end.int_at("debrief.difference.fuel_g") == 1_954
+  })
 }
 
 test "a trainee recovers from a weak burn, and is compared with the reference plan" with scenarios {
