@@ -203,7 +203,7 @@ A mission lasts at most 366 days, and a plan has at most 50 burns. A run can hav
 then a finish. A member can have 1,000 exercises and 200 runs, and a title has 1 to 200 characters.
 src/mission.stet gives the range of each number in a mission.
 
-A decision or a preview should answer within a second when plans have up to ten burns, and within
+A decision or a preview has to answer within a second when plans have up to ten burns, and within
 five seconds at the limits. It's margins that take the time, and **all of these times depend on the
 machine**. With a tolerance, a decision on the mission above has taken about 10 ms, and the slowest
 that's known with ten burns 0.3 s. The slowest with 50 took 2.1 s on one machine and about 3 s on
